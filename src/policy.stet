@@ -1,0 +1,34 @@
+// The agency's rules, as a benefits officer enters them.
+import json { Json }
+
+// What a station, a kind of absence or a person is called, in paths and in bodies.
+pub type Name = Text
+  where is_name(it), "must be 1 to 64 of a-z, 0-9, '-', '_' and '.', and begin with a letter"
+
+fn is_name(text: Str) -> Bool {
+  1 <= text.size <= 64
+    and text[0] is 'a'..='z'
+    and text.bytes.all(byte => byte is 'a'..='z' | '0'..='9' | '-' | '_' | '.')
+}
+
+pub type Weekday = mon | tue | wed | thu | fri | sat | sun
+pub type FlightDays = List<Weekday> where 1 <= it.size <= 7, "must list 1 to 7 weekdays"
+pub type Weeks = Int where 1 <= it <= 104
+pub type BreakDays = Int where 1 <= it <= 90
+pub type TravelDays = Int where 1 <= it <= 14
+pub type DayCount = Int where 0 <= it <= 366
+
+pub data RestRule {
+  interval_weeks: Weeks,        // The time on site that earns a break.
+  break_days: BreakDays,        // The days away in a full break, without its travel.
+  min_days_left: DayCount = 0,  // How much of the contract has to remain after a break.
+}
+
+pub data Station {
+  rest: RestRule?,              // It's none at a station that earns no rest breaks.
+  travel_days: TravelDays = 1,  // Each way, beginning on the day of the flight.
+  flights_out: FlightDays,
+  flights_back: FlightDays,
+}
+
+pub Station is Json { writes_null = true }

@@ -1,14 +1,25 @@
-// Logging in and out.
-import server/http { Anyone, NoLimit, Request, Response, SignedIn }
+// Accounts and sessions. Nobody signs up: a benefits officer adds each account.
+import error
+import json { Json }
+import server/account { Password }
+import server/http { Anyone, NoLimit, Request, Response, SignedIn, Staff }
 import server/members
+import server/saved_state { Tx }
 import server/verbs { Verbs }
-import ./state { database }
+import ./policy { Name }
+import ./state { database, officer_role }
 
 pub fn add_routes(edit router: http.Router<Text>) {
   router.write("POST /logout", log_out)
+  router.write("DELETE /accounts/:name", remove_account)
 
   // These hash a password, so they get a longer time limit.
-  router.with(members.slow, group => { group.write("POST /login", log_in) })
+  router.with(members.slow, group => {
+    group.write("POST /login", log_in)
+    group.write("POST /password", change_password)
+    group.write("POST /accounts", add_account)
+    group.write("PUT /accounts/:name/password", reset_password)
+  })
 }
 
 // server/members limits the rate of logins itself.
@@ -19,3 +30,55 @@ fn log_in(_: Anyone<NoLimit>, request: Request) -> Response {
 fn log_out(caller: SignedIn<Text>, request: Request) -> Response {
   members.log_out(request, caller, database)
 }
+
+data PasswordChange is Json { old_password: Password, new_password: Password }
+
+fn change_password(caller: SignedIn<Text>, request: Request, change: PasswordChange) -> Response {
+  members.new_password(
+    request,
+    caller,
+    change.old_password,
+    change.new_password,
+    database,
+    (_, member) => member.to_response(),
+  )
+}
+
+data NewAccount is Json { name: Name, password: Text, is_officer: Bool = false }
+data AccountReply is Json { name: Text, is_officer: Bool }
+
+fn add_account(officer: Staff<Text>, request: Request, new: NewAccount) -> Response {
+  hash = members.hash_password(new.password, database)
+  database.write(request, officer, (_, tx) => {
+    member = members.add_account(edit tx, new.name, hash, database)
+    if new.is_officer {
+      members.set_role(edit tx, member.id, officer_role, members.as_staff(officer), database)
+    }
+
+    http.json_of(201, AccountReply { name: new.name, is_officer: new.is_officer })
+  })
+}
+
+data PasswordReset is Json { password: Text }
+
+fn reset_password(
+  officer: Staff<Text>,
+  request: Request,
+  name: Name,
+  reset: PasswordReset,
+) -> Response {
+  hash = members.hash_password(reset.password, database)
+  database.write(request, officer, (_, tx) => {
+    members.set_password(edit tx, member_id(tx, name), hash, members.as_staff(officer), database)
+    http.empty(204)
+  })
+}
+
+fn remove_account(officer: Staff<Text>, request: Request, name: Name) -> Response {
+  database.write(request, officer, (_, tx) => {
+    members.remove_account(edit tx, member_id(tx, name), members.as_staff(officer), database)
+    http.empty(204)
+  })
+}
+
+pub fn member_id(tx: Tx, name: Str) -> Text { error.found(tx.members.by_name(name)).id }

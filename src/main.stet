@@ -28,7 +28,7 @@ fn main() {
   port = settings.port("PORT") else 8080
   http_config = http.Config {
     max_body: 65_536,
-    logged_params: ["id"],
+    logged_params: ["id", "name"],
     staff_role: officer_role,  // The library's "staff" are our benefits officers.
   }
 

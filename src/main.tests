@@ -64,3 +64,23 @@ test "a password is changed by its owner, or reset by an officer" {
     expect log_in("ann").post("/logout", "").status() == 204
   })
 }
+
+// Enters a policy, and returns the officer.
+fn set_up_agency() -> TestClient {
+  olga = log_in("olga")
+  expect olga.put("/stations/camp", camp).status() == 200
+  expect olga.put("/absences/leave", `{"count":"pauses","restarts_from_days":10}`).status() == 200
+  olga
+}
+
+test "staff can read the policy, and only an officer can set it" {
+  with_server(() => {
+    olga = set_up_agency()
+    ann = add_account(olga, "ann")
+    policy = ann.get("/policy")
+    expect policy.int_at("stations.camp.rest.interval_weeks") == 4
+    expect policy.text_at("absences.leave.count") == "pauses"
+    expect ann.put("/absences/leave", `{"count":"restarts"}`).status() == 403
+    expect olga.put("/absences/rest", `{"count":"pauses"}`).text_at("error") == "reserved_kind"
+  })
+}

@@ -32,3 +32,25 @@ pub data Station {
 }
 
 pub Station is Json { writes_null = true }
+
+// What time off site does to the count of days toward the next break.
+pub type Effect = pauses | restarts
+
+// A kind of travel other than a rest break, such as annual leave.
+pub data AbsenceRule {
+  count: Effect,
+  restarts_from_days: DayCount? = none,  // An absence of at least this many days away restarts it.
+}
+
+pub AbsenceRule is Json
+
+// The kind of trip that a rest break is. No other absence may have this name.
+pub const rest_kind = "rest"
+
+pub fn AbsenceRule.effect(self, days_away: Int) -> Effect {
+  if @restarts_from_days is some(limit) and days_away >= limit { :restarts } else { @count }
+}
+
+expect AbsenceRule { count: :pauses, restarts_from_days: 10 }.effect(9) == :pauses
+expect AbsenceRule { count: :pauses, restarts_from_days: 10 }.effect(10) == :restarts
+expect AbsenceRule { count: :restarts, restarts_from_days: 10 }.effect(9) == :restarts

@@ -12,4 +12,8 @@ test "only an officer sets the policy" {
   camp = Station { rest: none, flights_out: [:mon], flights_back: [:mon] }
   expect is_allowed(State {}, "olga", officer_role, state => state.stations.put("camp", camp))
   expect not is_allowed(State {}, "ann", 0, state => state.stations.put("camp", camp))
+
+  leave = AbsenceRule { count: :pauses }
+  expect is_allowed(State {}, "olga", officer_role, state => state.absences.put("leave", leave))
+  expect not is_allowed(State {}, "ann", 0, state => state.absences.put("leave", leave))
 }

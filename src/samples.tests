@@ -1,5 +1,6 @@
 // Values that the tests of the rules share.
 import time
+import ./schedule { Schedule, Trip }
 import ./contract { Contract, Transfer }
 import ./days { Day, day_of }
 import ./policy { Effect, RestRule, Station }
@@ -31,4 +32,27 @@ pub fn at_camp(length: Int) -> Contract {
 // A transfer that takes two days.
 pub fn transfer(offset: Int, station: Station, effect: Effect = :pauses) -> Transfer {
   Transfer { leaves: on(offset), station_name: "next", station, travel_days: 2, effect }
+}
+
+// A full break from the camp.
+pub fn rest(id: Str, offset: Int) -> Trip {
+  Trip {
+    id,
+    kind: "rest",
+    effect: :restarts,
+    leaves: on(offset),
+    flies_back: on(offset + 6),
+    travel_days: 1,
+  }
+}
+
+// A week's leave from the camp.
+pub fn leave(id: Str, offset: Int, effect: Effect = :pauses) -> Trip {
+  Trip { ..rest(id, offset), kind: "leave", effect }
+}
+
+pub fn schedule_of(take contract: Contract, trips: [Trip]) -> Schedule {
+  var schedule = Schedule(contract)
+  for trip in trips { schedule.add(trip) }
+  schedule
 }

@@ -1,0 +1,98 @@
+// Where a person is on each day of their contract.
+import ./schedule { Schedule, Trip }
+
+pub type Place = on_site | traveling | away
+
+// These three say what the words mean. The code below is proved against them.
+pub spec fn is_traveling(schedule: Schedule, day: Int) -> Bool {
+  schedule.contract.postings.any(posting => posting.first <= day < posting.arrives())
+    or schedule.trips.any(
+      trip => trip.leaves <= day < trip.first_day_away() or trip.flies_back <= day <= trip.last()
+    )
+}
+
+pub spec fn is_away(schedule: Schedule, day: Int) -> Bool {
+  schedule.trips.any(trip => trip.first_day_away() <= day < trip.flies_back)
+}
+
+pub spec fn is_on_site(schedule: Schedule, day: Int) -> Bool {
+  schedule.contract.postings.any(posting => posting.arrives() <= day <= posting.last)
+    and not schedule.trips.any(trip => trip.leaves <= day <= trip.last())
+}
+
+// The day is spent in this place, and in neither of the others.
+pub spec fn is_only(schedule: Schedule, day: Int, place: Place) -> Bool {
+  is_on_site(schedule, day) == (place is :on_site)
+    and is_traveling(schedule, day) == (place is :traveling)
+    and is_away(schedule, day) == (place is :away)
+}
+
+// A run of days that are all spent in the same way.
+pub data Stretch { first: Int, last: Int, place: Place }
+
+pub fn stretch_on(schedule: Schedule, day: Int) -> Stretch {
+  require schedule.contract.has(day)
+  claim schedule.contract.start() <= result.first <= day <= result.last <= schedule.contract.end()
+  claim every each in result.first..=result.last { is_only(schedule, each, result.place) }
+
+  posting = schedule.contract.posting_on(day)
+  if day < posting.arrives() {
+    return Stretch { first: posting.first, last: posting.arrives() - 1, place: :traveling }
+  }
+
+  at = schedule.trips_over_before(day)
+  var first: Int = posting.arrives(), last: Int = posting.last
+  if at > 0 { first = max(first, schedule.trips[at - 1].last() + 1) }
+  if schedule.trips.get(at) is some(trip) {
+    if trip.leaves <= day { return part_of_trip(trip, day) }
+    last = min(last, trip.leaves - 1)
+  }
+
+  Stretch { first, last, place: :on_site }
+}
+
+fn part_of_trip(trip: Trip, day: Int) -> Stretch {
+  if day < trip.first_day_away() {
+    Stretch { first: trip.leaves, last: trip.first_day_away() - 1, place: :traveling }
+  } else if day < trip.flies_back {
+    Stretch { first: trip.first_day_away(), last: trip.flies_back - 1, place: :away }
+  } else {
+    Stretch { first: trip.flies_back, last: trip.last(), place: :traveling }
+  }
+}
+
+pub fn Stretch.length(self) -> Int { @last - @first + 1 }
+
+// Returns the whole contract, in order.
+pub fn stretches(schedule: Schedule) -> List<Stretch> {
+  // They follow each other from the contract's first day to its last, and each is right.
+  claim result.size >= 1
+  claim result[0].first == schedule.contract.start()
+  claim result[result.size - 1].last == schedule.contract.end()
+  claim every i in 1..result.size { result[i].first == result[i - 1].last + 1 }
+  claim every stretch in result { is_right(schedule, stretch) }
+
+  var found = List<Stretch>(), day: Int = schedule.contract.start()
+  while day <= schedule.contract.end() {
+    invariant schedule.contract.start() <= day <= schedule.contract.end() + 1
+    invariant if found.size == 0 {
+      day == schedule.contract.start()
+    } else {
+      found[0].first == schedule.contract.start() and found[found.size - 1].last == day - 1
+    }
+
+    invariant every i in 1..found.size { found[i].first == found[i - 1].last + 1 }
+    invariant every stretch in found { is_right(schedule, stretch) }
+
+    stretch = stretch_on(schedule, day)
+    found.push(Stretch { ..stretch, first: day })
+    day = stretch.last + 1
+  }
+
+  found
+}
+
+spec fn is_right(schedule: Schedule, stretch: Stretch) -> Bool {
+  stretch.first <= stretch.last
+    and every day in stretch.first..=stretch.last { is_only(schedule, day, stretch.place) }
+}

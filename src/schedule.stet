@@ -1,0 +1,77 @@
+// One person's contract and trips. The type keeps them from overlapping.
+import server/store
+import ./contract { Contract, Posting }
+import ./days { Day }
+import ./policy { Effect, TravelDays, rest_kind }
+
+// A round trip from the station: travel out, days away, and travel back.
+pub data Trip {
+  id: Text,
+  kind: Text,  // `rest_kind`, or the name of a kind of absence.
+  effect: Effect,
+  leaves: Day,
+  flies_back: Day,
+  travel_days: TravelDays,
+} where leaves + travel_days <= flies_back
+
+pub fn Trip.is_rest(self) -> Bool { @kind == rest_kind }
+
+pub fn Trip.first_day_away(self) -> Int { @leaves + @travel_days }
+
+pub fn Trip.days_away(self) -> Int { @flies_back - @first_day_away() }
+
+// The last day of travel. The next one is on site.
+pub fn Trip.last(self) -> Int { @flies_back + @travel_days - 1 }
+
+pub fn Trip.is_within(self, posting: Posting) -> Bool {
+  posting.arrives() <= @leaves and @last() <= posting.last
+}
+
+pub type Schedule { pub readonly contract: Contract, pub readonly trips: List<Trip> = [] }
+  // The trips are in order, and no two share a day.
+  // allow(slow-guard): a person has a few hundred trips at most.
+  claim every j in 0..@trips.size {
+    every i in 0..j { @trips[i].last() < @trips[j].leaves }
+  }
+  // No trip shares a day with a transfer, or has one outside the contract.
+  // allow(slow-guard): the same, and a few dozen postings.
+  claim every trip in @trips { @contract.postings.any(posting => trip.is_within(posting)) }
+
+pub Schedule is store.Row
+
+pub fn Schedule.new(take contract: Contract) -> Schedule { Schedule { contract } }
+
+// Why there's no room for a trip.
+pub type Obstacle = outside_contract | crosses_transfer | overlaps(Trip)
+
+pub fn Schedule.obstacle(self, trip: Trip) -> Obstacle? {
+  claim (result is none)
+    == (@contract.postings.any(posting => trip.is_within(posting))
+      and @trips.all(other => other.last() < trip.leaves or trip.last() < other.leaves))
+
+  if not @contract.has(trip.leaves) or not @contract.has(trip.last()) { return :outside_contract }
+  if not trip.is_within(@contract.posting_on(trip.leaves)) { return :crosses_transfer }
+  next = try @trips.get(@trips_over_before(trip.leaves))
+  if next.leaves <= trip.last() { :overlaps(next) } else { none }
+}
+
+// Returns how many trips are over before `day`, which is also the position of the next one.
+pub fn Schedule.trips_over_before(self, day: Int) -> Int {
+  claim 0 <= result <= @trips.size
+  claim every i in 0..@trips.size { (@trips[i].last() < day) == (i < result) }
+
+  @trips.partition_point(trip => trip.last() < day)
+}
+
+pub fn Schedule.add(edit self, trip: Trip) {
+  require @obstacle(trip) is none
+  claim @contract == old @contract
+  claim @trips.size == (old @trips).size + 1 and @trips.has(trip)
+  claim every other in old @trips { @trips.has(other) }
+
+  @trips.insert(@trips_over_before(trip.leaves), trip)
+}
+
+pub fn Schedule.retain(edit self, keeps: fn(Trip) -> Bool) { @trips.retain(keeps) }
+
+pub fn Schedule.trip(self, id: Str) -> read Trip? { @trips.first_where(trip => trip.id == id) }

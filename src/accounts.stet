@@ -75,8 +75,9 @@ fn reset_password(
 }
 
 fn remove_account(officer: Staff<Text>, request: Request, name: Name) -> Response {
-  database.write(request, officer, (_, tx) => {
+  database.write(request, officer, (state, tx) => {
     members.remove_account(edit tx, member_id(tx, name), members.as_staff(officer), database)
+    state.remove_person(name)
     http.empty(204)
   })
 }

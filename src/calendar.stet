@@ -96,3 +96,7 @@ spec fn is_right(schedule: Schedule, stretch: Stretch) -> Bool {
   stretch.first <= stretch.last
     and every day in stretch.first..=stretch.last { is_only(schedule, day, stretch.place) }
 }
+
+pub fn days_spent(among: [Stretch], place: Place) -> Int {
+  among.sum(stretch => if stretch.place == place { stretch.length() } else { 0 })
+}

@@ -9,12 +9,14 @@ import server/http
 import server/members
 import server/saved_state
 import ./accounts
+import ./people_routes
 import ./policy_routes
 import ./state { database, officer_role }
 
 fn add_routes(edit router: http.Router<Text>) {
   accounts.add_routes(edit router)
   policy_routes.add_routes(edit router)
+  people_routes.add_routes(edit router)
   router.health("/healthz", () => true)
 }
 

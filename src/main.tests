@@ -84,3 +84,71 @@ test "staff can read the policy, and only an officer can set it" {
     expect olga.put("/absences/rest", `{"count":"pauses"}`).text_at("error") == "reserved_kind"
   })
 }
+
+const half_year = `{"start":"2027-03-01","end":"2027-08-31","station":"camp"}`
+
+// Adds someone who is at the camp for half a year, from today.
+fn hire(officer: TestClient, name: Str) -> TestClient {
+  client = add_account(officer, name)
+  expect officer.put("/people/{name}/contract", half_year).status() == 200
+  client
+}
+
+fn with_transfer(leaves: Str, to: Str) -> Text {
+  transfer = json.object()
+    .put("leaves", leaves)
+    .put("to", to)
+    .put("travel_days", 2)
+    .put("count", "pauses")
+    .finish()
+  half_year.replace("}", `,"transfers":[` + transfer + "]}")
+}
+
+test "an officer enters a contract with a transfer, and the calendar covers all of it" {
+  with_server(() => {
+    olga = set_up_agency()
+    ann = hire(olga, "ann")
+    expect olga.put("/stations/town", camp).status() == 200
+    expect olga.put("/people/ann/contract", with_transfer("2027-06-01", "town")).status() == 200
+    expect ann.get("/people/ann").text_at("contract.transfers.0.to") == "town"
+
+    calendar = ann.get("/people/ann/calendar")
+    expect calendar.json_at("days") == `{"on_site":182,"traveling":2,"away":0}`
+    expect calendar.json_at("stretches.2")
+      == `{"first":"2027-06-03","last":"2027-08-31","place":"on_site","station":"town"}`
+  })
+}
+
+test "a contract that makes no sense is refused" {
+  with_server(() => {
+    olga = set_up_agency()
+    _ = add_account(olga, "ann")
+    for (body, code) in [
+      (half_year.replace("08-31", "02-28"), "bad_contract"),
+      (half_year.replace("2027-08", "2038-08"), "bad_contract"),
+      (with_transfer("2027-08-30", "camp"), "bad_contract"),
+      (with_transfer("2027-06-01", "moon"), "unknown_station"),
+    ] {
+      expect olga.put("/people/ann/contract", body).text_at("error") == code
+    }
+
+    expect olga.put("/people/ann/contract", half_year.replace("2027", "9999")).status() == 400
+    expect olga.put("/people/nobody/contract", half_year).status() == 404
+  })
+}
+
+test "a contract is seen only by its holder and by officers, and goes with its account" {
+  with_server(() => {
+    olga = set_up_agency()
+    (ann, bo) = (hire(olga, "ann"), hire(olga, "bo"))
+    expect bo.get("/people/ann").status() == 404
+    expect bo.get("/people").status() == 403
+    expect ann.put("/people/ann/contract", half_year).status() == 403
+    expect olga.get("/people").int_at("people.size") == 2
+
+    expect olga.delete("/people/bo/contract").status() == 204
+    expect olga.delete("/accounts/ann").status() == 204
+    expect olga.get("/people").int_at("people.size") == 0
+    expect add_account(olga, "ann").get("/people/ann").status() == 404
+  })
+}

@@ -1,19 +1,38 @@
 // These tests break each rule in `State.rules` on purpose. The routes never do, so nothing else
 // would notice if a rule were weakened or removed.
+import ./samples { at_camp, camp, leave, on, schedule_of }
+import ./schedule { Trip }
+import ./days { date_of }
 
 fn is_allowed(before: State, user_id: Str, role: Int, make_edit: fn(edit State)) -> Bool {
-  var after = copy before, tx = saved_state.fake_tx(user_id, Moment.epoch(), role)
+  var after = copy before, tx = saved_state.fake_tx(user_id, date_of(on(0)).start_of_day(), role)
   make_edit(edit after)
   saved_state.run_rules(before, after, edit tx)
   tx.broken_rule is none
 }
 
 test "only an officer sets the policy" {
-  camp = Station { rest: none, flights_out: [:mon], flights_back: [:mon] }
   expect is_allowed(State {}, "olga", officer_role, state => state.stations.put("camp", camp))
   expect not is_allowed(State {}, "ann", 0, state => state.stations.put("camp", camp))
 
   leave = AbsenceRule { count: :pauses }
   expect is_allowed(State {}, "olga", officer_role, state => state.absences.put("leave", leave))
   expect not is_allowed(State {}, "ann", 0, state => state.absences.put("leave", leave))
+}
+
+fn put_person(edit state: State, name: Str, trips: [Trip], contract_days: Int = 200) {
+  state.people.put(name, Person {
+    member_id: name,
+    schedule: schedule_of(at_camp(contract_days), trips),
+  })
+}
+
+test "staff can change only their own trips" {
+  var before = State {}
+  put_person(edit before, "ann", [])
+  expect is_allowed(before, "ann", 0, state => put_person(edit state, "ann", [leave("a", 7)]))
+  expect not is_allowed(before, "bo", 0, state => put_person(edit state, "ann", [leave("a", 7)]))
+  expect not is_allowed(before, "ann", 0, state => put_person(edit state, "ann", [], 300))
+  expect not is_allowed(before, "ann", 0, state => state.remove_person("ann"))
+  expect not is_allowed(before, "bo", 0, state => put_person(edit state, "bo", []))
 }

@@ -1,9 +1,11 @@
-// Where a person is on each day of their contract.
+// Where a person is on each day of their contract, and what that day does to their count.
+import ./policy { Effect }
 import ./schedule { Schedule, Trip }
 
 pub type Place = on_site | traveling | away
+pub type Tick = runs | pauses | restarts
 
-// These three say what the words mean. The code below is proved against them.
+// These say what the words mean. The code below is proved against them.
 pub spec fn is_traveling(schedule: Schedule, day: Int) -> Bool {
   schedule.contract.postings.any(posting => posting.first <= day < posting.arrives())
     or schedule.trips.any(
@@ -27,17 +29,40 @@ pub spec fn is_only(schedule: Schedule, day: Int, place: Place) -> Bool {
     and is_away(schedule, day) == (place is :away)
 }
 
+// The day counts toward a break: it's spent on site, at a station that has breaks.
+pub spec fn is_counted(schedule: Schedule, day: Int) -> Bool {
+  is_on_site(schedule, day)
+    and schedule.contract.postings.any(
+      posting => posting.first <= day <= posting.last and posting.station.rest is not none
+    )
+}
+
+pub spec fn is_restart(schedule: Schedule, day: Int) -> Bool {
+  schedule.contract.postings.any(
+    posting => posting.effect is :restarts and posting.first <= day < posting.arrives()
+  ) or schedule.trips.any(trip => trip.effect is :restarts and trip.leaves <= day <= trip.last())
+}
+
 // A run of days that are all spent in the same way.
-pub data Stretch { first: Int, last: Int, place: Place }
+pub data Stretch { first: Int, last: Int, place: Place, clock: Tick }
 
 pub fn stretch_on(schedule: Schedule, day: Int) -> Stretch {
   require schedule.contract.has(day)
   claim schedule.contract.start() <= result.first <= day <= result.last <= schedule.contract.end()
   claim every each in result.first..=result.last { is_only(schedule, each, result.place) }
+  claim every each in result.first..=result.last {
+    is_counted(schedule, each) == (result.clock is :runs)
+      and is_restart(schedule, each) == (result.clock is :restarts)
+  }
 
   posting = schedule.contract.posting_on(day)
   if day < posting.arrives() {
-    return Stretch { first: posting.first, last: posting.arrives() - 1, place: :traveling }
+    return Stretch {
+      first: posting.first,
+      last: posting.arrives() - 1,
+      place: :traveling,
+      clock: tick_of(posting.effect),
+    }
   }
 
   at = schedule.trips_over_before(day)
@@ -48,17 +73,28 @@ pub fn stretch_on(schedule: Schedule, day: Int) -> Stretch {
     last = min(last, trip.leaves - 1)
   }
 
-  Stretch { first, last, place: :on_site }
+  Stretch {
+    first,
+    last,
+    place: :on_site,
+    clock: if posting.station.rest is none { :pauses } else { :runs },
+  }
 }
 
 fn part_of_trip(trip: Trip, day: Int) -> Stretch {
+  clock = tick_of(trip.effect)
   if day < trip.first_day_away() {
-    Stretch { first: trip.leaves, last: trip.first_day_away() - 1, place: :traveling }
+    Stretch { first: trip.leaves, last: trip.first_day_away() - 1, place: :traveling, clock }
   } else if day < trip.flies_back {
-    Stretch { first: trip.first_day_away(), last: trip.flies_back - 1, place: :away }
+    Stretch { first: trip.first_day_away(), last: trip.flies_back - 1, place: :away, clock }
   } else {
-    Stretch { first: trip.flies_back, last: trip.last(), place: :traveling }
+    Stretch { first: trip.flies_back, last: trip.last(), place: :traveling, clock }
   }
+}
+
+table tick_of(effect: Effect) -> Tick {
+  :pauses   => :pauses
+  :restarts => :restarts
 }
 
 pub fn Stretch.length(self) -> Int { @last - @first + 1 }

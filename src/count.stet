@@ -1,0 +1,71 @@
+// The count of days on site that earns a rest break.
+import ./calendar { is_counted, is_restart, stretch_on }
+import ./schedule { Schedule }
+
+// The rule, a day at a time: this is the count on the morning of `day`, if it was 0 on `since`.
+pub spec fn count_by_rule(schedule: Schedule, since: Int, day: Int) -> Int {
+  decreases max(day - since, 0)
+
+  if day <= since or is_restart(schedule, day - 1) { return 0 }
+  count_by_rule(schedule, since, day - 1) + if is_counted(schedule, day - 1) { 1 } else { 0 }
+}
+
+// Works that out a stretch at a time, going back to the last restart.
+pub fn count_since(schedule: Schedule, since: Int, day: Int) -> Int {
+  require schedule.contract.start() <= since and day <= schedule.contract.end() + 1
+  claim result == count_by_rule(schedule, since, day)
+
+  var count = 0, at = day
+  while at > since {
+    invariant at <= day
+    invariant count + count_by_rule(schedule, since, at) == count_by_rule(schedule, since, day)
+
+    stretch = stretch_on(schedule, at - 1)
+    if stretch.clock is :restarts { break }
+    first = max(stretch.first, since)
+    if stretch.clock is :runs { count += at - first }
+    proof over_a_stretch(schedule, since, first, at, stretch.clock is :runs)
+    at = first
+  }
+
+  count
+}
+
+proof fn over_a_stretch(schedule: Schedule, since: Int, first: Int, end: Int, runs: Bool) {
+  require since <= first <= end
+  require every day in first..end {
+    not is_restart(schedule, day) and is_counted(schedule, day) == runs
+  }
+
+  claim count_by_rule(schedule, since, end)
+    == count_by_rule(schedule, since, first) + if runs { end - first } else { 0 }
+  decreases end - first
+
+  if first < end { over_a_stretch(schedule, since, first, end - 1, runs) }
+}
+
+// The days on site toward the next break, on the morning of `day`.
+pub fn count_on(schedule: Schedule, day: Int) -> Int {
+  count_since(schedule, schedule.contract.start(), day)
+}
+
+// The count that a break needs if it leaves on `day`, or none if that day's station has no breaks.
+pub fn days_needed(schedule: Schedule, day: Int) -> Int? {
+  schedule.contract.posting_on(day).station.rest.map(rule => 7 * rule.interval_weeks)
+}
+
+// A break that leaves on `day` has had all the weeks on site that its station asks for.
+pub spec fn is_earned_by_rule(schedule: Schedule, day: Int) -> Bool {
+  schedule.contract.postings.any(posting => {
+    posting.first <= day <= posting.last
+      and posting.station.rest is some(rule)
+      and count_by_rule(schedule, schedule.contract.start(), day) >= 7 * rule.interval_weeks
+  })
+}
+
+pub fn is_earned(schedule: Schedule, day: Int) -> Bool {
+  require schedule.contract.has(day)
+  claim result == is_earned_by_rule(schedule, day)
+
+  days_needed(schedule, day) is some(needed) and count_on(schedule, day) >= needed
+}

@@ -40,7 +40,7 @@ pub spec fn is_counted(schedule: Schedule, day: Int) -> Bool {
 pub spec fn is_restart(schedule: Schedule, day: Int) -> Bool {
   schedule.contract.postings.any(
     posting => posting.effect is :restarts and posting.first <= day < posting.arrives()
-  ) or schedule.trips.any(trip => trip.effect is :restarts and trip.leaves <= day <= trip.last())
+  ) or schedule.trips.any(trip => trip.effect() is :restarts and trip.leaves <= day <= trip.last())
 }
 
 // A run of days that are all spent in the same way.
@@ -82,7 +82,7 @@ pub fn stretch_on(schedule: Schedule, day: Int) -> Stretch {
 }
 
 fn part_of_trip(trip: Trip, day: Int) -> Stretch {
-  clock = tick_of(trip.effect)
+  clock = tick_of(trip.effect())
   if day < trip.first_day_away() {
     Stretch { first: trip.leaves, last: trip.first_day_away() - 1, place: :traveling, clock }
   } else if day < trip.flies_back {

@@ -3,7 +3,7 @@ import time
 import ./schedule { Schedule, Trip }
 import ./contract { Contract, Transfer }
 import ./days { Day, day_of }
-import ./policy { Effect, RestRule, Station }
+import ./policy { AbsenceRule, Effect, RestRule, Station }
 
 // Returns the day that's `offset` days after Monday 2027-03-01.
 pub fn on(offset: Int) -> Day { day_of(time.Date { year: 2027, month: 3, day: 1 }) + offset }
@@ -36,19 +36,12 @@ pub fn transfer(offset: Int, station: Station, effect: Effect = :pauses) -> Tran
 
 // A full break from the camp.
 pub fn rest(id: Str, offset: Int) -> Trip {
-  Trip {
-    id,
-    kind: "rest",
-    effect: :restarts,
-    leaves: on(offset),
-    flies_back: on(offset + 6),
-    travel_days: 1,
-  }
+  Trip { id, purpose: :rest, leaves: on(offset), flies_back: on(offset + 6), travel_days: 1 }
 }
 
 // A week's leave from the camp.
 pub fn leave(id: Str, offset: Int, effect: Effect = :pauses) -> Trip {
-  Trip { ..rest(id, offset), kind: "leave", effect }
+  Trip { ..rest(id, offset), purpose: :absence("leave", AbsenceRule { count: effect }) }
 }
 
 pub fn schedule_of(take contract: Contract, trips: [Trip]) -> Schedule {

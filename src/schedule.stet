@@ -2,19 +2,18 @@
 import server/store
 import ./contract { Contract, Posting }
 import ./days { Day }
-import ./policy { Effect, TravelDays, rest_kind }
+import ./policy { AbsenceRule, Effect, TravelDays }
+
+// An absence has a copy of its kind's rule, which stays as it is once the trip has begun.
+pub type Purpose = rest | absence(kind: Text, rule: AbsenceRule)
 
 // A round trip from the station: travel out, days away, and travel back.
-pub data Trip {
-  id: Text,
-  kind: Text,  // `rest_kind`, or the name of a kind of absence.
-  effect: Effect,
-  leaves: Day,
-  flies_back: Day,
-  travel_days: TravelDays,
-} where leaves + travel_days <= flies_back
+pub data Trip { id: Text, purpose: Purpose, leaves: Day, flies_back: Day, travel_days: TravelDays }
+  where leaves + travel_days <= flies_back
 
-pub fn Trip.is_rest(self) -> Bool { @kind == rest_kind }
+pub fn Trip.is_rest(self) -> Bool { @purpose is :rest }
+
+pub fn Trip.has_begun(self, today: Day) -> Bool { @leaves <= today }
 
 pub fn Trip.first_day_away(self) -> Int { @leaves + @travel_days }
 
@@ -22,6 +21,13 @@ pub fn Trip.days_away(self) -> Int { @flies_back - @first_day_away() }
 
 // The last day of travel. The next one is on site.
 pub fn Trip.last(self) -> Int { @flies_back + @travel_days - 1 }
+
+pub fn Trip.effect(self) -> Effect {
+  match @purpose {
+    :rest => :restarts
+    :absence(_, rule) => rule.effect(@days_away())
+  }
+}
 
 pub fn Trip.is_within(self, posting: Posting) -> Bool {
   posting.arrives() <= @leaves and @last() <= posting.last

@@ -1,8 +1,10 @@
 // The stored data, and the rules that every change to it has to pass.
 import server/saved_state { Tx }
 import server/store
+import ./days { day_at }
 import ./policy { AbsenceRule, Station }
 import ./schedule { Schedule }
+import ./travel_rules { is_sound }
 
 pub const officer_role = 1
 
@@ -43,6 +45,16 @@ pub State is saved_state.Stored {
           before.people,
           (_, was, now) => is_own_trip_change(was, now, tx.user_id),
         ),
+    )
+
+    today = day_at(tx.now)
+    tx.guard_rule(
+      "every coming trip keeps its station's rules, and every coming break is earned",
+      people.all_new_values(
+        before.people,
+        person => person.schedule,
+        schedule => is_sound(schedule, today),
+      ),
     )
   }
 }

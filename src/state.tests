@@ -1,6 +1,6 @@
 // These tests break each rule in `State.rules` on purpose. The routes never do, so nothing else
 // would notice if a rule were weakened or removed.
-import ./samples { at_camp, camp, leave, on, schedule_of }
+import ./samples { at_camp, camp, leave, on, rest, schedule_of }
 import ./schedule { Trip }
 import ./days { date_of }
 
@@ -35,4 +35,14 @@ test "staff can change only their own trips" {
   expect not is_allowed(before, "ann", 0, state => put_person(edit state, "ann", [], 300))
   expect not is_allowed(before, "ann", 0, state => state.remove_person("ann"))
   expect not is_allowed(before, "bo", 0, state => put_person(edit state, "bo", []))
+}
+
+fn officer_may_give_ann(before: State, trips: [Trip]) -> Bool {
+  is_allowed(before, "olga", officer_role, state => put_person(edit state, "ann", trips))
+}
+
+test "not even an officer can save a coming break that's unearned, or a trip with no flight" {
+  expect officer_may_give_ann(State {}, [rest("a", 28)])
+  expect not officer_may_give_ann(State {}, [leave("b", 7), rest("a", 28)])
+  expect not officer_may_give_ann(State {}, [leave("b", 8)])
 }

@@ -1,7 +1,7 @@
 // These tests run the real server on a simulated network, disk and clock, which starts on Monday
 // 2027-03-01.
 import json
-import server/scenarios { TestClient, anonymous, as_user }
+import server/scenarios { Reply, TestClient, anonymous, as_user }
 
 with scenarios
 
@@ -150,5 +150,30 @@ test "a contract is seen only by its holder and by officers, and goes with its a
     expect olga.delete("/accounts/ann").status() == 204
     expect olga.get("/people").int_at("people.size") == 0
     expect add_account(olga, "ann").get("/people/ann").status() == 404
+  })
+}
+
+fn set_deputy(officer: TestClient, name: Str, deputy: Str) -> Reply {
+  officer.put("/people/{name}/deputy", json.object().put("deputy", deputy).finish())
+}
+
+test "an officer pairs people, unless both would be traveling on one day" {
+  with_server(() => {
+    olga = set_up_agency()
+    (ann, bo) = (hire(olga, "ann"), hire(olga, "bo"))
+    expect set_deputy(ann, "ann", "bo").status() == 403
+    for deputy in ["ann", "nobody"] { expect set_deputy(olga, "ann", deputy).status() == 400 }
+    expect set_deputy(olga, "ann", "bo").status() == 200
+    expect bo.get("/people/bo").json_at("deputy_for") == `["ann"]`
+
+    expect olga.put("/people/ann/contract", with_transfer("2027-06-01", "camp")).text_at("deputy")
+      == "bo"
+    refused = olga.put("/people/bo/contract", with_transfer("2027-06-02", "camp"))
+    expect refused.text_at("error") == "deputy_away" and refused.text_at("date") == "2027-06-02"
+
+    expect olga.delete("/people/ann/deputy").status() == 204
+    expect olga.put("/people/bo/contract", with_transfer("2027-06-02", "camp")).status() == 200
+    expect set_deputy(olga, "ann", "bo").status() == 409
+    expect ann.get("/people/ann").json_at("deputy") == "null"
   })
 }

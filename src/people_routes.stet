@@ -1,4 +1,4 @@
-// The routes for people and their contracts.
+// The routes for people, their contracts and their deputies.
 import error
 import json { Json }
 import time
@@ -8,8 +8,10 @@ import ./access
 import ./accounts
 import ./calendar { Place }
 import ./contract_terms { ContractTerms, terms_of }
-import ./days { date_of }
+import ./cover { schedule_clash }
+import ./days { date_of, day_at }
 import ./policy { Name }
+import ./replies
 import ./schedule { Schedule }
 import ./state { Person, State, database }
 
@@ -19,13 +21,20 @@ pub fn add_routes(edit router: http.Router<Text>) {
   router.read("GET /people/:name/calendar", show_calendar)
   router.write("PUT /people/:name/contract", set_contract)
   router.write("DELETE /people/:name/contract", remove_contract)
+  router.write("PUT /people/:name/deputy", set_deputy)
+  router.write("DELETE /people/:name/deputy", remove_deputy)
 }
 
-data PersonReply { name: Text, contract: ContractTerms }
+data PersonReply { name: Text, contract: ContractTerms, deputy: Text?, deputy_for: List<Text> }
 PersonReply is Json { writes_null = true }
 
-fn person_reply(name: Str, person: Person) -> PersonReply {
-  PersonReply { name, contract: terms_of(person.schedule.contract) }
+fn person_reply(state: State, name: Str, person: Person) -> PersonReply {
+  PersonReply {
+    name,
+    contract: terms_of(person.schedule.contract),
+    deputy: person.deputy,
+    deputy_for: state.covered_by(name),
+  }
 }
 
 type PageSize = Int where 1 <= it <= 200
@@ -37,13 +46,13 @@ PeopleReply is Json { writes_null = true }
 fn list_people(_: Staff<Text>, request: Request, wanted: Page) -> PeopleReply {
   database.read(request, state => {
     page = state.people.all()
-      .page(wanted.from, wanted.limit, (name, person) => person_reply(name, person))
+      .page(wanted.from, wanted.limit, (name, person) => person_reply(state, name, person))
     PeopleReply { people: page.items, next: page.next }
   })
 }
 
 fn show_person(caller: SignedIn<Text>, request: Request, name: Name) -> PersonReply {
-  database.read(request, state => person_reply(name, access.person(state, caller, name)))
+  database.read(request, state => person_reply(state, name, access.person(state, caller, name)))
 }
 
 data StretchReply { first: time.Date, last: time.Date, place: Place, station: Text }
@@ -78,9 +87,14 @@ fn set_contract(
 ) -> Response {
   database.write(request, officer, (state, tx) => {
     member_id = accounts.member_id(tx, name)
-    person = Person { member_id, schedule: Schedule(terms.to_contract(state)) }
+    schedule = Schedule(terms.to_contract(state))
+    if schedule_clash(schedule, state.partners(name), day_at(tx.now)) is some(clash) {
+      return replies.clashed(clash)
+    }
+
+    person = Person { member_id, schedule, deputy: state.people.get(name)?.deputy }
     state.people.put(name, person)
-    http.json_of(200, person_reply(name, person))
+    http.json_of(200, person_reply(state, name, person))
   })
 }
 
@@ -88,6 +102,34 @@ fn remove_contract(officer: Staff<Text>, request: Request, name: Name) -> Respon
   database.write(request, officer, (state, _) => {
     if not state.people.has(name) { fail error.not_found() }
     state.remove_person(name)
+    http.empty(204)
+  })
+}
+
+data DeputyChoice is Json { deputy: Name }
+
+fn set_deputy(
+  officer: Staff<Text>,
+  request: Request,
+  name: Name,
+  choice: DeputyChoice,
+) -> Response {
+  error.check(choice.deputy != name, "nobody is their own deputy", code: "bad_deputy")
+  database.write(request, officer, (state, tx) => {
+    person = Person { ..error.found(state.people.get(name)), deputy: choice.deputy }
+    error.check(state.people.has(choice.deputy), "a deputy needs a contract", code: "bad_deputy")
+    state.people.put(name, person)
+    if schedule_clash(person.schedule, state.partners(name), day_at(tx.now)) is some(clash) {
+      return replies.clashed(clash)
+    }
+
+    http.json_of(200, person_reply(state, name, person))
+  })
+}
+
+fn remove_deputy(officer: Staff<Text>, request: Request, name: Name) -> Response {
+  database.write(request, officer, (state, _) => {
+    if not state.people.update(name, person => { person.deputy = none }) { fail error.not_found() }
     http.empty(204)
   })
 }

@@ -1,6 +1,7 @@
 // The stored data, and the rules that every change to it has to pass.
 import server/saved_state { Tx }
 import server/store
+import ./cover { Partner, schedule_clash }
 import ./days { day_at }
 import ./policy { AbsenceRule, Station }
 import ./schedule { Schedule }
@@ -9,19 +10,53 @@ import ./travel_rules { is_sound }
 pub const officer_role = 1
 
 // Someone who has a contract. They're kept under the name of their account.
-pub data Person { member_id: Text, schedule: Schedule }
+pub data Person { member_id: Text, schedule: Schedule, deputy: Text? = none }
+
+pub data PersonIndexes { deputy: store.Index<Text> }
+
+pub PersonIndexes is store.Indexes<Text, Person> {
+  fn add_keys(edit self, _name: Text, person: Person) {
+    if person.deputy is some(deputy) { @deputy.add(deputy) }
+  }
+}
 
 pub type State {
   pub stations: store.Table<Text, Station> = store.Table(),
   pub absences: store.Table<Text, AbsenceRule> = store.Table(),
-  pub people: store.Table<Text, Person> = store.Table(),
+  pub people: store.Table<Text, Person, store.InMemory, PersonIndexes> = store.Table(),
 }
 
 pub State is store.Tables
 
 pub const database = saved_state.Database<State>.new()
 
-pub fn State.remove_person(edit self, name: Str) { @people.remove(name) }
+// Returns someone whose name came from a stored row, such as a deputy.
+pub fn State.person(self, name: Str) -> Person {
+  @people.get(name) else panic("a rule keeps a deputy from being removed alone")
+}
+
+// The people whose deputy this person is.
+pub fn State.covered_by(self, name: Str) -> List<Text> {
+  @people.all_with_key(it => it.deputy, name).keys()
+}
+
+pub fn State.partner_names(self, name: Str) -> List<Text> {
+  var names = @covered_by(name)
+  if @people.get(name)?.deputy is some(deputy) { names.push_unique(deputy) }
+  names
+}
+
+pub fn State.partners(self, name: Str) -> List<Partner> {
+  @partner_names(name).map(each => Partner { name: each, schedule: @person(each).schedule })
+}
+
+pub fn State.remove_person(edit self, name: Str) {
+  for covered in @covered_by(name) {
+    _ = @people.update(covered, person => { person.deputy = none })
+  }
+
+  @people.remove(name)
+}
 
 pub State is saved_state.Stored {
   keeps_members = true
@@ -47,6 +82,14 @@ pub State is saved_state.Stored {
         ),
     )
 
+    deputies_exist = people.all_changes(before.people, (name, _, now) => match now {
+      some(person) => person.deputy is not some(deputy) or (deputy != name and people.has(deputy))
+      none => people.count_by(it => it.deputy, name) == 0
+    })
+
+    tx.guard_rule("a deputy is someone else who has a contract", deputies_exist)
+    if not deputies_exist { return }
+
     today = day_at(tx.now)
     tx.guard_rule(
       "every coming trip keeps its station's rules, and every coming break is earned",
@@ -55,6 +98,14 @@ pub State is saved_state.Stored {
         person => person.schedule,
         schedule => is_sound(schedule, today),
       ),
+    )
+
+    tx.guard_rule(
+      "a person and their deputy are never off site together",
+      people.all_changes(before.people, (name, _, now) => {
+        now is not some(person)
+          or schedule_clash(person.schedule, after.partners(name), today) is none
+      }),
     )
   }
 }

@@ -46,3 +46,31 @@ test "not even an officer can save a coming break that's unearned, or a trip wit
   expect not officer_may_give_ann(State {}, [leave("b", 7), rest("a", 28)])
   expect not officer_may_give_ann(State {}, [leave("b", 8)])
 }
+
+fn set_deputy(edit state: State, name: Str, deputy: Str) {
+  expect state.people.update(name, person => { person.deputy = deputy })
+}
+
+test "a deputy is someone else who has a contract" {
+  var before = State {}
+  for name in ["ann", "bo"] { put_person(edit before, name, []) }
+  for (deputy, expected) in [("bo", true), ("ann", false), ("cy", false)] {
+    expect is_allowed(before, "olga", officer_role, state => set_deputy(edit state, "ann", deputy))
+      == expected
+  }
+
+  set_deputy(edit before, "ann", "bo")
+  expect is_allowed(before, "olga", officer_role, state => state.remove_person("bo"))
+  expect not is_allowed(before, "olga", officer_role, state => state.people.remove("bo"))
+}
+
+test "a person and their deputy are never off site together" {
+  var before = State {}
+  for name in ["ann", "bo"] { put_person(edit before, name, [leave("a", 7)]) }
+  expect not is_allowed(before, "olga", officer_role, state => set_deputy(edit state, "ann", "bo"))
+
+  put_person(edit before, "ann", [])
+  set_deputy(edit before, "bo", "ann")
+  expect officer_may_give_ann(before, [leave("a", 14)])
+  expect not officer_may_give_ann(before, [leave("a", 7)])
+}

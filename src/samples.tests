@@ -2,6 +2,7 @@
 import time
 import ./schedule { Schedule, Trip }
 import ./contract { Contract, Transfer }
+import ./cover { Partner }
 import ./days { Day, day_of }
 import ./policy { AbsenceRule, Effect, RestRule, Station }
 
@@ -48,4 +49,8 @@ pub fn schedule_of(take contract: Contract, trips: [Trip]) -> Schedule {
   var schedule = Schedule(contract)
   for trip in trips { schedule.add(trip) }
   schedule
+}
+
+pub fn partner(name: Str, trips: [Trip]) -> Partner {
+  Partner { name, schedule: schedule_of(at_camp(200), trips) }
 }

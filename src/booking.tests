@@ -1,0 +1,71 @@
+import ./samples { at_camp, leave, on, partner, rest, schedule_of }
+import ./travel_rules { Shortfall }
+
+// Three breaks, each on the first day that it's earned. One more week's delay fits the contract.
+fn tight_cycle() -> Schedule {
+  schedule_of(at_camp(112), [rest("a", 28), rest("b", 63), rest("c", 98)])
+}
+
+fn fates(proposal: Proposal) -> List<(Text, Fate)> {
+  proposal.knock_ons.map(knock_on => (knock_on.trip.id, knock_on.fate))
+}
+
+test "a trip that disturbs nothing needs no consent" {
+  proposal = book(Schedule(at_camp(100)), rest("a", 28), [], on(0))
+  expect proposal.accept(false).trips == [rest("a", 28)]
+}
+
+test "moving a break later pushes the later ones, but only with consent" {
+  proposal = book(tight_cycle(), rest("a", 35), [], on(0))
+  expect fates(proposal) == [("b", :moved(rest("b", 70))), ("c", :moved(rest("c", 105)))]
+  expect proposal.accept(false) fails NeedsConsent { .. }
+  expect proposal.accept(true).trips == [rest("a", 35), rest("b", 70), rest("c", 105)]
+}
+
+test "a break that's pushed goes around a partner, or is canceled at the contract's end" {
+  proposal = book(tight_cycle(), rest("a", 35), [partner("bo", [leave("x", 70)])], on(0))
+  expect fates(proposal) == [("b", :moved(rest("b", 77))), ("c", :canceled)]
+}
+
+test "a break may be moved onto the next one's dates" {
+  proposal = book(tight_cycle(), rest("a", 63), [], on(0))
+  expect fates(proposal) == [("b", :moved(rest("b", 98))), ("c", :canceled)]
+}
+
+test "a break with days to spare stays where it is" {
+  before = schedule_of(at_camp(112), [rest("a", 28), rest("b", 70)])
+  expect fates(book(before, rest("a", 35), [], on(0))).is_empty()
+}
+
+test "leave delays the breaks after it" {
+  expect fates(book(tight_cycle(), leave("x", 77), [], on(0))) == [("c", :moved(rest("c", 105)))]
+  expect fates(book(tight_cycle(), leave("x", 77, :restarts), [], on(0))) == [("c", :canceled)]
+}
+
+test "the trip that's asked for has to keep the rules itself" {
+  expect book(tight_cycle(), rest("b", 56), [], on(0)) fails Refusal.breach(:unearned(Shortfall {
+    days_on_site: 21,
+    days_needed: 28,
+  }))
+
+  expect book(
+    tight_cycle(),
+    rest("a", 35),
+    [partner("bo", [leave("x", 35)])],
+    on(0),
+  ) fails Refusal.clash(_)
+
+  on_leave = schedule_of(at_camp(100), [leave("x", 35)])
+  expect book(on_leave, rest("a", 35), [], on(0)) fails Refusal.no_room(:overlaps(_))
+}
+
+test "a late return is recorded on any day, and pushes the later breaks" {
+  stranded = Trip { ..rest("a", 28), flies_back: on(37) }
+  expect fates(book(tight_cycle(), stranded, [], on(36)))
+    == [("b", :moved(rest("b", 70))), ("c", :moved(rest("c", 105)))]
+}
+
+test "a correction that leaves a break already taken unearned is reported" {
+  expect fates(book(tight_cycle(), leave("x", 8), [], on(40))) == [("a", :unearned)]
+  expect book(Schedule(at_camp(100)), rest("a", 21), [], on(40)) fails Refusal.breach(:unearned(_))
+}

@@ -12,11 +12,13 @@ import ./accounts
 import ./people_routes
 import ./policy_routes
 import ./state { database, officer_role }
+import ./trip_routes
 
 fn add_routes(edit router: http.Router<Text>) {
   accounts.add_routes(edit router)
   policy_routes.add_routes(edit router)
   people_routes.add_routes(edit router)
+  trip_routes.add_routes(edit router)
   router.health("/healthz", () => true)
 }
 

@@ -1,7 +1,7 @@
 // These tests run the real server on a simulated network, disk and clock, which starts on Monday
 // 2027-03-01.
 import json
-import server/scenarios { Reply, TestClient, anonymous, as_user }
+import server/scenarios { Reply, TestClient, anonymous, as_user, day, wait }
 
 with scenarios
 
@@ -175,5 +175,89 @@ test "an officer pairs people, unless both would be traveling on one day" {
     expect olga.put("/people/bo/contract", with_transfer("2027-06-02", "camp")).status() == 200
     expect set_deputy(olga, "ann", "bo").status() == 409
     expect ann.get("/people/ann").json_at("deputy") == "null"
+  })
+}
+
+fn leaving(date: Str) -> Text { json.object().put("leaves", date).finish() }
+
+fn book_rest(client: TestClient, name: Str, leaves: Str) -> Reply {
+  client.post(
+    "/people/{name}/trips",
+    json.object().put("kind", "rest").put("leaves", leaves).finish(),
+  )
+}
+
+fn leave_body(leaves: Str, flies_back: Str) -> Text {
+  json.object().put("kind", "leave").put("leaves", leaves).put("flies_back", flies_back).finish()
+}
+
+fn departures(client: TestClient, name: Str) -> List<Text> {
+  reply = client.get("/people/{name}/trips")
+  List.filled_by(reply.int_at("trips.size"), i => reply.text_at("trips.{i}.leaves"))
+}
+
+test "staff book a break once it's earned, and are told why not" {
+  with_server(() => {
+    olga = set_up_agency()
+    (ann, bo) = (hire(olga, "ann"), hire(olga, "bo"))
+    expect set_deputy(olga, "ann", "bo").status() == 200
+    expect book_rest(ann, "ann", "2027-03-22").int_at("days_on_site") == 21
+    expect book_rest(ann, "ann", "2027-03-29").text_at("trip.flies_back") == "2027-04-04"
+    expect book_rest(bo, "bo", "2027-03-29").text_at("partner") == "ann"
+    expect book_rest(bo, "ann", "2027-05-03").status() == 404
+
+    for (body, code) in [
+      (leave_body("2027-04-06", "2027-04-11"), "no_flight_out"),
+      (leave_body("2027-04-05", "2027-04-10"), "no_flight_back"),
+      (leave_body("2027-04-05", "2027-04-04"), "back_too_soon"),
+      (leave_body("2027-03-22", "2027-03-28").replace("leave\"", "rest\""), "unearned"),
+      (leave_body("2027-05-03", "2027-05-16").replace("leave\"", "rest\""), "too_long"),
+      (leave_body("2027-08-30", "2027-09-05"), "outside_contract"),
+      (leave_body("2027-03-01", "2027-03-07"), "already_begun"),
+      (leave_body("2027-04-05", "2027-04-11").replace("leave\"", "cruise\""), "unknown_kind"),
+      (`{"kind":"leave","leaves":"2027-04-05"}`, "no_return"),
+    ] {
+      expect ann.post("/people/ann/trips", body).text_at("error") == code
+    }
+
+    expect ann.post("/people/ann/trips", leave_body("2027-04-05", "2027-04-18"))
+        .text_at("trip.count")
+      == "restarts"
+    expect ann.get("/people/ann/calendar").json_at("days")
+      == `{"on_site":163,"traveling":4,"away":17}`
+  })
+}
+
+test "a move that affects a later break is refused until the caller agrees" {
+  with_server(() => {
+    ann = hire(set_up_agency(), "ann")
+    id = book_rest(ann, "ann", "2027-03-29").text_at("trip.id")
+    expect book_rest(ann, "ann", "2027-05-03").status() == 201
+
+    refused = ann.put("/people/ann/trips/{id}", leaving("2027-04-05"))
+    expect refused.status() == 409 and refused.text_at("knock_ons.0.now.leaves") == "2027-05-10"
+    expect departures(ann, "ann") == ["2027-03-29", "2027-05-03"]
+
+    moved = ann.put("/people/ann/trips/{id}?reschedule=true", leaving("2027-04-05"))
+    expect moved.json_at("knock_ons") == refused.json_at("knock_ons")
+    expect departures(ann, "ann") == ["2027-04-05", "2027-05-10"]
+
+    expect ann.delete("/people/ann/trips/{id}").status() == 204
+    expect ann.delete("/people/ann/trips/{id}").status() == 404
+    expect departures(ann, "ann") == ["2027-05-10"]
+  })
+}
+
+test "once a trip has begun, only an officer can correct it" {
+  with_server(() => {
+    olga = set_up_agency()
+    ann = hire(olga, "ann")
+    id = book_rest(ann, "ann", "2027-03-29").text_at("trip.id")
+    wait(day * 28)
+    expect ann.delete("/people/ann/trips/{id}").status() == 403
+    expect ann.put("/people/ann/trips/{id}", leaving("2027-04-05")).status() == 403
+
+    late = `{"leaves":"2027-03-29","flies_back":"2027-04-07"}`
+    expect olga.put("/people/ann/trips/{id}", late).int_at("trip.days_away") == 8
   })
 }

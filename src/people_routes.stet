@@ -87,9 +87,13 @@ fn set_contract(
 ) -> Response {
   database.write(request, officer, (state, tx) => {
     member_id = accounts.member_id(tx, name)
+    if state.people.get(name) is some(person) and not person.schedule.trips.is_empty() {
+      fail error.conflict("the contract has trips", code: "has_trips")
+    }
+
     schedule = Schedule(terms.to_contract(state))
     if schedule_clash(schedule, state.partners(name), day_at(tx.now)) is some(clash) {
-      return replies.clashed(clash)
+      return replies.refused(:clash(clash))
     }
 
     person = Person { member_id, schedule, deputy: state.people.get(name)?.deputy }
@@ -120,7 +124,7 @@ fn set_deputy(
     error.check(state.people.has(choice.deputy), "a deputy needs a contract", code: "bad_deputy")
     state.people.put(name, person)
     if schedule_clash(person.schedule, state.partners(name), day_at(tx.now)) is some(clash) {
-      return replies.clashed(clash)
+      return replies.refused(:clash(clash))
     }
 
     http.json_of(200, person_reply(state, name, person))

@@ -1,27 +1,122 @@
-// The parts of replies that several routes share.
+// The parts of requests and replies that several routes share.
+import error
 import json { Json }
 import time
 import server/http { Response }
-import ./cover { Clash }
+import ./booking { KnockOn, NeedsConsent }
 import ./days { date_of }
+import ./openings { Refusal }
+import ./policy { Effect, rest_kind }
+import ./schedule { Trip }
+
+// `?reschedule=true` agrees to whatever a change does to other trips.
+pub data Consent is http.Query { reschedule: Bool = false }
+
+pub data TripReply {
+  id: Text,
+  kind: Text,
+  leaves: time.Date,
+  flies_back: time.Date,
+  last_travel_day: time.Date,
+  days_away: Int,
+  count: Effect,
+}
+
+pub TripReply is Json
+
+pub fn trip_reply(trip: Trip) -> TripReply {
+  TripReply {
+    id: trip.id,
+    kind: match trip.purpose {
+      :rest => rest_kind
+      :absence(kind, _) => kind
+    },
+    leaves: date_of(trip.leaves),
+    flies_back: date_of(trip.flies_back),
+    last_travel_day: date_of(trip.last()),
+    days_away: trip.days_away(),
+    count: trip.effect(),
+  }
+}
+
+pub type FateName = moved | canceled | unearned
+pub data KnockOnReply { fate: FateName, was: TripReply, now: TripReply? = none }
+pub KnockOnReply is Json
+
+pub fn knock_on_replies(knock_ons: [KnockOn]) -> List<KnockOnReply> {
+  knock_ons.map(knock_on => {
+    was = trip_reply(knock_on.trip)
+    match knock_on.fate {
+      :moved(now) => KnockOnReply { fate: :moved, was, now: trip_reply(now) }
+      :canceled => KnockOnReply { fate: :canceled, was }
+      :unearned => KnockOnReply { fate: :unearned, was }
+    }
+  })
+}
 
 // The library's errors have the same first two fields.
 data RefusalReply is Json {
   error: Text,
   message: Text,
+  trip: TripReply? = none,
   partner: Text? = none,
   date: time.Date? = none,
+  days_on_site: Int? = none,
+  days_needed: Int? = none,
+  knock_ons: List<KnockOnReply>? = none,
 }
 
-// It says when the partner is off site, but not why.
-pub fn clashed(clash: Clash) -> Response {
-  date = date_of(clash.day)
-  reply = RefusalReply {
-    error: "deputy_away",
-    message: "{clash.partner} is also traveling or away on {date}",
-    partner: clash.partner,
-    date,
-  }
+// Runs `respond`, and turns a booking rule's refusal into a 409, which discards a change's edits.
+pub fn or_refusal(
+  respond: fn() -> Response fails Refusal | NeedsConsent | error.Error,
+) -> Response {
+  respond() catch failure {
+    reply = match failure {
+      Refusal(refusal) => refusal_reply(refusal)
+      NeedsConsent(needed) => RefusalReply {
+        ..because(
+          "affects_other_trips",
+          "this affects other trips; add ?reschedule=true to go ahead",
+        ),
+        knock_ons: knock_on_replies(needed.knock_ons),
+      }
+      error.Error(other) => fail other
+    }
 
-  http.json(409, json.encode(reply))
+    http.json(409, json.encode(reply))
+  }
+}
+
+pub fn refused(refusal: Refusal) -> Response { http.json(409, json.encode(refusal_reply(refusal))) }
+
+fn because(code: Str, message: Str) -> RefusalReply { RefusalReply { error: code, message } }
+
+fn refusal_reply(refusal: Refusal) -> RefusalReply {
+  match refusal {
+    :back_too_soon => because("back_too_soon", "the flight back is before the travel out is over")
+    :no_room(:outside_contract) => because("outside_contract", "the trip isn't inside the contract")
+    :no_room(:crosses_transfer) => because("crosses_transfer", "the trip runs into a transfer")
+    :no_room(:overlaps(trip)) => RefusalReply {
+      ..because("overlaps_trip", "another trip is in the way"),
+      trip: trip_reply(trip),
+    }
+    :breach(:no_flight_out) => because("no_flight_out", "no flight leaves on that day")
+    :breach(:no_flight_back) => because("no_flight_back", "no flight comes back on that day")
+    :breach(:wrong_travel_time) => panic("a requested trip takes its travel time from its station")
+    :breach(:no_breaks_here) => because("no_breaks_here", "this station has no rest breaks")
+    :breach(:too_long) => because("too_long", "that's longer than a full break")
+    :breach(:too_near_end) => because("too_near_end", "too little of the contract would be left")
+    :breach(:unearned(shortfall)) => RefusalReply {
+      ..because("unearned", "the break isn't earned by that day"),
+      days_on_site: shortfall.days_on_site,
+      days_needed: shortfall.days_needed,
+    }
+
+    // This says when the partner is off site, but not why.
+    :clash(clash) => RefusalReply {
+      ..because("deputy_away", "{clash.partner} is also traveling or away on {date_of(clash.day)}"),
+      partner: clash.partner,
+      date: date_of(clash.day),
+    }
+  }
 }

@@ -81,3 +81,7 @@ pub fn Schedule.add(edit self, trip: Trip) {
 pub fn Schedule.retain(edit self, keeps: fn(Trip) -> Bool) { @trips.retain(keeps) }
 
 pub fn Schedule.trip(self, id: Str) -> read Trip? { @trips.first_where(trip => trip.id == id) }
+
+pub fn Schedule.begun_trips(self, today: Day) -> List<Trip> {
+  @trips.filter(trip => trip.has_begun(today))
+}

@@ -2,7 +2,7 @@
 import server/saved_state { Tx }
 import server/store
 import ./cover { Partner, schedule_clash }
-import ./days { day_at }
+import ./days { Day, day_at }
 import ./policy { AbsenceRule, Station }
 import ./schedule { Schedule }
 import ./travel_rules { is_sound }
@@ -66,6 +66,7 @@ pub State is saved_state.Stored {
     // A new table won't compile until it's listed here.
     State { stations, absences, people } = after
 
+    today = day_at(tx.now)
     is_officer = tx.role >= officer_role
     tx.guard_rule(
       "only an officer sets the policy",
@@ -74,11 +75,11 @@ pub State is saved_state.Stored {
     )
 
     tx.guard_rule(
-      "staff can change only their own trips",
+      "staff can change only their own trips that haven't begun",
       is_officer
         or people.all_changes(
           before.people,
-          (_, was, now) => is_own_trip_change(was, now, tx.user_id),
+          (_, was, now) => is_own_trip_change(was, now, tx.user_id, today),
         ),
     )
 
@@ -90,7 +91,6 @@ pub State is saved_state.Stored {
     tx.guard_rule("a deputy is someone else who has a contract", deputies_exist)
     if not deputies_exist { return }
 
-    today = day_at(tx.now)
     tx.guard_rule(
       "every coming trip keeps its station's rules, and every coming break is earned",
       people.all_new_values(
@@ -110,9 +110,10 @@ pub State is saved_state.Stored {
   }
 }
 
-fn is_own_trip_change(before: Person?, after: Person?, user_id: Str) -> Bool {
+fn is_own_trip_change(before: Person?, after: Person?, user_id: Str, today: Day) -> Bool {
   (some(was), some(now)) = (before, after) else return false
   was.member_id == user_id
     and now == Person { ..was, schedule: now.schedule }
     and now.schedule.contract == was.schedule.contract
+    and now.schedule.begun_trips(today) == was.schedule.begun_trips(today)
 }

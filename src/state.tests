@@ -27,12 +27,13 @@ fn put_person(edit state: State, name: Str, trips: [Trip], contract_days: Int = 
   })
 }
 
-test "staff can change only their own trips" {
+test "staff can change only their own trips that haven't begun" {
   var before = State {}
   put_person(edit before, "ann", [])
   expect is_allowed(before, "ann", 0, state => put_person(edit state, "ann", [leave("a", 7)]))
   expect not is_allowed(before, "bo", 0, state => put_person(edit state, "ann", [leave("a", 7)]))
   expect not is_allowed(before, "ann", 0, state => put_person(edit state, "ann", [], 300))
+  expect not is_allowed(before, "ann", 0, state => put_person(edit state, "ann", [leave("a", 0)]))
   expect not is_allowed(before, "ann", 0, state => state.remove_person("ann"))
   expect not is_allowed(before, "bo", 0, state => put_person(edit state, "bo", []))
 }

@@ -1,0 +1,131 @@
+// The routes that book, move and cancel trips.
+import error
+import json { Json }
+import server/http { Request, Response, SignedIn }
+import server/verbs { Verbs }
+import ./access
+import ./booking { NeedsConsent }
+import ./days { Date, Day, day_at, day_of }
+import ./openings { Refusal, Stay, Wish, wish_for }
+import ./policy { Name, rest_kind }
+import ./replies { Consent, KnockOnReply, TripReply, knock_on_replies, trip_reply }
+import ./schedule { Purpose, Schedule, Trip }
+import ./state { Person, State, database }
+
+const max_trips = 500
+
+pub fn add_routes(edit router: http.Router<Text>) {
+  router.read("GET /people/:name/trips", list_trips)
+  router.write("POST /people/:name/trips", add_trip)
+  router.write("PUT /people/:name/trips/:id", move_trip)
+  router.write("DELETE /people/:name/trips/:id", cancel_trip)
+}
+
+data TripsReply is Json { trips: List<TripReply> }
+
+fn list_trips(caller: SignedIn<Text>, request: Request, name: Name) -> TripsReply {
+  database.read(request, state => {
+    TripsReply {
+      trips: access.person(state, caller, name).schedule.trips.map(trip => trip_reply(trip)),
+    }
+  })
+}
+
+data NewTrip is Json { kind: Name, leaves: Date, flies_back: Date? = none }
+data BookedReply is Json { trip: TripReply, knock_ons: List<KnockOnReply> }
+
+fn add_trip(
+  caller: SignedIn<Text>,
+  request: Request,
+  name: Name,
+  consent: Consent,
+  new: NewTrip,
+) -> Response {
+  stay: Stay = match new.flies_back {
+    some(date) => :until(day_of(date))
+    none if new.kind == rest_kind => :full_break
+    none => fail error.bad_request("only a rest break may leave out flies_back", code: "no_return")
+  }
+
+  database.write(request, caller, (state, tx) => {
+    (person, today) = (access.person(state, caller, name), day_at(tx.now))
+    if person.schedule.trips.size >= max_trips {
+      fail error.conflict("a contract has at most {max_trips} trips", code: "too_many_trips")
+    }
+
+    access.permit_date(caller, day_of(new.leaves), today)
+    wish = Wish { id: tx.new_id(), purpose: purpose_of(state, new.kind), stay }
+    replies.or_refusal(() => {
+      trip = wish.leaving_on(day_of(new.leaves), person.schedule.contract)
+      http.json_of(201, save_trip(edit state, name, person, trip, consent, today))
+    })
+  })
+}
+
+fn purpose_of(state: State, kind: Str) -> Purpose {
+  if kind == rest_kind { return :rest }
+  rule = state.absences.get(kind)
+    else fail error.bad_request("there's no such kind of absence", code: "unknown_kind")
+  :absence(kind, rule)
+}
+
+data NewDates is Json { leaves: Date, flies_back: Date? = none }
+
+fn move_trip(
+  caller: SignedIn<Text>,
+  request: Request,
+  name: Name,
+  id: Str,
+  consent: Consent,
+  dates: NewDates,
+) -> Response {
+  database.write(request, caller, (state, tx) => {
+    (person, today) = (access.person(state, caller, name), day_at(tx.now))
+    replies.or_refusal(() => {
+      trip = moved_trip(state, caller, person.schedule, id, dates, today)
+      http.json_of(200, save_trip(edit state, name, person, trip, consent, today))
+    })
+  })
+}
+
+fn moved_trip(
+  state: State,
+  caller: SignedIn<Text>,
+  schedule: Schedule,
+  id: Str,
+  dates: NewDates,
+  today: Day,
+) -> Trip {
+  (was, leaves) = (error.found(schedule.trip(id)), day_of(dates.leaves))
+  access.permit_date(caller, min(was.leaves, leaves), today)
+  var wish = wish_for(was)
+  if dates.flies_back is some(date) { wish.stay = :until(day_of(date)) }
+
+  // If it had begun, its copy of the rule may be out of date.
+  if leaves > today and was.purpose is :absence(kind, _) { wish.purpose = purpose_of(state, kind) }
+  wish.leaving_on(leaves, schedule.contract)
+}
+
+fn save_trip(
+  edit state: State,
+  name: Str,
+  person: Person,
+  trip: Trip,
+  consent: Consent,
+  today: Day,
+) -> BookedReply {
+  proposal = booking.book(person.schedule, trip, state.partners(name), today)
+  state.people.put(name, Person { ..person, schedule: proposal.accept(consent.reschedule) })
+  BookedReply { trip: trip_reply(trip), knock_ons: knock_on_replies(proposal.knock_ons) }
+}
+
+// This turns days off site into days on site, so it can't leave a later break unearned.
+fn cancel_trip(caller: SignedIn<Text>, request: Request, name: Name, id: Str) -> Response {
+  database.write(request, caller, (state, tx) => {
+    var person = access.person(state, caller, name)
+    access.permit_date(caller, error.found(person.schedule.trip(id)).leaves, day_at(tx.now))
+    person.schedule.retain(trip => trip.id != id)
+    state.people.put(name, person)
+    http.empty(204)
+  })
+}

@@ -1,4 +1,5 @@
 // Changes to a schedule, and what each one does to the person's other trips.
+import ./contract { Contract }
 import ./count { is_earned, is_earned_by_rule }
 import ./cover { Partner, are_apart, schedule_clash }
 import ./days { Day }
@@ -68,7 +69,7 @@ pub fn book(before: Schedule, trip: Trip, partners: [Partner], today: Day) -> Pr
 
   if refused is some(reason) { fail reason }
   after.add(trip)
-  rebook_breaks(edit after, others.filter(other => gives_way(other, trip, today)), partners)
+  rebook(edit after, others.filter(other => gives_way(other, trip, today)), partners)
   check_safe(after, partners, today)
 
   knock_ons = others.filter_map(other => {
@@ -102,11 +103,40 @@ fn refusal_of_record(
   trip_clash(trip, partners).map(clash => :clash(clash))
 }
 
-// Puts breaks back in order. Each keeps its dates if it can, or else takes the first later opening,
-// or is left out. None goes before the one that it followed, whose count it would restart.
-fn rebook_breaks(edit schedule: Schedule, breaks: [Trip], partners: [Partner]) {
+// Fits trips, which are in order, to a new contract or policy. Those that have begun can't move.
+pub fn replan(contract: Contract, trips: [Trip], partners: [Partner], today: Day) -> Proposal {
+  claim if succeeds { is_safe(result.schedule, partners, today) }
+  claim if succeeds {
+    every trip in trips { result.schedule.trips.has(trip) or result.reports(trip) }
+  }
+
+  var after = Schedule(contract), misfits = List<Trip>(), breaks = List<Trip>()
+  for trip in trips {
+    if trip.has_begun(today) {
+      if after.obstacle(trip) is not none { fail Refusal.contradicts(trip) }
+      after.add(trip)
+    } else if trip.is_rest() {
+      breaks.push(trip)
+    } else if refusal(after, trip, partners) is none {
+      after.add(trip)
+    } else {
+      misfits.push(trip)
+    }
+  }
+
+  // Absences go first, since whether a break is earned depends on them.
+  rebook(edit after, misfits, partners)
+  rebook(edit after, breaks, partners)
+  check_safe(after, partners, today)
+  knock_ons = trips.filter_map(trip => KnockOn { trip, fate: try fate_of(trip, after) })
+  Proposal { schedule: after, knock_ons }
+}
+
+// Puts trips back in order. Each keeps its dates if it can, or else takes the first later opening,
+// or is left out. None goes before the one that it followed, whose count it might restart.
+fn rebook(edit schedule: Schedule, trips: [Trip], partners: [Partner]) {
   var since = 0
-  for trip in breaks {
+  for trip in trips {
     placed = place(schedule, trip, since, partners) else continue
 
     // allow(slow-guard): it tests for room with two binary searches.

@@ -1,4 +1,5 @@
-import ./samples { at_camp, leave, on, partner, rest, schedule_of }
+import ./samples { at_camp, camp, leave, on, partner, rest, schedule_of, transfer }
+import ./policy { Station }
 import ./travel_rules { Shortfall }
 
 // Three breaks, each on the first day that it's earned. One more week's delay fits the contract.
@@ -68,4 +69,26 @@ test "a late return is recorded on any day, and pushes the later breaks" {
 test "a correction that leaves a break already taken unearned is reported" {
   expect fates(book(tight_cycle(), leave("x", 8), [], on(40))) == [("a", :unearned)]
   expect book(Schedule(at_camp(100)), rest("a", 21), [], on(40)) fails Refusal.breach(:unearned(_))
+}
+
+test "a shorter contract cancels what no longer fits, but can't undo a trip that has begun" {
+  trips = tight_cycle().trips
+  expect fates(replan(at_camp(104), trips, [], on(0))) == [("c", :canceled)]
+  expect replan(at_camp(104), trips, [], on(98)) fails Refusal.contradicts(_)
+}
+
+test "a transfer pushes the breaks after it, and can't share a day with a partner's trip" {
+  var contract = at_camp(112)
+  expect contract.add_transfer(transfer(64, camp))
+  trips = tight_cycle().trips
+  expect fates(replan(contract, trips, [], on(0)))
+    == [("b", :moved(rest("b", 70))), ("c", :moved(rest("c", 105)))]
+  expect replan(contract, trips, [partner("bo", [leave("x", 63)])], on(0)) fails Refusal.clash(_)
+}
+
+test "a new timetable moves the coming trips to its flights" {
+  var contract = at_camp(112)
+  contract.set_station("camp", Station { ..camp, flights_out: [:tue], flights_back: [:mon] })
+  proposal = replan(contract, [leave("x", 0), leave("y", 14), rest("a", 42)], [], on(0))
+  expect fates(proposal) == [("y", :moved(leave("y", 15))), ("a", :moved(rest("a", 43)))]
 }

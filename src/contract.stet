@@ -68,3 +68,11 @@ pub fn Contract.add_transfer(edit self, transfer: Transfer) -> Bool {
   @postings.push(Posting { station_name, station, first: leaves, last: end, travel_days, effect })
   true
 }
+
+pub fn Contract.set_station(edit self, name: Str, station: Station) {
+  @postings = @postings.map(posting => if posting.station_name == name {
+    Posting { ..posting, station }
+  } else {
+    posting
+  })
+}

@@ -21,7 +21,8 @@ const camp =
 test "an officer enters a station" {
   with_server(() => {
     olga = log_in("olga")
-    expect olga.put("/stations/camp", camp).int_at("travel_days") == 1
+    expect olga.put("/stations/camp", camp).status() == 200
+    expect olga.get("/policy").int_at("stations.camp.travel_days") == 1
     expect olga.put("/stations/camp", camp.replace(`["mon"]`, "[]")).status() == 400
     expect olga.put("/stations/camp", camp.replace("4", "0")).status() == 400
     expect anonymous().put("/stations/camp", camp).status() == 401
@@ -166,8 +167,8 @@ test "an officer pairs people, unless both would be traveling on one day" {
     expect set_deputy(olga, "ann", "bo").status() == 200
     expect bo.get("/people/bo").json_at("deputy_for") == `["ann"]`
 
-    expect olga.put("/people/ann/contract", with_transfer("2027-06-01", "camp")).text_at("deputy")
-      == "bo"
+    expect olga.put("/people/ann/contract", with_transfer("2027-06-01", "camp")).status() == 200
+    expect ann.get("/people/ann").text_at("deputy") == "bo"
     refused = olga.put("/people/bo/contract", with_transfer("2027-06-02", "camp"))
     expect refused.text_at("error") == "deputy_away" and refused.text_at("date") == "2027-06-02"
 
@@ -259,5 +260,50 @@ test "once a trip has begun, only an officer can correct it" {
 
     late = `{"leaves":"2027-03-29","flies_back":"2027-04-07"}`
     expect olga.put("/people/ann/trips/{id}", late).int_at("trip.days_away") == 8
+  })
+}
+
+test "a change of policy lists everyone's affected trips, and saves nothing without consent" {
+  with_server(() => {
+    olga = set_up_agency()
+    for name in ["ann", "bo"] {
+      expect book_rest(hire(olga, name), name, "2027-03-29").status() == 201
+    }
+
+    five_weeks = camp.replace("4", "5")
+    refused = olga.put("/stations/camp", five_weeks)
+    expect refused.status() == 409 and refused.text_at("knock_ons.1.person") == "bo"
+    expect olga.get("/policy").int_at("stations.camp.rest.interval_weeks") == 4
+    expect departures(olga, "ann") == ["2027-03-29"]
+
+    expect olga.put("/stations/camp?reschedule=true", five_weeks).int_at("knock_ons.size") == 2
+    expect departures(olga, "ann") == ["2027-04-05"]
+  })
+}
+
+test "a new rule for an absence applies only to trips that haven't begun" {
+  with_server(() => {
+    olga = set_up_agency()
+    (ann, bo) = (hire(olga, "ann"), hire(olga, "bo"))
+    expect olga.post("/people/ann/trips", leave_body("2027-03-01", "2027-03-07")).status() == 201
+    expect bo.post("/people/bo/trips", leave_body("2027-03-08", "2027-03-14")).status() == 201
+    expect book_rest(bo, "bo", "2027-04-05").status() == 201
+
+    expect olga.put("/absences/leave", `{"count":"restarts"}`).status() == 409
+    expect olga.put("/absences/leave?reschedule=true", `{"count":"restarts"}`).status() == 200
+    expect departures(bo, "bo") == ["2027-03-08", "2027-04-12"]
+    expect ann.get("/people/ann/trips").text_at("trips.0.count") == "pauses"
+  })
+}
+
+test "ending a contract early cancels a break only with consent" {
+  with_server(() => {
+    olga = set_up_agency()
+    expect book_rest(hire(olga, "ann"), "ann", "2027-05-03").status() == 201
+    shorter = half_year.replace("08-31", "04-30")
+    expect olga.put("/people/ann/contract", shorter).text_at("knock_ons.0.fate") == "canceled"
+    expect departures(olga, "ann") == ["2027-05-03"]
+    expect olga.put("/people/ann/contract?reschedule=true", shorter).status() == 200
+    expect departures(olga, "ann").is_empty()
   })
 }

@@ -16,8 +16,14 @@ pub fn wish_for(trip: Trip) -> Wish {
   Wish { id: trip.id, purpose: trip.purpose, stay: :days(trip.days_away()) }
 }
 
-// Why a trip can't be booked.
-pub type Refusal = back_too_soon | no_room(Obstacle) | breach(Breach) | clash(Clash)
+// Why a change can't be made. `contradicts` has a trip that has begun, and that a new contract has
+// no room for.
+pub type Refusal =
+  | back_too_soon
+  | no_room(Obstacle)
+  | breach(Breach)
+  | clash(Clash)
+  | contradicts(Trip)
 
 pub fn Wish.leaving_on(self, leaves: Day, contract: Contract) -> Trip {
   claim if succeeds { result.id == @id and result.leaves == leaves }

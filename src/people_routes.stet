@@ -6,12 +6,13 @@ import server/http { Request, Response, SignedIn, Staff }
 import server/verbs { Verbs }
 import ./access
 import ./accounts
+import ./booking
 import ./calendar { Place }
 import ./contract_terms { ContractTerms, terms_of }
 import ./cover { schedule_clash }
 import ./days { date_of, day_at }
 import ./policy { Name }
-import ./replies
+import ./replies { Consent, KnockOnReply, knock_on_replies }
 import ./schedule { Schedule }
 import ./state { Person, State, database }
 
@@ -79,26 +80,25 @@ fn show_calendar(caller: SignedIn<Text>, request: Request, name: Name) -> Calend
   })
 }
 
+data ContractReply is Json { contract: ContractTerms, knock_ons: List<KnockOnReply> }
+
 fn set_contract(
   officer: Staff<Text>,
   request: Request,
   name: Name,
+  consent: Consent,
   terms: ContractTerms,
 ) -> Response {
   database.write(request, officer, (state, tx) => {
-    member_id = accounts.member_id(tx, name)
-    if state.people.get(name) is some(person) and not person.schedule.trips.is_empty() {
-      fail error.conflict("the contract has trips", code: "has_trips")
-    }
-
-    schedule = Schedule(terms.to_contract(state))
-    if schedule_clash(schedule, state.partners(name), day_at(tx.now)) is some(clash) {
-      return replies.refused(:clash(clash))
-    }
-
-    person = Person { member_id, schedule, deputy: state.people.get(name)?.deputy }
-    state.people.put(name, person)
-    http.json_of(200, person_reply(state, name, person))
+    (member_id, contract) = (accounts.member_id(tx, name), terms.to_contract(state))
+    person = state.people.get(name) else Person { member_id, schedule: Schedule(contract) }
+    replies.or_refusal(name, () => {
+      proposal =
+        booking.replan(contract, person.schedule.trips, state.partners(name), day_at(tx.now))
+      state.people.put(name, Person { ..person, schedule: proposal.accept(consent.reschedule) })
+      knock_ons = knock_on_replies(name, proposal.knock_ons)
+      http.json_of(200, ContractReply { contract: terms_of(contract), knock_ons })
+    })
   })
 }
 

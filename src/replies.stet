@@ -40,16 +40,16 @@ pub fn trip_reply(trip: Trip) -> TripReply {
 }
 
 pub type FateName = moved | canceled | unearned
-pub data KnockOnReply { fate: FateName, was: TripReply, now: TripReply? = none }
+pub data KnockOnReply { person: Text, fate: FateName, was: TripReply, now: TripReply? = none }
 pub KnockOnReply is Json
 
-pub fn knock_on_replies(knock_ons: [KnockOn]) -> List<KnockOnReply> {
+pub fn knock_on_replies(person: Str, knock_ons: [KnockOn]) -> List<KnockOnReply> {
   knock_ons.map(knock_on => {
     was = trip_reply(knock_on.trip)
     match knock_on.fate {
-      :moved(now) => KnockOnReply { fate: :moved, was, now: trip_reply(now) }
-      :canceled => KnockOnReply { fate: :canceled, was }
-      :unearned => KnockOnReply { fate: :unearned, was }
+      :moved(now) => KnockOnReply { person, fate: :moved, was, now: trip_reply(now) }
+      :canceled => KnockOnReply { person, fate: :canceled, was }
+      :unearned => KnockOnReply { person, fate: :unearned, was }
     }
   })
 }
@@ -66,28 +66,28 @@ data RefusalReply is Json {
   knock_ons: List<KnockOnReply>? = none,
 }
 
-// Runs `respond`, and turns a booking rule's refusal into a 409, which discards a change's edits.
+// Runs `respond`, and turns a booking rule's refusal of a change to this person's schedule into a
+// 409, which discards the change's edits.
 pub fn or_refusal(
+  person: Str,
   respond: fn() -> Response fails Refusal | NeedsConsent | error.Error,
 ) -> Response {
   respond() catch failure {
-    reply = match failure {
-      Refusal(refusal) => refusal_reply(refusal)
-      NeedsConsent(needed) => RefusalReply {
-        ..because(
-          "affects_other_trips",
-          "this affects other trips; add ?reschedule=true to go ahead",
-        ),
-        knock_ons: knock_on_replies(needed.knock_ons),
-      }
+    match failure {
+      Refusal(refusal) => refused(refusal)
+      NeedsConsent(needed) => needs_consent(knock_on_replies(person, needed.knock_ons))
       error.Error(other) => fail other
     }
-
-    http.json(409, json.encode(reply))
   }
 }
 
 pub fn refused(refusal: Refusal) -> Response { http.json(409, json.encode(refusal_reply(refusal))) }
+
+pub fn needs_consent(take knock_ons: List<KnockOnReply>) -> Response {
+  reason =
+    because("affects_other_trips", "this affects other trips; add ?reschedule=true to go ahead")
+  http.json(409, json.encode(RefusalReply { ..reason, knock_ons }))
+}
 
 fn because(code: Str, message: Str) -> RefusalReply { RefusalReply { error: code, message } }
 
@@ -98,6 +98,10 @@ fn refusal_reply(refusal: Refusal) -> RefusalReply {
     :no_room(:crosses_transfer) => because("crosses_transfer", "the trip runs into a transfer")
     :no_room(:overlaps(trip)) => RefusalReply {
       ..because("overlaps_trip", "another trip is in the way"),
+      trip: trip_reply(trip),
+    }
+    :contradicts(trip) => RefusalReply {
+      ..because("contradicts_history", "a trip that has begun doesn't fit this contract"),
       trip: trip_reply(trip),
     }
     :breach(:no_flight_out) => because("no_flight_out", "no flight leaves on that day")

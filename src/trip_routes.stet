@@ -55,7 +55,7 @@ fn add_trip(
 
     access.permit_date(caller, day_of(new.leaves), today)
     wish = Wish { id: tx.new_id(), purpose: purpose_of(state, new.kind), stay }
-    replies.or_refusal(() => {
+    replies.or_refusal(name, () => {
       trip = wish.leaving_on(day_of(new.leaves), person.schedule.contract)
       http.json_of(201, save_trip(edit state, name, person, trip, consent, today))
     })
@@ -81,7 +81,7 @@ fn move_trip(
 ) -> Response {
   database.write(request, caller, (state, tx) => {
     (person, today) = (access.person(state, caller, name), day_at(tx.now))
-    replies.or_refusal(() => {
+    replies.or_refusal(name, () => {
       trip = moved_trip(state, caller, person.schedule, id, dates, today)
       http.json_of(200, save_trip(edit state, name, person, trip, consent, today))
     })
@@ -116,7 +116,7 @@ fn save_trip(
 ) -> BookedReply {
   proposal = booking.book(person.schedule, trip, state.partners(name), today)
   state.people.put(name, Person { ..person, schedule: proposal.accept(consent.reschedule) })
-  BookedReply { trip: trip_reply(trip), knock_ons: knock_on_replies(proposal.knock_ons) }
+  BookedReply { trip: trip_reply(trip), knock_ons: knock_on_replies(name, proposal.knock_ons) }
 }
 
 // This turns days off site into days on site, so it can't leave a later break unearned.

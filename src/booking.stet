@@ -147,7 +147,12 @@ fn rebook(edit schedule: Schedule, trips: [Trip], partners: [Partner]) {
 
 fn place(schedule: Schedule, trip: Trip, since: Int, partners: [Partner]) -> Trip? {
   if trip.leaves >= since and refusal(schedule, trip, partners) is none { return trip }
-  first_opening(schedule, wish_for(trip), max(since, trip.leaves), partners)
+  first_opening(
+    schedule,
+    wish_for(trip),
+    max(since, trip.leaves),
+    moved => trip_clash(moved, partners) is none,
+  )
 }
 
 // Returns none if the trip is still there, unchanged.

@@ -67,13 +67,14 @@ pub fn refusal(schedule: Schedule, trip: Trip, partners: [Partner]) -> Refusal? 
   trip_clash(trip, partners).map(clash => :clash(clash))
 }
 
-// Returns the earliest form of the trip, from `since` on, that isn't refused.
-pub fn first_opening(schedule: Schedule, wish: Wish, since: Int, partners: [Partner]) -> Trip? {
+// Returns the earliest form of the trip, from `since` on, that the person's own schedule has no
+// objection to, and that `suits`.
+pub fn first_opening(schedule: Schedule, wish: Wish, since: Int, suits: fn(Trip) -> Bool) -> Trip? {
   for posting in schedule.contract.postings {
     for day in max(since, posting.arrives())..=posting.last {
       if not posting.station.flights_out.has(weekday_of(day)) { continue }
       trip = wish.leaving_on(day, schedule.contract) catch Refusal(_) { continue }
-      if refusal(schedule, trip, partners) is none { return trip }
+      if refusal(schedule, trip, []) is none and suits(trip) { return trip }
     }
   }
 

@@ -27,18 +27,19 @@ test "a trip that's moved keeps its days away, but a break gets no more than a f
 
 test "the first opening waits for the count, the person's own trips and their partners" {
   free = Schedule(at_camp(100))
-  expect first_opening(free, full_break, on(1), []) == rest("a", 28)
-  expect first_opening(schedule_of(at_camp(100), [leave("b", 28)]), full_break, on(1), [])
+  expect first_opening(free, full_break, on(1), _ => true) == rest("a", 28)
+  expect first_opening(schedule_of(at_camp(100), [leave("b", 28)]), full_break, on(1), _ => true)
     == rest("a", 35)
   partners = [partner("bo", [leave("b", 28)]), partner("cy", [leave("c", 35)])]
-  expect first_opening(free, full_break, on(1), partners) == rest("a", 42)
+  expect first_opening(free, full_break, on(1), trip => trip_clash(trip, partners) is none)
+    == rest("a", 42)
 }
 
 test "there's no opening once the contract or the breaks run out" {
-  expect first_opening(Schedule(at_camp(35)), full_break, on(1), []) == rest("a", 28)
-  expect first_opening(Schedule(at_camp(34)), full_break, on(1), []) is none
+  expect first_opening(Schedule(at_camp(35)), full_break, on(1), _ => true) == rest("a", 28)
+  expect first_opening(Schedule(at_camp(34)), full_break, on(1), _ => true) is none
 
   var contract = at_camp(100)
   expect contract.add_transfer(transfer(34, capital))
-  expect first_opening(Schedule(contract), full_break, on(1), []) is none
+  expect first_opening(Schedule(contract), full_break, on(1), _ => true) is none
 }

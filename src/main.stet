@@ -9,6 +9,7 @@ import server/http
 import server/members
 import server/saved_state
 import ./accounts
+import ./cycle_routes
 import ./people_routes
 import ./policy_routes
 import ./state { database, officer_role }
@@ -19,6 +20,7 @@ fn add_routes(edit router: http.Router<Text>) {
   policy_routes.add_routes(edit router)
   people_routes.add_routes(edit router)
   trip_routes.add_routes(edit router)
+  cycle_routes.add_routes(edit router)
   router.health("/healthz", () => true)
 }
 

@@ -192,9 +192,12 @@ fn leave_body(leaves: Str, flies_back: Str) -> Text {
   json.object().put("kind", "leave").put("leaves", leaves).put("flies_back", flies_back).finish()
 }
 
+fn leaving_dates(reply: Reply, list: Str) -> List<Text> {
+  List.filled_by(reply.int_at("{list}.size"), i => reply.text_at("{list}.{i}.leaves"))
+}
+
 fn departures(client: TestClient, name: Str) -> List<Text> {
-  reply = client.get("/people/{name}/trips")
-  List.filled_by(reply.int_at("trips.size"), i => reply.text_at("trips.{i}.leaves"))
+  leaving_dates(client.get("/people/{name}/trips"), "trips")
 }
 
 test "staff book a break once it's earned, and are told why not" {
@@ -305,5 +308,66 @@ test "ending a contract early cancels a break only with consent" {
     expect departures(olga, "ann") == ["2027-05-03"]
     expect olga.put("/people/ann/contract?reschedule=true", shorter).status() == 200
     expect departures(olga, "ann").is_empty()
+  })
+}
+
+test "deputies see staggered cycles, and a booking takes precedence over a projection" {
+  with_server(() => {
+    olga = set_up_agency()
+    (ann, bo) = (hire(olga, "ann"), hire(olga, "bo"))
+    expect set_deputy(olga, "bo", "ann").status() == 200
+    wait(day * 3)
+    cycle = ann.get("/people/ann/cycle")
+    expect cycle.int_at("days_on_site") == 3 and cycle.int_at("days_needed") == 28
+    expect leaving_dates(cycle, "projected")
+      == ["2027-03-29", "2027-05-03", "2027-06-07", "2027-07-12", "2027-08-16"]
+    expect bo.get("/people/bo/cycle").text_at("projected.0.leaves") == "2027-04-05"
+
+    expect book_rest(bo, "bo", "2027-03-29").status() == 201
+    expect ann.get("/people/ann/cycle").text_at("projected.0.leaves") == "2027-04-05"
+    expect ann.get("/people/ann/cycle").text_at("projected.0.earned_on") == "2027-03-29"
+    expect leaving_dates(bo.get("/people/bo/cycle"), "booked") == ["2027-03-29"]
+  })
+}
+
+test "a contract that hasn't begun is projected, and one that's over has nothing left" {
+  with_server(() => {
+    olga = set_up_agency()
+    ann = hire(olga, "ann")
+    for (year, breaks) in [("2028", 5), ("2026", 0)] {
+      expect olga.put("/people/ann/contract", half_year.replace("2027", year)).status() == 200
+      cycle = ann.get("/people/ann/cycle")
+      expect cycle.json_at("days_on_site") == "null" and cycle.int_at("projected.size") == breaks
+    }
+  })
+}
+
+test "eligible dates leave out a deputy's trips, and dates that would cost a booked break" {
+  with_server(() => {
+    olga = set_up_agency()
+    (ann, bo) = (hire(olga, "ann"), hire(olga, "bo"))
+    expect set_deputy(olga, "ann", "bo").status() == 200
+    expect book_rest(bo, "bo", "2027-04-05").status() == 201
+    expect book_rest(ann, "ann", "2027-05-17").status() == 201
+    expect leaving_dates(ann.get("/people/ann/eligible-dates?to=2027-06-21"), "dates")
+      == ["2027-03-29", "2027-04-12", "2027-06-21"]
+    expect leaving_dates(ann.get("/people/ann/eligible-dates?from=2027-08-17"), "dates")
+      == ["2027-08-23"]
+  })
+}
+
+test "the impact of a move is shown without making it" {
+  with_server(() => {
+    ann = hire(set_up_agency(), "ann")
+    id = book_rest(ann, "ann", "2027-03-29").text_at("trip.id")
+    expect book_rest(ann, "ann", "2027-05-03").status() == 201
+
+    impact = ann.get("/people/ann/trips/{id}/impact?leaves=2027-04-12")
+    expect impact.text_at("knock_ons.0.now.leaves") == "2027-05-17"
+    expect leaving_dates(impact, "projected_before") == ["2027-06-07", "2027-07-12", "2027-08-16"]
+    expect leaving_dates(impact, "projected_after") == ["2027-06-21", "2027-07-26"]
+    expect ann.get("/people/ann/trips/{id}/impact?leaves=2027-04-13").text_at("error")
+      == "no_flight_out"
+    expect departures(ann, "ann") == ["2027-03-29", "2027-05-03"]
   })
 }

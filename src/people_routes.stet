@@ -15,6 +15,7 @@ import ./policy { Name }
 import ./replies { Consent, KnockOnReply, knock_on_replies }
 import ./schedule { Schedule }
 import ./state { Person, State, database }
+import ./teams { max_team_size, team_of }
 
 pub fn add_routes(edit router: http.Router<Text>) {
   router.read("GET /people", list_people)
@@ -123,6 +124,13 @@ fn set_deputy(
     person = Person { ..error.found(state.people.get(name)), deputy: choice.deputy }
     error.check(state.people.has(choice.deputy), "a deputy needs a contract", code: "bad_deputy")
     state.people.put(name, person)
+    if team_of(state, name).size > max_team_size {
+      fail error.conflict(
+        "at most {max_team_size} people can be linked as deputies",
+        code: "team_too_large",
+      )
+    }
+
     if schedule_clash(person.schedule, state.partners(name), day_at(tx.now)) is some(clash) {
       return replies.refused(:clash(clash))
     }

@@ -1,9 +1,9 @@
 // The breaks that aren't booked yet, if everyone took each one as soon as they could.
 import ./calendar { stretch_on }
 import ./count { count_on, count_since, days_needed }
-import ./cover { first_day_off }
+import ./cover { Partner, first_day_off }
 import ./days { Day }
-import ./openings { Wish, first_opening }
+import ./openings { Wish, first_opening, trip_clash }
 import ./schedule { Schedule, Trip }
 
 // One of a set of people who are linked as deputies. `partners` are positions in that set.
@@ -35,13 +35,39 @@ pub fn project(take team: List<Teammate>, today: Day) -> List<List<Projected>> {
   projected
 }
 
-// Returns the first full break, from `since` on, that could be booked without touching any trip.
-pub fn next_break(team: [Teammate], who: Int, since: Int) -> Trip? {
+fn next_break(team: [Teammate], who: Int, since: Int) -> Trip? {
   Teammate { schedule, partners } = team[who]
-  first_opening(schedule, Wish { id: "", purpose: :rest, stay: :full_break }, since, trip => {
+  first_free_break(schedule, since, trip => {
     partners.all(partner => first_day_off(team[partner].schedule, trip.leaves, trip.last()) is none)
-      and spares_next_break(schedule, trip)
   })
+}
+
+// Returns each full break that leaves from `first` to `last`, and could be booked by itself.
+pub fn eligible_breaks(
+  schedule: Schedule,
+  partners: [Partner],
+  first: Int,
+  last: Int,
+) -> List<Projected> {
+  var found = List<Projected>(), since = first
+  while first_free_break(schedule, since, each => trip_clash(each, partners) is none) is some(trip)
+      and trip.leaves <= last {
+    found.push(Projected { trip, earned_on: day_earned(schedule, trip.leaves) })
+    since = trip.leaves + 1
+  }
+
+  found
+}
+
+// Returns the first full break, from `since` on, that could be booked without touching any trip.
+fn first_free_break(schedule: Schedule, since: Int, is_covered: fn(Trip) -> Bool) -> Trip? {
+  wish = Wish { id: "", purpose: :rest, stay: :full_break }
+  first_opening(
+    schedule,
+    wish,
+    since,
+    trip => is_covered(trip) and spares_next_break(schedule, trip),
+  )
 }
 
 // Whether the next booked break would still be earned once this one has restarted the count.
@@ -55,7 +81,7 @@ fn spares_next_break(schedule: Schedule, trip: Trip) -> Bool {
 
 // For a break that's earned when it `leaves`, returns the first day at that station on which it
 // was.
-pub fn day_earned(schedule: Schedule, leaves: Day) -> Day {
+fn day_earned(schedule: Schedule, leaves: Day) -> Day {
   needed = days_needed(schedule, leaves) else panic("the break is earned")
   arrives = schedule.contract.posting_on(leaves).arrives()
   var spare = count_on(schedule, leaves) - needed, day: Int = leaves

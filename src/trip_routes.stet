@@ -69,7 +69,8 @@ fn purpose_of(state: State, kind: Str) -> Purpose {
   :absence(kind, rule)
 }
 
-data NewDates is Json { leaves: Date, flies_back: Date? = none }
+pub data NewDates { leaves: Date, flies_back: Date? = none }
+NewDates is Json
 
 fn move_trip(
   caller: SignedIn<Text>,
@@ -88,7 +89,7 @@ fn move_trip(
   })
 }
 
-fn moved_trip(
+pub fn moved_trip(
   state: State,
   caller: SignedIn<Text>,
   schedule: Schedule,

@@ -1,7 +1,10 @@
 // These tests run the real server on a simulated network, disk and clock, which starts on Monday
 // 2027-03-01.
 import json
-import server/scenarios { Reply, TestClient, anonymous, as_user, day, wait }
+import tasks
+import server/access_test { Customer }
+import server/request_search
+import server/scenarios { Reply, TestClient, anonymous, as_user, day, kill, start, wait }
 
 with scenarios
 
@@ -370,4 +373,93 @@ test "the impact of a move is shown without making it" {
       == "no_flight_out"
     expect departures(ann, "ann") == ["2027-03-29", "2027-05-03"]
   })
+}
+
+test "when deputies ask for the same week at once, only one gets it" {
+  with_server(() => {
+    olga = set_up_agency()
+    clients = [hire(olga, "ann"), hire(olga, "bo")]
+    expect set_deputy(olga, "ann", "bo").status() == 200
+    statuses = simulate(only: [], () => {
+      tasks.map_index(2, i => book_rest(clients[i], clients[i].name, "2027-03-29").status())
+    })
+
+    expect statuses.sorted() == [201, 409]
+  })
+}
+
+test "when a pairing races with two bookings of one week, one of the three is refused" {
+  with_server(() => {
+    olga = set_up_agency()
+    clients = [hire(olga, "ann"), hire(olga, "bo")]
+    replies = simulate(only: [], () => tasks.map_index(3, i => {
+      if i == 2 {
+        set_deputy(olga, "ann", "bo")
+      } else {
+        book_rest(clients[i], clients[i].name, "2027-03-29")
+      }
+    }))
+
+    expect replies.count(reply => reply.status() == 409) == 1
+    expect replies.count(reply => reply.status() < 300) == 2
+  })
+}
+
+test "whatever fails, a move and its knock-ons are saved together, and kept once confirmed" {
+  set_time_limit(120s)
+  with_server(() => {
+    ann = hire(set_up_agency(), "ann")
+    id = book_rest(ann, "ann", "2027-03-29").text_at("trip.id")
+    expect book_rest(ann, "ann", "2027-05-03").status() == 201
+
+    mover = ann.with_header("idempotency-key", "move")
+    reply =
+      simulate(() => mover.put("/people/ann/trips/{id}?reschedule=true", leaving("2027-04-05")))
+    kill()
+    start([])
+    saved = departures(ann, "ann")
+    expect saved == ["2027-04-05", "2027-05-10"]
+      or (saved == ["2027-03-29", "2027-05-03"] and reply.end is not :status(200))
+
+    // Someone who got no reply tries again, and is still told what moved.
+    retry = mover.put("/people/ann/trips/{id}?reschedule=true", leaving("2027-04-05"))
+    expect retry.text_at("knock_ons.0.now.leaves") == "2027-05-10"
+  })
+}
+
+const every_day = `["mon","tue","wed","thu","fri","sat","sun"]`
+const hub = `{"flights_out":` + every_day + `,"flights_back":` + every_day + "}"
+
+// To the next two tests, which find every route by themselves, each member of staff is a customer.
+fn set_up_customer(name: Str) -> Customer {
+  olga = set_up_agency()
+  person = hire(olga, name)
+  _ = hire(olga, "{name}-deputy")
+  expect olga.put("/stations/hub?reschedule=true", hub).status() == 200
+  expect olga.put("/people/{name}/contract", with_transfer("2027-07-01", "hub")).status() == 200
+  expect set_deputy(olga, name, "{name}-deputy").status() == 200
+  id = book_rest(person, name, "2027-03-29").text_at("trip.id")
+  expect book_rest(person, name, "2027-05-03").status() == 201
+  expect person.post("/people/{name}/trips", leave_body("2027-06-07", "2027-06-13")).status() == 201
+  expect person.get("/people/{name}/trips/{id}/impact?leaves=2027-04-05").status() == 200
+  expect person.put("/people/{name}/trips/{id}?reschedule=true", leaving("2027-04-05")).status()
+    == 200
+  Customer {
+    people: [person],
+    staff: [olga],
+    staff_only: [
+      "/accounts/*", "/stations/*", "/absences/*", "/people", "/people/:name/contract",
+      "/people/:name/deputy",
+    ],
+  }
+}
+
+test "each route keeps staff out of each other's records" {
+  set_time_limit(5m)
+  access_test.run(with_server, set_up_customer, [:shared("/policy")])
+}
+
+test "no sequence of requests breaks a rule, or gets a 500" (seed: request_search.Seed) {
+  set_time_limit(5m)
+  request_search.run(with_server, seed, set_up_customer)
 }

@@ -92,3 +92,13 @@ test "a new timetable moves the coming trips to its flights" {
   proposal = replan(contract, [leave("x", 0), leave("y", 14), rest("a", 42)], [], on(0))
   expect fates(proposal) == [("y", :moved(leave("y", 15))), ("a", :moved(rest("a", 43)))]
 }
+
+test "a short break doesn't overtake a long one that's pushed past it" {
+  var contract = at_camp(200)
+  contract.set_station("camp", Station { ..camp, flights_back: [:tue, :sun] })
+  short = Trip { ..rest("c", 98), flies_back: on(99) }
+  before = schedule_of(contract, [rest("a", 28), rest("b", 63), short])
+  after = book(before, rest("a", 63), [partner("bo", [leave("x", 100)])], on(0)).accept(true)
+  expect after.trips.map(trip => (trip.id, trip.leaves))
+    == [("a", on(63)), ("b", on(112)), ("c", on(147))]
+}

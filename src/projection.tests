@@ -16,6 +16,14 @@ test "an overdue break takes the next flight after today" {
   expect offsets(breaks) == [49, 84] and breaks[0].earned_on == on(28)
 }
 
+test "a break that falls due as leave begins was earned then, and not after it" {
+  breaks = alone(schedule_of(at_camp(100), [leave("a", 28)]))
+  expect breaks[0].earned_on == on(28) and breaks[0].trip.leaves == on(35)
+
+  later = alone(schedule_of(at_camp(100), [leave("a", 28)]), today: 35)
+  expect later[0].earned_on == on(28) and later[0].trip.leaves == on(42)
+}
+
 test "the cycle follows a transfer to the new interval and flights" {
   var contract = at_camp(163)
   expect contract.add_transfer(transfer(60, town))

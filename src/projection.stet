@@ -25,6 +25,7 @@ pub fn project(take team: List<Teammate>, today: Day) -> List<List<Projected>> {
 
     // A person learns their place in the queue only by finding their next break.
     if earned_on <= waiting_since {
+      // allow(slow-guard): it tests for room with two binary searches.
       team[who].schedule.add(trip)
       projected[who].push(Projected { trip, earned_on })
     }

@@ -1,11 +1,16 @@
-// Runs the built server, for what a simulation can't show: real sockets and files.
+// Runs the built server at the largest sizes that it allows, and kills it to see what it kept.
+//
+// It starts in an empty folder, with the program's path in PROGRAM and its address in URL.
 import exec
-import json { Json }
+import json
 import settings
+import time
 import web
 
-data Login is Json { name: Text, password: Text }
-data Session is Json { token: Text }
+const password = "a long password"
+const team_size = 200
+const max_trips = 500
+const contract_days = 3_660
 
 // Starts the server, and waits until it says that it's ready.
 fn start() -> exec.Child {
@@ -15,7 +20,7 @@ fn start() -> exec.Child {
     error: :inherit,
     settings: [
       exec.EnvVar { name: "ADMIN_NAME", value: "olga" },
-      exec.EnvVar { name: "ADMIN_PASSWORD", value: "a long password" },
+      exec.EnvVar { name: "ADMIN_PASSWORD", value: password },
     ],
     overrides: exec.any_environment(),
   }
@@ -25,13 +30,125 @@ fn start() -> exec.Child {
   server
 }
 
+// Fails unless the status is 2xx.
+fn send(api: web.Client, method: Str, path: Url, body: Str) -> json.Doc {
+  api.request(path, web.Request { method, body: :bytes("application/json", body) }).json()
+}
+
+fn must(holds: Bool, what: Str) {
+  if not holds { panic("expected that {what}") }
+}
+
+// The contracts are far enough ahead that no trip has begun.
+fn date(offset: Int) -> Text {
+  day = time.Date { year: 2900, month: 1, day: 1 }.plus_days(offset) else panic("it's in range")
+  "{day}"
+}
+
+fn station(interval_weeks: Int) -> Text {
+  daily = ["mon", "tue", "wed", "thu", "fri", "sat", "sun"]
+  json
+    .object()
+    .object("rest", json.object().put("interval_weeks", interval_weeks).put("break_days", 1))
+    .put("flights_out", daily)
+    .put("flights_back", daily)
+    .finish()
+}
+
+data Transfer is json.Json { leaves: Text, to: Text, count: Text }
+
+fn hire(api: web.Client, name: Str, at: Str, transfer_count: Int) {
+  _ = send(
+    api,
+    "POST",
+    "/accounts",
+    json.object().put("name", name).put("password", password).finish(),
+  )
+  transfers = List.filled_by(transfer_count, i => Transfer {
+    leaves: date(70 * (i + 1)),
+    to: at,
+    count: "pauses",
+  })
+
+  terms = json.object()
+    .put("start", date(0))
+    .put("end", date(contract_days - 1))
+    .put("station", at)
+    .put("transfers", transfers)
+  _ = send(api, "PUT", "/people/{name}/contract", terms.finish())
+}
+
+// Returns the trip's id.
+fn book(api: web.Client, name: Str, kind: Str, leaves: Int, flies_back: Int) -> Text {
+  trip =
+    json.object().put("kind", kind).put("leaves", date(leaves)).put("flies_back", date(flies_back))
+  send(api, "POST", "/people/{name}/trips", trip.finish()).at("trip").at("id").text()
+}
+
+fn size_of(reply: json.Doc, list: Str) -> Int { reply.at(list).items().count() }
+
+// One person is the deputy of all the others, who each earn a break every week for ten years.
+fn try_largest_team(api: web.Client) {
+  hire(api, "lead", "weekly", 0)
+  for i in 1..=team_size { hire(api, "p{i}", "weekly", 50) }
+  for i in 1..team_size {
+    _ = send(api, "PUT", "/people/p{i}/deputy", `{"deputy":"lead"}`)
+  }
+
+  one_more = web.Request { method: "PUT", body: :bytes("application/json", `{"deputy":"lead"}`) }
+  refused = api.send("/people/p{team_size}/deputy", one_more)
+  must(refused is :response(reply) and reply.status == 409, "a full team takes nobody else")
+
+  id = book(api, "lead", "rest", 7, 9)
+  must(size_of(api.get("/people/lead/cycle").json(), "projected") > 200, "the lead gets breaks")
+  impact = api.get("/people/lead/trips/{id}/impact?leaves={date(20)}").json()
+  must(size_of(impact, "projected_after") > 200, "the lead still gets breaks")
+  must(
+    size_of(api.get("/people/lead/eligible-dates").json(), "dates") > 3_000,
+    "most days are open",
+  )
+  must(size_of(api.get("/people?limit=200").json(), "people") == 200, "a page is full")
+}
+
+// Nothing restarts the count, so each date's count goes back through all the trips before it.
+fn try_most_pauses(api: web.Client) {
+  hire(api, "pia", "slow", 0)
+  for i in 0..max_trips { _ = book(api, "pia", "errand", 7 * i, 7 * i + 2) }
+  must(size_of(api.get("/people/pia/eligible-dates").json(), "dates") > 500, "Pia earns a break")
+  must(size_of(api.get("/people/pia/cycle").json(), "projected") == 2, "Pia has two breaks")
+  must(
+    size_of(api.get("/people/pia/calendar").json(), "stretches") == 4 * max_trips,
+    "all days show",
+  )
+}
+
+// Each break is on the first day that it's earned, so a delay to the first moves all the others.
+fn try_longest_cascade(api: web.Client) {
+  hire(api, "cas", "weekly", 0)
+  ids = List.filled_by(contract_days / 10, i => book(api, "cas", "rest", 10 * i + 7, 10 * i + 9))
+  later = json.object().put("leaves", date(8)).finish()
+  moved = send(api, "PUT", "/people/cas/trips/{ids[0]}?reschedule=true", later)
+  must(size_of(moved, "knock_ons") == ids.size - 1, "every later break is affected")
+
+  changed = send(api, "PUT", "/stations/weekly?reschedule=true", station(104))
+  must(size_of(changed, "knock_ons") == ids.size, "Cas's breaks and the lead's are affected")
+}
+
 fn main() {
   url = settings.url("URL") else panic("URL isn't set")
   var api = web.Client { site: web.site(url) }, server = start()
-  _ = api.post_json<Session>("/login", json.encode(Login {
-    name: "olga",
-    password: "a long password",
-  }))
+  login = json.object().put("name", "olga").put("password", password).finish()
+  api.auth = web.bearer_from_secret(send(api, "POST", "/login", login).at("token").text(), url)
+  _ = send(api, "PUT", "/stations/weekly", station(1))
+  _ = send(api, "PUT", "/stations/slow", station(104))
+  _ = send(api, "PUT", "/absences/errand", `{"count":"pauses"}`)
+  try_largest_team(api)
+  try_most_pauses(api)
+  try_longest_cascade(api)
 
-  if exec.stop(server, :term, 10s) is not :exited(0) { panic("the server didn't stop cleanly") }
+  before = api.get("/people/cas/trips").body
+  _ = exec.stop(server, :kill, 0s)
+  server = start()
+  must(api.get("/people/cas/trips").body == before, "the trips survive a kill")
+  must(exec.stop(server, :term, 10s) is :exited(0), "the server stops cleanly")
 }

@@ -15,11 +15,14 @@ import ./state { Person, State, database }
 pub fn add_routes(edit router: http.Router<Text>) {
   router.read("GET /policy", show_policy)
 
-  // allow(mass-assignment): an officer sets every field of a station.
-  router.write("PUT /stations/:id", set_station)
+  // These may reschedule everyone in one change, which takes about 0.1 s for each thousand people.
+  router.with(http.Options { cpu: 10s }, group => {
+    // allow(mass-assignment): an officer sets every field of a station.
+    group.write("PUT /stations/:id", set_station)
 
-  // allow(mass-assignment): an officer sets every field of a rule.
-  router.write("PUT /absences/:id", set_absence)
+    // allow(mass-assignment): an officer sets every field of a rule.
+    group.write("PUT /absences/:id", set_absence)
+  })
 }
 
 data PolicyReply is Json { stations: Map<Text, Station>, absences: Map<Text, AbsenceRule> }

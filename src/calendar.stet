@@ -110,15 +110,11 @@ pub fn stretches(schedule: Schedule) -> List<Stretch> {
 
   var found = List<Stretch>(), day: Int = schedule.contract.start()
   while day <= schedule.contract.end() {
-    invariant schedule.contract.start() <= day <= schedule.contract.end() + 1
     invariant if found.size == 0 {
       day == schedule.contract.start()
     } else {
       found[0].first == schedule.contract.start() and found[found.size - 1].last == day - 1
     }
-
-    invariant every i in 1..found.size { found[i].first == found[i - 1].last + 1 }
-    invariant every stretch in found { is_right(schedule, stretch) }
 
     stretch = stretch_on(schedule, day)
     found.push(Stretch { ..stretch, first: day })

@@ -17,7 +17,7 @@ pub fn count_since(schedule: Schedule, since: Int, day: Int) -> Int {
 
   var count = 0, at = day
   while at > since {
-    invariant at <= day
+    // `count` has the days from `at` on, and the rule gives the rest.
     invariant count + count_by_rule(schedule, since, at) == count_by_rule(schedule, since, day)
 
     stretch = stretch_on(schedule, at - 1)

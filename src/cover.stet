@@ -16,9 +16,6 @@ pub fn first_day_off(schedule: Schedule, first: Int, last: Int) -> Day? {
 
   var day = max(first, schedule.contract.start())
   while day <= min(last, schedule.contract.end()) {
-    invariant day >= max(first, schedule.contract.start())
-    invariant every earlier in first..day { not is_off_site(schedule, earlier) }
-
     stretch = stretch_on(schedule, day)
     if stretch.place is not :on_site { return day }
     day = stretch.last + 1

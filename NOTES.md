@@ -18,3 +18,36 @@ SPEC.md is silent on these. Each has the answer that the service gives today.
 5. My coming trips fly on days that have flights, and are over before my transfer or contract end.
 6. Only a benefits officer and I can see or change my trips, and only an officer sets the rules.
 7. A booking that was confirmed is never lost.
+
+## Other rules
+- One server holds one agency. Its days begin at midnight UTC.
+- A contract's first and last days are both part of it, and the count starts at 0 on the first.
+- Days on site beyond the interval aren't saved up for the next break.
+- Days at a station without breaks pause the count.
+- A break may be shorter than a full one. Days spent waiting for the flight back count as away.
+- `min_days_left` is how many days of the contract have to follow a break's last travel day.
+- `restarts_from_days` counts an absence's days away, without its travel.
+- A transfer needs a day on site before and after it, and isn't held to flight days.
+- A trip has begun on the day that it leaves. Staff can't book, move or cancel it from then on.
+- An officer may record or correct a trip that has begun. It isn't held to flight days, a break's
+  length or `min_days_left`, but can't overlap a deputy's, and a break on a new date must be earned.
+- If such a correction leaves a break that's already taken unearned, that's a knock-on too.
+- A trip that has begun keeps its travel time and its absence rule when the policy changes. A new
+  interval applies to the count so far.
+- A moved trip keeps its days away, up to a full break's, and takes the next flight back.
+- Booking or moving a trip can push only that person's later breaks. A change of contract or policy
+  can push their other coming trips too. A deputy's trips never give way.
+- A pushed trip takes the first later date that's allowed, and is canceled if there's none. Nothing
+  is pulled earlier, and breaks keep their order.
+- Knock-ons are reported to whoever made the change. The service sends no messages.
+- A projected break reserves nothing, so a deputy can book its dates.
+- In a projection, whoever earned their break first goes first, and a tie goes by name.
+- A person has one deputy, and may be the deputy of several. A new pairing ignores days that are past.
+- Staff can learn the days that their deputy is off site, but not why.
+- A person has one contract. To renew it, an officer moves its end. Deleting the contract or the
+  account deletes its trips and pairings.
+- Stations and kinds of absence can be changed, but not deleted.
+- Only the officer from `ADMIN_NAME` can remove other officers or reset their passwords.
+- Limits: a contract has 3,660 days, 50 transfers and 500 trips, and 200 people can be linked through
+  deputies. An interval is up to 104 weeks, a break 90 days, and travel 14 days each way. Dates are
+  in the years 2000 to 2999.

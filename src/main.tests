@@ -375,6 +375,22 @@ test "the impact of a move is shown without making it" {
   })
 }
 
+test "not even a deputy can look at a person's trips, or at what moving one would do" {
+  with_server(() => {
+    olga = set_up_agency()
+    (ann, bo) = (hire(olga, "ann"), hire(olga, "bo"))
+    expect set_deputy(olga, "ann", "bo").status() == 200
+    id = book_rest(ann, "ann", "2027-03-29").text_at("trip.id")
+    for page in ["trips", "calendar", "cycle", "eligible-dates"] {
+      expect bo.get("/people/ann/{page}").status() == 404
+    }
+
+    for name in ["ann", "bo"] {
+      expect bo.get("/people/{name}/trips/{id}/impact?leaves=2027-04-05").status() == 404
+    }
+  })
+}
+
 test "when deputies ask for the same week at once, only one gets it" {
   with_server(() => {
     olga = set_up_agency()

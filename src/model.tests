@@ -66,20 +66,28 @@ pub fn Plan.without(self, id: Str) -> Plan {
   Plan { ..self, trips: @trips.filter(trip => trip.id != id) }
 }
 
-// Whether a coming trip, which isn't in the plan, is allowed beside what is.
-pub fn Plan.allows(self, trip: Trip, partners: [Plan]) -> Bool {
+fn Plan.end(self) -> Int { @postings[@postings.size - 1].last }
+
+// Whether the person would otherwise be at one station on all the trip's days, and no partner is
+// off site.
+fn Plan.has_room(self, trip: Trip, partners: [Plan]) -> Bool {
   posting = @posting(trip.leaves) else return false
-  station = posting.station
-  if not flies(station.flights_out, trip.leaves) { return false }
-  if not flies(station.flights_back, trip.flies_back) { return false }
-  if trip.travel_days != station.travel_days { return false }
   for day in trip.leaves..=last_day(trip) {
     if day > posting.last or @is_off(day) or partners.any(plan => plan.is_off(day)) { return false }
   }
 
+  true
+}
+
+// Whether a coming trip, which isn't in the plan, is allowed beside what is.
+pub fn Plan.allows(self, trip: Trip, partners: [Plan]) -> Bool {
+  station = @posting(trip.leaves)?.station else return false
+  if not flies(station.flights_out, trip.leaves) { return false }
+  if not flies(station.flights_back, trip.flies_back) { return false }
+  if trip.travel_days != station.travel_days or not @has_room(trip, partners) { return false }
   if trip.purpose is not :rest { return true }
   (some(rule), some(full)) = (station.rest, @full_break(trip.leaves)) else return false
-  days_left = @postings[@postings.size - 1].last - last_day(trip)
+  days_left = @end() - last_day(trip)
   trip.flies_back <= full.flies_back
     and days_left >= rule.min_days_left
     and @has_earned(trip.leaves)
@@ -92,4 +100,70 @@ pub fn Plan.free_break(self, leaves: Int, partners: [Plan]) -> Trip? {
   after = Plan { ..self, trips: @trips + [trip] }
   later = @trips.filter(other => other.purpose is :rest and other.leaves > leaves)
   if later.all(other => after.has_earned(other.leaves)) { trip } else { none }
+}
+
+// Returns the same trip as it would be if it left on this day, whether or not that's allowed.
+pub fn Plan.shifted(self, trip: Trip, leaves: Int) -> Trip? {
+  station = (try @posting(leaves)).station
+  var days_away = trip.flies_back - trip.leaves - trip.travel_days
+  if trip.purpose is :rest { days_away = min(days_away, (try station.rest).break_days) }
+  var flies_back = leaves + station.travel_days + days_away
+  while not flies(station.flights_back, flies_back) { flies_back += 1 }
+  Trip { ..trip, leaves, flies_back, travel_days: station.travel_days }
+}
+
+// Tries each trip on its own dates, and then on every day to the contract's end.
+fn Plan.put_back(edit self, trips: [Trip], partners: [Plan]) {
+  var previous_leaves = 0
+  for trip in trips {
+    var options: List<Trip> = [trip]
+    for day in trip.leaves..=@end() { options.push(@shifted(trip, day) else continue) }
+    chosen = options.first_where(each => each.leaves > previous_leaves and @allows(each, partners))
+      else continue
+    previous_leaves = chosen.leaves
+    @trips.push(chosen)
+  }
+
+  @trips.sort_by(trip => trip.leaves)
+}
+
+// Returns the plan once a trip is booked, moved, recorded or corrected, or none if it's refused.
+pub fn Plan.after_booking(self, trip: Trip, partners: [Plan], today: Int) -> Plan? {
+  var after = @without(trip.id)
+  later_breaks = after.trips.filter(
+    other => other.purpose is :rest and other.leaves >= trip.leaves and other.leaves > today
+  )
+  after.trips.retain(other => not later_breaks.has(other))
+
+  if trip.leaves > today {
+    if not after.allows(trip, partners) { return none }
+  } else {
+    is_new_date = not @trips.any(was => was.id == trip.id and was.leaves == trip.leaves)
+    if trip.purpose is :rest and is_new_date and not after.has_earned(trip.leaves) { return none }
+    if not after.has_room(trip, partners) { return none }
+  }
+
+  after.trips.push(trip)
+  after.put_back(later_breaks, partners)
+  after
+}
+
+// Returns the plan once its trips are fitted to its postings, or none if that's refused.
+pub fn Plan.refitted(self, partners: [Plan], today: Int) -> Plan? {
+  var after = Plan { postings: @postings, trips: [] }
+  for trip in @trips.filter(each => each.leaves <= today) {
+    if not after.has_room(trip, []) { return none }
+    after.trips.push(trip)
+  }
+
+  for day in today..=@end() {
+    if after.is_off(day) and partners.any(plan => plan.is_off(day)) { return none }
+  }
+
+  absences = @trips.filter(trip => trip.leaves > today and trip.purpose is not :rest)
+  staying = absences.filter(trip => after.allows(trip, partners))
+  after.trips.extend(staying)
+  after.put_back(absences.filter(trip => not staying.has(trip)), partners)
+  after.put_back(@trips.filter(trip => trip.leaves > today and trip.purpose is :rest), partners)
+  after
 }

@@ -1,6 +1,6 @@
 // Random stations, contracts and bookings for three linked people, compared with model.tests.
 import random { Rng }
-import ./booking { Proposal }
+import ./booking { Fate, KnockOn }
 import ./contract { Contract, Transfer }
 import ./model { Plan, last_day }
 import ./openings { Refusal, Stay, Wish }
@@ -81,39 +81,49 @@ fn save(edit state: State, name: Str, schedule: Schedule) {
   })
 }
 
-// Saves a proposal, which has to report exactly the trips that it changes.
-fn accept(edit state: State, name: Str, proposal: Proposal, except_id: Str) {
-  (before, after) = (state.person(name).schedule, proposal.accept(true))
-  for trip in before.trips {
-    fate = proposal.knock_ons.first_where(knock_on => knock_on.trip == trip)?.fate
-    match after.trip(trip.id) {
-      _ if trip.id == except_id => expect fate is none
-      none => expect fate == :canceled
-      some(now) if now != trip => expect fate == :moved(now) and now.leaves >= trip.leaves
-      some(_) if fate is :unearned => expect not plan_of(after).has_earned(trip.leaves)
-      some(_) => expect fate is none
-    }
-  }
-
-  save(edit state, name, after)
+// The knock-ons for the trips that were moved or canceled.
+fn changes(before: Plan, after: Plan) -> List<KnockOn> {
+  before.trips.filter(trip => not after.trips.has(trip)).map(trip => KnockOn {
+    trip,
+    fate: after.trips.first_where(now => now.id == trip.id).map(now => Fate.moved(now))
+      else Fate.canceled,
+  })
 }
 
-fn try_booking(edit state: State, who: Int, wish: Wish, leaves: Day, today: Day) {
+fn try_booking(edit state: State, who: Int, trip: Trip, today: Day) {
   (name, plans) = (names[who], plans_in(state))
-  schedule = state.person(name).schedule
-  trip = wish.leaving_on(leaves, schedule.contract) catch _ { return }
-  staying = schedule.trips.filter(
-    other => other.id != trip.id and (other.purpose is not :rest or other.leaves < leaves)
-  )
-  is_allowed = Plan { ..plans[who], trips: staying }.allows(trip, partners_in(plans, who))
-  proposal = booking.book(schedule, trip, state.partners(name), today) catch _ {
-    expect leaves <= today or not is_allowed
+  expected = plans[who].after_booking(trip, partners_in(plans, who), today)
+  proposal = booking.book(state.person(name).schedule, trip, state.partners(name), today) catch _ {
+    expect expected is none
     return
   }
 
-  expect leaves <= today or is_allowed
-  expect proposal.accept(true).trip(trip.id) == trip
-  accept(edit state, name, proposal, trip.id)
+  (others, after) = (plans[who].without(trip.id), plan_of(proposal.accept(true)))
+  expect expected == after
+  var knock_ons = changes(others, after)
+  for kept in others.trips.filter(each => each.purpose is :rest and after.trips.has(each)) {
+    if plans[who].has_earned(kept.leaves) and not after.has_earned(kept.leaves) {
+      knock_ons.push(KnockOn { trip: kept, fate: :unearned })
+    }
+  }
+
+  expect proposal.knock_ons == knock_ons.sorted_by(each => each.trip.leaves)
+  save(edit state, name, proposal.accept(true))
+}
+
+fn try_contract(edit state: State, who: Int, contract: Contract, today: Day) {
+  (name, plans) = (names[who], plans_in(state))
+  trips = plans[who].trips
+  expected = Plan { postings: contract.postings, trips }.refitted(partners_in(plans, who), today)
+  proposal = booking.replan(contract, trips, state.partners(name), today) catch _ {
+    expect expected is none
+    return
+  }
+
+  after = plan_of(proposal.accept(true))
+  expect expected == after
+  expect proposal.knock_ons == changes(plans[who], after)
+  save(edit state, name, proposal.accept(true))
 }
 
 fn expect_rules_hold(plans: [Plan], today: Day) {
@@ -131,7 +141,10 @@ fn expect_rules_hold(plans: [Plan], today: Day) {
 
 // Returns the state after a run of random changes, and the day that it has reached.
 fn play(seed: u64) -> (State, Day) {
-  var rng = random.new(seed), state = State {}, today = on(0)
+  var rng = random.new(seed), state = State {}
+
+  // Half of the runs begin partway through the contracts, so that many trips are records.
+  var today = on(rng.below(2) * rng.below(horizon / 2))
   for name in names {
     contract = Contract.of(on(0), on(horizon), "a", any_station(edit rng)) else panic("it has days")
     save(edit state, name, Schedule(contract))
@@ -147,21 +160,12 @@ fn play(seed: u64) -> (State, Day) {
         schedule.retain(trip => trip.id != id)
         save(edit state, name, schedule)
       }
-      2 | 3 => {
-        proposal = booking.replan(
-          any_contract(edit rng),
-          schedule.trips,
-          state.partners(name),
-          today,
-        ) catch _ {
-          continue
-        }
-
-        accept(edit state, name, proposal, "")
-      }
+      2 | 3 => try_contract(edit state, who, any_contract(edit rng), today)
       else => {
         leaves = on(rng.below(horizon))
-        try_booking(edit state, who, any_wish(edit rng, schedule, "{step}", leaves), leaves, today)
+        wish = any_wish(edit rng, schedule, "{step}", leaves)
+        trip = wish.leaving_on(leaves, schedule.contract) catch _ { continue }
+        try_booking(edit state, who, trip, today)
       }
     }
 

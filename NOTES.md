@@ -32,8 +32,9 @@ SPEC.md is silent on these. Each has the answer that the service gives today.
 - An officer may record or correct a trip that has begun. It isn't held to flight days, a break's
   length or `min_days_left`, but can't overlap a deputy's, and a break on a new date must be earned.
 - If such a correction leaves a break that's already taken unearned, that's a knock-on too.
-- A trip that has begun keeps its travel time and its absence rule when the policy changes. A new
-  interval applies to the count so far.
+- A trip that has begun keeps its travel time and its absence rule when the policy changes, and
+  when it's corrected. If it's moved to a coming day it follows today's policy, and if it's moved to
+  another station it takes that one's travel time. A new interval applies to the count so far.
 - A moved trip keeps its days away, up to a full break's, and takes the next flight back.
 - Booking or moving a trip can push only that person's later breaks. A change of contract or policy
   can push their other coming trips too. A deputy's trips never give way.

@@ -269,6 +269,27 @@ test "once a trip has begun, only an officer can correct it" {
   })
 }
 
+test "a trip that has begun keeps its travel time and its rule, even when it's corrected" {
+  with_server(() => {
+    olga = set_up_agency()
+    ann = hire(olga, "ann")
+    id = ann.post("/people/ann/trips", leave_body("2027-03-08", "2027-03-14")).text_at("trip.id")
+    wait(day * 20)
+    expect olga.put("/stations/camp", camp.replace("},", `},"travel_days":3,`)).status() == 200
+    expect olga.put("/absences/leave", `{"count":"restarts"}`).status() == 200
+
+    late = olga.put("/people/ann/trips/{id}", `{"leaves":"2027-03-08","flies_back":"2027-03-16"}`)
+    expect late.text_at("trip.last_travel_day") == "2027-03-16"
+    expect late.text_at("trip.count") == "pauses"
+
+    // If it never happened after all, it's a coming trip again, under today's policy.
+    put_off =
+      olga.put("/people/ann/trips/{id}", `{"leaves":"2027-03-22","flies_back":"2027-03-28"}`)
+    expect put_off.text_at("trip.last_travel_day") == "2027-03-30"
+    expect put_off.text_at("trip.count") == "restarts"
+  })
+}
+
 test "a change of policy lists everyone's affected trips, and saves nothing without consent" {
   with_server(() => {
     olga = set_up_agency()

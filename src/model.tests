@@ -103,13 +103,26 @@ pub fn Plan.free_break(self, leaves: Int, partners: [Plan]) -> Trip? {
 }
 
 // Returns the same trip as it would be if it left on this day, whether or not that's allowed.
-pub fn Plan.shifted(self, trip: Trip, leaves: Int) -> Trip? {
+fn Plan.shifted(self, trip: Trip, leaves: Int, kept_travel_days: Int? = none) -> Trip? {
   station = (try @posting(leaves)).station
+  travel_days = kept_travel_days else station.travel_days
   var days_away = trip.flies_back - trip.leaves - trip.travel_days
   if trip.purpose is :rest { days_away = min(days_away, (try station.rest).break_days) }
-  var flies_back = leaves + station.travel_days + days_away
+  var flies_back = leaves + travel_days + days_away
   while not flies(station.flights_back, flies_back) { flies_back += 1 }
-  Trip { ..trip, leaves, flies_back, travel_days: station.travel_days }
+  Trip { ..trip, leaves, flies_back, travel_days }
+}
+
+// Returns the trip that a move or a correction asks for.
+pub fn Plan.moved(self, was: Trip, leaves: Int, flies_back: Int?, today: Int) -> Trip? {
+  posting = try @posting(leaves)
+  is_correction = was.leaves <= today
+    and leaves <= today
+    and @posting(was.leaves)?.station_name == posting.station_name
+  travel_days = if is_correction { was.travel_days } else { posting.station.travel_days }
+  back = flies_back else return @shifted(was, leaves, travel_days)
+  if back < leaves + travel_days { return none }
+  Trip { ..was, leaves, flies_back: back, travel_days }
 }
 
 // Tries each trip on its own dates, and then on every day to the contract's end.

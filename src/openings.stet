@@ -2,14 +2,19 @@
 import ./contract { Contract }
 import ./cover { Clash, Partner, first_day_off }
 import ./days { Day, weekday_of }
-import ./policy { Station }
+import ./policy { Station, TravelDays }
 import ./schedule { Obstacle, Purpose, Schedule, Trip }
 import ./travel_rules { Breach, breach, next_flight }
 
 // When to come back. `days` and `full_break` take the first flight after that many days away.
 pub type Stay = until(Day) | days(Int) | full_break
 
-pub data Wish { id: Text, purpose: Purpose, stay: Stay }
+pub data Wish {
+  id: Text,
+  purpose: Purpose,
+  stay: Stay,
+  travel_days: TravelDays? = none,  // Without this, it takes its station's.
+}
 
 // The same trip on other dates.
 pub fn wish_for(trip: Trip) -> Wish {
@@ -30,7 +35,8 @@ pub fn Wish.leaving_on(self, leaves: Day, contract: Contract) -> Trip {
 
   if not contract.has(leaves) { fail Refusal.no_room(:outside_contract) }
   station = contract.posting_on(leaves).station
-  gets_there = leaves + station.travel_days
+  travel_days = @travel_days else station.travel_days
+  gets_there = leaves + travel_days
   flies_back = match @stay {
     :until(day) => day
     :days(days) if @purpose is :rest =>
@@ -40,7 +46,7 @@ pub fn Wish.leaving_on(self, leaves: Day, contract: Contract) -> Trip {
   }
 
   if flies_back < gets_there { fail Refusal.back_too_soon }
-  Trip { id: @id, purpose: @purpose, leaves, flies_back, travel_days: station.travel_days }
+  Trip { id: @id, purpose: @purpose, leaves, flies_back, travel_days }
 }
 
 fn break_days(station: Station) -> Int {

@@ -8,6 +8,7 @@ import ./policy { AbsenceRule, Effect, FlightDays, RestRule, Station, Weekday }
 import ./samples { on }
 import ./schedule { Purpose, Trip }
 import ./state { Person }
+import ./trip_routes
 
 const names: List<Text> = ["ann", "bo", "cy"]
 const horizon = 110
@@ -51,13 +52,8 @@ fn any_contract(edit rng: Rng) -> Contract {
   contract
 }
 
-// Returns a new trip, or a booked one with a new return.
-fn any_wish(edit rng: Rng, schedule: Schedule, id: Str, leaves: Day) -> Wish {
+fn any_wish(edit rng: Rng, id: Str, leaves: Day) -> Wish {
   stay: Stay = if rng.below(4) == 0 { :until(leaves + rng.below(10)) } else { :days(rng.below(5)) }
-  if rng.below(3) == 0 and rng.choice(schedule.trips) is some(trip) {
-    return Wish { id: trip.id, purpose: trip.purpose, stay }
-  }
-
   rule = AbsenceRule { count: Effect.all[rng.below(2)], restarts_from_days: rng.below(12) }
   Wish { id, purpose: if rng.below(4) == 0 { :absence("leave", rule) } else { :rest }, stay }
 }
@@ -111,6 +107,32 @@ fn try_booking(edit state: State, who: Int, trip: Trip, today: Day) {
   save(edit state, name, proposal.accept(true))
 }
 
+fn try_move(edit rng: Rng, edit state: State, who: Int, today: Day) {
+  schedule = state.person(names[who]).schedule
+  was = rng.choice(schedule.trips) else return
+  leaves = if rng.below(3) == 0 { was.leaves } else { on(rng.below(horizon)) }
+  flies_back: Day? = if rng.below(2) == 0 { leaves + rng.below(10) } else { none }
+  expected = plan_of(schedule).moved(was, leaves, flies_back, today)
+  trip = trip_routes.on_new_dates(
+    state, schedule.contract, was, leaves, flies_back, today,
+  ) catch _ {
+    expect expected is none
+    return
+  }
+
+  expect expected == Trip { ..trip, purpose: was.purpose }
+  expect trip.purpose == match was.purpose {
+    :absence(kind, _) if leaves > today => absence(state, kind)
+    else => was.purpose
+  }
+
+  try_booking(edit state, who, trip, today)
+}
+
+fn absence(state: State, kind: Str) -> Purpose {
+  :absence(kind, state.absences.get(kind) else panic("it's in the policy"))
+}
+
 fn try_contract(edit state: State, who: Int, contract: Contract, today: Day) {
   (name, plans) = (names[who], plans_in(state))
   trips = plans[who].trips
@@ -145,6 +167,7 @@ fn play(seed: u64) -> (State, Day) {
 
   // Half of the runs begin partway through the contracts, so that many trips are records.
   var today = on(rng.below(2) * rng.below(horizon / 2))
+  state.absences.put("leave", AbsenceRule { count: :pauses })
   for name in names {
     contract = Contract.of(on(0), on(horizon), "a", any_station(edit rng)) else panic("it has days")
     save(edit state, name, Schedule(contract))
@@ -161,9 +184,10 @@ fn play(seed: u64) -> (State, Day) {
         save(edit state, name, schedule)
       }
       2 | 3 => try_contract(edit state, who, any_contract(edit rng), today)
+      4..=12 => try_move(edit rng, edit state, who, today)
       else => {
         leaves = on(rng.below(horizon))
-        wish = any_wish(edit rng, schedule, "{step}", leaves)
+        wish = any_wish(edit rng, "{step}", leaves)
         trip = wish.leaving_on(leaves, schedule.contract) catch _ { continue }
         try_booking(edit state, who, trip, today)
       }

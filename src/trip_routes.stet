@@ -5,6 +5,7 @@ import server/http { Request, Response, SignedIn }
 import server/verbs { Verbs }
 import ./access
 import ./booking { NeedsConsent }
+import ./contract { Contract }
 import ./days { Date, Day, day_at, day_of }
 import ./openings { Refusal, Stay, Wish, wish_for }
 import ./policy { Name, rest_kind }
@@ -99,12 +100,41 @@ pub fn moved_trip(
 ) -> Trip {
   (was, leaves) = (error.found(schedule.trip(id)), day_of(dates.leaves))
   access.permit_date(caller, min(was.leaves, leaves), today)
+  on_new_dates(
+    state,
+    schedule.contract,
+    was,
+    leaves,
+    dates.flies_back.map(date => day_of(date)),
+    today,
+  )
+}
+
+pub fn on_new_dates(
+  state: State,
+  contract: Contract,
+  was: Trip,
+  leaves: Day,
+  flies_back: Day?,
+  today: Day,
+) -> Trip {
   var wish = wish_for(was)
-  if dates.flies_back is some(date) { wish.stay = :until(day_of(date)) }
+  if flies_back is some(day) { wish.stay = :until(day) }
 
   // If it had begun, its copy of the rule may be out of date.
   if leaves > today and was.purpose is :absence(kind, _) { wish.purpose = purpose_of(state, kind) }
-  wish.leaving_on(leaves, schedule.contract)
+
+  // A correction keeps the time that the travel took, whatever the policy has become since.
+  if was.has_begun(today) and leaves <= today and is_same_station(contract, was.leaves, leaves) {
+    wish.travel_days = was.travel_days
+  }
+
+  wish.leaving_on(leaves, contract)
+}
+
+fn is_same_station(contract: Contract, day: Day, other_day: Day) -> Bool {
+  contract.has(other_day)
+    and contract.posting_on(other_day).station_name == contract.posting_on(day).station_name
 }
 
 fn save_trip(

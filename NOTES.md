@@ -18,6 +18,7 @@ SPEC.md is silent on these. Each has the answer that the service gives today.
 5. My coming trips fly on days that have flights, and are over before my transfer or contract end.
 6. Only a benefits officer and I can see or change my trips, and only an officer sets the rules.
 7. A booking that was confirmed is never lost.
+8. My contract and my coming trips are judged by the policy as it is today.
 
 ## Other rules
 - One server holds one agency. Its days begin at midnight UTC.

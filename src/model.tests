@@ -2,7 +2,7 @@
 // stored fields, and calls none of the code that it checks.
 import ./contract { Posting }
 import ./days { date_of }
-import ./policy { FlightDays }
+import ./policy { AbsenceRule, FlightDays, Station }
 import ./schedule { Trip }
 
 pub data Plan { postings: List<Posting>, trips: List<Trip> }
@@ -179,4 +179,23 @@ pub fn Plan.refitted(self, partners: [Plan], today: Int) -> Plan? {
   after.put_back(absences.filter(trip => not staying.has(trip)), partners)
   after.put_back(@trips.filter(trip => trip.leaves > today and trip.purpose is :rest), partners)
   after
+}
+
+// Returns the plan with this policy in it, before any trip has moved.
+pub fn Plan.under(
+  self,
+  stations: Map<Text, Station>,
+  absences: Map<Text, AbsenceRule>,
+  today: Int,
+) -> Plan {
+  Plan {
+    postings: @postings.map(each => Posting { ..each, station: stations[each.station_name] }),
+    trips: @trips.map(trip => match trip.purpose {
+      :absence(kind, _) if trip.leaves > today => Trip {
+        ..trip,
+        purpose: :absence(kind, absences[kind]),
+      }
+      else => trip
+    }),
+  }
 }

@@ -58,6 +58,16 @@ pub fn State.remove_person(edit self, name: Str) {
   @people.remove(name)
 }
 
+// Whether the schedule's copies of the policy are up to date. A trip that has begun keeps its own.
+fn State.is_current(self, schedule: Schedule, today: Day) -> Bool {
+  schedule.contract.postings.all(posting => @stations.get(posting.station_name) == posting.station)
+    and schedule.trips.all(trip => {
+      trip.has_begun(today)
+        or trip.purpose is not :absence(kind, rule)
+        or @absences.get(kind) == rule
+    })
+}
+
 pub State is saved_state.Stored {
   keeps_members = true
 
@@ -68,11 +78,9 @@ pub State is saved_state.Stored {
 
     today = day_at(tx.now)
     is_officer = tx.role >= officer_role
-    tx.guard_rule(
-      "only an officer sets the policy",
-      stations.all_changes(before.stations, (_, _, _) => is_officer)
-        and absences.all_changes(before.absences, (_, _, _) => is_officer),
-    )
+    is_same_policy = stations.all_changes(before.stations, (_, _, _) => false)
+      and absences.all_changes(before.absences, (_, _, _) => false)
+    tx.guard_rule("only an officer sets the policy", is_officer or is_same_policy)
 
     tx.guard_rule(
       "staff can change only their own trips that haven't begun",
@@ -90,6 +98,20 @@ pub State is saved_state.Stored {
 
     tx.guard_rule("a deputy is someone else who has a contract", deputies_exist)
     if not deputies_exist { return }
+
+    // The next rule judges by these copies.
+    tx.guard_rule(
+      "every contract and coming trip has today's policy",
+      if is_same_policy {
+        people.all_new_values(
+          before.people,
+          person => person.schedule,
+          schedule => after.is_current(schedule, today),
+        )
+      } else {
+        people.all().keys().all(name => after.is_current(after.person(name).schedule, today))
+      },
+    )
 
     tx.guard_rule(
       "every coming trip keeps its station's rules, and every coming break is earned",

@@ -1,6 +1,6 @@
 // These tests break each rule in `State.rules` on purpose. The routes never do, so nothing else
 // would notice if a rule were weakened or removed.
-import ./samples { at_camp, camp, leave, on, rest, schedule_of }
+import ./samples { at_camp, camp, leave, on, rest, schedule_of, town }
 import ./schedule { Trip }
 import ./days { date_of }
 
@@ -20,6 +20,13 @@ test "only an officer sets the policy" {
   expect not is_allowed(State {}, "ann", 0, state => state.absences.put("leave", leave))
 }
 
+fn with_policy() -> State {
+  var state = State {}
+  state.stations.put("camp", camp)
+  state.absences.put("leave", AbsenceRule { count: :pauses })
+  state
+}
+
 fn put_person(edit state: State, name: Str, trips: [Trip], contract_days: Int = 200) {
   state.people.put(name, Person {
     member_id: name,
@@ -28,7 +35,7 @@ fn put_person(edit state: State, name: Str, trips: [Trip], contract_days: Int = 
 }
 
 test "staff can change only their own trips that haven't begun" {
-  var before = State {}
+  var before = with_policy()
   put_person(edit before, "ann", [])
   expect is_allowed(before, "ann", 0, state => put_person(edit state, "ann", [leave("a", 7)]))
   expect not is_allowed(before, "bo", 0, state => put_person(edit state, "ann", [leave("a", 7)]))
@@ -43,9 +50,33 @@ fn officer_may_give_ann(before: State, trips: [Trip]) -> Bool {
 }
 
 test "not even an officer can save a coming break that's unearned, or a trip with no flight" {
-  expect officer_may_give_ann(State {}, [rest("a", 28)])
-  expect not officer_may_give_ann(State {}, [leave("b", 7), rest("a", 28)])
-  expect not officer_may_give_ann(State {}, [leave("b", 8)])
+  expect officer_may_give_ann(with_policy(), [rest("a", 28)])
+  expect not officer_may_give_ann(with_policy(), [leave("b", 7), rest("a", 28)])
+  expect not officer_may_give_ann(with_policy(), [leave("b", 8)])
+}
+
+test "a contract or a coming trip can't be saved with a policy of its own" {
+  expect not officer_may_give_ann(State {}, [])
+  expect not officer_may_give_ann(with_policy(), [leave("a", 7, :restarts)])
+  expect officer_may_give_ann(with_policy(), [leave("a", 0, :restarts)])
+
+  var changed = with_policy()
+  changed.stations.put("camp", town)
+  expect not officer_may_give_ann(changed, [])
+}
+
+test "the policy can't change without its copies, except in trips that have begun" {
+  for (offset, has_begun) in [(0, true), (7, false)] {
+    var before = with_policy()
+    put_person(edit before, "ann", [leave("a", offset)])
+    expect is_allowed(before, "olga", officer_role, state => state.stations.put("town", town))
+    expect not is_allowed(before, "olga", officer_role, state => state.stations.put("camp", town))
+    expect not is_allowed(before, "olga", officer_role, state => state.stations.remove("camp"))
+
+    rule = AbsenceRule { count: :restarts }
+    expect is_allowed(before, "olga", officer_role, state => state.absences.put("leave", rule))
+      == has_begun
+  }
 }
 
 fn set_deputy(edit state: State, name: Str, deputy: Str) {
@@ -53,7 +84,7 @@ fn set_deputy(edit state: State, name: Str, deputy: Str) {
 }
 
 test "a deputy is someone else who has a contract" {
-  var before = State {}
+  var before = with_policy()
   for name in ["ann", "bo"] { put_person(edit before, name, []) }
   for (deputy, expected) in [("bo", true), ("ann", false), ("cy", false)] {
     expect is_allowed(before, "olga", officer_role, state => set_deputy(edit state, "ann", deputy))
@@ -66,7 +97,7 @@ test "a deputy is someone else who has a contract" {
 }
 
 test "a person and their deputy are never off site together" {
-  var before = State {}
+  var before = with_policy()
   for name in ["ann", "bo"] { put_person(edit before, name, [leave("a", 7)]) }
   expect not is_allowed(before, "olga", officer_role, state => set_deputy(edit state, "ann", "bo"))
 

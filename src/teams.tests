@@ -1,16 +1,21 @@
-// Random stations, contracts and bookings for three linked people, compared with model.tests.
+// Random policies, contracts and bookings for three linked people, compared with model.tests.
 import random { Rng }
+import server/saved_state
 import ./booking { Fate, KnockOn }
 import ./contract { Contract, Transfer }
+import ./days { date_of }
 import ./model { Plan, last_day }
 import ./openings { Refusal, Stay, Wish }
 import ./policy { AbsenceRule, Effect, FlightDays, RestRule, Station, Weekday }
+import ./policy_changes
 import ./samples { on }
 import ./schedule { Purpose, Trip }
-import ./state { Person }
+import ./state { Person, officer_role }
 import ./trip_routes
 
 const names: List<Text> = ["ann", "bo", "cy"]
+const station_names: List<Text> = ["camp", "town", "port"]
+const kinds: List<Text> = ["leave", "training"]
 const horizon = 110
 
 fn any_flights(edit rng: Rng) -> FlightDays {
@@ -32,18 +37,32 @@ fn any_station(edit rng: Rng) -> Station {
   }
 }
 
-fn any_contract(edit rng: Rng) -> Contract {
+fn any_absence_rule(edit rng: Rng) -> AbsenceRule {
+  AbsenceRule { count: Effect.all[rng.below(2)], restarts_from_days: rng.below(12) }
+}
+
+fn station(state: State, name: Str) -> Station {
+  state.stations.get(name) else panic("it's in the policy")
+}
+
+fn absence(state: State, kind: Str) -> Purpose {
+  :absence(kind, state.absences.get(kind) else panic("it's in the policy"))
+}
+
+fn any_contract(edit rng: Rng, state: State) -> Contract {
+  first = station_names[rng.below(station_names.size)]
   var contract = Contract.of(
     on(rng.below(10)),
     on(horizon - rng.below(20)),
-    "a",
-    any_station(edit rng),
+    first,
+    station(state, first),
   ) else panic("it ends after it starts")
   for _ in 0..rng.below(3) {
+    station_name = station_names[rng.below(station_names.size)]
     _ = contract.add_transfer(Transfer {
       leaves: on(rng.below(horizon)),
-      station_name: "b",
-      station: any_station(edit rng),
+      station_name,
+      station: station(state, station_name),
       travel_days: 1 + rng.below(3),
       effect: Effect.all[rng.below(2)],
     })
@@ -52,10 +71,15 @@ fn any_contract(edit rng: Rng) -> Contract {
   contract
 }
 
-fn any_wish(edit rng: Rng, id: Str, leaves: Day) -> Wish {
+fn any_wish(edit rng: Rng, state: State, id: Str, leaves: Day) -> Wish {
   stay: Stay = if rng.below(4) == 0 { :until(leaves + rng.below(10)) } else { :days(rng.below(5)) }
-  rule = AbsenceRule { count: Effect.all[rng.below(2)], restarts_from_days: rng.below(12) }
-  Wish { id, purpose: if rng.below(4) == 0 { :absence("leave", rule) } else { :rest }, stay }
+  purpose: Purpose = if rng.below(4) == 0 {
+    absence(state, kinds[rng.below(kinds.size)])
+  } else {
+    :rest
+  }
+
+  Wish { id, purpose, stay }
 }
 
 fn plan_of(schedule: Schedule) -> Plan {
@@ -129,10 +153,6 @@ fn try_move(edit rng: Rng, edit state: State, who: Int, today: Day) {
   try_booking(edit state, who, trip, today)
 }
 
-fn absence(state: State, kind: Str) -> Purpose {
-  :absence(kind, state.absences.get(kind) else panic("it's in the policy"))
-}
-
 fn try_contract(edit state: State, who: Int, contract: Contract, today: Day) {
   (name, plans) = (names[who], plans_in(state))
   trips = plans[who].trips
@@ -146,6 +166,34 @@ fn try_contract(edit state: State, who: Int, contract: Contract, today: Day) {
   expect expected == after
   expect proposal.knock_ons == changes(plans[who], after)
   save(edit state, name, proposal.accept(true))
+}
+
+fn under_policy(state: State, plans: [Plan], today: Day) -> List<Plan> {
+  (stations, absences) = (state.stations.all().to_map(), state.absences.all().to_map())
+  plans.map(plan => plan.under(stations, absences, today))
+}
+
+fn change_policy(edit rng: Rng, edit state: State, today: Day) {
+  before = plans_in(state)
+  knock_ons = if rng.below(3) == 0 {
+    (kind, rule) = (kinds[rng.below(kinds.size)], any_absence_rule(edit rng))
+    policy_changes.set_absence(edit state, kind, rule, today)
+  } else {
+    (name, changed) = (station_names[rng.below(station_names.size)], any_station(edit rng))
+    policy_changes.set_station(edit state, name, changed, today)
+  }
+
+  after = plans_in(state)
+  for who, unmoved in under_policy(state, before, today) {
+    expect (knock_ons.get(names[who]) else []) == changes(unmoved, after[who])
+  }
+}
+
+// The checks on each write mustn't refuse a fair change.
+fn expect_store_takes(before: State, after: State, today: Day) {
+  var tx = saved_state.fake_tx("olga", date_of(today).start_of_day(), officer_role)
+  saved_state.run_rules(before, after, edit tx)
+  expect tx.broken_rule is none
 }
 
 fn expect_rules_hold(plans: [Plan], today: Day) {
@@ -167,15 +215,18 @@ fn play(seed: u64) -> (State, Day) {
 
   // Half of the runs begin partway through the contracts, so that many trips are records.
   var today = on(rng.below(2) * rng.below(horizon / 2))
-  state.absences.put("leave", AbsenceRule { count: :pauses })
+  for name in station_names { state.stations.put(name, any_station(edit rng)) }
+  for kind in kinds { state.absences.put(kind, any_absence_rule(edit rng)) }
   for name in names {
-    contract = Contract.of(on(0), on(horizon), "a", any_station(edit rng)) else panic("it has days")
+    at = station_names[rng.below(station_names.size)]
+    contract = Contract.of(on(0), on(horizon), at, station(state, at)) else panic("it has days")
     save(edit state, name, Schedule(contract))
   }
 
   for step in 0..rng.below(150) {
     who = rng.below(3)
     name = names[who]
+    before = copy state
     var schedule = state.person(name).schedule
     match rng.below(30) {
       0 => today += rng.below(8)
@@ -183,17 +234,21 @@ fn play(seed: u64) -> (State, Day) {
         schedule.retain(trip => trip.id != id)
         save(edit state, name, schedule)
       }
-      2 | 3 => try_contract(edit state, who, any_contract(edit rng), today)
-      4..=12 => try_move(edit rng, edit state, who, today)
+      2 | 3 => try_contract(edit state, who, any_contract(edit rng, state), today)
+      4 | 5 => change_policy(edit rng, edit state, today)
+      6..=13 => try_move(edit rng, edit state, who, today)
       else => {
         leaves = on(rng.below(horizon))
-        wish = any_wish(edit rng, "{step}", leaves)
+        wish = any_wish(edit rng, state, "{step}", leaves)
         trip = wish.leaving_on(leaves, schedule.contract) catch _ { continue }
         try_booking(edit state, who, trip, today)
       }
     }
 
-    expect_rules_hold(plans_in(state), today)
+    plans = plans_in(state)
+    expect plans == under_policy(state, plans, today)
+    expect_rules_hold(plans, today)
+    expect_store_takes(before, state, today)
   }
 
   (state, today)

@@ -40,7 +40,9 @@ SPEC.md is silent on these. Each has the answer that the service gives today.
 - Booking or moving a trip can push only that person's later breaks. A change of contract or policy
   can push their other coming trips too. A deputy's trips never give way.
 - A pushed trip takes the first later date that's allowed, and is canceled if there's none. Nothing
-  is pulled earlier, and breaks keep their order.
+  is pulled earlier, and breaks keep their order, as do other trips that are pushed together.
+- If a change of policy pushes the trips of both a person and their deputy, they choose in order of
+  name, and then again for as long as the other's move has freed an earlier date.
 - Knock-ons are reported to whoever made the change. The service sends no messages.
 - A projected break reserves nothing, so a deputy can book its dates.
 - In a projection, whoever earned their break first goes first, and a tie goes by name.

@@ -308,6 +308,22 @@ test "a change of policy lists everyone's affected trips, and saves nothing with
   })
 }
 
+test "a change of policy pushes a break into the week that a deputy's break is pushed out of" {
+  with_server(() => {
+    olga = set_up_agency()
+    (ann, bo) = (hire(olga, "ann"), hire(olga, "bo"))
+    expect olga.put("/people/ann/contract", half_year.replace("08-31", "04-11")).status() == 200
+    expect olga.put("/people/bo/contract", half_year.replace("03-01", "03-08")).status() == 200
+    expect set_deputy(olga, "ann", "bo").status() == 200
+    expect book_rest(ann, "ann", "2027-03-29").status() == 201
+    expect book_rest(bo, "bo", "2027-04-05").status() == 201
+
+    changed = olga.put("/stations/camp?reschedule=true", camp.replace("4", "5"))
+    expect departures(ann, "ann") == ["2027-04-05"] and departures(bo, "bo") == ["2027-04-12"]
+    expect changed.text_at("knock_ons.0.now.leaves") == "2027-04-05"
+  })
+}
+
 test "a new rule for an absence applies only to trips that haven't begun" {
   with_server(() => {
     olga = set_up_agency()

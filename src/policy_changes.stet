@@ -6,7 +6,7 @@ import ./policy { AbsenceRule, Station }
 import ./schedule { Trip }
 import ./state { Person, State }
 
-// What a change did to each person's trips. It leaves out those whose trips stayed as they were.
+// What a change did to each person's trips.
 pub type KnockOnsByName = Map<Text, List<KnockOn>>
 
 pub fn set_station(edit state: State, id: Str, station: Station, today: Day) -> KnockOnsByName {
@@ -31,19 +31,71 @@ fn apply_to_everyone(
   today: Day,
   revise: fn(edit Contract, edit List<Trip>),
 ) -> KnockOnsByName {
-  var knock_ons = Map<Text, List<KnockOn>>()
+  var knock_ons = Map<Text, List<KnockOn>>(), unmoved = Map<Text, List<Trip>>()
   for name in state.people.all().keys() {
-    person = state.person(name)
-    var contract = copy person.schedule.contract, trips = copy person.schedule.trips
+    schedule = state.person(name).schedule
+    var contract = copy schedule.contract, trips = copy schedule.trips
     revise(edit contract, edit trips)
-    if contract == person.schedule.contract and trips == person.schedule.trips { continue }
+    if contract == schedule.contract and trips == schedule.trips { continue }
 
-    // The route asks for consent at the end, so that a refusal can list everyone's trips.
-    proposal = booking.replan(contract, trips, state.partners(name), today)
-    schedule = proposal.accept(true) catch _ { panic("it was allowed to reschedule") }
-    state.people.put(name, Person { ..person, schedule })
-    if not proposal.knock_ons.is_empty() { knock_ons[name] = proposal.knock_ons }
+    found = refit(edit state, name, contract, trips, today)
+    if found.is_empty() { continue }
+    knock_ons[name] = found
+    unmoved[name] = trips
   }
 
+  settle(edit state, edit knock_ons, unmoved, today)
   knock_ons
+}
+
+// A trip may have gone around a partner's, or been canceled for it, which then moved too. So people
+// are fitted again from their `unmoved` trips whenever a partner's have changed. That ends: nobody
+// takes the dates that a person has, so the first of their trips to change always gets a better
+// one.
+fn settle(
+  edit state: State,
+  edit knock_ons: KnockOnsByName,
+  unmoved: Map<Text, List<Trip>>,
+  today: Day,
+) {
+  var waiting = partners_of(state, unmoved.keys())
+
+  // Without a fresh start, partners would inch forward past each other for dozens of rounds.
+  for name in waiting {
+    trips = Set.of(unmoved.get(name) else continue)
+    var person = state.person(name)
+    person.schedule.retain(trip => trips.has(trip))
+    state.people.put(name, person)
+  }
+
+  while not waiting.is_empty() {
+    var changed = List<Text>()
+    for name in waiting {
+      trips = unmoved.get(name) else continue
+      schedule = state.person(name).schedule
+      knock_ons[name] = refit(edit state, name, schedule.contract, trips, today)
+      if state.person(name).schedule != schedule { changed.push(name) }
+    }
+
+    waiting = partners_of(state, changed)
+  }
+}
+
+fn partners_of(state: State, names: [Text]) -> List<Text> {
+  Set.of(names.flat_map(name => state.partner_names(name))).keys().sorted()
+}
+
+fn refit(
+  edit state: State,
+  name: Str,
+  contract: Contract,
+  trips: [Trip],
+  today: Day,
+) -> List<KnockOn> {
+  proposal = booking.replan(contract, trips, state.partners(name), today)
+
+  // The route asks for consent at the end, so that a refusal can list everyone's trips.
+  schedule = proposal.accept(true) catch _ { panic("it was allowed to reschedule") }
+  state.people.put(name, Person { ..state.person(name), schedule })
+  proposal.knock_ons
 }

@@ -185,6 +185,7 @@ fn change_policy(edit rng: Rng, edit state: State, today: Day) {
 
   after = plans_in(state)
   for who, unmoved in under_policy(state, before, today) {
+    expect unmoved.refitted(partners_in(after, who), today) == after[who]
     expect (knock_ons.get(names[who]) else []) == changes(unmoved, after[who])
   }
 }

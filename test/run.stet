@@ -134,6 +134,22 @@ fn try_longest_cascade(api: web.Client) {
   must(size_of(changed, "knock_ons") == ids.size, "Cas's breaks and the lead's are affected")
 }
 
+// Each deputy's breaks are pushed onto dates that the other's are pushed off.
+fn try_pushed_deputies(api: web.Client) {
+  _ = send(api, "PUT", "/stations/shared", station(1))
+  for (name, first) in [("dee", 7), ("eli", 10)] {
+    hire(api, name, "shared", 0)
+    for leaves in first..contract_days - 2 by 10 { _ = book(api, name, "rest", leaves, leaves + 2) }
+  }
+
+  _ = send(api, "PUT", "/people/dee/deputy", `{"deputy":"eli"}`)
+  _ = send(api, "PUT", "/stations/shared?reschedule=true", station(2))
+  for name in ["dee", "eli"] {
+    must(size_of(api.get("/people/{name}/trips").json(), "trips") > 150, "both keep their breaks")
+    must(size_of(api.get("/people/{name}/cycle").json(), "projected") == 0, "no room is left over")
+  }
+}
+
 fn main() {
   url = settings.url("URL") else panic("URL isn't set")
   var api = web.Client { site: web.site(url) }, server = start()
@@ -145,6 +161,7 @@ fn main() {
   try_largest_team(api)
   try_most_pauses(api)
   try_longest_cascade(api)
+  try_pushed_deputies(api)
 
   before = api.get("/people/cas/trips").body
   _ = exec.stop(server, :kill, 0s)

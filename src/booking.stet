@@ -5,7 +5,7 @@ import ./cover { Partner, are_apart, schedule_clash }
 import ./days { Day }
 import ./openings { Refusal, first_opening, refusal, trip_clash, wish_for }
 import ./schedule { Schedule, Trip }
-import ./travel_rules { earning_breach, is_sound, keeps_rules }
+import ./travel_rules { earning_breach, is_sound, is_sound_by_rule }
 
 // A break that has begun can't be moved, so a correction to history may leave it `unearned`.
 pub type Fate = moved(Trip) | canceled | unearned
@@ -168,7 +168,7 @@ fn loses_its_count(trip: Trip, before: Schedule, after: Schedule) -> Bool {
 // Every coming trip has its flights, every coming break is earned, and no partner is off site on
 // the same day.
 spec fn is_safe(schedule: Schedule, partners: [Partner], today: Day) -> Bool {
-  every trip in schedule.trips { trip.has_begun(today) or keeps_rules(schedule, trip) }
+  is_sound_by_rule(schedule, today)
     and every partner in partners { are_apart(schedule, partner.schedule, today) }
 }
 

@@ -1,10 +1,10 @@
 // Turns a wish for a trip into flights, and finds the dates on which it can be booked.
 import ./contract { Contract }
-import ./cover { Clash, Partner, first_day_off }
+import ./cover { Clash, Partner, first_day_off, is_off_site }
 import ./days { Day, weekday_of }
 import ./policy { Station, TravelDays }
 import ./schedule { Obstacle, Purpose, Schedule, Trip }
-import ./travel_rules { Breach, breach, next_flight }
+import ./travel_rules { Breach, breach, is_next_flight, keeps_rules, next_flight }
 
 // When to come back. `days` and `full_break` take the first flight after that many days away.
 pub type Stay = until(Day) | days(Int) | full_break
@@ -30,8 +30,34 @@ pub type Refusal =
   | clash(Clash)
   | contradicts(Trip)
 
+// The trip is what this wish comes to, on the day that it leaves.
+pub spec fn Wish.is_met_by(self, trip: Trip, contract: Contract) -> Bool {
+  trip.id == @id and trip.purpose == @purpose and contract.postings.any(posting => {
+    posting.first <= trip.leaves <= posting.last
+      and trip.travel_days == (@travel_days else posting.station.travel_days)
+      and comes_back_as(@stay, trip, posting.station)
+  })
+}
+
+spec fn comes_back_as(stay: Stay, trip: Trip, station: Station) -> Bool {
+  match stay {
+    :until(day) => trip.flies_back == day
+    :days(days) if trip.is_rest() =>
+      station.rest is some(rule) and comes_back_after(min(days, rule.break_days), trip, station)
+    :days(days) => comes_back_after(days, trip, station)
+    :full_break => station.rest is some(rule) and comes_back_after(rule.break_days, trip, station)
+  }
+}
+
+spec fn comes_back_after(days_away: Int, trip: Trip, station: Station) -> Bool {
+  is_next_flight(station.flights_back, trip.first_day_away() + days_away, trip.flies_back)
+}
+
 pub fn Wish.leaving_on(self, leaves: Day, contract: Contract) -> Trip {
-  claim if succeeds { result.id == @id and result.leaves == leaves }
+  claim if succeeds { result.leaves == leaves and @is_met_by(result, contract) }
+  claim every trip: Trip {
+    if trip.leaves == leaves and @is_met_by(trip, contract) { succeeds and result == trip }
+  }
 
   if not contract.has(leaves) { fail Refusal.no_room(:outside_contract) }
   station = contract.posting_on(leaves).station
@@ -53,8 +79,17 @@ fn break_days(station: Station) -> Int {
   station.rest?.break_days else fail Refusal.breach(:no_breaks_here)
 }
 
+// No partner is off site on any of the trip's days.
+pub spec fn is_covered(trip: Trip, partners: [Partner]) -> Bool {
+  every partner in partners {
+    every day in trip.leaves..=trip.last() { not is_off_site(partner.schedule, day) }
+  }
+}
+
 // Returns the first of the trip's days on which a partner is off site too.
 pub fn trip_clash(trip: Trip, partners: [Partner]) -> Clash? {
+  claim (result is none) == is_covered(trip, partners)
+
   clashes = partners.filter_map(partner => {
     Clash {
       partner: partner.name,
@@ -65,19 +100,49 @@ pub fn trip_clash(trip: Trip, partners: [Partner]) -> Clash? {
   clashes.min_by(clash => clash.day)
 }
 
+pub spec fn is_allowed(schedule: Schedule, trip: Trip, partners: [Partner]) -> Bool {
+  schedule.has_room(trip) and keeps_rules(schedule, trip) and is_covered(trip, partners)
+}
+
 // Says why a coming trip can't be added to the schedule, if it can't. It doesn't look at what the
 // trip would do to later breaks.
 pub fn refusal(schedule: Schedule, trip: Trip, partners: [Partner]) -> Refusal? {
+  claim (result is none) == is_allowed(schedule, trip, partners)
+
   if schedule.obstacle(trip) is some(obstacle) { return :no_room(obstacle) }
   if breach(schedule, trip) is some(found) { return :breach(found) }
   trip_clash(trip, partners).map(clash => :clash(clash))
 }
 
+spec fn is_opening(schedule: Schedule, wish: Wish, since: Int, trip: Trip) -> Bool {
+  trip.leaves >= since
+    and wish.is_met_by(trip, schedule.contract)
+    and schedule.has_room(trip)
+    and keeps_rules(schedule, trip)
+}
+
 // Returns the earliest form of the trip, from `since` on, that the person's own schedule has no
 // objection to, and that `suits`.
 pub fn first_opening(schedule: Schedule, wish: Wish, since: Int, suits: fn(Trip) -> Bool) -> Trip? {
-  for posting in schedule.contract.postings {
-    for day in max(since, posting.arrives())..=posting.last {
+  claim if result is some(trip) { is_opening(schedule, wish, since, trip) and suits(trip) }
+  claim every option: Trip {
+    if is_opening(schedule, wish, since, option) and suits(option) {
+      result is some(trip) and trip.leaves <= option.leaves
+    }
+  }
+
+  for at, posting in schedule.contract.postings {
+    invariant every option: Trip {
+      if at > 0 and is_opening(schedule, wish, since, option) and suits(option) {
+        option.leaves > schedule.contract.postings[at - 1].last
+      }
+    }
+
+    for day in max(since, posting.arrives())..posting.last + 1 {
+      invariant every option: Trip {
+        if is_opening(schedule, wish, since, option) and suits(option) { option.leaves >= day }
+      }
+
       if not posting.station.flights_out.has(weekday_of(day)) { continue }
       trip = wish.leaving_on(day, schedule.contract) catch Refusal(_) { continue }
       if refusal(schedule, trip, []) is none and suits(trip) { return trip }

@@ -33,6 +33,10 @@ pub fn Trip.is_within(self, posting: Posting) -> Bool {
   posting.arrives() <= @leaves and @last() <= posting.last
 }
 
+pub spec fn Trip.is_clear_of(self, other: Trip) -> Bool {
+  @last() < other.leaves or other.last() < @leaves
+}
+
 pub type Schedule { pub readonly contract: Contract, pub readonly trips: List<Trip> = [] }
   // The trips are in order, and no two share a day.
   // allow(slow-guard): a person has a few hundred trips at most.
@@ -50,10 +54,13 @@ pub fn Schedule.new(take contract: Contract) -> Schedule { Schedule { contract }
 // Why there's no room for a trip.
 pub type Obstacle = outside_contract | crosses_transfer | overlaps(Trip)
 
+pub spec fn Schedule.has_room(self, trip: Trip) -> Bool {
+  @contract.postings.any(posting => trip.is_within(posting))
+    and every other in @trips { other.is_clear_of(trip) }
+}
+
 pub fn Schedule.obstacle(self, trip: Trip) -> Obstacle? {
-  claim (result is none)
-    == (@contract.postings.any(posting => trip.is_within(posting))
-      and @trips.all(other => other.last() < trip.leaves or trip.last() < other.leaves))
+  claim (result is none) == @has_room(trip)
 
   if not @contract.has(trip.leaves) or not @contract.has(trip.last()) { return :outside_contract }
   if not trip.is_within(@contract.posting_on(trip.leaves)) { return :crosses_transfer }

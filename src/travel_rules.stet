@@ -15,22 +15,31 @@ pub type Breach =
   | too_near_end
   | unearned(Shortfall)
 
+pub spec fn has_flight(flights: FlightDays, day: Int) -> Bool {
+  Day.of(day) is some(known) and flights.has(weekday_of(known))
+}
+
+spec fn has_no_flight_in(flights: FlightDays, first: Int, end: Int) -> Bool {
+  every day in first..end { not has_flight(flights, day) }
+}
+
+pub spec fn is_next_flight(flights: FlightDays, since: Int, day: Int) -> Bool {
+  since <= day and has_flight(flights, day) and has_no_flight_in(flights, since, day)
+}
+
 // Returns the first day with a flight, from `day` on.
 pub fn next_flight(flights: FlightDays, day: Day) -> Day {
+  claim is_next_flight(flights, day, result)
+
   var found = day
   while not flights.has(weekday_of(found)) { found += 1 }
   found
 }
 
-pub fn is_on_flights(trip: Trip, station: Station) -> Bool {
-  station.flights_out.has(weekday_of(trip.leaves))
-    and station.flights_back.has(weekday_of(trip.flies_back))
-}
-
 // It makes no difference whether the trip is already in the schedule.
 pub fn breach(schedule: Schedule, trip: Trip) -> Breach? {
   require schedule.contract.has(trip.leaves)
-  claim if result is none { keeps_rules(schedule, trip) }
+  claim (result is none) == keeps_rules(schedule, trip)
 
   station = schedule.contract.posting_on(trip.leaves).station
   if not station.flights_out.has(weekday_of(trip.leaves)) { return :no_flight_out }
@@ -57,18 +66,37 @@ pub fn earning_breach(schedule: Schedule, day: Day) -> Breach? {
   :unearned(Shortfall { days_on_site: count_on(schedule, day), days_needed })
 }
 
-// The trip is on its station's flights, and it's earned if it's a rest break.
+// The trip is on its station's flights. A rest break is also no longer than a full one, and leaves
+// enough of the contract.
+spec fn suits_station(trip: Trip, station: Station, contract_end: Int) -> Bool {
+  has_flight(station.flights_out, trip.leaves)
+    and has_flight(station.flights_back, trip.flies_back)
+    and trip.travel_days == station.travel_days
+    and (not trip.is_rest()
+      or (station.rest is some(rule)
+        and has_no_flight_in(
+          station.flights_back,
+          trip.first_day_away() + rule.break_days,
+          trip.flies_back,
+        )
+        and contract_end - trip.last() >= rule.min_days_left))
+}
+
+// The trip suits the station that it leaves from, and it's earned if it's a rest break.
 pub spec fn keeps_rules(schedule: Schedule, trip: Trip) -> Bool {
   schedule.contract.postings.any(posting => {
-    posting.first <= trip.leaves <= posting.last and is_on_flights(trip, posting.station)
+    posting.first <= trip.leaves <= posting.last
+      and suits_station(trip, posting.station, schedule.contract.end())
   }) and (not trip.is_rest() or is_earned_by_rule(schedule, trip.leaves))
 }
 
 // Trips that have begun are history, so a later change of policy can't make them wrong.
+pub spec fn is_sound_by_rule(schedule: Schedule, today: Day) -> Bool {
+  every trip in schedule.trips { trip.leaves <= today or keeps_rules(schedule, trip) }
+}
+
 pub fn is_sound(schedule: Schedule, today: Day) -> Bool {
-  claim if result {
-    every trip in schedule.trips { trip.has_begun(today) or keeps_rules(schedule, trip) }
-  }
+  claim result == is_sound_by_rule(schedule, today)
 
   schedule.trips.all(trip => trip.has_begun(today) or breach(schedule, trip) is none)
 }

@@ -3,8 +3,9 @@ import ./contract { Contract }
 import ./count { is_earned, is_earned_by_rule }
 import ./cover { Partner, are_apart, schedule_clash }
 import ./days { Day }
-import ./openings { Refusal, first_opening, refusal, trip_clash, wish_for }
-import ./schedule { Schedule, Trip }
+import ./openings { Refusal, refusal, trip_clash }
+import ./pushing { have_first_dates, is_same_or_pushed, more_trips_free_no_date, rebook }
+import ./schedule { Schedule, Trip, has_distinct_ids }
 import ./travel_rules { earning_breach, is_sound, is_sound_by_rule }
 
 // A break that has begun can't be moved, so a correction to history may leave it `unearned`.
@@ -33,9 +34,64 @@ spec fn Proposal.reports(self, trip: Trip) -> Bool {
   @knock_ons.any(knock_on => knock_on.trip == trip)
 }
 
+spec fn KnockOn.is_true_of(self, after: Schedule) -> Bool {
+  match @fate {
+    :moved(now) => after.trips.has(now) and now.id == @trip.id and now != @trip
+    :canceled => every now in after.trips { now.id != @trip.id }
+    :unearned =>
+      after.trips.has(@trip) and @trip.is_rest() and not is_earned_by_rule(after, @trip.leaves)
+  }
+}
+
+spec fn is_coming_break(trip: Trip, today: Day) -> Bool {
+  trip.purpose is :rest and trip.leaves > today
+}
+
+// The only kind of trip that booking `trip` may push.
+spec fn is_later_break(other: Trip, trip: Trip, today: Day) -> Bool {
+  is_coming_break(other, today) and other.leaves >= trip.leaves
+}
+
 // Books a trip, in place of the one that has its id, if there is one. Later breaks give way to it.
 pub fn book(before: Schedule, trip: Trip, partners: [Partner], today: Day) -> Proposal {
+  spec staying =
+    before.trips.filter(other => other.id != trip.id and not is_later_break(other, trip, today))
+  spec later =
+    before.trips.filter(other => other.id != trip.id and is_later_break(other, trip, today))
   claim if succeeds { is_safe(result.schedule, partners, today) }
+
+  // It holds the trip that was asked for, those that stay, and nothing else but the later breaks.
+  claim if succeeds {
+    result.schedule.contract == before.contract and result.schedule.trips.has(trip)
+  }
+
+  claim if succeeds {
+    every other in staying { result.schedule.trips.has(other) }
+  }
+
+  claim if succeeds {
+    every now in result.schedule.trips {
+      now == trip
+        or staying.has(now)
+        or later.any(was => is_same_or_pushed(was, now, before.contract))
+    }
+  }
+
+  claim if succeeds and has_distinct_ids(before.trips) { has_distinct_ids(result.schedule.trips) }
+
+  // No break is pushed further than it has to be, or canceled while there's a date for it.
+  claim if succeeds {
+    have_first_dates(result.schedule, staying + [trip], later, partners)
+  }
+
+  // Each knock-on is about another of the person's trips, and says what became of it.
+  claim if succeeds {
+    every knock_on in result.knock_ons {
+      before.trips.has(knock_on.trip)
+        and knock_on.trip.id != trip.id
+        and knock_on.is_true_of(result.schedule)
+    }
+  }
 
   // Every other trip is just as it was, or is reported.
   claim if succeeds {
@@ -53,9 +109,9 @@ pub fn book(before: Schedule, trip: Trip, partners: [Partner], today: Day) -> Pr
     }
   }
 
-  others = before.trips.filter(other => other.id != trip.id)
   var after = copy before
   after.retain(other => other.id != trip.id and not gives_way(other, trip, today))
+  prove after.trips == staying
   refused = if trip.has_begun(today) {
     refusal_of_record(
       after,
@@ -69,16 +125,44 @@ pub fn book(before: Schedule, trip: Trip, partners: [Partner], today: Day) -> Pr
 
   if refused is some(reason) { fail reason }
   after.add(trip)
-  rebook(edit after, others.filter(other => gives_way(other, trip, today)), partners)
-  check_safe(after, partners, today)
+  queue = before.trips.filter(other => other.id != trip.id and gives_way(other, trip, today))
+  prove queue == later
+  spec fixed = after.trips
+  prove if has_distinct_ids(before.trips) { has_distinct_ids(staying) and has_distinct_ids(later) }
+  prove if has_distinct_ids(before.trips) { has_distinct_ids(fixed) }
+  prove if has_distinct_ids(before.trips) {
+    every one in fixed {
+      every other in queue { one.id != other.id }
+    }
+  }
 
-  knock_ons = others.filter_map(other => {
+  prove if has_distinct_ids(before.trips) { has_distinct_ids(fixed + queue) }
+  rebook(edit after, queue, partners)
+  proof more_trips_free_no_date(after, fixed, staying + [trip], later, partners)
+  check_safe(after, partners, today)
+  Proposal { schedule: after, knock_ons: knock_ons_of(trip.id, before, after) }
+}
+
+// What booking the trip with this id has done to the others.
+fn knock_ons_of(id: Str, before: Schedule, after: Schedule) -> List<KnockOn> {
+  claim every knock_on in result {
+    before.trips.has(knock_on.trip) and knock_on.trip.id != id and knock_on.is_true_of(after)
+  }
+
+  claim every other in before.trips {
+    other.id == id
+      or result.any(knock_on => knock_on.trip == other)
+      or (after.trips.has(other)
+        and (not other.is_rest()
+          or not is_earned_by_rule(before, other.leaves)
+          or is_earned_by_rule(after, other.leaves)))
+  }
+
+  before.trips.filter(other => other.id != id).filter_map(other => {
     fate = fate_of(other, after)
       else if loses_its_count(other, before, after) { some(Fate.unearned) } else { none }
     KnockOn { trip: other, fate: try fate }
   })
-
-  Proposal { schedule: after, knock_ons }
 }
 
 fn gives_way(other: Trip, trip: Trip, today: Day) -> Bool {
@@ -110,8 +194,52 @@ pub fn replan(contract: Contract, trips: [Trip], partners: [Partner], today: Day
     every trip in trips { result.schedule.trips.has(trip) or result.reports(trip) }
   }
 
+  claim if succeeds {
+    every knock_on in result.knock_ons {
+      trips.has(knock_on.trip) and knock_on.is_true_of(result.schedule)
+    }
+  }
+
+  // It holds the new contract, every trip that has begun, and nothing else but the coming trips.
+  claim if succeeds { result.schedule.contract == contract }
+  claim if succeeds {
+    every trip in trips { trip.leaves > today or result.schedule.trips.has(trip) }
+  }
+
+  claim if succeeds {
+    every now in result.schedule.trips {
+      trips.has(now)
+        or trips.any(was => was.leaves > today and is_same_or_pushed(was, now, contract))
+    }
+  }
+
+  claim if succeeds and has_distinct_ids(trips) { has_distinct_ids(result.schedule.trips) }
+
+  // No break is pushed further than it has to be, or canceled while there's a date for it.
+  claim if succeeds {
+    have_first_dates(
+      result.schedule,
+      result.schedule.trips.filter(trip => not is_coming_break(trip, today)),
+      trips.filter(trip => is_coming_break(trip, today)),
+      partners,
+    )
+  }
+
   var after = Schedule(contract), misfits = List<Trip>(), breaks = List<Trip>()
-  for trip in trips {
+  for at, trip in trips {
+    invariant after.contract == contract
+    invariant breaks == trips[..at].filter(each => is_coming_break(each, today))
+    invariant every each in after.trips {
+      trips[..at].has(each) and not is_coming_break(each, today)
+    }
+
+    invariant every each in misfits {
+      trips[..at].has(each) and each.leaves > today and not each.is_rest()
+    }
+
+    invariant every each in trips[..at] { each.leaves > today or after.trips.has(each) }
+    invariant if has_distinct_ids(trips) { has_distinct_ids(after.trips + misfits) }
+
     if trip.has_begun(today) {
       if after.obstacle(trip) is not none { fail Refusal.contradicts(trip) }
       after.add(trip)
@@ -126,33 +254,18 @@ pub fn replan(contract: Contract, trips: [Trip], partners: [Partner], today: Day
 
   // Absences go first, since whether a break is earned depends on them.
   rebook(edit after, misfits, partners)
+  spec fixed = after.trips
   rebook(edit after, breaks, partners)
+  proof more_trips_free_no_date(
+    after,
+    fixed,
+    after.trips.filter(trip => not is_coming_break(trip, today)),
+    breaks,
+    partners,
+  )
   check_safe(after, partners, today)
   knock_ons = trips.filter_map(trip => KnockOn { trip, fate: try fate_of(trip, after) })
   Proposal { schedule: after, knock_ons }
-}
-
-// Puts trips back in order. Each keeps its dates if it can, or else takes the first later opening,
-// or is left out. None goes before the one that it followed, whose count it might restart.
-fn rebook(edit schedule: Schedule, trips: [Trip], partners: [Partner]) {
-  var since = 0
-  for trip in trips {
-    placed = place(schedule, trip, since, partners) else continue
-
-    // allow(slow-guard): it tests for room with two binary searches.
-    schedule.add(placed)
-    since = placed.last() + 1
-  }
-}
-
-fn place(schedule: Schedule, trip: Trip, since: Int, partners: [Partner]) -> Trip? {
-  if trip.leaves >= since and refusal(schedule, trip, partners) is none { return trip }
-  first_opening(
-    schedule,
-    wish_for(trip),
-    max(since, trip.leaves),
-    moved => trip_clash(moved, partners) is none,
-  )
 }
 
 // Returns none if the trip is still there, unchanged.

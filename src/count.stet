@@ -4,6 +4,7 @@ import ./schedule { Schedule }
 
 // The rule, a day at a time: this is the count on the morning of `day`, if it was 0 on `since`.
 pub spec fn count_by_rule(schedule: Schedule, since: Int, day: Int) -> Int {
+  claim result >= 0
   decreases max(day - since, 0)
 
   if day <= since or is_restart(schedule, day - 1) { return 0 }
@@ -42,6 +43,14 @@ proof fn over_a_stretch(schedule: Schedule, since: Int, first: Int, end: Int, ru
   decreases end - first
 
   if first < end { over_a_stretch(schedule, since, first, end - 1, runs) }
+}
+
+pub proof fn no_trip_adds_to_the_count(part: Schedule, whole: Schedule, since: Int, day: Int) {
+  require part.is_part_of(whole)
+  claim count_by_rule(whole, since, day) <= count_by_rule(part, since, day)
+  decreases max(day - since, 0)
+
+  if since < day { no_trip_adds_to_the_count(part, whole, since, day - 1) }
 }
 
 // The days on site toward the next break, on the morning of `day`.

@@ -37,6 +37,12 @@ pub spec fn Trip.is_clear_of(self, other: Trip) -> Bool {
   @last() < other.leaves or other.last() < @leaves
 }
 
+pub spec fn has_distinct_ids(trips: [Trip]) -> Bool {
+  every j in 0..trips.size {
+    every i in 0..j { trips[i].id != trips[j].id }
+  }
+}
+
 pub type Schedule { pub readonly contract: Contract, pub readonly trips: List<Trip> = [] }
   // The trips are in order, and no two share a day.
   // allow(slow-guard): a person has a few hundred trips at most.
@@ -50,6 +56,11 @@ pub type Schedule { pub readonly contract: Contract, pub readonly trips: List<Tr
 pub Schedule is store.Row
 
 pub fn Schedule.new(take contract: Contract) -> Schedule { Schedule { contract } }
+
+// This is `whole`, perhaps with some of its trips left out.
+pub spec fn Schedule.is_part_of(self, whole: Schedule) -> Bool {
+  @contract == whole.contract and every trip in @trips { whole.trips.has(trip) }
+}
 
 // Why there's no room for a trip.
 pub type Obstacle = outside_contract | crosses_transfer | overlaps(Trip)
@@ -81,6 +92,10 @@ pub fn Schedule.add(edit self, trip: Trip) {
   claim @contract == old @contract
   claim @trips.size == (old @trips).size + 1 and @trips.has(trip)
   claim every other in old @trips { @trips.has(other) }
+  claim every other in @trips { other == trip or (old @trips).has(other) }
+  claim if has_distinct_ids(old @trips) and every other in old @trips { other.id != trip.id } {
+    has_distinct_ids(@trips)
+  }
 
   @trips.insert(@trips_over_before(trip.leaves), trip)
 }

@@ -90,6 +90,16 @@ pub spec fn keeps_rules(schedule: Schedule, trip: Trip) -> Bool {
   }) and (not trip.is_rest() or is_earned_by_rule(schedule, trip.leaves))
 }
 
+// Canceling trips can't make another break the rules.
+pub proof fn fewer_trips_keep_rules(part: Schedule, whole: Schedule) {
+  require part.is_part_of(whole)
+  claim every trip: Trip {
+    if keeps_rules(whole, trip) { keeps_rules(part, trip) }
+  } by {
+    count.no_trip_adds_to_the_count(part, whole, whole.contract.start(), trip.leaves)
+  }
+}
+
 // Trips that have begun are history, so a later change of policy can't make them wrong.
 pub spec fn is_sound_by_rule(schedule: Schedule, today: Day) -> Bool {
   every trip in schedule.trips { trip.leaves <= today or keeps_rules(schedule, trip) }

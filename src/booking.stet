@@ -1,12 +1,12 @@
 // Changes to a schedule, and what each one does to the person's other trips.
 import ./contract { Contract }
 import ./count { is_earned, is_earned_by_rule }
-import ./cover { Partner, are_apart, schedule_clash }
+import ./cover { Partner, is_apart_from, schedule_clash }
 import ./days { Day }
-import ./openings { Refusal, refusal, trip_clash }
+import ./openings { Refusal, is_allowed, is_covered, refusal, stays_apart, trip_clash }
 import ./pushing { have_first_dates, is_same_or_pushed, more_trips_free_no_date, rebook }
 import ./schedule { Schedule, Trip, has_distinct_ids }
-import ./travel_rules { earning_breach, is_sound, is_sound_by_rule }
+import ./travel_rules { earning_breach, fewer_trips_keep_rules, is_sound_by_rule, stays_sound }
 
 // A break that has begun can't be moved, so a correction to history may leave it `unearned`.
 pub type Fate = moved(Trip) | canceled | unearned
@@ -43,13 +43,9 @@ spec fn KnockOn.is_true_of(self, after: Schedule) -> Bool {
   }
 }
 
-spec fn is_coming_break(trip: Trip, today: Day) -> Bool {
-  trip.purpose is :rest and trip.leaves > today
-}
-
 // The only kind of trip that booking `trip` may push.
 spec fn is_later_break(other: Trip, trip: Trip, today: Day) -> Bool {
-  is_coming_break(other, today) and other.leaves >= trip.leaves
+  other.is_coming_break(today) and other.leaves >= trip.leaves
 }
 
 // Books a trip, in place of the one that has its id, if there is one. Later breaks give way to it.
@@ -58,7 +54,23 @@ pub fn book(before: Schedule, trip: Trip, partners: [Partner], today: Day) -> Pr
     before.trips.filter(other => other.id != trip.id and not is_later_break(other, trip, today))
   spec later =
     before.trips.filter(other => other.id != trip.id and is_later_break(other, trip, today))
-  claim if succeeds { is_safe(result.schedule, partners, today) }
+
+  // It's refused only if a rule forbids it.
+  claim any rest: Schedule {
+    rest.contract == before.contract
+      and rest.trips == staying
+      and succeeds
+        == if trip.leaves > today {
+          is_allowed(rest, trip, partners)
+        } else {
+          may_record(rest, trip, partners, before.trip(trip.id)?.leaves == trip.leaves)
+        }
+  }
+
+  claim if succeeds and is_sound_by_rule(before, today) { is_sound_by_rule(result.schedule, today) }
+  claim if succeeds and is_apart_from(before, partners, today) {
+    is_apart_from(result.schedule, partners, today)
+  }
 
   // It holds the trip that was asked for, those that stay, and nothing else but the later breaks.
   claim if succeeds {
@@ -124,7 +136,13 @@ pub fn book(before: Schedule, trip: Trip, partners: [Partner], today: Day) -> Pr
   }
 
   if refused is some(reason) { fail reason }
+  spec without_it = after
+  proof fewer_trips_keep_rules(after, before)
   after.add(trip)
+  prove if is_sound_by_rule(before, today) { is_sound_by_rule(after, today) } by {
+    stays_sound(without_it, trip, after, today)
+  }
+
   queue = before.trips.filter(other => other.id != trip.id and gives_way(other, trip, today))
   prove queue == later
   spec fixed = after.trips
@@ -139,7 +157,7 @@ pub fn book(before: Schedule, trip: Trip, partners: [Partner], today: Day) -> Pr
   prove if has_distinct_ids(before.trips) { has_distinct_ids(fixed + queue) }
   rebook(edit after, queue, partners)
   proof more_trips_free_no_date(after, fixed, staying + [trip], later, partners)
-  check_safe(after, partners, today)
+  proof stays_apart(before, after, partners, today)
   Proposal { schedule: after, knock_ons: knock_ons_of(trip.id, before, after) }
 }
 
@@ -171,12 +189,25 @@ fn gives_way(other: Trip, trip: Trip, today: Day) -> Bool {
 
 // A trip that has begun is a record of what happened, so it needn't match the timetable or a
 // break's length. An officer can also correct its return without the break being judged again.
+spec fn may_record(
+  schedule: Schedule,
+  trip: Trip,
+  partners: [Partner],
+  keeps_its_date: Bool,
+) -> Bool {
+  schedule.has_room(trip)
+    and is_covered(trip, partners)
+    and (trip.purpose is not :rest or keeps_its_date or is_earned_by_rule(schedule, trip.leaves))
+}
+
 fn refusal_of_record(
   schedule: Schedule,
   trip: Trip,
   partners: [Partner],
   keeps_its_date: Bool,
 ) -> Refusal? {
+  claim (result is none) == may_record(schedule, trip, partners, keeps_its_date)
+
   if schedule.obstacle(trip) is some(obstacle) { return :no_room(obstacle) }
   if trip.is_rest()
       and not keeps_its_date
@@ -189,7 +220,10 @@ fn refusal_of_record(
 
 // Fits trips, which are in order, to a new contract or policy. Those that have begun can't move.
 pub fn replan(contract: Contract, trips: [Trip], partners: [Partner], today: Day) -> Proposal {
-  claim if succeeds { is_safe(result.schedule, partners, today) }
+  claim if succeeds {
+    is_sound_by_rule(result.schedule, today) and is_apart_from(result.schedule, partners, today)
+  }
+
   claim if succeeds {
     every trip in trips { result.schedule.trips.has(trip) or result.reports(trip) }
   }
@@ -219,8 +253,8 @@ pub fn replan(contract: Contract, trips: [Trip], partners: [Partner], today: Day
   claim if succeeds {
     have_first_dates(
       result.schedule,
-      result.schedule.trips.filter(trip => not is_coming_break(trip, today)),
-      trips.filter(trip => is_coming_break(trip, today)),
+      result.schedule.trips.filter(trip => not trip.is_coming_break(today)),
+      trips.filter(trip => trip.is_coming_break(today)),
       partners,
     )
   }
@@ -228,9 +262,10 @@ pub fn replan(contract: Contract, trips: [Trip], partners: [Partner], today: Day
   var after = Schedule(contract), misfits = List<Trip>(), breaks = List<Trip>()
   for at, trip in trips {
     invariant after.contract == contract
-    invariant breaks == trips[..at].filter(each => is_coming_break(each, today))
+    invariant is_sound_by_rule(after, today)
+    invariant breaks == trips[..at].filter(each => each.is_coming_break(today))
     invariant every each in after.trips {
-      trips[..at].has(each) and not is_coming_break(each, today)
+      trips[..at].has(each) and not each.is_coming_break(today)
     }
 
     invariant every each in misfits {
@@ -255,15 +290,24 @@ pub fn replan(contract: Contract, trips: [Trip], partners: [Partner], today: Day
   // Absences go first, since whether a break is earned depends on them.
   rebook(edit after, misfits, partners)
   spec fixed = after.trips
+  prove if has_distinct_ids(trips) {
+    every one in fixed {
+      every other in breaks { one.id != other.id }
+    }
+  }
+
+  prove if has_distinct_ids(trips) { has_distinct_ids(fixed + breaks) }
   rebook(edit after, breaks, partners)
   proof more_trips_free_no_date(
     after,
     fixed,
-    after.trips.filter(trip => not is_coming_break(trip, today)),
+    after.trips.filter(trip => not trip.is_coming_break(today)),
     breaks,
     partners,
   )
-  check_safe(after, partners, today)
+
+  // A transfer, or a trip that has begun, can't go around a partner.
+  if schedule_clash(after, partners, today) is some(clash) { fail Refusal.clash(clash) }
   knock_ons = trips.filter_map(trip => KnockOn { trip, fate: try fate_of(trip, after) })
   Proposal { schedule: after, knock_ons }
 }
@@ -276,19 +320,4 @@ fn fate_of(trip: Trip, after: Schedule) -> Fate? {
 
 fn loses_its_count(trip: Trip, before: Schedule, after: Schedule) -> Bool {
   trip.is_rest() and is_earned(before, trip.leaves) and not is_earned(after, trip.leaves)
-}
-
-// Every coming trip has its flights, every coming break is earned, and no partner is off site on
-// the same day.
-spec fn is_safe(schedule: Schedule, partners: [Partner], today: Day) -> Bool {
-  is_sound_by_rule(schedule, today)
-    and every partner in partners { are_apart(schedule, partner.schedule, today) }
-}
-
-// The search only proposes dates. This has the last word on them.
-fn check_safe(schedule: Schedule, partners: [Partner], today: Day) {
-  claim if succeeds { is_safe(schedule, partners, today) }
-
-  if not is_sound(schedule, today) { panic("a rescheduled trip breaks its station's rules") }
-  if schedule_clash(schedule, partners, today) is some(clash) { fail Refusal.clash(clash) }
 }

@@ -53,6 +53,15 @@ pub proof fn no_trip_adds_to_the_count(part: Schedule, whole: Schedule, since: I
   if since < day { no_trip_adds_to_the_count(part, whole, since, day - 1) }
 }
 
+pub proof fn later_trips_leave_the_count(part: Schedule, whole: Schedule, since: Int, day: Int) {
+  require part.is_part_of(whole)
+  require every trip in whole.trips { part.trips.has(trip) or trip.leaves >= day }
+  claim count_by_rule(whole, since, day) == count_by_rule(part, since, day)
+  decreases max(day - since, 0)
+
+  if since < day { later_trips_leave_the_count(part, whole, since, day - 1) }
+}
+
 // The days on site toward the next break, on the morning of `day`.
 pub fn count_on(schedule: Schedule, day: Int) -> Int {
   count_since(schedule, schedule.contract.start(), day)

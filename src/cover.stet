@@ -61,10 +61,13 @@ pub data Partner { name: Text, schedule: Schedule }
 
 pub data Clash { partner: Text, day: Day }
 
+pub spec fn is_apart_from(schedule: Schedule, partners: [Partner], since: Day) -> Bool {
+  every partner in partners { are_apart(schedule, partner.schedule, since) }
+}
+
 // Finds a day, from `since` on, that the schedule spends off site together with a partner.
 pub fn schedule_clash(schedule: Schedule, partners: [Partner], since: Day) -> Clash? {
-  claim (result is none)
-    == every partner in partners { are_apart(schedule, partner.schedule, since) }
+  claim (result is none) == is_apart_from(schedule, partners, since)
 
   for partner in partners {
     if first_shared_day(schedule, partner.schedule, since) is some(day) {

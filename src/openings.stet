@@ -1,6 +1,6 @@
 // Turns a wish for a trip into flights, and finds the dates on which it can be booked.
 import ./contract { Contract }
-import ./cover { Clash, Partner, first_day_off, is_off_site }
+import ./cover { Clash, Partner, first_day_off, is_apart_from, is_off_site }
 import ./days { Day, weekday_of }
 import ./policy { Station, TravelDays }
 import ./schedule { Obstacle, Purpose, Schedule, Trip }
@@ -84,6 +84,12 @@ pub spec fn is_covered(trip: Trip, partners: [Partner]) -> Bool {
   every partner in partners {
     every day in trip.leaves..=trip.last() { not is_off_site(partner.schedule, day) }
   }
+}
+
+pub proof fn stays_apart(before: Schedule, after: Schedule, partners: [Partner], today: Day) {
+  require after.contract == before.contract
+  require every trip in after.trips { before.trips.has(trip) or is_covered(trip, partners) }
+  claim if is_apart_from(before, partners, today) { is_apart_from(after, partners, today) }
 }
 
 // Returns the first of the trip's days on which a partner is off site too.

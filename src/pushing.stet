@@ -1,9 +1,10 @@
 // Where trips go when a change pushes them.
 import ./contract { Contract }
 import ./cover { Partner }
+import ./days { Day }
 import ./openings { first_opening, is_allowed, is_covered, refusal, trip_clash, wish_for }
 import ./schedule { Schedule, Trip, has_distinct_ids }
-import ./travel_rules { fewer_trips_keep_rules, keeps_rules }
+import ./travel_rules { fewer_trips_keep_rules, is_sound_by_rule, keeps_rules, stays_sound }
 
 // `now` is the trip as it was, or the same trip on flights that leave no earlier.
 pub spec fn is_same_or_pushed(was: Trip, now: Trip, contract: Contract) -> Bool {
@@ -67,6 +68,13 @@ pub proof fn more_trips_free_no_date(
   claim have_first_dates(after, more, queue, partners)
 }
 
+// The schedule is sound, and has no coming break whose count these trips could affect.
+spec fn is_ready_for(queue: [Trip], schedule: Schedule, today: Day) -> Bool {
+  is_sound_by_rule(schedule, today) and every booked in schedule.trips {
+    not booked.is_coming_break(today) or every trip in queue { booked.leaves <= trip.leaves }
+  }
+}
+
 // Puts trips back in order. Each keeps its dates if it can, or else takes the first later opening,
 // or is left out. None goes before the one that it followed, whose count it might restart.
 pub fn rebook(edit schedule: Schedule, queue: [Trip], partners: [Partner]) {
@@ -78,6 +86,10 @@ pub fn rebook(edit schedule: Schedule, queue: [Trip], partners: [Partner]) {
 
   claim have_first_dates(schedule, (old schedule).trips, queue, partners)
   claim if has_distinct_ids((old schedule).trips + queue) { has_distinct_ids(schedule.trips) }
+  claim every now in schedule.trips { (old schedule).trips.has(now) or is_covered(now, partners) }
+  claim every today: Day {
+    if is_ready_for(queue, old schedule, today) { is_sound_by_rule(schedule, today) }
+  }
 
   var since = 0
   for at, trip in queue {
@@ -90,6 +102,10 @@ pub fn rebook(edit schedule: Schedule, queue: [Trip], partners: [Partner]) {
 
     invariant if has_distinct_ids((old schedule).trips + queue) {
       has_distinct_ids(schedule.trips + queue[at..])
+    }
+
+    invariant every today: Day {
+      if is_ready_for(queue, old schedule, today) { is_sound_by_rule(schedule, today) }
     }
 
     invariant since == 0
@@ -113,6 +129,12 @@ pub fn rebook(edit schedule: Schedule, queue: [Trip], partners: [Partner]) {
     // allow(slow-guard): it tests for room with two binary searches.
     schedule.add(placed)
     proof fewer_trips_keep_rules(before, schedule)
+    prove every today: Day {
+      if is_ready_for(queue, old schedule, today) { is_sound_by_rule(schedule, today) }
+    } by {
+      stays_sound(before, placed, schedule, today)
+    }
+
     since = placed.last() + 1
   }
 }

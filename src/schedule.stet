@@ -15,6 +15,8 @@ pub fn Trip.is_rest(self) -> Bool { @purpose is :rest }
 
 pub fn Trip.has_begun(self, today: Day) -> Bool { @leaves <= today }
 
+pub spec fn Trip.is_coming_break(self, today: Day) -> Bool { @purpose is :rest and @leaves > today }
+
 pub fn Trip.first_day_away(self) -> Int { @leaves + @travel_days }
 
 pub fn Trip.days_away(self) -> Int { @flies_back - @first_day_away() }

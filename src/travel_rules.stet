@@ -105,6 +105,24 @@ pub spec fn is_sound_by_rule(schedule: Schedule, today: Day) -> Bool {
   every trip in schedule.trips { trip.leaves <= today or keeps_rules(schedule, trip) }
 }
 
+// A trip that keeps the rules can be added, so long as no coming break follows it.
+pub proof fn stays_sound(before: Schedule, added: Trip, after: Schedule, today: Day) {
+  require before.is_part_of(after),
+    every trip in after.trips { trip == added or before.trips.has(trip) }
+  require is_sound_by_rule(before, today), added.leaves <= today or keeps_rules(before, added)
+  require every trip in before.trips {
+    not trip.is_coming_break(today) or trip.leaves <= added.leaves
+  }
+
+  claim is_sound_by_rule(after, today)
+
+  prove every trip in after.trips {
+    if trip.is_coming_break(today) { is_earned_by_rule(after, trip.leaves) }
+  } by {
+    count.later_trips_leave_the_count(before, after, after.contract.start(), trip.leaves)
+  }
+}
+
 pub fn is_sound(schedule: Schedule, today: Day) -> Bool {
   claim result == is_sound_by_rule(schedule, today)
 

@@ -88,14 +88,14 @@ test "a transfer pushes the breaks after it, and can't share a day with a partne
 
 test "a new timetable moves the coming trips to its flights" {
   var contract = at_camp(112)
-  contract.set_station("camp", Station { ..camp, flights_out: [:tue], flights_back: [:mon] })
+  contract.set_stations(_ => Station { ..camp, flights_out: [:tue], flights_back: [:mon] })
   proposal = replan(contract, [leave("x", 0), leave("y", 14), rest("a", 42)], [], on(0))
   expect fates(proposal) == [("y", :moved(leave("y", 15))), ("a", :moved(rest("a", 43)))]
 }
 
 test "a short break doesn't overtake a long one that's pushed past it" {
   var contract = at_camp(200)
-  contract.set_station("camp", Station { ..camp, flights_back: [:tue, :sun] })
+  contract.set_stations(_ => Station { ..camp, flights_back: [:tue, :sun] })
   short = Trip { ..rest("c", 98), flies_back: on(99) }
   before = schedule_of(contract, [rest("a", 28), rest("b", 63), short])
   after = book(before, rest("a", 63), [partner("bo", [leave("x", 100)])], on(0)).accept(true)

@@ -69,10 +69,7 @@ pub fn Contract.add_transfer(edit self, transfer: Transfer) -> Bool {
   true
 }
 
-pub fn Contract.set_station(edit self, name: Str, station: Station) {
-  @postings = @postings.map(posting => if posting.station_name == name {
-    Posting { ..posting, station }
-  } else {
-    posting
-  })
+pub fn Contract.set_stations(edit self, by_name: fn(Str) -> Station) {
+  @postings =
+    @postings.map(posting => Posting { ..posting, station: by_name(posting.station_name) })
 }

@@ -14,6 +14,8 @@ pub data ContractTerms { start: Date, end: Date, station: Name, transfers: Trans
 pub ContractTerms is Json
 
 pub fn ContractTerms.to_contract(self, state: State) -> Contract {
+  claim if succeeds { state.has_stations_of(result) }
+
   (start, end) = (day_of(@start), day_of(@end))
   error.check(
     end - start < max_contract_days,
@@ -24,6 +26,8 @@ pub fn ContractTerms.to_contract(self, state: State) -> Contract {
     else fail error.bad_request("the contract ends before it starts", code: "bad_contract")
 
   for terms in @transfers.sorted_by(each => each.leaves) {
+    invariant state.has_stations_of(contract)
+
     transfer = Transfer {
       leaves: day_of(terms.leaves),
       station_name: terms.to,

@@ -96,7 +96,7 @@ fn set_contract(
     replies.or_refusal(name, () => {
       proposal =
         booking.replan(contract, person.schedule.trips, state.partners(name), day_at(tx.now))
-      state.people.put(name, Person { ..person, schedule: proposal.accept(consent.reschedule) })
+      state.save(name, person, proposal.accept(consent.reschedule))
       knock_ons = knock_on_replies(name, proposal.knock_ons)
       http.json_of(200, ContractReply { contract: terms_of(contract), knock_ons })
     })
@@ -123,16 +123,17 @@ fn set_deputy(
   database.write(request, officer, (state, tx) => {
     person = Person { ..error.found(state.people.get(name)), deputy: choice.deputy }
     error.check(state.people.has(choice.deputy), "a deputy needs a contract", code: "bad_deputy")
+    deputy = state.partner(choice.deputy)
+    if schedule_clash(person.schedule, [deputy], day_at(tx.now)) is some(clash) {
+      return replies.refused(:clash(clash))
+    }
+
     state.people.put(name, person)
     if team_of(state, name).size > max_team_size {
       fail error.conflict(
         "at most {max_team_size} people can be linked as deputies",
         code: "team_too_large",
       )
-    }
-
-    if schedule_clash(person.schedule, state.partners(name), day_at(tx.now)) is some(clash) {
-      return replies.refused(:clash(clash))
     }
 
     http.json_of(200, person_reply(state, name, person))

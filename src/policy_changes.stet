@@ -3,39 +3,62 @@ import ./booking { KnockOn }
 import ./contract { Contract }
 import ./days { Day }
 import ./policy { AbsenceRule, Station }
-import ./schedule { Trip }
-import ./state { Person, State }
+import ./schedule { Schedule, Trip, has_distinct_ids }
+import ./state { State }
 
 // What a change did to each person's trips.
 pub type KnockOnsByName = Map<Text, List<KnockOn>>
 
 pub fn set_station(edit state: State, id: Str, station: Station, today: Day) -> KnockOnsByName {
+  claim if (old state).is_valid(today) { state.is_valid(today) }
+
   state.stations.put(id, station)
-  apply_to_everyone(edit state, today, (contract, _) => contract.set_station(id, station))
+  apply_to_everyone(edit state, today)
 }
 
 pub fn set_absence(edit state: State, id: Str, rule: AbsenceRule, today: Day) -> KnockOnsByName {
+  claim if (old state).is_valid(today) { state.is_valid(today) }
+
   state.absences.put(id, rule)
-  apply_to_everyone(edit state, today, (_, trips) => {
-    for edit trip in trips {
-      if not trip.has_begun(today) and trip.purpose is :absence(kind, _) and kind == id {
-        trip.purpose = :absence(id, rule)
-      }
-    }
-  })
+  apply_to_everyone(edit state, today)
 }
 
-// Brings each person's copy of the policy up to date by `revise`, and fits their trips to it.
-fn apply_to_everyone(
-  edit state: State,
-  today: Day,
-  revise: fn(edit Contract, edit List<Trip>),
-) -> KnockOnsByName {
+// Returns the contract and the trips with today's policy in them, before any trip has moved.
+fn revised(state: State, schedule: Schedule, today: Day) -> (Contract, List<Trip>) {
+  claim state.is_current_by_rule(result.0, result.1, today)
+  claim if has_distinct_ids(schedule.trips) { has_distinct_ids(result.1) }
+
+  var contract = copy schedule.contract
+  contract.set_stations(name => state.stations.get(name) else panic("no station is deleted"))
+  trips = schedule.trips.map(trip => match trip.purpose {
+    :absence(kind, _) if not trip.has_begun(today) => {
+      rule = state.absences.get(kind) else panic("no kind of absence is deleted")
+      Trip { ..trip, purpose: :absence(kind, rule) }
+    }
+    else => trip
+  })
+
+  (contract, trips)
+}
+
+fn apply_to_everyone(edit state: State, today: Day) -> KnockOnsByName {
+  claim if (old state).is_safe(today) { state.is_valid(today) }
+
   var knock_ons = Map<Text, List<KnockOn>>(), unmoved = Map<Text, List<Trip>>()
-  for name in state.people.all().keys() {
+  names = state.people.all().keys()
+  for done, name in names {
+    invariant if (old state).is_safe(today) {
+      state.is_safe(today) and can_go_back(state, unmoved, today)
+    }
+
+    invariant every other: Text { state.people.row(other) is none or names.has(other) }
+    invariant every i in 0..done {
+      state.people.row(names[i]) is some(person)
+        and state.is_current_by_rule(person.schedule.contract, person.schedule.trips, today)
+    }
+
     schedule = state.person(name).schedule
-    var contract = copy schedule.contract, trips = copy schedule.trips
-    revise(edit contract, edit trips)
+    (contract, trips) = revised(state, schedule, today)
     if contract == schedule.contract and trips == schedule.trips { continue }
 
     found = refit(edit state, name, contract, trips, today)
@@ -44,8 +67,15 @@ fn apply_to_everyone(
     unmoved[name] = trips
   }
 
+  prove state.has_one_policy(today)
   settle(edit state, edit knock_ons, unmoved, today)
   knock_ons
+}
+
+spec fn can_go_back(state: State, unmoved: Map<Text, List<Trip>>, today: Day) -> Bool {
+  every _, trips in unmoved {
+    has_distinct_ids(trips) and every trip in trips { state.has_rule_of(trip, today) }
+  }
 }
 
 // A trip may have gone around a partner's, or been canceled for it, which then moved too. So people
@@ -58,19 +88,28 @@ fn settle(
   unmoved: Map<Text, List<Trip>>,
   today: Day,
 ) {
+  claim if (old state).is_valid(today) and can_go_back(old state, unmoved, today) {
+    state.is_valid(today)
+  }
+
+  spec starts_valid = state.is_valid(today) and can_go_back(state, unmoved, today)
   var waiting = partners_of(state, unmoved.keys())
 
   // Without a fresh start, partners would inch forward past each other for dozens of rounds.
   for name in waiting {
+    invariant if starts_valid { state.is_valid(today) }
+
     trips = Set.of(unmoved.get(name) else continue)
-    var person = state.person(name)
-    person.schedule.retain(trip => trips.has(trip))
-    state.people.put(name, person)
+    state.cancel_trips(name, trip => not trips.has(trip))
   }
 
   while not waiting.is_empty() {
+    invariant if starts_valid { state.is_valid(today) }
+
     var changed = List<Text>()
     for name in waiting {
+      invariant if starts_valid { state.is_valid(today) }
+
       trips = unmoved.get(name) else continue
       schedule = state.person(name).schedule
       knock_ons[name] = refit(edit state, name, schedule.contract, trips, today)
@@ -92,10 +131,19 @@ fn refit(
   trips: [Trip],
   today: Day,
 ) -> List<KnockOn> {
-  proposal = booking.replan(contract, trips, state.partners(name), today)
+  claim if (old state).is_safe(today) and has_distinct_ids(trips) { state.is_safe(today) }
+  claim state.people.differs_only_at(old state.people, name)
+  claim if state.is_current_by_rule(contract, trips, today) {
+    state.people.row(name) is some(person)
+      and state.is_current_by_rule(person.schedule.contract, person.schedule.trips, today)
+  }
+
+  proposal = booking.replan(contract, trips, state.partners(name), today) catch _ {
+    panic("a policy moves no transfer, and no trip that has begun")
+  }
 
   // The route asks for consent at the end, so that a refusal can list everyone's trips.
   schedule = proposal.accept(true) catch _ { panic("it was allowed to reschedule") }
-  state.people.put(name, Person { ..state.person(name), schedule })
+  state.save(name, state.person(name), schedule)
   proposal.knock_ons
 }

@@ -4,7 +4,6 @@ import json { Json }
 import server/http { Request, Response, SignedIn, Staff }
 import server/verbs { Verbs }
 import ./days { day_at }
-import ./openings { Refusal }
 import ./policy { AbsenceRule, Name, Station, rest_kind }
 import ./policy_changes { KnockOnsByName }
 import ./replies { Consent, KnockOnReply, knock_on_replies }
@@ -39,7 +38,7 @@ fn set_station(
   station: Station,
 ) -> Response {
   database.write(request, officer, (state, tx) => {
-    with_consent(consent, () => policy_changes.set_station(edit state, id, station, day_at(tx.now)))
+    with_consent(consent, policy_changes.set_station(edit state, id, station, day_at(tx.now)))
   })
 }
 
@@ -52,15 +51,14 @@ fn set_absence(
 ) -> Response {
   error.check(id != rest_kind, "a rest break always restarts the count", code: "reserved_kind")
   database.write(request, officer, (state, tx) => {
-    with_consent(consent, () => policy_changes.set_absence(edit state, id, rule, day_at(tx.now)))
+    with_consent(consent, policy_changes.set_absence(edit state, id, rule, day_at(tx.now)))
   })
 }
 
 data ChangedReply is Json { knock_ons: List<KnockOnReply> }
 
-// Makes a change of policy. A 409 discards its edits.
-fn with_consent(consent: Consent, change: fn() -> KnockOnsByName fails Refusal) -> Response {
-  affected = change() catch Refusal(refusal) { return replies.refused(refusal) }
+// Replies to a change of policy. A 409 discards its edits.
+fn with_consent(consent: Consent, affected: KnockOnsByName) -> Response {
   var knock_ons = List<KnockOnReply>()
   for name, each in affected { knock_ons.append(knock_on_replies(name, each)) }
   if not consent.reschedule and not knock_ons.is_empty() { return replies.needs_consent(knock_ons) }

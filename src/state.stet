@@ -1,11 +1,12 @@
 // The stored data, and the rules that every change to it has to pass.
 import server/saved_state { Tx }
 import server/store
-import ./cover { Partner, schedule_clash }
+import ./contract { Contract }
+import ./cover { Partner, are_apart, schedule_clash }
 import ./days { Day, day_at }
 import ./policy { AbsenceRule, Station }
-import ./schedule { Schedule }
-import ./travel_rules { is_sound }
+import ./schedule { Schedule, Trip, has_distinct_ids }
+import ./travel_rules { fewer_trips_keep_rules, is_sound, is_sound_by_rule }
 
 pub const officer_role = 1
 
@@ -30,6 +31,54 @@ pub State is store.Tables
 
 pub const database = saved_state.Database<State>.new()
 
+// Everyone's coming trips keep their station's rules, their coming breaks are earned, and they're
+// never off site with their deputy from today on.
+pub spec fn State.is_safe(self, today: Day) -> Bool {
+  every name: Text {
+    if @people.row(name) is some(person) {
+      is_sound_by_rule(person.schedule, today)
+        and has_distinct_ids(person.schedule.trips)
+        and (person.deputy is not some(deputy)
+          or (deputy != name
+            and @people.row(deputy) is some(other)
+            and are_apart(person.schedule, other.schedule, today)))
+    }
+  }
+}
+
+// Those rules are judged by copies of the policy, which are all up to date.
+pub spec fn State.has_one_policy(self, today: Day) -> Bool {
+  every name: Text {
+    if @people.row(name) is some(person) {
+      @is_current_by_rule(person.schedule.contract, person.schedule.trips, today)
+    }
+  }
+}
+
+pub spec fn State.is_current_by_rule(self, contract: Contract, trips: [Trip], today: Day) -> Bool {
+  @has_stations_of(contract) and every trip in trips { @has_rule_of(trip, today) }
+}
+
+pub spec fn State.has_stations_of(self, contract: Contract) -> Bool {
+  every posting in contract.postings { @stations.row(posting.station_name) == posting.station }
+}
+
+// A trip that has begun keeps the copy that it had.
+pub spec fn State.has_rule_of(self, trip: Trip, today: Day) -> Bool {
+  trip.leaves <= today or trip.purpose is not :absence(kind, rule) or @absences.row(kind) == rule
+}
+
+// This is true of a new server, and neither time nor any route can make it false. The claim for
+// routes is at the top of `State.rules`.
+pub spec fn State.is_valid(self, today: Day) -> Bool { @is_safe(today) and @has_one_policy(today) }
+
+pub proof fn new_state_is_valid(today: Day) { claim State {}.is_valid(today) }
+
+pub proof fn time_keeps_it_valid(state: State, today: Day, later: Day) {
+  require state.is_valid(today), today <= later
+  claim state.is_valid(later)
+}
+
 // Returns someone whose name came from a stored row, such as a deputy.
 pub fn State.person(self, name: Str) -> Person {
   @people.get(name) else panic("a rule keeps a deputy from being removed alone")
@@ -37,29 +86,105 @@ pub fn State.person(self, name: Str) -> Person {
 
 // The people whose deputy this person is.
 pub fn State.covered_by(self, name: Str) -> List<Text> {
+  claim every other: Text { result.has(other) == @is_deputy_of(name, other) }
+
   @people.all_with_key(it => it.deputy, name).keys()
 }
 
+spec fn State.is_deputy_of(self, deputy: Str, name: Str) -> Bool {
+  @people.row(name)?.deputy is some(found) and found == deputy
+}
+
+spec fn State.are_partners(self, one: Str, other: Str) -> Bool {
+  @is_deputy_of(one, other) or @is_deputy_of(other, one)
+}
+
 pub fn State.partner_names(self, name: Str) -> List<Text> {
+  claim every other: Text { result.has(other) == @are_partners(name, other) }
+
   var names = @covered_by(name)
   if @people.get(name)?.deputy is some(deputy) { names.push_unique(deputy) }
   names
 }
 
+pub fn State.partner(self, name: Str) -> Partner {
+  Partner { name, schedule: @person(name).schedule }
+}
+
 pub fn State.partners(self, name: Str) -> List<Partner> {
-  @partner_names(name).map(each => Partner { name: each, schedule: @person(each).schedule })
+  claim every partner in result {
+    @are_partners(name, partner.name) and @people.row(partner.name)?.schedule == partner.schedule
+  }
+
+  claim every other: Text {
+    if @are_partners(name, other) { result.any(partner => partner.name == other) }
+  }
+
+  @partner_names(name).map(each => @partner(each))
+}
+
+// Saves a person with a new schedule.
+pub fn State.save(edit self, name: Str, person: Person, schedule: Schedule) {
+  proved require person.deputy == @people.row(name)?.deputy
+  claim @people.row(name) == Person { ..person, schedule }
+  claim @people.differs_only_at(old @people, name)
+  claim every today: Day {
+    if (old self).is_safe(today)
+        and is_sound_by_rule(schedule, today)
+        and has_distinct_ids(schedule.trips)
+        and (old self).is_apart_from_partners(name, schedule, today) {
+      @is_safe(today)
+    }
+  }
+
+  @people.put(name, Person { ..person, schedule })
+}
+
+pub spec fn State.is_apart_from_partners(self, name: Str, schedule: Schedule, today: Day) -> Bool {
+  every other: Text {
+    if @are_partners(name, other) and @people.row(other) is some(partner) {
+      are_apart(schedule, partner.schedule, today)
+    }
+  }
+}
+
+// This turns days off site into days on site, so it can't leave a later break unearned.
+pub fn State.cancel_trips(edit self, name: Str, cancels: fn(Trip) -> Bool) {
+  claim every today: Day {
+    if (old self).is_valid(today) { @is_valid(today) }
+  }
+
+  person = @person(name)
+  var schedule = copy person.schedule
+  schedule.retain(trip => not cancels(trip))
+  proof fewer_trips_keep_rules(schedule, person.schedule)
+  @save(name, person, schedule)
 }
 
 pub fn State.remove_person(edit self, name: Str) {
-  for covered in @covered_by(name) {
+  claim every today: Day {
+    if (old self).is_valid(today) { @is_valid(today) }
+  }
+
+  names = @covered_by(name)
+  for done, covered in names {
+    invariant every today: Day {
+      if (old self).is_valid(today) { @is_valid(today) }
+    }
+
+    invariant every other: Text {
+      if @is_deputy_of(name, other) { names[done..].has(other) }
+    }
+
     _ = @people.update(covered, person => { person.deputy = none })
   }
 
   @people.remove(name)
 }
 
-// Whether the schedule's copies of the policy are up to date. A trip that has begun keeps its own.
 fn State.is_current(self, schedule: Schedule, today: Day) -> Bool {
+  claim result == @is_current_by_rule(schedule.contract, schedule.trips, today)
+
   schedule.contract.postings.all(posting => @stations.get(posting.station_name) == posting.station)
     and schedule.trips.all(trip => {
       trip.has_begun(today)
@@ -77,6 +202,10 @@ pub State is saved_state.Stored {
     State { stations, absences, people } = after
 
     today = day_at(tx.now)
+    if not tx.skips_proof {
+      proved require if before.is_valid(today) { after.is_valid(today) }
+    }
+
     is_officer = tx.role >= officer_role
     is_same_policy = stations.all_changes(before.stations, (_, _, _) => false)
       and absences.all_changes(before.absences, (_, _, _) => false)

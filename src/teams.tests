@@ -228,12 +228,12 @@ fn play(seed: u64) -> (State, Day) {
     who = rng.below(3)
     name = names[who]
     before = copy state
-    var schedule = state.person(name).schedule
+    schedule = state.person(name).schedule
     match rng.below(30) {
       0 => today += rng.below(8)
       1 => if rng.choice(schedule.trips)?.id is some(id) {
-        schedule.retain(trip => trip.id != id)
-        save(edit state, name, schedule)
+        state.cancel_trips(name, trip => trip.id == id)
+        expect plans_in(state)[who] == plan_of(schedule).without(id)
       }
       2 | 3 => try_contract(edit state, who, any_contract(edit rng, state), today)
       4 | 5 => change_policy(edit rng, edit state, today)

@@ -145,18 +145,31 @@ fn save_trip(
   consent: Consent,
   today: Day,
 ) -> BookedReply {
+  proved require state.people.row(name) == person
+  claim if fails { identical(state, old state) }
+  claim if (old state).is_valid(today) and (old state).has_rule_of(trip, today) {
+    state.is_valid(today)
+  }
+
+  // The trip is saved, and without consent so is each of the others, just as it was.
+  claim if succeeds {
+    state.people.row(name) is some(saved)
+      and saved.schedule.trips.has(trip)
+      and every other in person.schedule.trips {
+        consent.reschedule or other.id == trip.id or saved.schedule.trips.has(other)
+      }
+  }
+
   proposal = booking.book(person.schedule, trip, state.partners(name), today)
-  state.people.put(name, Person { ..person, schedule: proposal.accept(consent.reschedule) })
+  state.save(name, person, proposal.accept(consent.reschedule))
   BookedReply { trip: trip_reply(trip), knock_ons: knock_on_replies(name, proposal.knock_ons) }
 }
 
-// This turns days off site into days on site, so it can't leave a later break unearned.
 fn cancel_trip(caller: SignedIn<Text>, request: Request, name: Name, id: Str) -> Response {
   database.write(request, caller, (state, tx) => {
-    var person = access.person(state, caller, name)
+    person = access.person(state, caller, name)
     access.permit_date(caller, error.found(person.schedule.trip(id)).leaves, day_at(tx.now))
-    person.schedule.retain(trip => trip.id != id)
-    state.people.put(name, person)
+    state.cancel_trips(name, trip => trip.id == id)
     http.empty(204)
   })
 }

@@ -2,6 +2,10 @@
 
 ## Open questions
 SPEC.md is silent on these. Each has the answer that the service gives today.
+- **May a projection hint at why a deputy is away?** It does, a little. Staggering depends on when
+  each teammate's next break falls due, so my projected dates can show whether their trip restarts
+  their count, or is a rest break. That names its kind if the policy has only one that fits. To hide
+  it, projections would have to go around booked trips alone, and deputies' could then overlap.
 - **Does a request need approval?** No. A request that meets the rules is booked at once.
 - **What does a transfer do to the count?** The officer says for each transfer whether it pauses or
   restarts it. Days that are carried over count one for one toward the new station's interval.
@@ -47,7 +51,8 @@ SPEC.md is silent on these. Each has the answer that the service gives today.
 - A projected break reserves nothing, so a deputy can book its dates.
 - In a projection, whoever earned their break first goes first, and a tie goes by name.
 - A person has one deputy, and may be the deputy of several. A new pairing ignores days that are past.
-- Staff can learn the days that their deputy is off site, but not why.
+- Staff can learn the days that their deputy is off site, but not why, apart from what a projection
+  hints at (see the first question).
 - A person has one contract. To renew it, an officer moves its end. Deleting the contract or the
   account deletes its trips and pairings.
 - Stations and kinds of absence can be changed, but not deleted.

@@ -4,15 +4,14 @@ import time
 import server/http { Request, Response, SignedIn }
 import server/verbs { Verbs }
 import ./access
-import ./booking
 import ./count { count_on, days_needed }
 import ./days { Date, Day, date_of, day_at, day_of }
 import ./policy { Name }
-import ./projection { Projected, eligible_breaks }
+import ./projection { Projected }
 import ./replies { KnockOnReply, TripReply, knock_on_replies, trip_reply }
 import ./schedule { Schedule }
 import ./state { database }
-import ./teams { projected_breaks }
+import ./teams { eligible_breaks, projected_breaks, propose }
 import ./trip_routes { NewDates, moved_trip }
 
 pub fn add_routes(edit router: http.Router<Text>) {
@@ -79,9 +78,7 @@ fn list_eligible_dates(
     schedule = access.person(state, caller, name).schedule
     first = max(period.from.map(date => day_of(date)) else tomorrow, tomorrow)
     last = period.to.map(date => day_of(date)) else schedule.contract.end()
-    EligibleReply {
-      dates: break_replies(schedule, eligible_breaks(schedule, state.partners(name), first, last)),
-    }
+    EligibleReply { dates: break_replies(schedule, eligible_breaks(state, name, first, last)) }
   })
 }
 
@@ -107,7 +104,7 @@ fn show_impact(
   database.read(request, state => replies.or_refusal(name, () => {
     before = access.person(state, caller, name).schedule
     trip = moved_trip(state, caller, before, id, dates, today)
-    proposal = booking.book(before, trip, state.partners(name), today)
+    proposal = propose(state, name, trip, today)
     after = proposal.accept(true)
     http.json_of(200, ImpactReply {
       trip: trip_reply(trip),

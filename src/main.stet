@@ -12,6 +12,7 @@ import ./accounts
 import ./cycle_routes
 import ./people_routes
 import ./policy_routes
+import ./privacy
 import ./state { database, officer_role }
 import ./trip_routes
 

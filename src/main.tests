@@ -428,6 +428,106 @@ test "not even a deputy can look at a person's trips, or at what moving one woul
   })
 }
 
+// Ann reads every page and runs into the week of 5 April in each way that she can, while Bo takes
+// it off as this `kind` of trip. Returns all her replies, and then undoes the bookings. The
+// library's `two_worlds` would do this, but it tries more dates than a test run has room for.
+fn seen_by_ann(ann: TestClient, bo: TestClient, kind: Str?) -> List<Text> {
+  var bos_id = "none"
+  if kind is some(name) {
+    week = leave_body("2027-04-05", "2027-04-11").replace("leave\"", "{name}\"")
+    bos_id = bo.post("/people/bo/trips", week).text_at("trip.id")
+  }
+
+  var replies: List<Reply> = [ann.get("/policy"), ann.get("/people")]
+  for name in ["ann", "bo"] {
+    for page in ["", "/trips", "/calendar", "/cycle", "/eligible-dates"] {
+      replies.push(ann.get("/people/{name}{page}"))
+    }
+
+    path = "/people/{name}/trips/{bos_id}"
+    replies.push(ann.get("{path}/impact?leaves=2027-04-12"))
+    replies.push(ann.put(path, leaving("2027-04-12")))
+    replies.push(ann.delete(path))
+  }
+
+  id = book_rest(ann, "ann", "2027-03-29").text_at("trip.id")
+  for date in ["2027-04-05", "2027-04-12", "2027-03-29"] {
+    replies.push(ann.get("/people/ann/trips/{id}/impact?leaves={date}"))
+    replies.push(ann.put("/people/ann/trips/{id}", leaving(date)))
+  }
+
+  for query in ["", "?reschedule=true"] {
+    replies.push(ann.post("/people/ann/trips{query}", leave_body("2027-03-08", "2027-03-14")))
+  }
+
+  replies.push(ann.post("/people/ann/trips", leave_body("2027-04-05", "2027-04-11")))
+
+  // Only the ids of her own trips may differ from one call to the next.
+  var seen = replies.map(reply => "{reply.status()} {reply.body}")
+  for own_id in cancel_all(ann) { seen = seen.map(text => text.replace(own_id, "ID")) }
+  _ = cancel_all(bo)
+  seen
+}
+
+// Returns the trips' ids.
+fn cancel_all(client: TestClient) -> List<Text> {
+  path = "/people/{client.name}/trips"
+  listed = client.get(path)
+  ids = List.filled_by(listed.int_at("trips.size"), i => listed.text_at("trips.{i}.id"))
+  for id in ids { expect client.delete("{path}/{id}").status() == 204 }
+  ids
+}
+
+test "no reply tells a deputy's absence from another kind that does the same to their count" {
+  with_server(() => {
+    olga = set_up_agency()
+    (ann, bo) = (hire(olga, "ann"), hire(olga, "bo"))
+    expect olga.put("/absences/medical", `{"count":"pauses"}`).status() == 200
+    expect set_deputy(olga, "ann", "bo").status() == 200
+    on_leave = seen_by_ann(ann, bo, "leave")
+    expect seen_by_ann(ann, bo, "medical") == on_leave
+    expect seen_by_ann(ann, bo, none) != on_leave
+  })
+}
+
+test "no reply tells anything of why a deputy is away, if they have no break left to stagger" {
+  with_server(() => {
+    olga = set_up_agency()
+    (ann, bo) = (hire(olga, "ann"), hire(olga, "bo"))
+    expect olga.put("/absences/medical", `{"count":"restarts"}`).status() == 200
+    short = half_year.replace("03-01", "03-08").replace("08-31", "04-15")
+    expect olga.put("/people/bo/contract", short).status() == 200
+    expect set_deputy(olga, "ann", "bo").status() == 200
+    on_leave = seen_by_ann(ann, bo, "leave")
+    for kind in ["rest", "medical"] { expect seen_by_ann(ann, bo, kind) == on_leave }
+  })
+}
+
+// SPEC.md asks for the staggering, which can't hide this. See the first question in NOTES.md.
+test "a projection can show whether a deputy's trip restarted their count" {
+  with_server(() => {
+    olga = set_up_agency()
+    (ann, bo) = (hire(olga, "ann"), hire(olga, "bo"))
+    expect olga.put("/people/ann/contract", half_year.replace("03-01", "03-08")).status() == 200
+    expect olga.put("/people/bo/contract", half_year.replace("03-01", "03-02")).status() == 200
+    expect set_deputy(olga, "ann", "bo").status() == 200
+    expect book_rest(bo, "bo", "2027-04-05").status() == 201
+    expect ann.get("/people/ann/cycle").text_at("projected.0.leaves") == "2027-04-12"
+
+    _ = cancel_all(bo)
+    expect bo.post("/people/bo/trips", leave_body("2027-04-05", "2027-04-11")).status() == 201
+    expect ann.get("/people/ann/cycle").text_at("projected.0.leaves") == "2027-04-19"
+  })
+}
+
+test "no reply tells someone outside a person's team of their trip" {
+  with_server(() => {
+    olga = set_up_agency()
+    (ann, bo) = (hire(olga, "ann"), hire(olga, "bo"))
+    expect seen_by_ann(ann, bo, "rest") == seen_by_ann(ann, bo, none)
+  })
+}
+
 test "when deputies ask for the same week at once, only one gets it" {
   with_server(() => {
     olga = set_up_agency()

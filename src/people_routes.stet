@@ -9,7 +9,6 @@ import ./accounts
 import ./booking
 import ./calendar { Place }
 import ./contract_terms { ContractTerms, terms_of }
-import ./cover { schedule_clash }
 import ./days { date_of, day_at }
 import ./policy { Name }
 import ./replies { Consent, KnockOnReply, knock_on_replies }
@@ -121,14 +120,12 @@ fn set_deputy(
 ) -> Response {
   error.check(choice.deputy != name, "nobody is their own deputy", code: "bad_deputy")
   database.write(request, officer, (state, tx) => {
-    person = Person { ..error.found(state.people.get(name)), deputy: choice.deputy }
+    if not state.people.has(name) { fail error.not_found() }
     error.check(state.people.has(choice.deputy), "a deputy needs a contract", code: "bad_deputy")
-    deputy = state.partner(choice.deputy)
-    if schedule_clash(person.schedule, [deputy], day_at(tx.now)) is some(clash) {
+    if state.set_deputy(name, choice.deputy, day_at(tx.now)) is some(clash) {
       return replies.refused(:clash(clash))
     }
 
-    state.people.put(name, person)
     if team_of(state, name).size > max_team_size {
       fail error.conflict(
         "at most {max_team_size} people can be linked as deputies",
@@ -136,7 +133,7 @@ fn set_deputy(
       )
     }
 
-    http.json_of(200, person_reply(state, name, person))
+    http.json_of(200, person_reply(state, name, state.person(name)))
   })
 }
 

@@ -109,3 +109,20 @@ pub fn Schedule.trip(self, id: Str) -> read Trip? { @trips.first_where(trip => t
 pub fn Schedule.begun_trips(self, today: Day) -> List<Trip> {
   @trips.filter(trip => trip.has_begun(today))
 }
+
+// Returns the trip's dates alone, which are all that a deputy may learn of it.
+pub fn Trip.outline(self) -> Trip {
+  Trip {
+    id: "",
+    purpose: :rest,
+    leaves: @leaves,
+    flies_back: @flies_back,
+    travel_days: @travel_days,
+  }
+}
+
+pub fn Schedule.outline(self) -> Schedule {
+  claim result.contract == @contract and result.trips == @trips.map(trip => trip.outline())
+
+  Schedule { contract: @contract, trips: @trips.map(trip => trip.outline()) }
+}

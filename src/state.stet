@@ -2,7 +2,9 @@
 import server/saved_state { Tx }
 import server/store
 import ./contract { Contract }
-import ./cover { Partner, are_apart, schedule_clash }
+import ./cover {
+  Clash, Partner, are_apart, first_shared_day, is_apart_from, is_off_site, schedule_clash,
+}
 import ./days { Day, day_at }
 import ./policy { AbsenceRule, Station }
 import ./schedule { Schedule, Trip, has_distinct_ids }
@@ -87,6 +89,7 @@ pub fn State.person(self, name: Str) -> Person {
 // The people whose deputy this person is.
 pub fn State.covered_by(self, name: Str) -> List<Text> {
   claim every other: Text { result.has(other) == @is_deputy_of(name, other) }
+  claim result.strictly_sorted((a, b) => a < b)
 
   @people.all_with_key(it => it.deputy, name).keys()
 }
@@ -107,20 +110,44 @@ pub fn State.partner_names(self, name: Str) -> List<Text> {
   names
 }
 
+// The code that books one person's trips isn't told what another's are for.
 pub fn State.partner(self, name: Str) -> Partner {
-  Partner { name, schedule: @person(name).schedule }
+  claim result.name == name
+  claim @people.row(name) is some(person)
+    and result.schedule == person.schedule.outline()
+    and every day: Int {
+      is_off_site(result.schedule, day) == is_off_site(person.schedule, day)
+    }
+
+  Partner { name, schedule: @person(name).schedule.outline() }
 }
 
 pub fn State.partners(self, name: Str) -> List<Partner> {
+  claim result.map(partner => partner.name) == @partner_names(name)
   claim every partner in result {
-    @are_partners(name, partner.name) and @people.row(partner.name)?.schedule == partner.schedule
+    @people.row(partner.name) is some(person) and partner.schedule == person.schedule.outline()
   }
 
-  claim every other: Text {
-    if @are_partners(name, other) { result.any(partner => partner.name == other) }
+  claim every schedule: Schedule {
+    every today: Day {
+      is_apart_from(schedule, result, today) == @is_apart_from_partners(name, schedule, today)
+    }
   }
 
-  @partner_names(name).map(each => @partner(each))
+  found = @partner_names(name).map(each => @partner(each))
+  prove every partner in found {
+    @are_partners(name, partner.name)
+      and @people.row(partner.name) is some(person)
+      and every day: Int {
+        is_off_site(partner.schedule, day) == is_off_site(person.schedule, day)
+      }
+  }
+
+  prove every other: Text {
+    if @are_partners(name, other) { found.any(partner => partner.name == other) }
+  }
+
+  found
 }
 
 // Saves a person with a new schedule.
@@ -159,6 +186,20 @@ pub fn State.cancel_trips(edit self, name: Str, cancels: fn(Trip) -> Bool) {
   schedule.retain(trip => not cancels(trip))
   proof fewer_trips_keep_rules(schedule, person.schedule)
   @save(name, person, schedule)
+}
+
+// Refuses with a day on which both would be off site, if there's one to come.
+pub fn State.set_deputy(edit self, name: Str, deputy: Str, today: Day) -> Clash? {
+  require deputy != name
+  claim if (old self).is_valid(today) { @is_valid(today) }
+
+  (person, partner) = (@person(name), @partner(deputy))
+  if first_shared_day(person.schedule, partner.schedule, today) is some(day) {
+    return Clash { partner: deputy, day }
+  }
+
+  @people.put(name, Person { ..person, deputy })
+  none
 }
 
 pub fn State.remove_person(edit self, name: Str) {

@@ -1,8 +1,9 @@
 // A team is everyone who's linked through deputies. Their cycles depend on each other, so they're
 // projected together.
+import ./booking { Proposal }
 import ./days { Day }
 import ./projection { Projected, Teammate }
-import ./schedule { Schedule }
+import ./schedule { Schedule, Trip }
 import ./state { State }
 
 pub const max_team_size = 200
@@ -17,6 +18,23 @@ pub fn team_of(state: State, name: Str) -> List<Text> {
   }
 
   found.keys().sorted()
+}
+
+// Routes ask through these two, which privacy.stet proves to keep a partner's reasons secret.
+pub fn propose(state: State, name: Str, trip: Trip, today: Day) -> Proposal {
+  claim if succeeds
+      and state.is_valid(today)
+      and state.has_rule_of(trip, today)
+      and result.accept(true) returns after {
+    state.is_apart_from_partners(name, after, today)
+      and state.is_current_by_rule(after.contract, after.trips, today)
+  }
+
+  booking.book(state.person(name).schedule, trip, state.partners(name), today)
+}
+
+pub fn eligible_breaks(state: State, name: Str, first: Day, last: Day) -> List<Projected> {
+  projection.eligible_breaks(state.person(name).schedule, state.partners(name), first, last)
 }
 
 // Projects a person's breaks, supposing that they had this schedule.

@@ -8,7 +8,7 @@ import ./model { Plan, last_day }
 import ./openings { Refusal, Stay, Wish }
 import ./policy { AbsenceRule, Effect, FlightDays, RestRule, Station, Weekday }
 import ./policy_changes
-import ./samples { on }
+import ./samples { on, schedule_of }
 import ./schedule { Purpose, Trip }
 import ./state { Person, officer_role }
 import ./trip_routes
@@ -113,7 +113,7 @@ fn changes(before: Plan, after: Plan) -> List<KnockOn> {
 fn try_booking(edit state: State, who: Int, trip: Trip, today: Day) {
   (name, plans) = (names[who], plans_in(state))
   expected = plans[who].after_booking(trip, partners_in(plans, who), today)
-  proposal = booking.book(state.person(name).schedule, trip, state.partners(name), today) catch _ {
+  proposal = propose(state, name, trip, today) catch _ {
     expect expected is none
     return
   }
@@ -269,12 +269,7 @@ test "bookings keep the rules, and the eligible dates are exactly those that the
   (state, today) = play(seed)
   plans = plans_in(state)
   for who, name in names {
-    eligible = projection.eligible_breaks(
-      state.person(name).schedule,
-      state.partners(name),
-      today + 1,
-      on(horizon),
-    )
+    eligible = eligible_breaks(state, name, today + 1, on(horizon))
     expect eligible.map(each => each.trip) == free_breaks(plans, who, today)
   }
 }
@@ -298,4 +293,35 @@ test "all the projected breaks can be booked together, and leave room for no mor
 
   expect_rules_hold(plans, today)
   for who in 0..3 { expect free_breaks(plans, who, today).is_empty() }
+}
+
+// Returns a trip of another kind and id, which does the same to the count.
+fn disguised(trip: Trip) -> Trip {
+  purpose: Purpose = if trip.is_rest() {
+    :rest
+  } else {
+    :absence("medical", AbsenceRule { count: trip.effect() })
+  }
+
+  Trip { ..trip, id: "other {trip.id}", purpose }
+}
+
+test "a projection doesn't depend on which kinds of absence the rest of the team take" (seed: u64) {
+  set_time_limit(120s)
+  (state, today) = play(seed)
+  for asker in names {
+    var changed = copy state
+    for name in names.filter(each => each != asker) {
+      schedule = state.person(name).schedule
+      save(
+        edit changed,
+        name,
+        schedule_of(schedule.contract, schedule.trips.map(trip => disguised(trip))),
+      )
+    }
+
+    own = state.person(asker).schedule
+    expect projected_breaks(changed, asker, own, today)
+      == projected_breaks(state, asker, own, today)
+  }
 }

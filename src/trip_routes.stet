@@ -12,6 +12,7 @@ import ./policy { Name, rest_kind }
 import ./replies { Consent, KnockOnReply, TripReply, knock_on_replies, trip_reply }
 import ./schedule { Purpose, Schedule, Trip }
 import ./state { Person, State, database }
+import ./teams { propose }
 
 const max_trips = 500
 
@@ -160,7 +161,7 @@ fn save_trip(
       }
   }
 
-  proposal = booking.book(person.schedule, trip, state.partners(name), today)
+  proposal = propose(state, name, trip, today)
   state.save(name, person, proposal.accept(consent.reschedule))
   BookedReply { trip: trip_reply(trip), knock_ons: knock_on_replies(name, proposal.knock_ons) }
 }

@@ -16,6 +16,8 @@ pub fn person(state: State, caller: SignedIn<Text>, name: Str) -> Person {
 // A trip has begun on the day that it leaves. From then on it's history, which only an officer may
 // add or correct.
 pub fn permit_date(caller: SignedIn<Text>, leaves: Day, today: Day) {
+  claim succeeds == (leaves > today or caller.role >= officer_role)
+
   if leaves <= today and caller.role < officer_role {
     fail error.forbidden(
       "only an officer can change a trip from today or earlier",

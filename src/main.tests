@@ -269,6 +269,54 @@ test "once a trip has begun, only an officer can correct it" {
   })
 }
 
+test "staff can't move a coming trip into the past, or ask what that would do" {
+  with_server(() => {
+    ann = hire(set_up_agency(), "ann")
+    id = ann.post("/people/ann/trips", leave_body("2027-03-08", "2027-03-14")).text_at("trip.id")
+    expect ann.put("/people/ann/trips/{id}", leaving("2027-03-01")).status() == 403
+    expect ann.get("/people/ann/trips/{id}/impact?leaves=2027-03-01").status() == 403
+  })
+}
+
+test "a record that leaves a past break unearned needs consent, and the break stays" {
+  with_server(() => {
+    olga = set_up_agency()
+    ann = hire(olga, "ann")
+    id = book_rest(ann, "ann", "2027-03-29").text_at("trip.id")
+    wait(day * 28)
+    forgotten = leave_body("2027-03-10", "2027-03-12")
+    refused = olga.post("/people/ann/trips", forgotten)
+    expect refused.status() == 409 and refused.text_at("knock_ons.0.fate") == "unearned"
+    expect olga.post("/people/ann/trips?reschedule=true", forgotten).status() == 201
+    expect departures(ann, "ann") == ["2027-03-10", "2027-03-29"]
+
+    // Its return can still be corrected, but on a new date it would have to be earned.
+    late = `{"leaves":"2027-03-29","flies_back":"2027-04-20"}`
+    expect olga.put("/people/ann/trips/{id}", late).status() == 200
+    expect olga.put("/people/ann/trips/{id}", leaving("2027-03-28")).text_at("error") == "unearned"
+    expect olga.delete("/people/ann/trips/{id}").status() == 204
+  })
+}
+
+test "a new pairing ignores days that are past, but a new record can't share a deputy's" {
+  with_server(() => {
+    olga = set_up_agency()
+    for name in ["ann", "bo"] {
+      week = leave_body("2027-03-08", "2027-03-14")
+      expect hire(olga, name).post("/people/{name}/trips", week).status() == 201
+    }
+
+    wait(day * 13)
+    expect set_deputy(olga, "ann", "bo").text_at("date") == "2027-03-14"
+    wait(day)
+    expect set_deputy(olga, "ann", "bo").status() == 200
+
+    errand = leave_body("2027-03-02", "2027-03-03")
+    expect olga.post("/people/ann/trips", errand).status() == 201
+    expect olga.post("/people/bo/trips", errand).text_at("error") == "deputy_away"
+  })
+}
+
 test "a trip that has begun keeps its travel time and its rule, even when it's corrected" {
   with_server(() => {
     olga = set_up_agency()

@@ -11,7 +11,7 @@ import ./openings { Refusal, Stay, Wish, wish_for }
 import ./policy { Name, rest_kind }
 import ./replies { Consent, KnockOnReply, TripReply, knock_on_replies, trip_reply }
 import ./schedule { Purpose, Schedule, Trip }
-import ./state { Person, State, database }
+import ./state { Person, State, database, officer_role }
 import ./teams { propose }
 
 const max_trips = 500
@@ -99,6 +99,10 @@ pub fn moved_trip(
   dates: NewDates,
   today: Day,
 ) -> Trip {
+  claim if succeeds and caller.role < officer_role {
+    result.leaves > today and schedule.trip(id) is some(booked) and booked.leaves > today
+  }
+
   (was, leaves) = (error.found(schedule.trip(id)), day_of(dates.leaves))
   access.permit_date(caller, min(was.leaves, leaves), today)
   on_new_dates(
@@ -119,6 +123,18 @@ pub fn on_new_dates(
   flies_back: Day?,
   today: Day,
 ) -> Trip {
+  claim if succeeds { result.id == was.id and result.leaves == leaves }
+  claim if succeeds and flies_back is some(day) { result.flies_back == day }
+
+  // A correction keeps the trip's absence rule, and its travel time if it's from the same posting.
+  claim if succeeds and was.leaves <= today and leaves <= today {
+    result.purpose == was.purpose and every posting in contract.postings {
+      if was.is_within(posting) and result.is_within(posting) {
+        result.travel_days == was.travel_days
+      }
+    }
+  }
+
   var wish = wish_for(was)
   if flies_back is some(day) { wish.stay = :until(day) }
 

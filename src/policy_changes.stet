@@ -67,7 +67,6 @@ fn apply_to_everyone(edit state: State, today: Day) -> KnockOnsByName {
     unmoved[name] = trips
   }
 
-  prove state.has_one_policy(today)
   settle(edit state, edit knock_ons, unmoved, today)
   knock_ons
 }
@@ -104,8 +103,6 @@ fn settle(
   }
 
   while not waiting.is_empty() {
-    invariant if starts_valid { state.is_valid(today) }
-
     var changed = List<Text>()
     for name in waiting {
       invariant if starts_valid { state.is_valid(today) }

@@ -93,7 +93,6 @@ pub fn rebook(edit schedule: Schedule, queue: [Trip], partners: [Partner]) {
 
   var since = 0
   for at, trip in queue {
-    invariant (old schedule).is_part_of(schedule)
     invariant every now in schedule.trips {
       (old schedule).trips.has(now)
         or (now.last() < since

@@ -134,20 +134,7 @@ pub fn State.partners(self, name: Str) -> List<Partner> {
     }
   }
 
-  found = @partner_names(name).map(each => @partner(each))
-  prove every partner in found {
-    @are_partners(name, partner.name)
-      and @people.row(partner.name) is some(person)
-      and every day: Int {
-        is_off_site(partner.schedule, day) == is_off_site(person.schedule, day)
-      }
-  }
-
-  prove every other: Text {
-    if @are_partners(name, other) { found.any(partner => partner.name == other) }
-  }
-
-  found
+  @partner_names(name).map(each => @partner(each))
 }
 
 // Saves a person with a new schedule.

@@ -55,7 +55,7 @@ pub fn book(before: Schedule, trip: Trip, partners: [Partner], today: Day) -> Pr
   spec later =
     before.trips.filter(other => other.id != trip.id and is_later_break(other, trip, today))
 
-  // It's refused only if a rule forbids it.
+  // It's accepted exactly if the rules allow it beside the trips that stay.
   claim any rest: Schedule {
     rest.contract == before.contract
       and rest.trips == staying

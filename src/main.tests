@@ -317,6 +317,26 @@ test "a new pairing ignores days that are past, but a new record can't share a d
   })
 }
 
+test "a transfer that's entered late can't share a day with a deputy's trip" {
+  with_server(() => {
+    olga = set_up_agency()
+    (ann, _) = (hire(olga, "ann"), hire(olga, "bo"))
+    expect set_deputy(olga, "ann", "bo").status() == 200
+    expect ann.post("/people/ann/trips", leave_body("2027-03-08", "2027-03-14")).status() == 201
+    wait(day * 20)
+    late = with_transfer("2027-03-07", "camp")
+    refused = olga.put("/people/bo/contract", late)
+    expect refused.status() == 409
+    expect refused.text_at("error") == "deputy_away" and refused.text_at("date") == "2027-03-08"
+
+    // A day that they shared while they weren't paired doesn't stop a renewal.
+    expect olga.delete("/people/ann/deputy").status() == 204
+    expect olga.put("/people/bo/contract", late).status() == 200
+    expect set_deputy(olga, "ann", "bo").status() == 200
+    expect olga.put("/people/bo/contract", late.replace("08-31", "12-31")).status() == 200
+  })
+}
+
 test "a trip that has begun keeps its travel time and its rule, even when it's corrected" {
   with_server(() => {
     olga = set_up_agency()

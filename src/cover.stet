@@ -10,8 +10,8 @@ pub spec fn is_off_site(schedule: Schedule, day: Int) -> Bool {
 // Returns the first day from `first` to `last` on which the person is traveling or away.
 pub fn first_day_off(schedule: Schedule, first: Int, last: Int) -> Day? {
   claim if result is some(day) { first <= day <= last and is_off_site(schedule, day) }
-  claim if result is none {
-    every day in first..=last { not is_off_site(schedule, day) }
+  claim every day in first..=last {
+    if is_off_site(schedule, day) { result is some(found) and found <= day }
   }
 
   var day = max(first, schedule.contract.start())
@@ -27,7 +27,12 @@ pub fn first_day_off(schedule: Schedule, first: Int, last: Int) -> Day? {
 // Returns the first day, from `since` on, on which both people are traveling or away.
 pub fn first_shared_day(one: Schedule, other: Schedule, since: Day) -> Day? {
   claim if result is some(day) {
-    day >= since and is_off_site(one, day) and is_off_site(other, day)
+    day >= since
+      and is_off_site(one, day)
+      and is_off_site(other, day)
+      and every earlier in since..day {
+        not (is_off_site(one, earlier) and is_off_site(other, earlier))
+      }
   }
 
   claim if result is none { are_apart(one, other, since) }
@@ -72,6 +77,35 @@ pub fn schedule_clash(schedule: Schedule, partners: [Partner], since: Day) -> Cl
   for partner in partners {
     if first_shared_day(schedule, partner.schedule, since) is some(day) {
       return Clash { partner: partner.name, day }
+    }
+  }
+
+  none
+}
+
+// Going from `before` to `after` adds no day, even a past one, that's spent off site together with
+// a partner. Days that were shared before a pairing may stay.
+pub spec fn adds_no_clash(before: Schedule, after: Schedule, partners: [Partner]) -> Bool {
+  every partner in partners {
+    every day: Int { not is_newly_shared(before, after, partner.schedule, day) }
+  }
+}
+
+spec fn is_newly_shared(before: Schedule, after: Schedule, other: Schedule, day: Int) -> Bool {
+  is_off_site(after, day) and is_off_site(other, day) and not is_off_site(before, day)
+}
+
+pub fn added_clash(before: Schedule, after: Schedule, partners: [Partner]) -> Clash? {
+  claim (result is none) == adds_no_clash(before, after, partners)
+
+  for partner in partners {
+    var since: Day = 0
+    loop {
+      invariant every day in 0..since { not is_newly_shared(before, after, partner.schedule, day) }
+
+      day = first_shared_day(after, partner.schedule, since) else break
+      if first_day_off(before, day, day) is none { return Clash { partner: partner.name, day } }
+      since = day + 1
     }
   }
 

@@ -3,7 +3,8 @@ import server/saved_state { Tx }
 import server/store
 import ./contract { Contract }
 import ./cover {
-  Clash, Partner, are_apart, first_shared_day, is_apart_from, is_off_site, schedule_clash,
+  Clash, Partner, added_clash, are_apart, first_shared_day, is_apart_from, is_off_site,
+  schedule_clash,
 }
 import ./days { Day, day_at }
 import ./policy { AbsenceRule, Station }
@@ -284,6 +285,14 @@ pub State is saved_state.Stored {
       people.all_changes(before.people, (name, _, now) => {
         now is not some(person)
           or schedule_clash(person.schedule, after.partners(name), today) is none
+      }),
+    )
+
+    tx.guard_rule(
+      "no change to the past puts a person off site together with their deputy",
+      people.all_changes(before.people, (name, was, now) => {
+        (some(old_row), some(row)) = (was, now) else return true
+        added_clash(old_row.schedule, row.schedule, after.partners(name)) is none
       }),
     )
   }

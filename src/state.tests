@@ -106,3 +106,22 @@ test "a person and their deputy are never off site together" {
   expect officer_may_give_ann(before, [leave("a", 14)])
   expect not officer_may_give_ann(before, [leave("a", 7)])
 }
+
+test "a day that deputies shared in the past may stay, but none can be added" {
+  var before = with_policy()
+  contract = Contract.of(on(-50), on(50), "camp", camp) else panic("it has days")
+  for (name, offset) in [("ann", -24), ("bo", -20)] {
+    before.people.put(name, Person {
+      member_id: name,
+      schedule: schedule_of(contract, [leave("a", offset)]),
+    })
+  }
+
+  set_deputy(edit before, "bo", "ann")
+  for (offset, expected) in [(-25, true), (-23, false)] {
+    schedule = schedule_of(contract, [leave("a", offset)])
+    ann = Person { member_id: "ann", schedule }
+    expect is_allowed(before, "olga", officer_role, state => state.people.put("ann", ann))
+      == expected
+  }
+}

@@ -1,7 +1,7 @@
 // Changes to a schedule, and what each one does to the person's other trips.
 import ./contract { Contract }
 import ./count { is_earned, is_earned_by_rule }
-import ./cover { Partner, is_apart_from, schedule_clash }
+import ./cover { Partner, added_clash, adds_no_clash, is_apart_from, schedule_clash }
 import ./days { Day }
 import ./openings { Refusal, is_allowed, is_covered, refusal, stays_apart, trip_clash }
 import ./pushing { have_first_dates, is_same_or_pushed, more_trips_free_no_date, rebook }
@@ -216,6 +216,20 @@ fn refusal_of_record(
   }
 
   trip_clash(trip, partners).map(clash => :clash(clash))
+}
+
+// Unlike a new policy, a new contract can also change what happened on days that are past.
+pub fn change_contract(
+  before: Schedule,
+  contract: Contract,
+  partners: [Partner],
+  today: Day,
+) -> Proposal {
+  claim if succeeds { adds_no_clash(before, result.schedule, partners) }
+
+  proposal = replan(contract, before.trips, partners, today)
+  if added_clash(before, proposal.schedule, partners) is some(clash) { fail Refusal.clash(clash) }
+  proposal
 }
 
 // Fits trips, which are in order, to a new contract or policy. Those that have begun can't move.

@@ -181,6 +181,18 @@ pub fn Plan.refitted(self, partners: [Plan], today: Int) -> Plan? {
   after
 }
 
+// Returns the plan once it has a new contract, or none if that's refused.
+pub fn Plan.with_contract(self, postings: [Posting], partners: [Plan], today: Int) -> Plan? {
+  after = try Plan { postings, trips: @trips }.refitted(partners, today)
+  for day in postings[0].first..today {
+    if after.is_off(day) and not @is_off(day) and partners.any(plan => plan.is_off(day)) {
+      return none
+    }
+  }
+
+  after
+}
+
 // Returns the plan with this policy in it, before any trip has moved.
 pub fn Plan.under(
   self,

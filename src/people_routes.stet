@@ -94,7 +94,7 @@ fn set_contract(
     person = state.people.get(name) else Person { member_id, schedule: Schedule(contract) }
     replies.or_refusal(name, () => {
       proposal =
-        booking.replan(contract, person.schedule.trips, state.partners(name), day_at(tx.now))
+        booking.change_contract(person.schedule, contract, state.partners(name), day_at(tx.now))
       state.save(name, person, proposal.accept(consent.reschedule))
       knock_ons = knock_on_replies(name, proposal.knock_ons)
       http.json_of(200, ContractReply { contract: terms_of(contract), knock_ons })

@@ -155,9 +155,9 @@ fn try_move(edit rng: Rng, edit state: State, who: Int, today: Day) {
 
 fn try_contract(edit state: State, who: Int, contract: Contract, today: Day) {
   (name, plans) = (names[who], plans_in(state))
-  trips = plans[who].trips
-  expected = Plan { postings: contract.postings, trips }.refitted(partners_in(plans, who), today)
-  proposal = booking.replan(contract, trips, state.partners(name), today) catch _ {
+  expected = plans[who].with_contract(contract.postings, partners_in(plans, who), today)
+  before = state.person(name).schedule
+  proposal = booking.change_contract(before, contract, state.partners(name), today) catch _ {
     expect expected is none
     return
   }

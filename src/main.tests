@@ -298,6 +298,27 @@ test "a record that leaves a past break unearned needs consent, and the break st
   })
 }
 
+test "a contract that leaves a past break unearned needs consent too" {
+  with_server(() => {
+    olga = set_up_agency()
+    expect book_rest(hire(olga, "ann"), "ann", "2027-03-29").status() == 201
+    expect olga.put("/people/ann/contract", with_transfer("2027-04-20", "camp")).status() == 200
+    wait(day * 28)
+    earlier_transfer = with_transfer("2027-03-20", "camp")
+    for terms in [earlier_transfer, half_year.replace("03-01", "03-02")] {
+      refused = olga.put("/people/ann/contract", terms)
+      expect refused.status() == 409 and refused.text_at("knock_ons.0.fate") == "unearned"
+    }
+
+    expect olga.put("/people/ann/contract?reschedule=true", earlier_transfer).status() == 200
+    expect departures(olga, "ann") == ["2027-03-29"]
+
+    // A renewal takes nothing more from the break, so it isn't reported again.
+    renewal = earlier_transfer.replace("08-31", "12-31")
+    expect olga.put("/people/ann/contract", renewal).status() == 200
+  })
+}
+
 test "a new pairing ignores days that are past, but a new record can't share a deputy's" {
   with_server(() => {
     olga = set_up_agency()

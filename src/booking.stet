@@ -34,6 +34,14 @@ spec fn Proposal.reports(self, trip: Trip) -> Bool {
   @knock_ons.any(knock_on => knock_on.trip == trip)
 }
 
+// If this trip was an earned break, it isn't left unearned without a word, even if it has begun.
+spec fn Proposal.warns_if_unearned(self, trip: Trip, before: Schedule) -> Bool {
+  not trip.is_rest()
+    or not is_earned_by_rule(before, trip.leaves)
+    or is_earned_by_rule(@schedule, trip.leaves)
+    or @reports(trip)
+}
+
 spec fn KnockOn.is_true_of(self, after: Schedule) -> Bool {
   match @fate {
     :moved(now) => after.trips.has(now) and now.id == @trip.id and now != @trip
@@ -112,13 +120,8 @@ pub fn book(before: Schedule, trip: Trip, partners: [Partner], today: Day) -> Pr
     }
   }
 
-  // No other break that was earned is left unearned without a word, even one that has begun.
   claim if succeeds {
-    every other in before.trips {
-      if other.id != trip.id and other.is_rest() and is_earned_by_rule(before, other.leaves) {
-        is_earned_by_rule(result.schedule, other.leaves) or result.reports(other)
-      }
-    }
+    every other in before.trips { other.id == trip.id or result.warns_if_unearned(other, before) }
   }
 
   var after = copy before
@@ -226,6 +229,7 @@ pub fn change_contract(
   today: Day,
 ) -> Proposal {
   claim if succeeds { adds_no_clash(before, result.schedule, partners) }
+  claim if succeeds { every trip in before.trips { result.warns_if_unearned(trip, before) } }
 
   proposal = replan(contract, before.trips, partners, today)
   if added_clash(before, proposal.schedule, partners) is some(clash) { fail Refusal.clash(clash) }

@@ -110,6 +110,18 @@ fn changes(before: Plan, after: Plan) -> List<KnockOn> {
   })
 }
 
+// Those, and the ones for breaks that stay and are left unearned.
+fn all_knock_ons(before: Plan, after: Plan) -> List<KnockOn> {
+  var knock_ons = changes(before, after)
+  for kept in before.trips.filter(each => each.purpose is :rest and after.trips.has(each)) {
+    if before.has_earned(kept.leaves) and not after.has_earned(kept.leaves) {
+      knock_ons.push(KnockOn { trip: kept, fate: :unearned })
+    }
+  }
+
+  knock_ons.sorted_by(each => each.trip.leaves)
+}
+
 fn try_booking(edit state: State, who: Int, trip: Trip, today: Day) {
   (name, plans) = (names[who], plans_in(state))
   expected = plans[who].after_booking(trip, partners_in(plans, who), today)
@@ -118,16 +130,10 @@ fn try_booking(edit state: State, who: Int, trip: Trip, today: Day) {
     return
   }
 
-  (others, after) = (plans[who].without(trip.id), plan_of(proposal.accept(true)))
+  after = plan_of(proposal.accept(true))
   expect expected == after
-  var knock_ons = changes(others, after)
-  for kept in others.trips.filter(each => each.purpose is :rest and after.trips.has(each)) {
-    if plans[who].has_earned(kept.leaves) and not after.has_earned(kept.leaves) {
-      knock_ons.push(KnockOn { trip: kept, fate: :unearned })
-    }
-  }
-
-  expect proposal.knock_ons == knock_ons.sorted_by(each => each.trip.leaves)
+  expect proposal.knock_ons
+    == all_knock_ons(plans[who], after).filter(each => each.trip.id != trip.id)
   save(edit state, name, proposal.accept(true))
 }
 
@@ -164,7 +170,7 @@ fn try_contract(edit state: State, who: Int, contract: Contract, today: Day) {
 
   after = plan_of(proposal.accept(true))
   expect expected == after
-  expect proposal.knock_ons == changes(plans[who], after)
+  expect proposal.knock_ons == all_knock_ons(plans[who], after)
   save(edit state, name, proposal.accept(true))
 }
 

@@ -121,7 +121,9 @@ pub fn book(before: Schedule, trip: Trip, partners: [Partner], today: Day) -> Pr
   }
 
   claim if succeeds {
-    every other in before.trips { other.id == trip.id or result.warns_if_unearned(other, before) }
+    every other in before.trips {
+      other.id == trip.id or result.warns_if_unearned(other, before)
+    }
   }
 
   var after = copy before
@@ -161,17 +163,17 @@ pub fn book(before: Schedule, trip: Trip, partners: [Partner], today: Day) -> Pr
   rebook(edit after, queue, partners)
   proof more_trips_free_no_date(after, fixed, staying + [trip], later, partners)
   proof stays_apart(before, after, partners, today)
-  Proposal { schedule: after, knock_ons: knock_ons_of(trip.id, before, after) }
+  Proposal { schedule: after, knock_ons: knock_ons_of(before, after, trip.id) }
 }
 
-// What booking the trip with this id has done to the others.
-fn knock_ons_of(id: Str, before: Schedule, after: Schedule) -> List<KnockOn> {
+// What a change has done to the person's trips, apart from any that it was about.
+fn knock_ons_of(before: Schedule, after: Schedule, own_id: Text?) -> List<KnockOn> {
   claim every knock_on in result {
-    before.trips.has(knock_on.trip) and knock_on.trip.id != id and knock_on.is_true_of(after)
+    before.trips.has(knock_on.trip) and knock_on.trip.id != own_id and knock_on.is_true_of(after)
   }
 
   claim every other in before.trips {
-    other.id == id
+    other.id == own_id
       or result.any(knock_on => knock_on.trip == other)
       or (after.trips.has(other)
         and (not other.is_rest()
@@ -179,7 +181,7 @@ fn knock_ons_of(id: Str, before: Schedule, after: Schedule) -> List<KnockOn> {
           or is_earned_by_rule(after, other.leaves)))
   }
 
-  before.trips.filter(other => other.id != id).filter_map(other => {
+  before.trips.filter(other => other.id != own_id).filter_map(other => {
     fate = fate_of(other, after)
       else if loses_its_count(other, before, after) { some(Fate.unearned) } else { none }
     KnockOn { trip: other, fate: try fate }
@@ -228,12 +230,28 @@ pub fn change_contract(
   partners: [Partner],
   today: Day,
 ) -> Proposal {
-  claim if succeeds { adds_no_clash(before, result.schedule, partners) }
-  claim if succeeds { every trip in before.trips { result.warns_if_unearned(trip, before) } }
+  claim if succeeds {
+    replan(contract, before.trips, partners, today) returns fitted
+      and result.schedule == fitted.schedule
+  }
 
-  proposal = replan(contract, before.trips, partners, today)
-  if added_clash(before, proposal.schedule, partners) is some(clash) { fail Refusal.clash(clash) }
-  proposal
+  claim if succeeds { adds_no_clash(before, result.schedule, partners) }
+  claim if succeeds {
+    every trip in before.trips {
+      (result.schedule.trips.has(trip) or result.reports(trip))
+        and result.warns_if_unearned(trip, before)
+    }
+  }
+
+  claim if succeeds {
+    every knock_on in result.knock_ons {
+      before.trips.has(knock_on.trip) and knock_on.is_true_of(result.schedule)
+    }
+  }
+
+  after = replan(contract, before.trips, partners, today).schedule
+  if added_clash(before, after, partners) is some(clash) { fail Refusal.clash(clash) }
+  Proposal { schedule: after, knock_ons: knock_ons_of(before, after, none) }
 }
 
 // Fits trips, which are in order, to a new contract or policy. Those that have begun can't move.

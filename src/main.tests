@@ -298,6 +298,18 @@ test "a record that leaves a past break unearned needs consent, and the break st
   })
 }
 
+test "a record that takes days from a past break needs consent, even if the interval has grown" {
+  with_server(() => {
+    olga = set_up_agency()
+    expect book_rest(hire(olga, "ann"), "ann", "2027-03-29").status() == 201
+    wait(day * 28)
+    expect olga.put("/stations/camp", camp.replace("4", "5")).status() == 200
+    refused = olga.post("/people/ann/trips", leave_body("2027-03-08", "2027-03-21"))
+    expect refused.status() == 409 and refused.text_at("knock_ons.0.fate") == "unearned"
+    expect olga.post("/people/ann/trips", leave_body("2027-04-12", "2027-04-18")).status() == 201
+  })
+}
+
 test "a contract that leaves a past break unearned needs consent too" {
   with_server(() => {
     olga = set_up_agency()

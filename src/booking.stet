@@ -1,6 +1,6 @@
 // Changes to a schedule, and what each one does to the person's other trips.
 import ./contract { Contract }
-import ./count { is_earned, is_earned_by_rule }
+import ./count { count_by_rule, is_earned, is_earned_by_rule }
 import ./cover { Partner, added_clash, adds_no_clash, is_apart_from, schedule_clash }
 import ./days { Day }
 import ./openings { Refusal, is_allowed, is_covered, refusal, stays_apart, trip_clash }
@@ -34,12 +34,18 @@ spec fn Proposal.reports(self, trip: Trip) -> Bool {
   @knock_ons.any(knock_on => knock_on.trip == trip)
 }
 
-// If this trip was an earned break, it isn't left unearned without a word, even if it has begun.
+// A break that was taken under a shorter interval may not be earned by today's to begin with, so
+// losing days of its count is enough.
+spec fn is_left_unearned(trip: Trip, before: Schedule, after: Schedule) -> Bool {
+  trip.is_rest()
+    and not is_earned_by_rule(after, trip.leaves)
+    and (is_earned_by_rule(before, trip.leaves)
+      or count_by_rule(after, after.contract.start(), trip.leaves)
+        < count_by_rule(before, before.contract.start(), trip.leaves))
+}
+
 spec fn Proposal.warns_if_unearned(self, trip: Trip, before: Schedule) -> Bool {
-  not trip.is_rest()
-    or not is_earned_by_rule(before, trip.leaves)
-    or is_earned_by_rule(@schedule, trip.leaves)
-    or @reports(trip)
+  not is_left_unearned(trip, before, @schedule) or @reports(trip)
 }
 
 spec fn KnockOn.is_true_of(self, after: Schedule) -> Bool {
@@ -175,10 +181,7 @@ fn knock_ons_of(before: Schedule, after: Schedule, own_id: Text?) -> List<KnockO
   claim every other in before.trips {
     other.id == own_id
       or result.any(knock_on => knock_on.trip == other)
-      or (after.trips.has(other)
-        and (not other.is_rest()
-          or not is_earned_by_rule(before, other.leaves)
-          or is_earned_by_rule(after, other.leaves)))
+      or (after.trips.has(other) and not is_left_unearned(other, before, after))
   }
 
   before.trips.filter(other => other.id != own_id).filter_map(other => {

@@ -114,7 +114,9 @@ fn changes(before: Plan, after: Plan) -> List<KnockOn> {
 fn all_knock_ons(before: Plan, after: Plan) -> List<KnockOn> {
   var knock_ons = changes(before, after)
   for kept in before.trips.filter(each => each.purpose is :rest and after.trips.has(each)) {
-    if before.has_earned(kept.leaves) and not after.has_earned(kept.leaves) {
+    day = kept.leaves
+    if not after.has_earned(day)
+        and (before.has_earned(day) or after.count(day) < before.count(day)) {
       knock_ons.push(KnockOn { trip: kept, fate: :unearned })
     }
   }

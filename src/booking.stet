@@ -1,6 +1,6 @@
 // Changes to a schedule, and what each one does to the person's other trips.
 import ./contract { Contract }
-import ./count { count_by_rule, is_earned, is_earned_by_rule }
+import ./count { count_by_rule, count_on, is_earned, is_earned_by_rule }
 import ./cover { Partner, added_clash, adds_no_clash, is_apart_from, schedule_clash }
 import ./days { Day }
 import ./openings { Refusal, is_allowed, is_covered, refusal, stays_apart, trip_clash }
@@ -358,5 +358,6 @@ fn fate_of(trip: Trip, after: Schedule) -> Fate? {
 }
 
 fn loses_its_count(trip: Trip, before: Schedule, after: Schedule) -> Bool {
-  trip.is_rest() and is_earned(before, trip.leaves) and not is_earned(after, trip.leaves)
+  if not trip.is_rest() or is_earned(after, trip.leaves) { return false }
+  is_earned(before, trip.leaves) or count_on(after, trip.leaves) < count_on(before, trip.leaves)
 }

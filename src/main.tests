@@ -425,6 +425,25 @@ test "a change of policy pushes a break into the week that a deputy's break is p
   })
 }
 
+test "a change of policy doesn't push a break onto a deputy's that's still earned" {
+  with_server(() => {
+    olga = set_up_agency()
+    (ann, bo) = (hire(olga, "ann"), hire(olga, "bo"))
+    short = half_year.replace("03-01", "03-08").replace("08-31", "05-30")
+    expect olga.put("/people/bo/contract", short).status() == 200
+    expect set_deputy(olga, "ann", "bo").status() == 200
+    expect ann.post("/people/ann/trips", leave_body("2027-04-26", "2027-05-02")).status() == 201
+    for date in ["2027-03-29", "2027-05-10"] { expect book_rest(ann, "ann", date).status() == 201 }
+    for date in ["2027-04-05", "2027-05-24"] { expect book_rest(bo, "bo", date).status() == 201 }
+
+    changed = olga.put("/stations/camp?reschedule=true", camp.replace("4", "5"))
+    expect departures(bo, "bo") == ["2027-04-12", "2027-05-24"]
+    expect departures(ann, "ann") == ["2027-04-05", "2027-04-26", "2027-05-31"]
+    expect changed.int_at("knock_ons.size") == 3
+    expect changed.text_at("knock_ons.1.now.leaves") == "2027-05-31"
+  })
+}
+
 test "a new rule for an absence applies only to trips that haven't begun" {
   with_server(() => {
     olga = set_up_agency()

@@ -7,7 +7,7 @@ import ./days { date_of }
 import ./model { Plan, last_day }
 import ./openings { Refusal, Stay, Wish }
 import ./policy { AbsenceRule, Effect, FlightDays, RestRule, Station, Weekday }
-import ./policy_changes
+import ./policy_changes { KnockOnsByName }
 import ./samples { on, schedule_of }
 import ./schedule { Purpose, Trip }
 import ./state { Person, officer_role }
@@ -191,10 +191,15 @@ fn change_policy(edit rng: Rng, edit state: State, today: Day) {
     policy_changes.set_station(edit state, name, changed, today)
   }
 
+  expect_policy_applied(state, before, knock_ons, today)
+}
+
+fn expect_policy_applied(state: State, before: [Plan], knock_ons: KnockOnsByName, today: Day) {
   after = plans_in(state)
   for who, unmoved in under_policy(state, before, today) {
     expect unmoved.refitted(partners_in(after, who), today) == after[who]
     expect (knock_ons.get(names[who]) else []) == changes(unmoved, after[who])
+    for trip in unmoved.trips { expect not after[who].gave_way(trip, unmoved) }
   }
 }
 
@@ -301,6 +306,49 @@ test "all the projected breaks can be booked together, and leave room for no mor
 
   expect_rules_hold(plans, today)
   for who in 0..3 { expect free_breaks(plans, who, today).is_empty() }
+}
+
+// Everyone takes a little leave, and then each break soon after it's earned.
+fn busy_team(edit rng: Rng, camp: Station) -> State {
+  var state = State {}
+  state.stations.put("camp", camp)
+  state.absences.put("leave", AbsenceRule { count: :pauses })
+  for name in names {
+    contract = Contract.of(on(rng.below(10)), on(horizon), "camp", camp) else panic("it has days")
+    save(edit state, name, Schedule(contract))
+  }
+
+  for step in 0..30 {
+    name = names[step % names.size]
+    schedule = state.person(name).schedule
+    trip = if step < 12 {
+      wish = Wish { id: "{step}", purpose: absence(state, "leave"), stay: :days(rng.below(3)) }
+      wish.leaving_on(on(rng.below(horizon)), schedule.contract) catch _ { continue }
+    } else {
+      since = schedule.trips.last_where(each => each.is_rest())?.leaves else on(0)
+      soonest = eligible_breaks(state, name, since, on(horizon))
+      Trip { ..(rng.choice(soonest.first_items(8))?.trip else continue), id: "{step}" }
+    }
+
+    proposal = propose(state, name, trip, on(-1)) catch _ { continue }
+    save(edit state, name, proposal.accept(false))
+  }
+
+  state
+}
+
+test "when a longer interval pushes a busy team's breaks, none gives way to a partner's" (
+  seed: u64,
+) {
+  set_time_limit(120s)
+  var rng = random.new(seed)
+  rule = RestRule { interval_weeks: 1 + rng.below(2), break_days: 1 + rng.below(4) }
+  camp = Station { ..any_station(edit rng), rest: rule }
+  var state = busy_team(edit rng, camp)
+  before = plans_in(state)
+  longer = Station { ..camp, rest: RestRule { ..rule, interval_weeks: rule.interval_weeks + 1 } }
+  knock_ons = policy_changes.set_station(edit state, "camp", longer, on(-1))
+  expect_policy_applied(state, before, knock_ons, on(-1))
 }
 
 // Returns a trip of another kind and id, which does the same to the count.

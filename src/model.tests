@@ -193,8 +193,8 @@ pub fn Plan.with_contract(self, postings: [Posting], partners: [Plan], today: In
   after
 }
 
-// Whether a trip of the `earlier` plan has lost its dates, though nothing of the person's own stands
-// in their way.
+// Whether a trip of the `earlier` plan has lost its dates, though nothing of the person's own
+// stands in their way.
 pub fn Plan.gave_way(self, trip: Trip, earlier: Plan) -> Bool {
   if @trips.has(trip) { return false }
   ahead = @trips.filter(now => {
@@ -202,7 +202,8 @@ pub fn Plan.gave_way(self, trip: Trip, earlier: Plan) -> Bool {
   })
 
   absences = @without(trip.id).trips.filter(now => now.purpose is not :rest)
-  ahead.all(now => now.leaves < trip.leaves) and Plan { ..self, trips: ahead + absences }.allows(trip, [])
+  ahead.all(now => now.leaves < trip.leaves)
+    and Plan { ..self, trips: ahead + absences }.allows(trip, [])
 }
 
 // Returns the plan with this policy in it, before any trip has moved.

@@ -92,6 +92,13 @@ pub proof fn stays_apart(before: Schedule, after: Schedule, partners: [Partner],
   claim if is_apart_from(before, partners, today) { is_apart_from(after, partners, today) }
 }
 
+// This stops at the first partner who is off site, so it suits a search better than `trip_clash`.
+pub fn has_cover(trip: Trip, partners: [Partner]) -> Bool {
+  claim result == is_covered(trip, partners)
+
+  partners.all(partner => first_day_off(partner.schedule, trip.leaves, trip.last()) is none)
+}
+
 // Returns the first of the trip's days on which a partner is off site too.
 pub fn trip_clash(trip: Trip, partners: [Partner]) -> Clash? {
   claim (result is none) == is_covered(trip, partners)

@@ -5,6 +5,7 @@ import ./days { Day }
 import ./policy { AbsenceRule, Station }
 import ./schedule { Schedule, Trip, has_distinct_ids }
 import ./state { State }
+import ./travel_rules { breach }
 
 // What a change did to each person's trips.
 pub type KnockOnsByName = Map<Text, List<KnockOn>>
@@ -78,9 +79,9 @@ spec fn can_go_back(state: State, unmoved: Map<Text, List<Trip>>, today: Day) ->
 }
 
 // A trip may have gone around a partner's, or been canceled for it, which then moved too. So people
-// are fitted again from their `unmoved` trips whenever a partner's have changed. That ends: nobody
-// takes the dates that a person has, so the first of their trips to change always gets a better
-// one.
+// are fitted again from their `unmoved` trips whenever a partner's have changed. That ends: a break
+// reclaims its own dates only once, and otherwise nobody takes the dates that a person has, so the
+// first of their trips to change always gets a better one.
 fn settle(
   edit state: State,
   edit knock_ons: KnockOnsByName,
@@ -102,6 +103,7 @@ fn settle(
     state.cancel_trips(name, trip => not trips.has(trip))
   }
 
+  var reclaimed = Set<Trip>()
   while not waiting.is_empty() {
     var changed = List<Text>()
     for name in waiting {
@@ -111,9 +113,48 @@ fn settle(
       schedule = state.person(name).schedule
       knock_ons[name] = refit(edit state, name, schedule.contract, trips, today)
       if state.person(name).schedule != schedule { changed.push(name) }
+
+      while displaced_break(state.person(name).schedule, knock_ons[name]) is some(trip)
+          and not reclaimed.has(trip) {
+        invariant if starts_valid { state.is_valid(today) }
+
+        reclaimed.add(trip)
+        partners = state.partner_names(name)
+        clear_dates(edit state, partners, trip)
+        knock_ons[name] = refit(edit state, name, schedule.contract, trips, today)
+        changed.append(partners + [name])
+      }
     }
 
     waiting = partners_of(state, changed)
+  }
+}
+
+// Returns the first break that has lost its dates to nothing but a partner's pushed trip.
+fn displaced_break(schedule: Schedule, knock_ons: [KnockOn]) -> Trip? {
+  var absences = copy schedule, since = 0
+  absences.retain(trip => not trip.is_rest())
+  for knock_on in knock_ons.filter(each => each.trip.is_rest()) {
+    KnockOn { trip, fate } = knock_on
+    if trip.leaves >= since and absences.obstacle(trip) is none and breach(schedule, trip) is none {
+      return trip
+    }
+
+    if fate is :moved(now) { since = now.last() + 1 }
+  }
+
+  none
+}
+
+// The partners were apart from this trip before the change, so only their pushed trips can be in
+// its way. They get other dates when they're fitted again.
+fn clear_dates(edit state: State, partners: [Text], trip: Trip) {
+  claim every today: Day {
+    if (old state).is_valid(today) { state.is_valid(today) }
+  }
+
+  for name in partners {
+    state.cancel_trips(name, other => other.leaves <= trip.last() and trip.leaves <= other.last())
   }
 }
 

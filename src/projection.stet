@@ -3,7 +3,7 @@ import ./calendar { stretch_on }
 import ./count { count_on, count_since, days_needed }
 import ./cover { Partner, first_day_off }
 import ./days { Day }
-import ./openings { Wish, first_opening, trip_clash }
+import ./openings { Wish, first_opening, has_cover }
 import ./schedule { Schedule, Trip }
 
 // One of a set of people who are linked as deputies. `partners` are positions in that set.
@@ -51,7 +51,7 @@ pub fn eligible_breaks(
   last: Int,
 ) -> List<Projected> {
   var found = List<Projected>(), since = first
-  while first_free_break(schedule, since, each => trip_clash(each, partners) is none) is some(trip)
+  while first_free_break(schedule, since, each => has_cover(each, partners)) is some(trip)
       and trip.leaves <= last {
     found.push(Projected { trip, earned_on: day_earned(schedule, trip.leaves) })
     since = trip.leaves + 1

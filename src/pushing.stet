@@ -2,7 +2,7 @@
 import ./contract { Contract }
 import ./cover { Partner }
 import ./days { Day }
-import ./openings { first_opening, is_allowed, is_covered, refusal, trip_clash, wish_for }
+import ./openings { first_opening, has_cover, is_allowed, is_covered, refusal, wish_for }
 import ./schedule { Schedule, Trip, has_distinct_ids }
 import ./travel_rules { fewer_trips_keep_rules, is_sound_by_rule, keeps_rules, stays_sound }
 
@@ -158,6 +158,6 @@ fn place(schedule: Schedule, trip: Trip, since: Int, partners: [Partner]) -> Tri
     schedule,
     wish_for(trip),
     max(since, trip.leaves),
-    moved => trip_clash(moved, partners) is none,
+    moved => has_cover(moved, partners),
   )
 }

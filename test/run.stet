@@ -150,6 +150,22 @@ fn try_pushed_deputies(api: web.Client) {
   }
 }
 
+// A long absence pushes five years of breaks past hundreds of errands, into years that the deputy
+// spends away.
+fn try_nowhere_to_go(api: web.Client) {
+  _ = send(api, "PUT", "/stations/remote", station(1))
+  for name in ["flo", "gus"] { hire(api, name, "remote", 0) }
+  _ = send(api, "PUT", "/people/flo/deputy", `{"deputy":"gus"}`)
+  for i in 0..180 { _ = book(api, "flo", "rest", 10 * i + 7, 10 * i + 9) }
+  for leaves in 1_800..2_400 by 2 { _ = book(api, "flo", "errand", leaves, leaves + 1) }
+  _ = book(api, "gus", "errand", 2_400, contract_days - 1)
+
+  absence =
+    json.object().put("kind", "errand").put("leaves", date(0)).put("flies_back", date(1_799))
+  booked = send(api, "POST", "/people/flo/trips?reschedule=true", absence.finish())
+  must(size_of(booked, "knock_ons") == 180, "every break is affected")
+}
+
 fn main() {
   url = settings.url("URL") else panic("URL isn't set")
   var api = web.Client { site: web.site(url) }, server = start()
@@ -162,6 +178,7 @@ fn main() {
   try_most_pauses(api)
   try_longest_cascade(api)
   try_pushed_deputies(api)
+  try_nowhere_to_go(api)
 
   before = api.get("/people/cas/trips").body
   _ = exec.stop(server, :kill, 0s)

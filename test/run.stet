@@ -150,20 +150,41 @@ fn try_pushed_deputies(api: web.Client) {
   }
 }
 
-// A long absence pushes five years of breaks past hundreds of errands, into years that the deputy
-// spends away.
+// Five years of breaks, and then hundreds of errands that any later count has to go back through.
+fn hire_with_full_diary(api: web.Client, name: Str) {
+  hire(api, name, "remote", 0)
+  for i in 0..180 { _ = book(api, name, "rest", 10 * i + 7, 10 * i + 9) }
+  for leaves in 1_800..2_400 by 2 { _ = book(api, name, "errand", leaves, leaves + 1) }
+}
+
+// The breaks are pushed past the errands, into years that each rule in turn keeps them out of.
 fn try_nowhere_to_go(api: web.Client) {
   _ = send(api, "PUT", "/stations/remote", station(1))
-  for name in ["flo", "gus"] { hire(api, name, "remote", 0) }
+  hire_with_full_diary(api, "flo")
+  hire(api, "gus", "remote", 0)
   _ = send(api, "PUT", "/people/flo/deputy", `{"deputy":"gus"}`)
-  for i in 0..180 { _ = book(api, "flo", "rest", 10 * i + 7, 10 * i + 9) }
-  for leaves in 1_800..2_400 by 2 { _ = book(api, "flo", "errand", leaves, leaves + 1) }
   _ = book(api, "gus", "errand", 2_400, contract_days - 1)
 
   absence =
     json.object().put("kind", "errand").put("leaves", date(0)).put("flies_back", date(1_799))
   booked = send(api, "POST", "/people/flo/trips?reschedule=true", absence.finish())
   must(size_of(booked, "knock_ons") == 180, "every break is affected")
+
+  for (name, rules, end) in [
+    ("unearned", station(104), 3_100),
+    ("too-near-end", station(1).replace(`"break_days"`, `"min_days_left":366,"break_days"`), 2_770),
+    (
+      "no-breaks-here",
+      station(1).replace(`{"interval_weeks":1,"break_days":1}`, "null"),
+      contract_days - 1,
+    ),
+  ] {
+    hire_with_full_diary(api, name)
+    _ = send(api, "PUT", "/stations/{name}", rules)
+    terms = json.object().put("start", date(1_800)).put("end", date(end)).put("station", name)
+    changed = send(api, "PUT", "/people/{name}/contract?reschedule=true", terms.finish())
+    must(size_of(changed, "knock_ons") == 180, "a new contract affects every break")
+  }
 }
 
 fn main() {

@@ -62,6 +62,14 @@ pub proof fn later_trips_leave_the_count(part: Schedule, whole: Schedule, since:
   if since < day { later_trips_leave_the_count(part, whole, since, day - 1) }
 }
 
+pub proof fn grows_a_day_at_a_time(schedule: Schedule, since: Int, day: Int, later: Int) {
+  require day <= later
+  claim count_by_rule(schedule, since, later) <= count_by_rule(schedule, since, day) + later - day
+  decreases later - day
+
+  if day < later { grows_a_day_at_a_time(schedule, since, day, later - 1) }
+}
+
 // The days on site toward the next break, on the morning of `day`.
 pub fn count_on(schedule: Schedule, day: Int) -> Int {
   count_since(schedule, schedule.contract.start(), day)

@@ -1,5 +1,6 @@
 // Turns a wish for a trip into flights, and finds the dates on which it can be booked.
 import ./contract { Contract }
+import ./count { is_earned_by_rule }
 import ./cover { Clash, Partner, first_day_off, is_apart_from, is_off_site }
 import ./days { Day, weekday_of }
 import ./policy { Station, TravelDays }
@@ -151,14 +152,31 @@ pub fn first_opening(schedule: Schedule, wish: Wish, since: Int, suits: fn(Trip)
       }
     }
 
+    // The count can go back through hundreds of trips. So it's looked at last, and if it's short,
+    // not again until it could have caught up.
+    var unearned_until = 0
     for day in max(since, posting.arrives())..posting.last + 1 {
+      invariant every early in day..min(unearned_until, posting.last + 1) {
+        not is_earned_by_rule(schedule, early)
+      }
+
+      invariant unearned_until == 0 or wish.purpose is :rest
       invariant every option: Trip {
         if is_opening(schedule, wish, since, option) and suits(option) { option.leaves >= day }
       }
 
-      if not posting.station.flights_out.has(weekday_of(day)) { continue }
+      if day < unearned_until or not posting.station.flights_out.has(weekday_of(day)) { continue }
       trip = wish.leaving_on(day, schedule.contract) catch Refusal(_) { continue }
-      if refusal(schedule, trip, []) is none and suits(trip) { return trip }
+      if schedule.obstacle(trip) is not none or not suits(trip) { continue }
+      found = breach(schedule, trip) else return trip
+      if found is :unearned(shortfall) {
+        unearned_until = day + shortfall.days_needed - shortfall.days_on_site
+        prove every early in day..min(unearned_until, posting.last + 1) {
+          not is_earned_by_rule(schedule, early)
+        } by {
+          count.grows_a_day_at_a_time(schedule, schedule.contract.start(), day, early)
+        }
+      }
     }
   }
 

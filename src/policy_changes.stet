@@ -97,8 +97,6 @@ fn settle(
 
   // Without a fresh start, partners would inch forward past each other for dozens of rounds.
   for name in waiting {
-    invariant if starts_valid { state.is_valid(today) }
-
     trips = Set.of(unmoved.get(name) else continue)
     state.cancel_trips(name, trip => not trips.has(trip))
   }

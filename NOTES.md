@@ -6,6 +6,18 @@ SPEC.md is silent on these. Each has the answer that the service gives today.
   each teammate's next break falls due, so my projected dates can show whether their trip restarts
   their count, or is a rest break. That names its kind if the policy has only one that fits. To hide
   it, projections would have to go around booked trips alone, and deputies' could then overlap.
+- **Should `?reschedule=true` agree only to the knock-ons that were shown?** It agrees to whatever
+  they are when it arrives, and the reply lists them. If my deputy books in between, a break that
+  I was told would move can be canceled. To stop that, the request would have to name what it saw.
+- **Should a moved trip remember the length that was asked for?** It doesn't. Without `flies_back`,
+  days spent waiting for a flight become part of its length, so leave that's moved and moved back
+  can be a week longer, and may then restart the count. A correction without `flies_back` also
+  works out the return afresh, from today's flights and break length.
+- **Should the past be judged by the policy of its time?** It's judged by today's. So ending a
+  station's breaks also takes away the days that people carried over from it, and no reply says so
+  unless a booked break is affected.
+- **May a trip be corrected if it shares past days with a deputy who was paired later?** No. An
+  officer has to end the pairing, correct the trip, and pair them again.
 - **Does a request need approval?** No. A request that meets the rules is booked at once.
 - **What does a transfer do to the count?** The officer says for each transfer whether it pauses or
   restarts it. Days that are carried over count one for one toward the new station's interval.
@@ -32,11 +44,14 @@ SPEC.md is silent on these. Each has the answer that the service gives today.
 - A break may be shorter than a full one. Days spent waiting for the flight back count as away.
 - `min_days_left` is how many days of the contract have to follow a break's last travel day.
 - `restarts_from_days` counts an absence's days away, without its travel.
-- A transfer needs a day on site before and after it, and isn't held to flight days.
+- A contract needs a day at the station before and after each transfer, though a trip may take up
+  that day. A transfer isn't held to flight days, and can't be put on a deputy's day off site, even
+  in the past.
 - A trip has begun on the day that it leaves. Staff can't book, move or cancel it from then on.
 - An officer may record or correct a trip that has begun. It isn't held to flight days, a break's
   length or `min_days_left`, but can't overlap a deputy's, and a break on a new date must be earned.
-- If such a correction leaves a break that's already taken unearned, that's a knock-on too.
+- If a record, a correction or a change of contract leaves a break that has begun unearned, that's a
+  knock-on too. So is taking days from one that was already short of today's interval.
 - A trip that has begun keeps its travel time and its absence rule when the policy changes, and
   when it's corrected. If it's moved to a coming day it follows today's policy, and if it's moved to
   another station it takes that one's travel time. A new interval applies to the count so far.
@@ -46,17 +61,20 @@ SPEC.md is silent on these. Each has the answer that the service gives today.
 - A pushed trip takes the first later date that's allowed, and is canceled if there's none. Nothing
   is pulled earlier, and breaks keep their order, as do other trips that are pushed together.
 - If a change of policy pushes the trips of both a person and their deputy, they choose in order of
-  name, and then again for as long as the other's move has freed an earlier date.
+  name, and then again for as long as the other's move has freed an earlier date. A break that turns
+  out not to need pushing takes its dates back, once in each change.
 - Knock-ons are reported to whoever made the change. The service sends no messages.
 - A projected break reserves nothing, so a deputy can book its dates.
-- In a projection, whoever earned their break first goes first, and a tie goes by name.
+- In a projection, whoever earned their break first goes first, and a tie goes by name. One that was
+  earned before a transfer counts as earned on arrival.
 - A person has one deputy, and may be the deputy of several. A new pairing ignores days that are past.
 - Staff can learn the days that their deputy is off site, but not why, apart from what a projection
   hints at (see the first question).
 - A person has one contract. To renew it, an officer moves its end. Deleting the contract or the
   account deletes its trips and pairings.
 - Stations and kinds of absence can be changed, but not deleted.
-- Only the officer from `ADMIN_NAME` can remove other officers or reset their passwords.
+- Any officer can add another, but only the one from `ADMIN_NAME` can remove other officers or reset
+  their passwords.
 - Limits: a contract has 3,660 days, 50 transfers and 500 trips, and 200 people can be linked through
   deputies. An interval is up to 104 weeks, a break 90 days, and travel 14 days each way. Dates are
   in the years 2000 to 2999.

@@ -21,7 +21,7 @@ pub fn Trip.first_day_away(self) -> Int { @leaves + @travel_days }
 
 pub fn Trip.days_away(self) -> Int { @flies_back - @first_day_away() }
 
-// The last day of travel. The next one is on site.
+// The last day of travel.
 pub fn Trip.last(self) -> Int { @flies_back + @travel_days - 1 }
 
 pub fn Trip.effect(self) -> Effect {

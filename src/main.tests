@@ -471,6 +471,122 @@ test "ending a contract early cancels a break only with consent" {
   })
 }
 
+// Enters two stations that are alike, and leave that restarts the count from a week away.
+fn set_up_two_stations() -> TestClient {
+  olga = log_in("olga")
+  for id in ["camp", "town"] { expect olga.put("/stations/{id}", camp).status() == 200 }
+  expect olga.put("/absences/leave", `{"count":"pauses","restarts_from_days":7}`).status() == 200
+  olga
+}
+
+// The last break that fits this contract leaves on 10 May.
+const spring = `{"start":"2027-03-01","end":"2027-05-22","station":"camp"}`
+
+fn hire_until_may(officer: TestClient, name: Str, starts: Str = "2027-03-01") -> TestClient {
+  client = add_account(officer, name)
+  terms = spring.replace("2027-03-01", starts)
+  expect officer.put("/people/{name}/contract", terms).status() == 200
+  client
+}
+
+// Ann, whose deputy is Bo, has asked to put her first break off by a week, which moves her second.
+data PendingMove { ann: TestClient, bo: TestClient, path: Text, second_path: Text, offer: Text }
+
+fn pending_move() -> PendingMove {
+  olga = set_up_two_stations()
+  (ann, bo) = (hire_until_may(olga, "ann"), hire_until_may(olga, "bo"))
+  expect set_deputy(olga, "ann", "bo").status() == 200
+  path = "/people/ann/trips/" + book_rest(ann, "ann", "2027-03-29").text_at("trip.id")
+  second_path = "/people/ann/trips/" + book_rest(ann, "ann", "2027-05-03").text_at("trip.id")
+
+  refused = ann.put(path, leaving("2027-04-05"))
+  expect refused.status() == 409 and refused.text_at("knock_ons.0.fate") == "moved"
+  expect refused.text_at("knock_ons.0.now.leaves") == "2027-05-10"
+  expect refused.text_at("message").contains("?agree=")
+  PendingMove { ann, bo, path, second_path, offer: refused.text_at("offer") }
+}
+
+fn PendingMove.send(self, query: Str) -> Reply {
+  @ann.put("{@path}?{query}", leaving("2027-04-05"))
+}
+
+test "agreeing to a move doesn't agree to the cancellation that it has since become" {
+  with_server(() => {
+    move = pending_move()
+    expect move.ann.get("{move.path}/impact?leaves=2027-04-05").text_at("offer") == move.offer
+    harmless = move.ann.get("{move.path}/impact?leaves=2027-03-29")
+    expect harmless.status() == 200 and not harmless.contains("offer")
+    expect book_rest(move.bo, "bo", "2027-05-10").status() == 201
+
+    refused = move.send("agree={move.offer}")
+    expect refused.status() == 409 and refused.text_at("error") == "affects_other_trips"
+    expect refused.text_at("knock_ons.0.fate") == "canceled"
+    expect departures(move.ann, "ann") == ["2027-03-29", "2027-05-03"]
+
+    new_offer = refused.text_at("offer")
+    expect new_offer != move.offer
+    expect move.send("agree={new_offer}").status() == 200
+    expect departures(move.ann, "ann") == ["2027-04-05"]
+  })
+}
+
+test "an offer outlasts a restart, and a booking that makes no difference to it" {
+  with_server(() => {
+    move = pending_move()
+    for wrong in ["nonsense", ""] {
+      refused = move.send("agree={wrong}")
+      expect refused.status() == 409 and refused.text_at("offer") == move.offer
+    }
+
+    expect move.send("agree={move.offer}&reschedule=true").status() == 400
+    expect move.send("agree=&reschedule=true").status() == 400
+    expect book_rest(move.bo, "bo", "2027-04-19").status() == 201
+    kill()
+    start([])
+    expect move.send("agree={move.offer}").status() == 200
+    expect departures(move.ann, "ann") == ["2027-04-05", "2027-05-10"]
+  })
+}
+
+test "an agreed change goes ahead if it no longer affects other trips" {
+  with_server(() => {
+    move = pending_move()
+    expect move.ann.delete(move.second_path).status() == 204
+    moved = move.send("agree={move.offer}")
+    expect moved.status() == 200 and moved.int_at("knock_ons.size") == 0
+  })
+}
+
+test "an offer reserves nothing, and other refusals come first" {
+  with_server(() => {
+    move = pending_move()
+    expect book_rest(move.bo, "bo", "2027-04-05").status() == 201
+    expect move.send("agree={move.offer}").text_at("error") == "deputy_away"
+    expect move.send("agree=nonsense").text_at("error") == "deputy_away"
+  })
+}
+
+test "an offer for a change of policy doesn't cover a break that's booked afterward" {
+  with_server(() => {
+    olga = set_up_two_stations()
+    (ann, bo) = (hire_until_may(olga, "ann"), hire_until_may(olga, "bo"))
+    expect book_rest(ann, "ann", "2027-03-29").status() == 201
+    five_weeks = camp.replace("4", "5")
+    first = olga.put("/stations/camp", five_weeks)
+    expect first.status() == 409 and first.text_at("knock_ons.0.now.leaves") == "2027-04-05"
+
+    expect book_rest(bo, "bo", "2027-03-29").status() == 201
+    second = olga.put("/stations/camp?agree=" + first.text_at("offer"), five_weeks)
+    expect second.status() == 409
+    for i in 0..2 {
+      expect second.text_at("knock_ons.{i}.now.leaves") == "2027-04-05"
+    }
+
+    expect olga.get("/policy").int_at("stations.camp.rest.interval_weeks") == 4
+    expect olga.put("/stations/camp?agree=" + second.text_at("offer"), five_weeks).status() == 200
+  })
+}
+
 test "deputies see staggered cycles, and a booking takes precedence over a projection" {
   with_server(() => {
     olga = set_up_agency()

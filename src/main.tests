@@ -5,6 +5,9 @@ import tasks
 import server/access_test { Customer }
 import server/request_search
 import server/scenarios { Reply, TestClient, anonymous, as_user, day, kill, start, wait }
+import ./days { date_of }
+import ./replies { KnockOnReply, TripReply }
+import ./samples { on }
 
 with scenarios
 
@@ -584,6 +587,104 @@ test "an offer for a change of policy doesn't cover a break that's booked afterw
 
     expect olga.get("/policy").int_at("stations.camp.rest.interval_weeks") == 4
     expect olga.put("/stations/camp?agree=" + second.text_at("offer"), five_weeks).status() == 200
+  })
+}
+
+// Each route that can affect other trips.
+type Change = booking | move | contract | station | absence
+
+type Week = Int where 5 <= it <= 25
+type Interruption = deputy_rests(Week) | deputy_takes_leave(Week) | cancels_last_break
+type Interruptions = List<Interruption> where it.size <= 4
+
+fn send_change(officer: TestClient, change: Change, first_break: Str, query: Str) -> Reply {
+  match change {
+    :booking => officer.post("/people/ann/trips{query}", leave_body("2027-03-22", "2027-03-28"))
+    :move => officer.put("/people/ann/trips/{first_break}{query}", leaving("2027-04-12"))
+    :contract => officer.put("/people/ann/contract{query}", with_transfer("2027-04-20", "camp"))
+    :station => officer.put("/stations/camp{query}", camp.replace("4", "5"))
+    :absence => officer.put("/absences/leave{query}", `{"count":"restarts"}`)
+  }
+}
+
+fn trips_of(client: TestClient, name: Str) -> List<TripReply> {
+  json.decode<List<TripReply>>(client.get("/people/{name}/trips").json_at("trips"))
+}
+
+// Bo's bookings are refused in the weeks that are taken.
+fn interrupt(officer: TestClient, interruption: Interruption) {
+  _ = match interruption {
+    :deputy_rests(week) => book_rest(officer, "bo", "{date_of(on(7 * week))}")
+    :deputy_takes_leave(week) => {
+      body = leave_body("{date_of(on(7 * week))}", "{date_of(on(7 * week + 6))}")
+      officer.post("/people/bo/trips", body)
+    }
+    :cancels_last_break => {
+      trips = trips_of(officer, "ann")
+      officer.delete("/people/ann/trips/{trips[trips.size - 1].id}")
+    }
+  }
+}
+
+fn dates_of(trip: TripReply) -> Text { "{trip.leaves} {trip.flies_back} {trip.last_travel_day}" }
+
+test "whatever happens after an offer, agreeing does just what it showed, or nothing" (
+  change: Change,
+  interruptions: Interruptions,
+) {
+  set_time_limit(5m)
+  with_server(() => {
+    olga = set_up_agency()
+    (ann, _) = (hire(olga, "ann"), hire(olga, "bo"))
+    expect set_deputy(olga, "ann", "bo").status() == 200
+    expect ann.post("/people/ann/trips", leave_body("2027-03-08", "2027-03-14")).status() == 201
+    ids = ["04-05", "05-10", "06-14", "07-19", "08-23"].map(
+      date => book_rest(ann, "ann", "2027-{date}").text_at("trip.id")
+    )
+
+    refused = send_change(olga, change, ids[0], "")
+    for interruption in interruptions { interrupt(olga, interruption) }
+    before = trips_of(olga, "ann") + trips_of(olga, "bo")
+    agreed = send_change(olga, change, ids[0], "?agree=" + refused.text_at("offer"))
+    after = trips_of(olga, "ann") + trips_of(olga, "bo")
+
+    if agreed.json_at("knock_ons") != refused.json_at("knock_ons")
+        and agreed.int_at("knock_ons.size") > 0 {
+      expect agreed.status() == 409 and after == before
+      expect agreed.text_at("offer") != refused.text_at("offer")
+      return
+    }
+
+    expect agreed.status() == if change is :booking { 201 } else { 200 }
+    shown = json.decode<List<KnockOnReply>>(refused.json_at("knock_ons"))
+    for was in before.filter(trip => change is not :move or trip.id != ids[0]) {
+      expected: TripReply? = match shown.first_where(each => each.was.id == was.id) {
+        some(knock_on) => knock_on.now
+        none => was
+      }
+
+      now = after.first_where(trip => trip.id == was.id)
+      expect now.map(trip => dates_of(trip)) == expected.map(trip => dates_of(trip))
+    }
+  })
+}
+
+test "when agreeing races with a deputy's booking of that week, no break is canceled" {
+  with_server(() => {
+    move = pending_move()
+    statuses = simulate(only: [], () => tasks.map_index(2, i => {
+      reply = if i == 0 {
+        move.send("agree={move.offer}")
+      } else {
+        book_rest(move.bo, "bo", "2027-05-10")
+      }
+
+      reply.status()
+    }))
+
+    saved = departures(move.ann, "ann")
+    expect (statuses == [200, 409] and saved == ["2027-04-05", "2027-05-10"])
+      or (statuses == [409, 201] and saved == ["2027-03-29", "2027-05-03"])
   })
 }
 

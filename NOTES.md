@@ -6,9 +6,6 @@ SPEC.md is silent on these. Each has the answer that the service gives today.
   each teammate's next break falls due, so my projected dates can show whether their trip restarts
   their count, or is a rest break. That names its kind if the policy has only one that fits. To hide
   it, projections would have to go around booked trips alone, and deputies' could then overlap.
-- **Should `?reschedule=true` agree only to the knock-ons that were shown?** It agrees to whatever
-  they are when it arrives, and the reply lists them. If my deputy books in between, a break that
-  I was told would move can be canceled. To stop that, the request would have to name what it saw.
 - **Should a moved trip remember the length that was asked for?** It doesn't. Without `flies_back`,
   days spent waiting for a flight become part of its length, so leave that's moved and moved back
   can be a week longer, and may then restart the count. A correction without `flies_back` also
@@ -35,6 +32,7 @@ SPEC.md is silent on these. Each has the answer that the service gives today.
 6. Only a benefits officer and I can see or change my trips, and only an officer sets the rules.
 7. A booking that was confirmed is never lost.
 8. My contract and my coming trips are judged by the policy as it is today.
+9. Agreeing to an offer never does anything to another trip that the offer didn't show.
 
 ## Other rules
 - One server holds one agency. Its days begin at midnight UTC.
@@ -64,6 +62,8 @@ SPEC.md is silent on these. Each has the answer that the service gives today.
   name, and then again for as long as the other's move has freed an earlier date. A break that turns
   out not to need pushing takes its dates back, once in each change.
 - Knock-ons are reported to whoever made the change. The service sends no messages.
+- An offer stands for its knock-ons alone, so it never expires, and fits any change that has the same
+  ones. `?agree=` may come with `?reschedule=false`.
 - A projected break reserves nothing, so a deputy can book its dates.
 - In a projection, whoever earned their break first goes first, and a tie goes by name. One that was
   earned before a transfer counts as earned on arrival.

@@ -8,7 +8,7 @@ import ./count { count_on, days_needed }
 import ./days { Date, Day, date_of, day_at, day_of }
 import ./policy { Name }
 import ./projection { Projected }
-import ./replies { KnockOnReply, TripReply, knock_on_replies, trip_reply }
+import ./replies { KnockOnReply, TripReply, knock_on_replies, offer_for, trip_reply }
 import ./schedule { Schedule }
 import ./state { database }
 import ./teams { eligible_breaks, projected_breaks, propose }
@@ -85,6 +85,7 @@ fn list_eligible_dates(
 data ImpactReply is Json {
   trip: TripReply,
   knock_ons: List<KnockOnReply>,
+  offer: Text?,
   projected_before: List<BreakReply>,
   projected_after: List<BreakReply>,
 }
@@ -106,9 +107,11 @@ fn show_impact(
     trip = moved_trip(state, caller, before, id, dates, today)
     proposal = propose(state, name, trip, today)
     after = proposal.accept(true)
+    knock_ons = knock_on_replies(name, proposal.knock_ons)
     http.json_of(200, ImpactReply {
       trip: trip_reply(trip),
-      knock_ons: knock_on_replies(name, proposal.knock_ons),
+      knock_ons,
+      offer: if knock_ons.is_empty() { none } else { offer_for(knock_ons) },
       projected_before: break_replies(before, projected_breaks(state, name, before, today)),
       projected_after: break_replies(after, projected_breaks(state, name, after, today)),
     })

@@ -6,7 +6,7 @@ import server/access_test { Customer }
 import server/request_search
 import server/scenarios { Reply, TestClient, anonymous, as_user, day, kill, start, wait }
 import ./days { date_of }
-import ./replies { KnockOnReply, TripReply }
+import ./replies { KnockOnReply, TripReply, offer_for }
 import ./samples { on }
 
 with scenarios
@@ -799,11 +799,18 @@ fn seen_by_ann(ann: TestClient, bo: TestClient, kind: Str?) -> List<Text> {
 
   replies.push(ann.post("/people/ann/trips", leave_body("2027-04-05", "2027-04-11")))
 
-  // Only the ids of her own trips may differ from one call to the next.
-  var seen = replies.map(reply => "{reply.status()} {reply.body}")
+  // Only the ids of her own trips may differ from one call to the next, and offers that hash them.
+  var seen = replies.map(reply => "{reply.status()} {without_offer(reply)}")
   for own_id in cancel_all(ann) { seen = seen.map(text => text.replace(own_id, "ID")) }
   _ = cancel_all(bo)
   seen
+}
+
+// An offer is masked only if it can be worked out from the knock-ons that are left in the body.
+fn without_offer(reply: Reply) -> Text {
+  if not reply.body.contains(`"offer"`) { return reply.body }
+  shown = json.decode<List<KnockOnReply>>(reply.json_at("knock_ons"))
+  reply.body.replace(offer_for(shown), "OFFER")
 }
 
 // Returns the trips' ids.

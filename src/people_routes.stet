@@ -95,8 +95,8 @@ fn set_contract(
     replies.or_refusal(name, () => {
       proposal =
         booking.change_contract(person.schedule, contract, state.partners(name), day_at(tx.now))
-      state.save(name, person, proposal.accept(consent.reschedule))
       knock_ons = knock_on_replies(name, proposal.knock_ons)
+      state.save(name, person, proposal.accept(consent.covers(knock_ons)))
       http.json_of(200, ContractReply { contract: terms_of(contract), knock_ons })
     })
   })

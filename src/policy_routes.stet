@@ -61,6 +61,6 @@ data ChangedReply is Json { knock_ons: List<KnockOnReply> }
 fn with_consent(consent: Consent, affected: KnockOnsByName) -> Response {
   var knock_ons = List<KnockOnReply>()
   for name, each in affected { knock_ons.append(knock_on_replies(name, each)) }
-  if not consent.reschedule and not knock_ons.is_empty() { return replies.needs_consent(knock_ons) }
+  if not consent.covers(knock_ons) { return replies.needs_consent(knock_ons) }
   http.json_of(200, ChangedReply { knock_ons })
 }

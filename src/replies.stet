@@ -1,6 +1,8 @@
 // The parts of requests and replies that several routes share.
+import codec
 import error
 import json { Json }
+import sha256
 import time
 import server/http { Response }
 import ./booking { KnockOn, NeedsConsent }
@@ -8,9 +10,6 @@ import ./days { date_of }
 import ./openings { Refusal }
 import ./policy { Effect, rest_kind }
 import ./schedule { Trip }
-
-// `?reschedule=true` agrees to whatever a change does to other trips.
-pub data Consent is http.Query { reschedule: Bool = false }
 
 pub data TripReply {
   id: Text,
@@ -54,6 +53,22 @@ pub fn knock_on_replies(person: Str, knock_ons: [KnockOn]) -> List<KnockOnReply>
   })
 }
 
+// An offer is a hash of the knock-ons just as they're shown. So nothing has to be saved for it, and
+// it tells nobody more than they do.
+pub fn offer_for(knock_ons: List<KnockOnReply>) -> Text {
+  codec.hex(sha256.sha256(json.encode(knock_ons))[..16])
+}
+
+// `?agree=OFFER` agrees to the knock-ons that came with that offer, and `?reschedule=true` to any.
+pub data Consent { reschedule: Bool = false, agree: Text? = none }
+  where not reschedule or agree is none, "can't have both agree and reschedule=true"
+
+pub Consent is http.Query { null_is_none = false }
+
+pub fn Consent.covers(self, knock_ons: List<KnockOnReply>) -> Bool {
+  @reschedule or knock_ons.is_empty() or @agree == offer_for(knock_ons)
+}
+
 // The library's errors have the same first two fields.
 data RefusalReply is Json {
   error: Text,
@@ -64,6 +79,7 @@ data RefusalReply is Json {
   days_on_site: Int? = none,
   days_needed: Int? = none,
   knock_ons: List<KnockOnReply>? = none,
+  offer: Text? = none,
 }
 
 // Runs `respond`, and turns a booking rule's refusal of a change to this person's schedule into a
@@ -84,9 +100,10 @@ pub fn or_refusal(
 pub fn refused(refusal: Refusal) -> Response { http.json(409, json.encode(refusal_reply(refusal))) }
 
 pub fn needs_consent(take knock_ons: List<KnockOnReply>) -> Response {
+  offer = offer_for(knock_ons)
   reason =
-    because("affects_other_trips", "this affects other trips; add ?reschedule=true to go ahead")
-  http.json(409, json.encode(RefusalReply { ..reason, knock_ons }))
+    because("affects_other_trips", "this affects other trips; add ?agree={offer} to go ahead")
+  http.json(409, json.encode(RefusalReply { ..reason, knock_ons, offer }))
 }
 
 fn because(code: Str, message: Str) -> RefusalReply { RefusalReply { error: code, message } }

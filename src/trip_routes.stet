@@ -9,7 +9,7 @@ import ./contract { Contract }
 import ./days { Date, Day, day_at, day_of }
 import ./openings { Refusal, Stay, Wish, wish_for }
 import ./policy { Name, rest_kind }
-import ./replies { Consent, KnockOnReply, TripReply, knock_on_replies, trip_reply }
+import ./replies { Consent, KnockOnReply, TripReply, knock_on_replies, offer_for, trip_reply }
 import ./schedule { Purpose, Schedule, Trip }
 import ./state { Person, State, database, officer_role }
 import ./teams { propose }
@@ -168,18 +168,23 @@ fn save_trip(
     state.is_valid(today)
   }
 
-  // The trip is saved, and without consent so is each of the others, just as it was.
+  // The trip is saved. So is each of the others, just as it was, unless it's among knock-ons that
+  // were agreed to.
   claim if succeeds {
     state.people.row(name) is some(saved)
       and saved.schedule.trips.has(trip)
       and every other in person.schedule.trips {
-        consent.reschedule or other.id == trip.id or saved.schedule.trips.has(other)
+        other.id == trip.id
+          or saved.schedule.trips.has(other)
+          or (result.knock_ons.any(shown => shown.was.id == other.id)
+            and (consent.reschedule or consent.agree == offer_for(result.knock_ons)))
       }
   }
 
   proposal = propose(state, name, trip, today)
-  state.save(name, person, proposal.accept(consent.reschedule))
-  BookedReply { trip: trip_reply(trip), knock_ons: knock_on_replies(name, proposal.knock_ons) }
+  knock_ons = knock_on_replies(name, proposal.knock_ons)
+  state.save(name, person, proposal.accept(consent.covers(knock_ons)))
+  BookedReply { trip: trip_reply(trip), knock_ons }
 }
 
 fn cancel_trip(caller: SignedIn<Text>, request: Request, name: Name, id: Str) -> Response {

@@ -688,6 +688,41 @@ test "when agreeing races with a deputy's booking of that week, no break is canc
   })
 }
 
+fn flying(leaves: Str, flies_back: Str) -> Text {
+  json.object().put("leaves", leaves).put("flies_back", flies_back).finish()
+}
+
+fn rest_body(leaves: Str, flies_back: Str) -> Text {
+  json.object().put("kind", "rest").put("leaves", leaves).put("flies_back", flies_back).finish()
+}
+
+// Books a trip, and returns its path.
+fn book_trip(client: TestClient, name: Str, body: Str) -> Text {
+  "/people/{name}/trips/" + client.post("/people/{name}/trips", body).text_at("trip.id")
+}
+
+test "a correction has to say when the trip flew back" {
+  with_server(() => {
+    olga = set_up_two_stations()
+    ann = hire_until_may(olga, "ann", starts: "2027-01-04")
+    path = book_trip(olga, "ann", rest_body("2027-02-01", "2027-02-17"))
+    recorded = trips_of(ann, "ann")
+    for date in ["2027-02-02", "2027-02-01", "2027-03-01"] {
+      for refused in [olga.put(path, leaving(date)), olga.get("{path}/impact?leaves={date}")] {
+        expect refused.status() == 400 and refused.text_at("error") == "no_return"
+      }
+    }
+
+    expect ann.put(path, leaving("2027-02-02")).status() == 403
+    expect trips_of(ann, "ann") == recorded
+    expect olga.put(path, flying("2027-02-02", "2027-02-17")).status() == 200
+
+    // Neither of these is a correction, since one of its departures is still to come.
+    expect olga.put(path, leaving("2027-03-08")).text_at("trip.flies_back") == "2027-03-14"
+    expect olga.put(path, leaving("2027-02-08")).text_at("trip.flies_back") == "2027-02-14"
+  })
+}
+
 test "deputies see staggered cycles, and a booking takes precedence over a projection" {
   with_server(() => {
     olga = set_up_agency()

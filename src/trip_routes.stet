@@ -126,6 +126,9 @@ pub fn on_new_dates(
   claim if succeeds { result.id == was.id and result.leaves == leaves }
   claim if succeeds and flies_back is some(day) { result.flies_back == day }
 
+  // No correction records a return that the officer didn't give.
+  claim if succeeds and was.leaves <= today and leaves <= today { flies_back == result.flies_back }
+
   // A correction keeps the trip's absence rule, and its travel time if it's from the same posting.
   claim if succeeds and was.leaves <= today and leaves <= today {
     result.purpose == was.purpose and every posting in contract.postings {

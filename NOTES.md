@@ -8,8 +8,7 @@ SPEC.md is silent on these. Each has the answer that the service gives today.
   it, projections would have to go around booked trips alone, and deputies' could then overlap.
 - **Should a moved trip remember the length that was asked for?** It doesn't. Without `flies_back`,
   days spent waiting for a flight become part of its length, so leave that's moved and moved back
-  can be a week longer, and may then restart the count. A correction without `flies_back` also
-  works out the return afresh, from today's flights and break length.
+  can be a week longer, and may then restart the count.
 - **Should the past be judged by the policy of its time?** It's judged by today's. So ending a
   station's breaks also takes away the days that people carried over from it, and no reply says so
   unless a booked break is affected.

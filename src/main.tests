@@ -296,7 +296,8 @@ test "a record that leaves a past break unearned needs consent, and the break st
     // Its return can still be corrected, but on a new date it would have to be earned.
     late = `{"leaves":"2027-03-29","flies_back":"2027-04-20"}`
     expect olga.put("/people/ann/trips/{id}", late).status() == 200
-    expect olga.put("/people/ann/trips/{id}", leaving("2027-03-28")).text_at("error") == "unearned"
+    early = flying("2027-03-28", "2027-04-04")
+    expect olga.put("/people/ann/trips/{id}", early).text_at("error") == "unearned"
     expect olga.delete("/people/ann/trips/{id}").status() == 204
   })
 }

@@ -103,9 +103,9 @@ pub fn Plan.free_break(self, leaves: Int, partners: [Plan]) -> Trip? {
 }
 
 // Returns the same trip as it would be if it left on this day, whether or not that's allowed.
-fn Plan.shifted(self, trip: Trip, leaves: Int, kept_travel_days: Int? = none) -> Trip? {
+fn Plan.shifted(self, trip: Trip, leaves: Int) -> Trip? {
   station = (try @posting(leaves)).station
-  travel_days = kept_travel_days else station.travel_days
+  travel_days = station.travel_days
   var days_away = trip.flies_back - trip.leaves - trip.travel_days
   if trip.purpose is :rest { days_away = min(days_away, (try station.rest).break_days) }
   var flies_back = leaves + travel_days + days_away
@@ -116,11 +116,10 @@ fn Plan.shifted(self, trip: Trip, leaves: Int, kept_travel_days: Int? = none) ->
 // Returns the trip that a move or a correction asks for.
 pub fn Plan.moved(self, was: Trip, leaves: Int, flies_back: Int?, today: Int) -> Trip? {
   posting = try @posting(leaves)
-  is_correction = was.leaves <= today
-    and leaves <= today
-    and @posting(was.leaves)?.station_name == posting.station_name
-  travel_days = if is_correction { was.travel_days } else { posting.station.travel_days }
-  back = flies_back else return @shifted(was, leaves, travel_days)
+  is_correction = was.leaves <= today and leaves <= today
+  back = flies_back else return if is_correction { none } else { @shifted(was, leaves) }
+  keeps_travel = is_correction and @posting(was.leaves)?.station_name == posting.station_name
+  travel_days = if keeps_travel { was.travel_days } else { posting.station.travel_days }
   if back < leaves + travel_days { return none }
   Trip { ..was, leaves, flies_back: back, travel_days }
 }

@@ -138,6 +138,11 @@ pub fn on_new_dates(
     }
   }
 
+  is_correction = was.has_begun(today) and leaves <= today
+  if is_correction and flies_back is none {
+    fail error.bad_request("a correction needs flies_back", code: "no_return")
+  }
+
   var wish = wish_for(was)
   if flies_back is some(day) { wish.stay = :until(day) }
 
@@ -145,7 +150,7 @@ pub fn on_new_dates(
   if leaves > today and was.purpose is :absence(kind, _) { wish.purpose = purpose_of(state, kind) }
 
   // A correction keeps the time that the travel took, whatever the policy has become since.
-  if was.has_begun(today) and leaves <= today and is_same_station(contract, was.leaves, leaves) {
+  if is_correction and is_same_station(contract, was.leaves, leaves) {
     wish.travel_days = was.travel_days
   }
 

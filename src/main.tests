@@ -724,6 +724,48 @@ test "a correction has to say when the trip flew back" {
   })
 }
 
+// Describes the person's first trip.
+fn first_trip(client: TestClient) -> Text {
+  trip = trips_of(client, client.name)[0]
+  "{trip.leaves} to {trip.flies_back}, {trip.days_away} away, {trip.count}"
+}
+
+test "leave doesn't grow by the days that it once had to wait for a flight" {
+  with_server(() => {
+    olga = set_up_two_stations()
+    ann = hire_until_may(olga, "ann")
+    expect olga.put("/stations/camp", camp.replace(`"mon"`, `"mon","thu"`)).status() == 200
+    path = book_trip(ann, "ann", leave_body("2027-03-11", "2027-03-14"))
+    expect ann.put(path, leaving("2027-03-08")).status() == 200
+    expect first_trip(ann) == "2027-03-08 to 2027-03-14, 5 away, pauses"
+    kill()
+    start([])
+    expect ann.put(path, leaving("2027-03-11")).status() == 200
+    expect first_trip(ann) == "2027-03-11 to 2027-03-14, 2 away, pauses"
+
+    expect olga.put("/stations/camp?reschedule=true", camp).status() == 200
+    expect first_trip(ann) == "2027-03-15 to 2027-03-21, 5 away, pauses"
+    expect olga.put("/stations/camp?reschedule=true", camp.replace("mon", "thu")).status() == 200
+    expect first_trip(ann) == "2027-03-18 to 2027-03-21, 2 away, pauses"
+  })
+}
+
+test "a break that was never given a return is a full one wherever it's moved" {
+  with_server(() => {
+    olga = set_up_two_stations()
+    (ann, bo) = (hire_until_may(olga, "ann"), hire_until_may(olga, "bo"))
+    anns = book_trip(ann, "ann", `{"kind":"rest","leaves":"2027-03-29"}`)
+    bos = book_trip(bo, "bo", rest_body("2027-03-29", "2027-04-04"))
+    expect olga.put("/stations/camp", camp.replace("5", "10")).status() == 200
+    expect ann.put(anns, leaving("2027-04-05")).text_at("trip.flies_back") == "2027-04-18"
+    expect bo.put(bos, leaving("2027-04-05")).text_at("trip.flies_back") == "2027-04-11"
+
+    // Once a move has given it one, it keeps to that length.
+    expect ann.put(anns, flying("2027-04-05", "2027-04-11")).status() == 200
+    expect ann.put(anns, leaving("2027-04-12")).text_at("trip.flies_back") == "2027-04-18"
+  })
+}
+
 test "deputies see staggered cycles, and a booking takes precedence over a projection" {
   with_server(() => {
     olga = set_up_agency()

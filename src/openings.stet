@@ -54,6 +54,12 @@ spec fn comes_back_after(days_away: Int, trip: Trip, station: Station) -> Bool {
   is_next_flight(station.flights_back, trip.first_day_away() + days_away, trip.flies_back)
 }
 
+// However often a trip is pushed, it asks for what it did at first.
+pub proof fn pushing_keeps_the_wish(was: Trip, now: Trip, contract: Contract) {
+  require wish_for(was).is_met_by(now, contract)
+  claim wish_for(now) == wish_for(was)
+}
+
 pub fn Wish.leaving_on(self, leaves: Day, contract: Contract) -> Trip {
   claim if succeeds { result.leaves == leaves and @is_met_by(result, contract) }
   claim every trip: Trip {

@@ -126,6 +126,12 @@ pub fn on_new_dates(
   claim if succeeds { result.id == was.id and result.leaves == leaves }
   claim if succeeds and flies_back is some(day) { result.flies_back == day }
 
+  // Only a request that gives `flies_back` changes how long the trip will be after its next move.
+  claim if succeeds {
+    wish_for(result).stay
+      == if flies_back is none { wish_for(was).stay } else { :days(result.days_away()) }
+  }
+
   // No correction records a return that the officer didn't give.
   claim if succeeds and was.leaves <= today and leaves <= today { flies_back == result.flies_back }
 
@@ -155,6 +161,23 @@ pub fn on_new_dates(
   }
 
   wish.leaving_on(leaves, contract)
+}
+
+// A trip that's moved to a given day comes back on the same day, wherever it was moved before.
+pub proof fn detours_change_no_return(
+  state: State,
+  contract: Contract,
+  was: Trip,
+  via: Day,
+  leaves: Day,
+  today: Day,
+  later: Day,
+) {
+  claim if on_new_dates(state, contract, was, leaves, none, today) returns direct
+      and on_new_dates(state, contract, was, via, none, today) returns detour
+      and on_new_dates(state, contract, detour, leaves, none, later) returns indirect {
+    indirect.flies_back == direct.flies_back
+  }
 }
 
 fn is_same_station(contract: Contract, day: Day, other_day: Day) -> Bool {

@@ -6,9 +6,6 @@ SPEC.md is silent on these. Each has the answer that the service gives today.
   each teammate's next break falls due, so my projected dates can show whether their trip restarts
   their count, or is a rest break. That names its kind if the policy has only one that fits. To hide
   it, projections would have to go around booked trips alone, and deputies' could then overlap.
-- **Should a moved trip remember the length that was asked for?** It doesn't. Without `flies_back`,
-  days spent waiting for a flight become part of its length, so leave that's moved and moved back
-  can be a week longer, and may then restart the count.
 - **Should the past be judged by the policy of its time?** It's judged by today's. So ending a
   station's breaks also takes away the days that people carried over from it, and no reply says so
   unless a booked break is affected.
@@ -32,6 +29,8 @@ SPEC.md is silent on these. Each has the answer that the service gives today.
 7. A booking that was confirmed is never lost.
 8. My contract and my coming trips are judged by the policy as it is today.
 9. Agreeing to an offer never does anything to another trip that the offer didn't show.
+10. While the policy and my contract stay the same, a trip moved to a given day comes back on the
+    same day, whatever moves without `flies_back` it has had in between.
 
 ## Other rules
 - One server holds one agency. Its days begin at midnight UTC.
@@ -52,7 +51,10 @@ SPEC.md is silent on these. Each has the answer that the service gives today.
 - A trip that has begun keeps its travel time and its absence rule when the policy changes, and
   when it's corrected. If it's moved to a coming day it follows today's policy, and if it's moved to
   another station it takes that one's travel time. A new interval applies to the count so far.
-- A moved trip keeps its days away, up to a full break's, and takes the next flight back.
+- A trip remembers its days away from the last request that gave its `flies_back`. A push, or a move
+  without `flies_back`, takes that many, up to a full break's for a break, and then the next flight.
+- A break that was never given a `flies_back` is a full break of its station whenever it's moved or
+  pushed. Any trip that an older version saved remembers the days away that it had.
 - Booking or moving a trip can push only that person's later breaks. A change of contract or policy
   can push their other coming trips too. A deputy's trips never give way.
 - A pushed trip takes the first later date that's allowed, and is canceled if there's none. Nothing

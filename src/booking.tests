@@ -1,5 +1,5 @@
 import ./samples { at_camp, camp, leave, on, partner, rest, schedule_of, transfer }
-import ./policy { Station }
+import ./policy { RestRule, Station }
 import ./travel_rules { Shortfall }
 
 // Three breaks, each on the first day that it's earned. One more week's delay fits the contract.
@@ -93,10 +93,23 @@ test "a new timetable moves the coming trips to its flights" {
   expect fates(proposal) == [("y", :moved(leave("y", 15))), ("a", :moved(rest("a", 43)))]
 }
 
+test "a pushed break grows with its station's, unless it was given a return" {
+  var contract = at_camp(112)
+  contract.set_stations(_ => Station {
+    ..camp,
+    rest: RestRule { interval_weeks: 5, break_days: 10 },
+  })
+
+  for (trip, flies_back) in [(rest("a", 28), 48), (Trip { ..rest("a", 28), days_asked: 5 }, 41)] {
+    expect fates(replan(contract, [trip], [], on(0)))
+      == [("a", :moved(Trip { ..trip, leaves: on(35), flies_back: on(flies_back) }))]
+  }
+}
+
 test "a short break doesn't overtake a long one that's pushed past it" {
   var contract = at_camp(200)
   contract.set_stations(_ => Station { ..camp, flights_back: [:tue, :sun] })
-  short = Trip { ..rest("c", 98), flies_back: on(99) }
+  short = Trip { ..rest("c", 98), flies_back: on(99), days_asked: 0 }
   before = schedule_of(contract, [rest("a", 28), rest("b", 63), short])
   after = book(before, rest("a", 63), [partner("bo", [leave("x", 100)])], on(0)).accept(true)
   expect after.trips.map(trip => (trip.id, trip.leaves))

@@ -59,7 +59,14 @@ pub fn Plan.full_break(self, leaves: Int) -> Trip? {
   station = (try @posting(leaves)).station
   var flies_back = leaves + station.travel_days + (try station.rest).break_days
   while not flies(station.flights_back, flies_back) { flies_back += 1 }
-  Trip { id: "", purpose: :rest, leaves, flies_back, travel_days: station.travel_days }
+  Trip {
+    id: "",
+    purpose: :rest,
+    leaves,
+    flies_back,
+    travel_days: station.travel_days,
+    days_asked: none,
+  }
 }
 
 pub fn Plan.without(self, id: Str) -> Plan {
@@ -106,7 +113,7 @@ pub fn Plan.free_break(self, leaves: Int, partners: [Plan]) -> Trip? {
 fn Plan.shifted(self, trip: Trip, leaves: Int) -> Trip? {
   station = (try @posting(leaves)).station
   travel_days = station.travel_days
-  var days_away = trip.flies_back - trip.leaves - trip.travel_days
+  var days_away: Int = trip.days_asked else (try station.rest).break_days
   if trip.purpose is :rest { days_away = min(days_away, (try station.rest).break_days) }
   var flies_back = leaves + travel_days + days_away
   while not flies(station.flights_back, flies_back) { flies_back += 1 }
@@ -121,7 +128,7 @@ pub fn Plan.moved(self, was: Trip, leaves: Int, flies_back: Int?, today: Int) ->
   keeps_travel = is_correction and @posting(was.leaves)?.station_name == posting.station_name
   travel_days = if keeps_travel { was.travel_days } else { posting.station.travel_days }
   if back < leaves + travel_days { return none }
-  Trip { ..was, leaves, flies_back: back, travel_days }
+  Trip { ..was, leaves, flies_back: back, travel_days, days_asked: back - leaves - travel_days }
 }
 
 // Tries each trip on its own dates, and then on every day to the contract's end.

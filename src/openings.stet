@@ -10,6 +10,14 @@ import ./travel_rules { Breach, breach, is_next_flight, keeps_rules, next_flight
 // When to come back. `days` and `full_break` take the first flight after that many days away.
 pub type Stay = until(Day) | days(Int) | full_break
 
+fn Stay.days_asked(self, gets_there: Int) -> Int? {
+  match self {
+    :until(day) => day - gets_there
+    :days(days) => days
+    :full_break => none
+  }
+}
+
 pub data Wish {
   id: Text,
   purpose: Purpose,
@@ -17,9 +25,10 @@ pub data Wish {
   travel_days: TravelDays? = none,  // Without this, it takes its station's.
 }
 
-// The same trip on other dates.
+// The same trip on other dates, without any days that it now spends waiting for its flight back.
 pub fn wish_for(trip: Trip) -> Wish {
-  Wish { id: trip.id, purpose: trip.purpose, stay: :days(trip.days_away()) }
+  stay: Stay = if trip.days_asked is some(days) { :days(days) } else { :full_break }
+  Wish { id: trip.id, purpose: trip.purpose, stay }
 }
 
 // Why a change can't be made. `contradicts` has a trip that has begun, and that a new contract has
@@ -37,6 +46,7 @@ pub spec fn Wish.is_met_by(self, trip: Trip, contract: Contract) -> Bool {
     posting.first <= trip.leaves <= posting.last
       and trip.travel_days == (@travel_days else posting.station.travel_days)
       and comes_back_as(@stay, trip, posting.station)
+      and trip.days_asked == @stay.days_asked(trip.first_day_away())
   })
 }
 
@@ -79,7 +89,14 @@ pub fn Wish.leaving_on(self, leaves: Day, contract: Contract) -> Trip {
   }
 
   if flies_back < gets_there { fail Refusal.back_too_soon }
-  Trip { id: @id, purpose: @purpose, leaves, flies_back, travel_days }
+  Trip {
+    id: @id,
+    purpose: @purpose,
+    leaves,
+    flies_back,
+    travel_days,
+    days_asked: @stay.days_asked(gets_there),
+  }
 }
 
 fn break_days(station: Station) -> Int {

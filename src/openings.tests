@@ -19,10 +19,10 @@ test "a trip can't come back before it has arrived, or leave outside the contrac
 }
 
 test "a trip that's moved keeps its days away, but a break gets no more than a full one" {
-  fortnight = Trip { ..leave("a", 7), flies_back: on(20) }
+  fortnight = Trip { ..leave("a", 7), flies_back: on(20), days_asked: 12 }
   expect wish_for(fortnight).leaving_on(on(28), at_camp(100)).flies_back == on(41)
   expect wish_for(Trip { ..fortnight, purpose: :rest }).leaving_on(on(28), at_camp(100))
-    == rest("a", 28)
+    == Trip { ..rest("a", 28), days_asked: 12 }
 }
 
 test "the first opening waits for the count, the person's own trips and their partners" {

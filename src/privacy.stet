@@ -58,6 +58,11 @@ fn has_same_dates(one: Schedule, other: Schedule) -> Bool {
   one.contract == other.contract
     and one.trips.size == other.trips.size
     and every i in 0..one.trips.size {
-      one.trips[i] == Trip { ..other.trips[i], id: one.trips[i].id, purpose: one.trips[i].purpose }
+      one.trips[i] == Trip {
+        ..other.trips[i],
+        id: one.trips[i].id,
+        purpose: one.trips[i].purpose,
+        days_asked: one.trips[i].days_asked,
+      }
     }
 }

@@ -37,12 +37,23 @@ pub fn transfer(offset: Int, station: Station, effect: Effect = :pauses) -> Tran
 
 // A full break from the camp.
 pub fn rest(id: Str, offset: Int) -> Trip {
-  Trip { id, purpose: :rest, leaves: on(offset), flies_back: on(offset + 6), travel_days: 1 }
+  Trip {
+    id,
+    purpose: :rest,
+    leaves: on(offset),
+    flies_back: on(offset + 6),
+    travel_days: 1,
+    days_asked: none,
+  }
 }
 
 // A week's leave from the camp.
 pub fn leave(id: Str, offset: Int, effect: Effect = :pauses) -> Trip {
-  Trip { ..rest(id, offset), purpose: :absence("leave", AbsenceRule { count: effect }) }
+  Trip {
+    ..rest(id, offset),
+    purpose: :absence("leave", AbsenceRule { count: effect }),
+    days_asked: 5,
+  }
 }
 
 pub fn schedule_of(take contract: Contract, trips: [Trip]) -> Schedule {

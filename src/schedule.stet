@@ -8,8 +8,37 @@ import ./policy { AbsenceRule, Effect, TravelDays }
 pub type Purpose = rest | absence(kind: Text, rule: AbsenceRule)
 
 // A round trip from the station: travel out, days away, and travel back.
-pub data Trip { id: Text, purpose: Purpose, leaves: Day, flies_back: Day, travel_days: TravelDays }
+pub data Trip {
+  id: Text,
+  purpose: Purpose,
+  leaves: Day,
+  flies_back: Day,
+  travel_days: TravelDays,
+
+  // Its days away when a request last gave `flies_back`, or none for a break that never had one.
+  days_asked: Size?,
+} where leaves + travel_days <= flies_back
+
+pub Trip is store.Row {
+  version = 2
+
+  fn upgrade(take old: TripV1) -> Trip {
+    Trip {
+      id: old.id,
+      purpose: old.purpose,
+      leaves: old.leaves,
+      flies_back: old.flies_back,
+      travel_days: old.travel_days,
+      days_asked: old.flies_back - old.leaves - old.travel_days,
+    }
+  }
+}
+
+// A trip as it was saved before it had `days_asked`.
+data TripV1 { id: Text, purpose: Purpose, leaves: Day, flies_back: Day, travel_days: TravelDays }
   where leaves + travel_days <= flies_back
+
+pub TripV1 is store.Row
 
 pub fn Trip.is_rest(self) -> Bool { @purpose is :rest }
 
@@ -118,6 +147,7 @@ pub fn Trip.outline(self) -> Trip {
     leaves: @leaves,
     flies_back: @flies_back,
     travel_days: @travel_days,
+    days_asked: none,
   }
 }
 

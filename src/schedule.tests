@@ -20,3 +20,10 @@ test "a trip stays inside one posting" {
     expect schedule.obstacle(leave("a", offset)) == :outside_contract
   }
 }
+
+test "a trip that an older version saved remembers its present days away" (saved: TripV1) {
+  trip = Trip.upgrade(saved)
+  Trip { id, purpose, leaves, flies_back, travel_days, days_asked } = trip
+  expect TripV1 { id, purpose, leaves, flies_back, travel_days } == saved
+  expect days_asked == trip.days_away()
+}

@@ -79,7 +79,11 @@ fn any_wish(edit rng: Rng, state: State, id: Str, leaves: Day) -> Wish {
     :rest
   }
 
-  Wish { id, purpose, stay }
+  Wish {
+    id,
+    purpose,
+    stay: if purpose is :rest and rng.below(3) == 0 { :full_break } else { stay },
+  }
 }
 
 fn plan_of(schedule: Schedule) -> Plan {
@@ -359,7 +363,7 @@ fn disguised(trip: Trip) -> Trip {
     :absence("medical", AbsenceRule { count: trip.effect() })
   }
 
-  Trip { ..trip, id: "other {trip.id}", purpose }
+  Trip { ..trip, id: "other {trip.id}", purpose, days_asked: trip.days_away() }
 }
 
 test "a projection doesn't depend on which kinds of absence the rest of the team take" (seed: u64) {

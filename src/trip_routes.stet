@@ -65,7 +65,10 @@ fn add_trip(
 }
 
 fn purpose_of(state: State, kind: Str) -> Purpose {
-  if kind == rest_kind { return :rest }
+  if kind == rest_kind { :rest } else { absence_of(state, kind) }
+}
+
+fn absence_of(state: State, kind: Str) -> Purpose {
   rule = state.absences.get(kind)
     else fail error.bad_request("there's no such kind of absence", code: "unknown_kind")
   :absence(kind, rule)
@@ -153,7 +156,7 @@ pub fn on_new_dates(
   if flies_back is some(day) { wish.stay = :until(day) }
 
   // If it had begun, its copy of the rule may be out of date.
-  if leaves > today and was.purpose is :absence(kind, _) { wish.purpose = purpose_of(state, kind) }
+  if leaves > today and was.purpose is :absence(kind, _) { wish.purpose = absence_of(state, kind) }
 
   // A correction keeps the time that the travel took, whatever the policy has become since.
   if is_correction and is_same_station(contract, was.leaves, leaves) {

@@ -766,6 +766,61 @@ test "a break that was never given a return is a full one wherever it's moved" {
   })
 }
 
+const without_breaks = `{"flights_out":["mon"],"flights_back":["sun"]}`
+
+fn camp_then_town(starts: Str, transfers: Str) -> Text {
+  transfer =
+    json.object().put("leaves", transfers).put("to", "town").put("count", "pauses").finish()
+  spring.replace("2027-03-01", starts).replace("}", `,"transfers":[` + transfer + "]}")
+}
+
+fn cycle_of(client: TestClient) -> Reply { client.get("/people/{client.name}/cycle") }
+
+test "ending a station's breaks keeps the days that were worked there before" {
+  with_server(() => {
+    olga = set_up_two_stations()
+    (ann, bo) = (add_account(olga, "ann"), add_account(olga, "bo"))
+    anns = camp_then_town("2027-01-30", "2027-02-24")
+    bos = camp_then_town("2027-02-15", "2027-03-15")
+    expect olga.put("/people/ann/contract", anns).status() == 200
+    expect olga.put("/people/bo/contract", bos).status() == 200
+    expect cycle_of(ann).int_at("days_on_site") == 29
+
+    expect olga.put("/stations/camp", without_breaks).status() == 200
+    expect cycle_of(ann).int_at("days_on_site") == 29
+    expect cycle_of(ann).text_at("projected.0.leaves") == "2027-03-08"
+    kill()
+    start([])
+    expect cycle_of(ann).int_at("days_on_site") == 29
+    expect olga.put("/people/ann/contract", anns.replace("05-22", "06-30")).status() == 200
+    expect cycle_of(ann).int_at("days_on_site") == 29
+
+    cycle = cycle_of(bo)
+    expect cycle.text_at("projected.0.earned_on") == "2027-03-30"
+    expect cycle.text_at("projected.0.leaves") == "2027-04-05"
+    wait(day * 7)
+    expect olga.put("/stations/camp", without_breaks).status() == 200
+    expect cycle_of(bo).int_at("days_on_site") == 14
+    expect cycle_of(bo).json_at("projected") == cycle.json_at("projected")
+  })
+}
+
+test "those days count in a later contract too, and all days do once the breaks are back" {
+  with_server(() => {
+    olga = set_up_two_stations()
+    expect olga.put("/stations/camp", without_breaks).status() == 200
+    wait(day * 7)
+    ann = hire_until_may(olga, "ann", starts: "2027-02-15")
+    expect cycle_of(ann).int_at("days_on_site") == 14
+    expect ann.get("/people/ann/calendar").int_at("stretches.size") == 1
+
+    for rules in [camp, without_breaks] {
+      expect olga.put("/stations/camp", rules).status() == 200
+      expect cycle_of(ann).int_at("days_on_site") == 21
+    }
+  })
+}
+
 test "deputies see staggered cycles, and a booking takes precedence over a projection" {
   with_server(() => {
     olga = set_up_agency()

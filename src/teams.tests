@@ -3,6 +3,7 @@ import random { Rng }
 import server/saved_state
 import ./booking { Fate, KnockOn }
 import ./contract { Contract, Transfer }
+import ./count { count_on }
 import ./days { date_of }
 import ./model { Plan, last_day }
 import ./openings { Refusal, Stay, Wish }
@@ -310,6 +311,29 @@ test "all the projected breaks can be booked together, and leave room for no mor
 
   expect_rules_hold(plans, today)
   for who in 0..3 { expect free_breaks(plans, who, today).is_empty() }
+}
+
+test "ending a station's breaks changes nobody's count for today or an earlier day" (seed: u64) {
+  set_time_limit(120s)
+  (played, first_day) = play(seed)
+  var state = copy played
+
+  // Each station is sent twice, on different days.
+  for step, id in station_names + station_names {
+    (before, today) = (copy state, first_day + 3 * step)
+    _ = policy_changes.set_station(
+      edit state,
+      id,
+      Station { ..station(state, id), rest: none },
+      today,
+    )
+    for name in names {
+      (was, now) = (before.person(name).schedule, state.person(name).schedule)
+      for day in was.contract.start()..=min(today, was.contract.end()) {
+        expect count_on(now, day) == count_on(was, day)
+      }
+    }
+  }
 }
 
 // Everyone takes a little leave, and then each break soon after it's earned.

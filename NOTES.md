@@ -6,9 +6,6 @@ SPEC.md is silent on these. Each has the answer that the service gives today.
   each teammate's next break falls due, so my projected dates can show whether their trip restarts
   their count, or is a rest break. That names its kind if the policy has only one that fits. To hide
   it, projections would have to go around booked trips alone, and deputies' could then overlap.
-- **Should the past be judged by the policy of its time?** It's judged by today's. So ending a
-  station's breaks also takes away the days that people carried over from it, and no reply says so
-  unless a booked break is affected.
 - **May a trip be corrected if it shares past days with a deputy who was paired later?** No. An
   officer has to end the pairing, correct the trip, and pair them again.
 - **Does a request need approval?** No. A request that meets the rules is booked at once.
@@ -27,16 +24,20 @@ SPEC.md is silent on these. Each has the answer that the service gives today.
 5. My coming trips fly on days that have flights, and are over before my transfer or contract end.
 6. Only a benefits officer and I can see or change my trips, and only an officer sets the rules.
 7. A booking that was confirmed is never lost.
-8. My contract and my coming trips are judged by the policy as it is today.
+8. My contract and my coming trips are judged by the policy as it is today, apart from rule 11.
 9. Agreeing to an offer never does anything to another trip that the offer didn't show.
 10. While the policy and my contract stay the same, a trip moved to a given day comes back on the
     same day, whatever moves without `flies_back` it has had in between.
+11. Ending a station's breaks never lowers anyone's count for today or an earlier day.
 
 ## Other rules
 - One server holds one agency. Its days begin at midnight UTC.
 - A contract's first and last days are both part of it, and the count starts at 0 on the first.
 - Days on site beyond the interval aren't saved up for the next break.
-- Days at a station without breaks pause the count.
+- Days at a station without breaks pause the count. If its breaks were ended, that's from the day of
+  that change: earlier days there still count, even in a contract that's entered or edited later.
+- Sending a station again without `rest` doesn't move that day. Giving it breaks again makes all its
+  days count.
 - A break may be shorter than a full one. Days spent waiting for the flight back count as away.
 - `min_days_left` is how many days of the contract have to follow a break's last travel day.
 - `restarts_from_days` counts an absence's days away, without its travel.

@@ -3,7 +3,9 @@ import ./policy { Effect }
 import ./schedule { Schedule, Trip }
 
 pub type Place = on_site | traveling | away
-pub type Tick = runs | pauses | restarts
+
+// `runs_until` has the first day that doesn't count, since a station's breaks can end on any day.
+pub type Tick = runs_until(Int) | pauses | restarts
 
 // These say what the words mean. The code below is proved against them.
 pub spec fn is_traveling(schedule: Schedule, day: Int) -> Bool {
@@ -29,11 +31,12 @@ pub spec fn is_only(schedule: Schedule, day: Int, place: Place) -> Bool {
     and is_away(schedule, day) == (place is :away)
 }
 
-// The day counts toward a break: it's spent on site, at a station that has breaks.
+// The day counts toward a break: it's spent on site, at a station that has breaks, or before
+// they were ended.
 pub spec fn is_counted(schedule: Schedule, day: Int) -> Bool {
   is_on_site(schedule, day)
     and schedule.contract.postings.any(
-      posting => posting.first <= day <= posting.last and posting.station.rest is not none
+      posting => posting.first <= day <= posting.last and posting.station.counts(day)
     )
 }
 
@@ -51,7 +54,7 @@ pub fn stretch_on(schedule: Schedule, day: Int) -> Stretch {
   claim schedule.contract.start() <= result.first <= day <= result.last <= schedule.contract.end()
   claim every each in result.first..=result.last { is_only(schedule, each, result.place) }
   claim every each in result.first..=result.last {
-    is_counted(schedule, each) == (result.clock is :runs)
+    is_counted(schedule, each) == (result.clock is :runs_until(stop) and each < stop)
       and is_restart(schedule, each) == (result.clock is :restarts)
   }
 
@@ -73,12 +76,13 @@ pub fn stretch_on(schedule: Schedule, day: Int) -> Stretch {
     last = min(last, trip.leaves - 1)
   }
 
-  Stretch {
-    first,
-    last,
-    place: :on_site,
-    clock: if posting.station.rest is none { :pauses } else { :runs },
+  clock: Tick = match (posting.station.rest, posting.station.breaks_ended) {
+    (some(_), _) => :runs_until(last + 1)
+    (none, some(ended)) => :runs_until(ended)
+    (none, none) => :pauses
   }
+
+  Stretch { first, last, place: :on_site, clock }
 }
 
 fn part_of_trip(trip: Trip, day: Int) -> Stretch {

@@ -24,8 +24,10 @@ pub fn count_since(schedule: Schedule, since: Int, day: Int) -> Int {
     stretch = stretch_on(schedule, at - 1)
     if stretch.clock is :restarts { break }
     first = max(stretch.first, since)
-    if stretch.clock is :runs { count += at - first }
-    proof over_a_stretch(schedule, since, first, at, stretch.clock is :runs)
+    paused_from = if stretch.clock is :runs_until(stop) { stop.clamp(first, at) } else { first }
+    count += paused_from - first
+    proof over_a_stretch(schedule, since, first, paused_from, true)
+    proof over_a_stretch(schedule, since, paused_from, at, false)
     at = first
   }
 

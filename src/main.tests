@@ -821,6 +821,23 @@ test "those days count in a later contract too, and all days do once the breaks 
   })
 }
 
+test "no day counts at a station that never had breaks, and no request can say when they ended" {
+  with_server(() => {
+    olga = log_in("olga")
+    for _ in 0..2 {
+      expect olga.put("/stations/camp", without_breaks).status() == 200
+    }
+
+    expect cycle_of(hire_until_may(olga, "ann", starts: "2027-02-15")).int_at("days_on_site") == 0
+
+    backdated = without_breaks.replace("}", `,"breaks_ended":20870}`)
+    expect olga.put("/stations/camp", backdated).status() == 400
+    policy = olga.get("/policy").body
+    for rules in [camp, without_breaks] { expect olga.put("/stations/camp", rules).status() == 200 }
+    expect olga.get("/policy").body == policy and not policy.contains("ended")
+  })
+}
+
 test "deputies see staggered cycles, and a booking takes precedence over a projection" {
   with_server(() => {
     olga = set_up_agency()

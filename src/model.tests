@@ -43,6 +43,8 @@ pub fn Plan.count(self, morning: Int) -> Int {
         if posting.effect == :restarts { count = 0 }
       } else if posting.station.rest is not none {
         count += 1
+      } else if posting.station.breaks_ended is some(ended) and day < ended {
+        count += 1
       }
     }
   }

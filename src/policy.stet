@@ -1,5 +1,7 @@
 // The agency's rules, as a benefits officer enters them.
 import json { Json }
+import server/store
+import ./days { Day }
 
 // What a station, a kind of absence or a person is called, in paths and in bodies.
 pub type Name = Text
@@ -29,9 +31,26 @@ pub data Station {
   travel_days: TravelDays = 1,  // Each way, beginning on the day of the flight.
   flights_out: FlightDays,
   flights_back: FlightDays,
+  breaks_ended: Day? = none,  // The day that its `rest` was taken away, if it had one.
 }
 
-pub Station is Json { writes_null = true }
+pub Station is Json {
+  writes_null = true
+  skip breaks_ended
+}
+
+pub Station is store.Row
+
+// Being on site here on this day counts toward a break.
+pub spec fn Station.counts(self, day: Int) -> Bool {
+  @rest is not none or (@breaks_ended is some(ended) and day < ended)
+}
+
+// Returns the station that an officer sent, as it's kept in place of the one that `was` there.
+pub fn Station.replacing(self, was: Station?, today: Day) -> Station {
+  ended: Day? = if was?.rest is none { was?.breaks_ended } else { today }
+  Station { ..self, breaks_ended: if @rest is none { ended } else { none } }
+}
 
 // What time off site does to the count of days toward the next break.
 pub type Effect = pauses | restarts

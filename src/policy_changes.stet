@@ -13,7 +13,16 @@ pub type KnockOnsByName = Map<Text, List<KnockOn>>
 pub fn set_station(edit state: State, id: Str, station: Station, today: Day) -> KnockOnsByName {
   claim if (old state).is_valid(today) { state.is_valid(today) }
 
-  state.stations.put(id, station)
+  // Ending its breaks stops its days from counting from today on. Ending them again changes
+  // nothing.
+  claim state.stations.row(id) is some(now) and every day: Int {
+    now.counts(day)
+      == (station.rest is not none
+        or ((old state).stations.row(id) is some(was)
+          and if was.rest is none { was.counts(day) } else { day < today }))
+  }
+
+  state.stations.put(id, station.replacing(state.stations.get(id), today))
   apply_to_everyone(edit state, today)
 }
 

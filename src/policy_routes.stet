@@ -14,7 +14,7 @@ pub fn add_routes(edit router: http.Router<Text>) {
 
   // These may reschedule everyone in one change, which takes about 0.1 s for each thousand people.
   router.with(http.Options { cpu: 10s }, group => {
-    // allow(mass-assignment): an officer sets every field of a station.
+    // allow(mass-assignment): an officer sets every field of a station that its JSON has.
     group.write("PUT /stations/:id", set_station)
 
     // allow(mass-assignment): an officer sets every field of a rule.

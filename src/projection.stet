@@ -88,7 +88,9 @@ fn day_earned(schedule: Schedule, leaves: Day) -> Day {
   var spare = count_on(schedule, leaves) - needed, day: Int = leaves
   while day > arrives {
     stretch = stretch_on(schedule, day - 1)
-    if stretch.clock is :runs {
+
+    // This station has breaks, so the count never stops partway through a stretch.
+    if stretch.clock is :runs_until(_) {
       if spare < day - stretch.first { return day - spare }
       spare -= day - stretch.first
     }

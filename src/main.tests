@@ -838,6 +838,25 @@ test "no day counts at a station that never had breaks, and no request can say w
   })
 }
 
+test "only the days that a correction adds can clash with a deputy's" {
+  with_server(() => {
+    olga = set_up_two_stations()
+    for name in ["ann", "bo"] { _ = hire_until_may(olga, name, starts: "2027-01-04") }
+    path = book_trip(olga, "ann", rest_body("2027-02-22", "2027-02-28"))
+    _ = book_trip(olga, "bo", leave_body("2027-02-20", "2027-02-23"))
+    expect set_deputy(olga, "ann", "bo").status() == 200
+
+    late = olga.put(path, flying("2027-02-22", "2027-03-02"))
+    expect late.status() == 200 and late.int_at("trip.days_away") == 7
+    early = olga.put(path, flying("2027-02-21", "2027-03-02"))
+    expect early.status() == 409 and early.text_at("error") == "deputy_away"
+    expect early.text_at("date") == "2027-02-21"
+
+    _ = book_trip(olga, "bo", leave_body("2027-03-08", "2027-03-14"))
+    expect olga.put(path, flying("2027-02-22", "2027-03-09")).text_at("date") == "2027-03-08"
+  })
+}
+
 test "deputies see staggered cycles, and a booking takes precedence over a projection" {
   with_server(() => {
     olga = set_up_agency()

@@ -3,7 +3,9 @@ import ./contract { Contract }
 import ./count { count_by_rule, count_on, is_earned, is_earned_by_rule }
 import ./cover { Partner, added_clash, adds_no_clash, is_apart_from, schedule_clash }
 import ./days { Day }
-import ./openings { Refusal, is_allowed, is_covered, refusal, stays_apart, trip_clash }
+import ./openings {
+  Refusal, are_added_days_covered, is_added_day, is_allowed, refusal, stays_apart, trip_clash,
+}
 import ./pushing { have_first_dates, is_same_or_pushed, more_trips_free_no_date, rebook }
 import ./schedule { Schedule, Trip, has_distinct_ids }
 import ./travel_rules { earning_breach, fewer_trips_keep_rules, is_sound_by_rule, stays_sound }
@@ -77,8 +79,13 @@ pub fn book(before: Schedule, trip: Trip, partners: [Partner], today: Day) -> Pr
         == if trip.leaves > today {
           is_allowed(rest, trip, partners)
         } else {
-          may_record(rest, trip, partners, before.trip(trip.id)?.leaves == trip.leaves)
+          may_record(rest, trip, partners, before.trip(trip.id))
         }
+  }
+
+  // A record or a correction is only refused over a day that it adds.
+  claim if trip.leaves <= today and fails Refusal.clash(clash) {
+    is_added_day(clash.day, trip, before.trip(trip.id))
   }
 
   claim if succeeds and is_sound_by_rule(before, today) { is_sound_by_rule(result.schedule, today) }
@@ -136,12 +143,7 @@ pub fn book(before: Schedule, trip: Trip, partners: [Partner], today: Day) -> Pr
   after.retain(other => other.id != trip.id and not gives_way(other, trip, today))
   prove after.trips == staying
   refused = if trip.has_begun(today) {
-    refusal_of_record(
-      after,
-      trip,
-      partners,
-      keeps_its_date: before.trip(trip.id)?.leaves == trip.leaves,
-    )
+    refusal_of_record(after, trip, partners, before.trip(trip.id))
   } else {
     refusal(after, trip, partners)
   }
@@ -197,28 +199,25 @@ fn gives_way(other: Trip, trip: Trip, today: Day) -> Bool {
 
 // A trip that has begun is a record of what happened, so it needn't match the timetable or a
 // break's length. An officer can also correct its return without the break being judged again.
-spec fn may_record(
-  schedule: Schedule,
-  trip: Trip,
-  partners: [Partner],
-  keeps_its_date: Bool,
-) -> Bool {
+spec fn may_record(schedule: Schedule, trip: Trip, partners: [Partner], replaced: Trip?) -> Bool {
   schedule.has_room(trip)
-    and is_covered(trip, partners)
-    and (trip.purpose is not :rest or keeps_its_date or is_earned_by_rule(schedule, trip.leaves))
+    and are_added_days_covered(trip, replaced, partners)
+    and (trip.purpose is not :rest
+      or replaced?.leaves == trip.leaves
+      or is_earned_by_rule(schedule, trip.leaves))
 }
 
 fn refusal_of_record(
   schedule: Schedule,
   trip: Trip,
   partners: [Partner],
-  keeps_its_date: Bool,
+  replaced: Trip?,
 ) -> Refusal? {
-  claim (result is none) == may_record(schedule, trip, partners, keeps_its_date)
+  claim (result is none) == may_record(schedule, trip, partners, replaced)
 
   if schedule.obstacle(trip) is some(obstacle) { return :no_room(obstacle) }
   if trip.is_rest()
-      and not keeps_its_date
+      and replaced?.leaves != trip.leaves
       and earning_breach(schedule, trip.leaves) is some(found) {
     return :breach(found)
   }

@@ -161,7 +161,11 @@ pub fn Plan.after_booking(self, trip: Trip, partners: [Plan], today: Int) -> Pla
   } else {
     is_new_date = not @trips.any(was => was.id == trip.id and was.leaves == trip.leaves)
     if trip.purpose is :rest and is_new_date and not after.has_earned(trip.leaves) { return none }
-    if not after.has_room(trip, partners) { return none }
+    if not after.has_room(trip, []) { return none }
+    for day in trip.leaves..=last_day(trip) {
+      is_added = not @trips.any(was => was.id == trip.id and takes_up(was, day))
+      if is_added and partners.any(plan => plan.is_off(day)) { return none }
+    }
   }
 
   after.trips.push(trip)

@@ -110,6 +110,20 @@ pub spec fn is_covered(trip: Trip, partners: [Partner]) -> Bool {
   }
 }
 
+// The trip has this day, and the one that it replaces didn't.
+pub spec fn is_added_day(day: Int, trip: Trip, replaced: Trip?) -> Bool {
+  trip.leaves <= day <= trip.last()
+    and not (replaced is some(was) and was.leaves <= day <= was.last())
+}
+
+pub spec fn are_added_days_covered(trip: Trip, replaced: Trip?, partners: [Partner]) -> Bool {
+  every partner in partners {
+    every day: Int {
+      not (is_added_day(day, trip, replaced) and is_off_site(partner.schedule, day))
+    }
+  }
+}
+
 pub proof fn stays_apart(before: Schedule, after: Schedule, partners: [Partner], today: Day) {
   require after.contract == before.contract
   require every trip in after.trips { before.trips.has(trip) or is_covered(trip, partners) }

@@ -166,6 +166,17 @@ fn try_move(edit rng: Rng, edit state: State, who: Int, today: Day) {
   try_booking(edit state, who, trip, today)
 }
 
+// Records a trip that's over without asking the partners, as if they had only been paired since.
+fn record_before_pairing(edit rng: Rng, edit state: State, name: Str, id: Str, today: Day) {
+  leaves = today - rng.below(30)
+  schedule = state.person(name).schedule
+  wish = Wish { id, purpose: absence(state, "leave"), stay: :days(rng.below(5)) }
+  trip = wish.leaving_on(leaves, schedule.contract) catch _ { return }
+  if last_day(trip) >= today { return }
+  recorded = booking.book(schedule, trip, [], today).accept(false) catch _ { return }
+  save(edit state, name, recorded)
+}
+
 fn try_contract(edit state: State, who: Int, contract: Contract, today: Day) {
   (name, plans) = (names[who], plans_in(state))
   expected = plans[who].with_contract(contract.postings, partners_in(plans, who), today)
@@ -245,6 +256,10 @@ fn play(seed: u64) -> (State, Day) {
   for step in 0..rng.below(150) {
     who = rng.below(3)
     name = names[who]
+    if rng.below(15) == 0 {
+      record_before_pairing(edit rng, edit state, name, "old {step}", today)
+    }
+
     before = copy state
     schedule = state.person(name).schedule
     match rng.below(30) {

@@ -6,8 +6,6 @@ SPEC.md is silent on these. Each has the answer that the service gives today.
   each teammate's next break falls due, so my projected dates can show whether their trip restarts
   their count, or is a rest break. That names its kind if the policy has only one that fits. To hide
   it, projections would have to go around booked trips alone, and deputies' could then overlap.
-- **May a trip be corrected if it shares past days with a deputy who was paired later?** No. An
-  officer has to end the pairing, correct the trip, and pair them again.
 - **Does a request need approval?** No. A request that meets the rules is booked at once.
 - **What does a transfer do to the count?** The officer says for each transfer whether it pauses or
   restarts it. Days that are carried over count one for one toward the new station's interval.
@@ -46,7 +44,9 @@ SPEC.md is silent on these. Each has the answer that the service gives today.
   in the past.
 - A trip has begun on the day that it leaves. Staff can't book, move or cancel it from then on.
 - An officer may record or correct a trip that has begun. It isn't held to flight days, a break's
-  length or `min_days_left`, but can't overlap a deputy's, and a break on a new date must be earned.
+  length or `min_days_left`, but a break on a new date must be earned.
+- A record can't overlap a deputy's trip or transfer. In a correction, only the days that it adds to
+  the trip can cause `deputy_away`, whose `date` is one of them.
 - If a record, a correction or a change of contract leaves a break that has begun unearned, that's a
   knock-on too. So is taking days from one that was already short of today's interval.
 - A trip that has begun keeps its travel time and its absence rule when the policy changes, and

@@ -198,7 +198,8 @@ fn gives_way(other: Trip, trip: Trip, today: Day) -> Bool {
 }
 
 // A trip that has begun is a record of what happened, so it needn't match the timetable or a
-// break's length. An officer can also correct its return without the break being judged again.
+// break's length. An officer can also correct its return without the break being judged again,
+// and it may keep days that it shared with a partner before they were paired.
 spec fn may_record(schedule: Schedule, trip: Trip, partners: [Partner], replaced: Trip?) -> Bool {
   schedule.has_room(trip)
     and are_added_days_covered(trip, replaced, partners)
@@ -222,7 +223,7 @@ fn refusal_of_record(
     return :breach(found)
   }
 
-  trip_clash(trip, partners).map(clash => :clash(clash))
+  trip_clash(trip, partners, replaced).map(clash => :clash(clash))
 }
 
 // Unlike a new policy, a new contract can also change what happened on days that are past.

@@ -126,7 +126,10 @@ pub spec fn are_added_days_covered(trip: Trip, replaced: Trip?, partners: [Partn
 
 pub proof fn stays_apart(before: Schedule, after: Schedule, partners: [Partner], today: Day) {
   require after.contract == before.contract
-  require every trip in after.trips { before.trips.has(trip) or is_covered(trip, partners) }
+  require every trip in after.trips {
+    before.trips.has(trip) or are_added_days_covered(trip, before.trip(trip.id), partners)
+  }
+
   claim if is_apart_from(before, partners, today) { is_apart_from(after, partners, today) }
 }
 
@@ -137,18 +140,23 @@ pub fn has_cover(trip: Trip, partners: [Partner]) -> Bool {
   partners.all(partner => first_day_off(partner.schedule, trip.leaves, trip.last()) is none)
 }
 
-// Returns the first of the trip's days on which a partner is off site too.
-pub fn trip_clash(trip: Trip, partners: [Partner]) -> Clash? {
-  claim (result is none) == is_covered(trip, partners)
+// Returns the first of the trip's days on which a partner is off site too, leaving out the days of
+// any trip that it replaces.
+pub fn trip_clash(trip: Trip, partners: [Partner], replaced: Trip? = none) -> Clash? {
+  claim (result is none) == are_added_days_covered(trip, replaced, partners)
+  claim if result is some(clash) { is_added_day(clash.day, trip, replaced) }
 
   clashes = partners.filter_map(partner => {
-    Clash {
-      partner: partner.name,
-      day: try first_day_off(partner.schedule, trip.leaves, trip.last()),
-    }
+    Clash { partner: partner.name, day: try first_added_day_off(partner.schedule, trip, replaced) }
   })
 
   clashes.min_by(clash => clash.day)
+}
+
+fn first_added_day_off(schedule: Schedule, trip: Trip, replaced: Trip?) -> Day? {
+  was = replaced else return first_day_off(schedule, trip.leaves, trip.last())
+  first_day_off(schedule, trip.leaves, min(trip.last(), was.leaves - 1))
+    else first_day_off(schedule, max(trip.leaves, was.last() + 1), trip.last())
 }
 
 pub spec fn is_allowed(schedule: Schedule, trip: Trip, partners: [Partner]) -> Bool {

@@ -35,6 +35,14 @@ fn send(api: web.Client, method: Str, path: Url, body: Str) -> json.Doc {
   api.request(path, web.Request { method, body: :bytes("application/json", body) }).json()
 }
 
+// Sends a change that affects other trips, and then agrees to its offer.
+fn put_and_agree(api: web.Client, path: Url, body: Str) -> json.Doc {
+  request = web.Request { method: "PUT", body: :bytes("application/json", body) }
+  :response(refused) = api.send(path, request) else panic("the server didn't reply")
+  offer = refused.json().at("offer").text()
+  send(api, "PUT", "{path}?agree={offer}", body)
+}
+
 fn must(holds: Bool, what: Str) {
   if not holds { panic("expected that {what}") }
 }
@@ -127,7 +135,7 @@ fn try_longest_cascade(api: web.Client) {
   hire(api, "cas", "weekly", 0)
   ids = List.filled_by(contract_days / 10, i => book(api, "cas", "rest", 10 * i + 7, 10 * i + 9))
   later = json.object().put("leaves", date(8)).finish()
-  moved = send(api, "PUT", "/people/cas/trips/{ids[0]}?reschedule=true", later)
+  moved = put_and_agree(api, "/people/cas/trips/{ids[0]}", later)
   must(size_of(moved, "knock_ons") == ids.size - 1, "every later break is affected")
 
   changed = send(api, "PUT", "/stations/weekly?reschedule=true", station(104))
@@ -143,7 +151,7 @@ fn try_pushed_deputies(api: web.Client) {
   }
 
   _ = send(api, "PUT", "/people/dee/deputy", `{"deputy":"eli"}`)
-  _ = send(api, "PUT", "/stations/shared?reschedule=true", station(2))
+  _ = put_and_agree(api, "/stations/shared", station(2))
   for name in ["dee", "eli"] {
     must(size_of(api.get("/people/{name}/trips").json(), "trips") > 150, "both keep their breaks")
     must(size_of(api.get("/people/{name}/cycle").json(), "projected") == 0, "no room is left over")

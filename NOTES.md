@@ -1,17 +1,8 @@
 # Notes
 
 ## Open questions
-SPEC.md is silent on these. Each has the answer that the service gives today.
-- **May a projection hint at why a deputy is away?** It does, a little. Staggering depends on when
-  each teammate's next break falls due, so my projected dates can show whether their trip restarts
-  their count, or is a rest break. That names its kind if the policy has only one that fits. To hide
-  it, projections would have to go around booked trips alone, and deputies' could then overlap.
-- **Does a request need approval?** No. A request that meets the rules is booked at once.
-- **What does a transfer do to the count?** The officer says for each transfer whether it pauses or
-  restarts it. Days that are carried over count one for one toward the new station's interval.
-- **May a person and their deputy both be away in an emergency?** No. To record that, an officer
-  has to end the pairing first.
-- **Is a deputy whose contract has ended, or not begun, "away"?** No, so they block nothing.
+- **What of a station whose breaks were ended under an older version?** That day wasn't saved, so none
+  of its days count. An officer can give it breaks and end them again, but then all its days so far do.
 
 ## Rules that must always hold
 1. Each day of my contract counts as exactly one of on site, traveling or away.
@@ -27,9 +18,11 @@ SPEC.md is silent on these. Each has the answer that the service gives today.
 10. While the policy and my contract stay the same, a trip moved to a given day comes back on the
     same day, whatever moves without `flies_back` it has had in between.
 11. Ending a station's breaks never lowers anyone's count for today or an earlier day.
+12. Nothing, not even an offer, shows me why my deputy is away, apart from a projection's one hint.
 
 ## Other rules
 - One server holds one agency. Its days begin at midnight UTC.
+- A request needs no approval. One that meets the rules is booked at once.
 - A contract's first and last days are both part of it, and the count starts at 0 on the first.
 - Days on site beyond the interval aren't saved up for the next break.
 - Days at a station without breaks pause the count. If its breaks were ended, that's from the day of
@@ -39,6 +32,8 @@ SPEC.md is silent on these. Each has the answer that the service gives today.
 - A break may be shorter than a full one. Days spent waiting for the flight back count as away.
 - `min_days_left` is how many days of the contract have to follow a break's last travel day.
 - `restarts_from_days` counts an absence's days away, without its travel.
+- The officer says for each transfer whether it pauses or restarts the count. Days that are carried
+  over count one for one toward the new station's interval.
 - A contract needs a day at the station before and after each transfer, though a trip may take up
   that day. A transfer isn't held to flight days, and can't be put on a deputy's day off site, even
   in the past.
@@ -60,9 +55,9 @@ SPEC.md is silent on these. Each has the answer that the service gives today.
   can push their other coming trips too. A deputy's trips never give way.
 - A pushed trip takes the first later date that's allowed, and is canceled if there's none. Nothing
   is pulled earlier, and breaks keep their order, as do other trips that are pushed together.
-- If a change of policy pushes the trips of both a person and their deputy, they choose in order of
-  name, and then again for as long as the other's move has freed an earlier date. A break that turns
-  out not to need pushing takes its dates back, once in each change.
+- After a change of policy, every pushed trip gives up its dates before anyone chooses. A person and
+  their deputy choose in order of name, and then again for as long as the other's move has freed an
+  earlier date. A break that turns out not to need pushing takes its dates back, once in each change.
 - Knock-ons are reported to whoever made the change. The service sends no messages.
 - An offer stands for its knock-ons alone, so it never expires, and fits any change that has the same
   ones. `?agree=` may come with `?reschedule=false`.
@@ -70,8 +65,12 @@ SPEC.md is silent on these. Each has the answer that the service gives today.
 - In a projection, whoever earned their break first goes first, and a tie goes by name. One that was
   earned before a transfer counts as earned on arrival.
 - A person has one deputy, and may be the deputy of several. A new pairing ignores days that are past.
-- Staff can learn the days that their deputy is off site, but not why, apart from what a projection
-  hints at (see the first question).
+- A person and their deputy can't both be away, even in an emergency. To record that, an officer has
+  to end the pairing first.
+- A deputy whose contract has ended, or not begun, isn't "away", and blocks nothing.
+- Staff can learn the days that their deputy is off site. Staggering depends on when each teammate's
+  next break falls due, so a projection can also hint at whether their trip restarts their count, or
+  is a rest break. That names its kind if the policy has only one that fits.
 - A person has one contract. To renew it, an officer moves its end. Deleting the contract or the
   account deletes its trips and pairings.
 - Stations and kinds of absence can be changed, but not deleted.

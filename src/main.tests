@@ -1016,7 +1016,7 @@ test "no reply tells anything of why a deputy is away, if they have no break lef
   })
 }
 
-// SPEC.md asks for the staggering, which can't hide this. See the first question in NOTES.md.
+// SPEC.md asks for the staggering, which can't hide this. NOTES.md allows this one hint.
 test "a projection can show whether a deputy's trip restarted their count" {
   with_server(() => {
     olga = set_up_agency()

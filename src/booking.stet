@@ -300,7 +300,6 @@ pub fn replan(contract: Contract, trips: [Trip], partners: [Partner], today: Day
 
   var after = Schedule(contract), misfits = List<Trip>(), breaks = List<Trip>()
   for at, trip in trips {
-    invariant after.contract == contract
     invariant is_sound_by_rule(after, today)
     invariant breaks == trips[..at].filter(each => each.is_coming_break(today))
     invariant every each in after.trips {
@@ -329,12 +328,6 @@ pub fn replan(contract: Contract, trips: [Trip], partners: [Partner], today: Day
   // Absences go first, since whether a break is earned depends on them.
   rebook(edit after, misfits, partners)
   spec fixed = after.trips
-  prove if has_distinct_ids(trips) {
-    every one in fixed {
-      every other in breaks { one.id != other.id }
-    }
-  }
-
   prove if has_distinct_ids(trips) { has_distinct_ids(fixed + breaks) }
   rebook(edit after, breaks, partners)
   proof more_trips_free_no_date(

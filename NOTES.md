@@ -1,8 +1,8 @@
 # Notes
 
 ## Open questions
-- **What of a station whose breaks were ended under an older version?** That day wasn't saved, so none
-  of its days count. An officer can give it breaks and end them again, but then all its days so far do.
+- **What of a station whose breaks were ended under an older version?** That day wasn't saved, so
+  none of its days count. If an officer gives it breaks and ends them again, all its days so far do.
 
 ## Rules that must always hold
 1. Each day of my contract counts as exactly one of on site, traveling or away.
@@ -59,6 +59,8 @@
   their deputy choose in order of name, and then again for as long as the other's move has freed an
   earlier date. A break that turns out not to need pushing takes its dates back, once in each change.
 - Knock-ons are reported to whoever made the change. The service sends no messages.
+- A new rule for a kind of absence applies to every coming trip of that kind. That's the change
+  itself and not a knock-on, so no offer shows it.
 - An offer stands for its knock-ons alone, so it never expires, and fits any change that has the same
   ones. `?agree=` may come with `?reschedule=false`.
 - A projected break reserves nothing, so a deputy can book its dates.

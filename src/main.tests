@@ -608,6 +608,15 @@ fn send_change(officer: TestClient, change: Change, first_break: Str, query: Str
   }
 }
 
+// Whether a deputy's week away is that of the moved break, or of the transfer.
+fn rules_out(week: TripReply, change: Change) -> Bool {
+  match change {
+    :move => "{week.leaves}" == "2027-04-12"
+    :contract => "{week.leaves}" == "2027-04-19"
+    :booking | :station | :absence => false
+  }
+}
+
 fn trips_of(client: TestClient, name: Str) -> List<TripReply> {
   json.decode<List<TripReply>>(client.get("/people/{name}/trips").json_at("trips"))
 }
@@ -648,6 +657,11 @@ test "whatever happens after an offer, agreeing does just what it showed, or not
     before = trips_of(olga, "ann") + trips_of(olga, "bo")
     agreed = send_change(olga, change, ids[0], "?agree=" + refused.text_at("offer"))
     after = trips_of(olga, "ann") + trips_of(olga, "bo")
+
+    if trips_of(olga, "bo").any(trip => rules_out(trip, change)) {
+      expect agreed.text_at("error") == "deputy_away" and after == before
+      return
+    }
 
     if agreed.json_at("knock_ons") != refused.json_at("knock_ons")
         and agreed.int_at("knock_ons.size") > 0 {

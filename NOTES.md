@@ -1,8 +1,9 @@
 # Notes
 
 ## Open questions
-- **What of a station whose breaks were ended under an older version?** That day wasn't saved, so
-  none of its days count. If an officer gives it breaks and ends them again, all its days so far do.
+- **Which refusal comes first if several people can't be stranded, for different reasons?** The reply
+  is about the first of them by name, and gives that person's first reason. So Ann's
+  `crosses_transfer` comes before Bo's `outside_contract`.
 
 ## Rules that must always hold
 1. Each day of my contract counts as exactly one of on site, traveling or away.
@@ -19,6 +20,10 @@
     same day, whatever moves without `flies_back` it has had in between.
 11. Ending a station's breaks never lowers anyone's count for today or an earlier day.
 12. Nothing, not even an offer, shows me why my deputy is away, apart from a projection's one hint.
+13. A change of flights never leaves me booked on a flight that it took away, even if I'm already
+    away.
+14. Being stranded never leaves my deputy and me booked away together, or a coming break unearned.
+15. A change of flights never changes where I was on a day before today.
 
 ## Other rules
 - One server holds one agency. Its days begin at midnight UTC.
@@ -29,6 +34,25 @@
   that change: earlier days there still count, even in a contract that's entered or edited later.
 - Sending a station again without `rest` doesn't move that day. Giving it breaks again makes all its
   days count.
+- If a station's breaks were ended under an older version, which didn't save that day, none of its
+  days count. If an officer gives it breaks and ends them again, all its days so far do.
+- For each date and way, an officer's latest word on a flight stands, whatever the weekdays become.
+  It still does once the date is past, as for a full break that's recorded without `flies_back`.
+- A change of flights is a change of policy. A coming break that an added flight makes too long comes
+  back on that flight.
+- A flight is taken away if it ran before a change of flights, and doesn't after it. So making an
+  extra flight `usual` can take it away, and new weekdays never do.
+- A trip that leaves today, on a flight that's taken away, never left. It's pushed like a coming trip,
+  under today's policy.
+- Any other trip that has begun is stranded if its flight back is taken away. It takes the first
+  flight after that one, and keeps its departure, travel time, absence rule and remembered length.
+  The added days are days away. No change of policy alters any other trip that has begun.
+- Stranded trips are settled first. The person's coming trips give way to them, and so do those of
+  their deputy and of anyone whose deputy they are. A transfer or the contract's end doesn't, so
+  then the whole change is refused.
+- On the routes for flights, a 400 comes before the 404 for an unknown station.
+- A flight's passengers include anyone whose trip an officer recorded on it, even if it's canceled.
+  Someone on a transfer isn't a passenger.
 - A break may be shorter than a full one. Days spent waiting for the flight back count as away.
 - `min_days_left` is how many days of the contract have to follow a break's last travel day.
 - `restarts_from_days` counts an absence's days away, without its travel.
@@ -52,7 +76,7 @@
 - A break that was never given a `flies_back` is a full break of its station whenever it's moved or
   pushed. Any trip that an older version saved remembers the days away that it had.
 - Booking or moving a trip can push only that person's later breaks. A change of contract or policy
-  can push their other coming trips too. A deputy's trips never give way.
+  can push their other coming trips too. A deputy's trips give way only to a stranded trip.
 - A pushed trip takes the first later date that's allowed, and is canceled if there's none. Nothing
   is pulled earlier, and breaks keep their order, as do other trips that are pushed together.
 - After a change of policy, every pushed trip gives up its dates before anyone chooses. A person and

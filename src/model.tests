@@ -2,7 +2,8 @@
 // stored fields, and calls none of the code that it checks.
 import ./contract { Posting }
 import ./days { date_of }
-import ./policy { AbsenceRule, FlightDays, Station }
+import ./flights { Way }
+import ./policy { AbsenceRule, Station }
 import ./schedule { Trip }
 
 pub data Plan { postings: List<Posting>, trips: List<Trip> }
@@ -21,8 +22,11 @@ fn restarts(trip: Trip) -> Bool {
   rule.count == :restarts or (rule.restarts_from_days is some(limit) and days_away >= limit)
 }
 
-fn flies(flights: FlightDays, day: Int) -> Bool {
-  flights.any(weekday => Int(weekday) + 1 == date_of(day).weekday())
+pub fn flies(station: Station, way: Way, day: Int) -> Bool {
+  dated = if way == :out { station.dated_out } else { station.dated_back }
+  if dated.letters.get(day - dated.first) is some(word) and word != 'u' { return word == 'e' }
+  weekdays = if way == :out { station.flights_out } else { station.flights_back }
+  weekdays.any(weekday => Int(weekday) + 1 == date_of(day).weekday())
 }
 
 pub fn Plan.posting(self, day: Int) -> read Posting? {
@@ -60,7 +64,7 @@ pub fn Plan.has_earned(self, day: Int) -> Bool {
 pub fn Plan.full_break(self, leaves: Int) -> Trip? {
   station = (try @posting(leaves)).station
   var flies_back = leaves + station.travel_days + (try station.rest).break_days
-  while not flies(station.flights_back, flies_back) { flies_back += 1 }
+  while not flies(station, :back, flies_back) { flies_back += 1 }
   Trip {
     id: "",
     purpose: :rest,
@@ -91,8 +95,8 @@ fn Plan.has_room(self, trip: Trip, partners: [Plan]) -> Bool {
 // Whether a coming trip, which isn't in the plan, is allowed beside what is.
 pub fn Plan.allows(self, trip: Trip, partners: [Plan]) -> Bool {
   station = @posting(trip.leaves)?.station else return false
-  if not flies(station.flights_out, trip.leaves) { return false }
-  if not flies(station.flights_back, trip.flies_back) { return false }
+  if not flies(station, :out, trip.leaves) { return false }
+  if not flies(station, :back, trip.flies_back) { return false }
   if trip.travel_days != station.travel_days or not @has_room(trip, partners) { return false }
   if trip.purpose is not :rest { return true }
   (some(rule), some(full)) = (station.rest, @full_break(trip.leaves)) else return false
@@ -118,7 +122,7 @@ fn Plan.shifted(self, trip: Trip, leaves: Int) -> Trip? {
   var days_away: Int = trip.days_asked else (try station.rest).break_days
   if trip.purpose is :rest { days_away = min(days_away, (try station.rest).break_days) }
   var flies_back = leaves + travel_days + days_away
-  while not flies(station.flights_back, flies_back) { flies_back += 1 }
+  while not flies(station, :back, flies_back) { flies_back += 1 }
   Trip { ..trip, leaves, flies_back, travel_days }
 }
 

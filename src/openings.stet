@@ -2,10 +2,10 @@
 import ./contract { Contract }
 import ./count { is_earned_by_rule }
 import ./cover { Clash, Partner, first_day_off, is_apart_from, is_off_site }
-import ./days { Day, weekday_of }
+import ./days { Day }
 import ./policy { Station, TravelDays }
 import ./schedule { Obstacle, Purpose, Schedule, Trip }
-import ./travel_rules { Breach, breach, is_next_flight, keeps_rules, next_flight }
+import ./travel_rules { Breach, breach, is_next_flight_back, keeps_rules, next_flight_back }
 
 // When to come back. `days` and `full_break` take the first flight after that many days away.
 pub type Stay = until(Day) | days(Int) | full_break
@@ -61,7 +61,7 @@ spec fn comes_back_as(stay: Stay, trip: Trip, station: Station) -> Bool {
 }
 
 spec fn comes_back_after(days_away: Int, trip: Trip, station: Station) -> Bool {
-  is_next_flight(station.flights_back, trip.first_day_away() + days_away, trip.flies_back)
+  is_next_flight_back(station, trip.first_day_away() + days_away, trip.flies_back)
 }
 
 // However often a trip is pushed, it asks for what it did at first.
@@ -83,9 +83,9 @@ pub fn Wish.leaving_on(self, leaves: Day, contract: Contract) -> Trip {
   flies_back = match @stay {
     :until(day) => day
     :days(days) if @purpose is :rest =>
-      next_flight(station.flights_back, gets_there + min(days, break_days(station)))
-    :days(days) => next_flight(station.flights_back, gets_there + days)
-    :full_break => next_flight(station.flights_back, gets_there + break_days(station))
+      next_flight_back(station, gets_there + min(days, break_days(station)))
+    :days(days) => next_flight_back(station, gets_there + days)
+    :full_break => next_flight_back(station, gets_there + break_days(station))
   }
 
   if flies_back < gets_there { fail Refusal.back_too_soon }
@@ -210,7 +210,7 @@ pub fn first_opening(schedule: Schedule, wish: Wish, since: Int, suits: fn(Trip)
         if is_opening(schedule, wish, since, option) and suits(option) { option.leaves >= day }
       }
 
-      if day < unearned_until or not posting.station.flights_out.has(weekday_of(day)) { continue }
+      if day < unearned_until or not posting.station.flies(:out, day) { continue }
       trip = wish.leaving_on(day, schedule.contract) catch Refusal(_) { continue }
       if schedule.obstacle(trip) is not none or not suits(trip) { continue }
       found = breach(schedule, trip) else return trip

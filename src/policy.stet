@@ -1,7 +1,8 @@
 // The agency's rules, as a benefits officer enters them.
 import json { Json }
 import server/store
-import ./days { Day }
+import ./days { Day, weekday_of }
+import ./flights { DatedFlights, FlightChange, Way }
 
 // What a station, a kind of absence or a person is called, in paths and in bodies.
 pub type Name = Text
@@ -32,11 +33,15 @@ pub data Station {
   flights_out: FlightDays,
   flights_back: FlightDays,
   breaks_ended: Day? = none,  // The day that its `rest` was taken away, if it had one.
+  dated_out: DatedFlights = DatedFlights {},
+  dated_back: DatedFlights = DatedFlights {},
 }
 
 pub Station is Json {
   writes_null = true
   skip breaks_ended
+  skip dated_out
+  skip dated_back
 }
 
 pub Station is store.Row
@@ -49,7 +54,31 @@ pub spec fn Station.counts(self, day: Int) -> Bool {
 // Returns the station that an officer sent, as it's kept in place of the one that `was` there.
 pub fn Station.replacing(self, was: Station?, today: Day) -> Station {
   ended: Day? = if was?.rest is none { was?.breaks_ended } else { today }
-  Station { ..self, breaks_ended: if @rest is none { ended } else { none } }
+  Station {
+    ..self,
+    breaks_ended: if @rest is none { ended } else { none },
+    dated_out: was?.dated_out else DatedFlights {},
+    dated_back: was?.dated_back else DatedFlights {},
+  }
+}
+
+pub fn Station.is_weekly(self, way: Way, day: Day) -> Bool {
+  match way {
+    :out => @flights_out.has(weekday_of(day))
+    :back => @flights_back.has(weekday_of(day))
+  }
+}
+
+pub fn Station.flies(self, way: Way, day: Day) -> Bool {
+  word = if way is :out { @dated_out.on(day) } else { @dated_back.on(day) }
+  word is :extra or (word is :usual and @is_weekly(way, day))
+}
+
+pub fn Station.with_flights(self, change: FlightChange) -> Station {
+  var changed = copy self
+  if change.out is some(word) { changed.dated_out.set(change.first, change.last, word) }
+  if change.back is some(word) { changed.dated_back.set(change.first, change.last, word) }
+  changed
 }
 
 // What time off site does to the count of days toward the next break.

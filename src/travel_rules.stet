@@ -1,7 +1,8 @@
 // What a station asks of a trip that hasn't begun.
 import ./count { count_on, is_earned, is_earned_by_rule }
-import ./days { Day, weekday_of }
-import ./policy { FlightDays, Station }
+import ./days { Day }
+import ./flights { Way }
+import ./policy { Station }
 import ./schedule { Schedule, Trip }
 
 pub data Shortfall { days_on_site: Int, days_needed: Int }
@@ -15,24 +16,24 @@ pub type Breach =
   | too_near_end
   | unearned(Shortfall)
 
-pub spec fn has_flight(flights: FlightDays, day: Int) -> Bool {
-  Day.of(day) is some(known) and flights.has(weekday_of(known))
+pub spec fn has_flight(station: Station, way: Way, day: Int) -> Bool {
+  Day.of(day) is some(known) and station.flies(way, known)
 }
 
-spec fn has_no_flight_in(flights: FlightDays, first: Int, end: Int) -> Bool {
-  every day in first..end { not has_flight(flights, day) }
+spec fn has_no_flight_back_in(station: Station, first: Int, end: Int) -> Bool {
+  every day in first..end { not has_flight(station, :back, day) }
 }
 
-pub spec fn is_next_flight(flights: FlightDays, since: Int, day: Int) -> Bool {
-  since <= day and has_flight(flights, day) and has_no_flight_in(flights, since, day)
+pub spec fn is_next_flight_back(station: Station, since: Int, day: Int) -> Bool {
+  since <= day and has_flight(station, :back, day) and has_no_flight_back_in(station, since, day)
 }
 
-// Returns the first day with a flight, from `day` on.
-pub fn next_flight(flights: FlightDays, day: Day) -> Day {
-  claim is_next_flight(flights, day, result)
+// Returns the first day with a flight back, from `day` on.
+pub fn next_flight_back(station: Station, day: Day) -> Day {
+  claim is_next_flight_back(station, day, result)
 
   var found = day
-  while not flights.has(weekday_of(found)) { found += 1 }
+  while not station.flies(:back, found) { found += 1 }
   found
 }
 
@@ -42,13 +43,13 @@ pub fn breach(schedule: Schedule, trip: Trip) -> Breach? {
   claim (result is none) == keeps_rules(schedule, trip)
 
   station = schedule.contract.posting_on(trip.leaves).station
-  if not station.flights_out.has(weekday_of(trip.leaves)) { return :no_flight_out }
-  if not station.flights_back.has(weekday_of(trip.flies_back)) { return :no_flight_back }
+  if not station.flies(:out, trip.leaves) { return :no_flight_out }
+  if not station.flies(:back, trip.flies_back) { return :no_flight_back }
   if trip.travel_days != station.travel_days { return :wrong_travel_time }
   if not trip.is_rest() { return none }
 
   rule = station.rest else return :no_breaks_here
-  if trip.flies_back > next_flight(station.flights_back, trip.first_day_away() + rule.break_days) {
+  if trip.flies_back > next_flight_back(station, trip.first_day_away() + rule.break_days) {
     return :too_long
   }
 
@@ -69,16 +70,12 @@ pub fn earning_breach(schedule: Schedule, day: Day) -> Breach? {
 // The trip is on its station's flights. A rest break is also no longer than a full one, and leaves
 // enough of the contract.
 spec fn suits_station(trip: Trip, station: Station, contract_end: Int) -> Bool {
-  has_flight(station.flights_out, trip.leaves)
-    and has_flight(station.flights_back, trip.flies_back)
+  has_flight(station, :out, trip.leaves)
+    and has_flight(station, :back, trip.flies_back)
     and trip.travel_days == station.travel_days
     and (not trip.is_rest()
       or (station.rest is some(rule)
-        and has_no_flight_in(
-          station.flights_back,
-          trip.first_day_away() + rule.break_days,
-          trip.flies_back,
-        )
+        and has_no_flight_back_in(station, trip.first_day_away() + rule.break_days, trip.flies_back)
         and contract_end - trip.last() >= rule.min_days_left))
 }
 

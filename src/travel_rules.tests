@@ -1,3 +1,4 @@
+import ./flights { FlightChange }
 import ./samples { at_camp, camp, capital, leave, on, rest, schedule_of, town, transfer }
 
 test "a trip flies out and back on the station's days" {
@@ -6,6 +7,20 @@ test "a trip flies out and back on the station's days" {
   expect breach(schedule, Trip { ..leave("a", 7), leaves: on(8) }) == :no_flight_out
   expect breach(schedule, Trip { ..leave("a", 7), flies_back: on(14) }) == :no_flight_back
   expect breach(schedule, Trip { ..leave("a", 7), travel_days: 2 }) == :wrong_travel_time
+}
+
+test "a canceled flight can't be taken, and an extra one can" {
+  station = camp
+    .with_flights(FlightChange { first: on(28), last: on(34), out: :canceled, back: :canceled })
+    .with_flights(FlightChange { first: on(29), last: on(29), out: :extra })
+    .with_flights(FlightChange { first: on(36), last: on(36), back: :extra })
+  var contract = at_camp(100)
+  contract.set_stations(_ => station)
+  schedule = Schedule(contract)
+  expect breach(schedule, rest("a", 28)) == :no_flight_out
+  expect breach(schedule, Trip { ..rest("a", 29), flies_back: on(34) }) == :no_flight_back
+  expect breach(schedule, Trip { ..rest("a", 29), flies_back: on(36) }) is none
+  expect breach(schedule, Trip { ..rest("a", 29), flies_back: on(41) }) == :too_long
 }
 
 test "a break has to be earned, at a station that has breaks" {

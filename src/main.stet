@@ -10,6 +10,7 @@ import server/members
 import server/saved_state
 import ./accounts
 import ./cycle_routes
+import ./flight_routes
 import ./people_routes
 import ./policy_routes
 import ./privacy
@@ -19,6 +20,7 @@ import ./trip_routes
 fn add_routes(edit router: http.Router<Text>) {
   accounts.add_routes(edit router)
   policy_routes.add_routes(edit router)
+  flight_routes.add_routes(edit router)
   people_routes.add_routes(edit router)
   trip_routes.add_routes(edit router)
   cycle_routes.add_routes(edit router)

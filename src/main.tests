@@ -592,7 +592,7 @@ test "an offer for a change of policy doesn't cover a break that's booked afterw
 }
 
 // Each route that can affect other trips.
-type Change = booking | move | contract | station | absence
+type Change = booking | move | contract | station | absence | flights
 
 type Week = Int where 5 <= it <= 25
 type Interruption = deputy_rests(Week) | deputy_takes_leave(Week) | cancels_last_break
@@ -605,6 +605,7 @@ fn send_change(officer: TestClient, change: Change, first_break: Str, query: Str
     :contract => officer.put("/people/ann/contract{query}", with_transfer("2027-04-20", "camp"))
     :station => officer.put("/stations/camp{query}", camp.replace("4", "5"))
     :absence => officer.put("/absences/leave{query}", `{"count":"restarts"}`)
+    :flights => officer.put("/stations/camp/flights{query}", flights("04-05", "out", "canceled"))
   }
 }
 
@@ -613,7 +614,7 @@ fn rules_out(week: TripReply, change: Change) -> Bool {
   match change {
     :move => "{week.leaves}" == "2027-04-12"
     :contract => "{week.leaves}" == "2027-04-19"
-    :booking | :station | :absence => false
+    :booking | :station | :absence | :flights => false
   }
 }
 
@@ -1107,6 +1108,149 @@ test "whatever fails, a move and its knock-ons are saved together, and kept once
   })
 }
 
+// Adds people who are at the camp until the end of June.
+fn set_up_airstrip() -> (TestClient, TestClient, TestClient) {
+  olga = set_up_two_stations()
+  (ann, bo) = (add_account(olga, "ann"), add_account(olga, "bo"))
+  for name in ["ann", "bo"] {
+    expect olga.put("/people/{name}/contract", to_july).status() == 200
+  }
+
+  (olga, ann, bo)
+}
+
+const to_july = `{"start":"2027-03-01","end":"2027-06-30","station":"camp"}`
+
+fn flights(date: Str, way: Str, word: Str) -> Text {
+  json.object().put("from", "2027-{date}").put(way, word).finish()
+}
+
+fn summary(trip: TripReply) -> Text { "{trip.leaves} to {trip.flies_back}".replace("2027-", "") }
+
+fn summaries(client: TestClient) -> List<Text> {
+  trips_of(client, client.name).map(trip => summary(trip))
+}
+
+// Changes the camp's flights, agrees to any offer, and describes the knock-ons.
+fn change_flights(officer: TestClient, body: Str) -> List<Text> {
+  first = officer.put("/stations/camp/flights", body)
+  knock_ons = json.decode<List<KnockOnReply>>(first.json_at("knock_ons"))
+  expect first.status() == if knock_ons.is_empty() { 200 } else { 409 }
+  if not knock_ons.is_empty() {
+    agreed = officer.put("/stations/camp/flights?agree=" + first.text_at("offer"), body)
+    expect agreed.status() == 200 and agreed.json_at("knock_ons") == first.json_at("knock_ons")
+  }
+
+  knock_ons.map(each => {
+    "{each.person} {each.fate.name} " + summary(each.now else each.was)
+  })
+}
+
+fn first_eligible(client: TestClient) -> Text {
+  client.get("/people/{client.name}/eligible-dates").text_at("dates.0.leaves")
+}
+
+test "a canceled flight moves its passengers, and stays canceled until it's restored" {
+  with_server(() => {
+    (olga, ann, bo) = set_up_airstrip()
+    for date in ["2027-03-29", "2027-05-03"] { expect book_rest(ann, "ann", date).status() == 201 }
+    (rain, policy) = (flights("03-29", "out", "canceled"), olga.get("/policy").body)
+    expect olga.put("/stations/camp/flights", rain).text_at("error") == "affects_other_trips"
+    expect departures(ann, "ann") == ["2027-03-29", "2027-05-03"]
+    expect first_eligible(bo) == "2027-03-29"
+
+    expect change_flights(olga, rain) == ["ann moved 04-05 to 04-11", "ann moved 05-10 to 05-16"]
+    for step in 0..3 {
+      if step == 1 {
+        kill()
+        start([])
+      }
+
+      if step == 2 { expect olga.put("/stations/camp", camp).status() == 200 }
+      expect book_rest(bo, "bo", "2027-03-29").text_at("error") == "no_flight_out"
+      expect first_eligible(bo) == "2027-04-05"
+      expect cycle_of(bo).text_at("projected.0.leaves") == "2027-04-05"
+      expect olga.get("/policy").body == policy
+    }
+
+    expect change_flights(olga, flights("03-29", "out", "usual")).is_empty()
+    expect departures(ann, "ann") == ["2027-04-05", "2027-05-10"]
+    expect first_eligible(bo) == "2027-03-29"
+  })
+}
+
+test "a pushed break leaves on an extra flight, and comes back on one that makes it too long" {
+  with_server(() => {
+    (olga, ann, _) = set_up_airstrip()
+    expect book_rest(ann, "ann", "2027-03-29").status() == 201
+    expect change_flights(olga, flights("03-30", "out", "extra")).is_empty()
+    expect change_flights(olga, flights("03-29", "out", "canceled")) == ["ann moved 03-30 to 04-11"]
+    expect trips_of(ann, "ann")[0].days_away == 11
+    expect change_flights(olga, flights("04-05", "back", "extra")) == ["ann moved 03-30 to 04-05"]
+    expect trips_of(ann, "ann")[0].days_away == 5
+  })
+}
+
+test "a coming break waits for the next flight back, unless a deputy has those days" {
+  with_server(() => {
+    (olga, ann, bo) = set_up_airstrip()
+    expect set_deputy(olga, "ann", "bo").status() == 200
+    expect book_rest(ann, "ann", "2027-03-29").status() == 201
+    rain = flights("04-04", "back", "canceled")
+    expect change_flights(olga, rain) == ["ann moved 03-29 to 04-11"]
+    expect change_flights(olga, flights("04-04", "back", "usual")) == ["ann moved 03-29 to 04-04"]
+    expect book_rest(bo, "bo", "2027-04-05").status() == 201
+    expect change_flights(olga, rain) == ["ann moved 04-12 to 04-18"]
+    expect summaries(bo) == ["04-05 to 04-11"]
+  })
+}
+
+test "a full break that's recorded later still waits out a flight that was canceled" {
+  with_server(() => {
+    (olga, _, _) = set_up_airstrip()
+    expect change_flights(olga, flights("04-04", "back", "canceled")).is_empty()
+    wait(day * 45)
+    later = log_in("olga")  // A session lasts 30 days.
+    expect change_flights(later, flights("05-02", "back", "canceled")).is_empty()
+    expect book_rest(later, "ann", "2027-03-29").text_at("trip.flies_back") == "2027-04-11"
+  })
+}
+
+const bad_periods: List<(Text, Text)> = [
+  ("2027-02-28", "2027-03-01"),
+  ("2027-03-09", "2027-03-08"),
+  ("2027-03-01", "2028-03-02"),
+  ("1969-12-31", "2027-03-01"),
+  ("2027-03-01", "9999-12-31"),
+]
+
+fn closing(from: Str, to: Str, way: Str) -> Text {
+  json.object().put("from", from).put("to", to).put(way, "canceled").finish()
+}
+
+test "only an officer changes flights, and only from today to 366 days after it" {
+  with_server(() => {
+    (olga, ann, _) = set_up_airstrip()
+    bodies = bad_periods.map(((from, to)) => closing(from, to, "out"))
+    for body in bodies + [flights("02-28", "out", "canceled")] {
+      refused = olga.put("/stations/camp/flights", body)
+      expect refused.status() == 400 and refused.text_at("error") == "bad_dates"
+    }
+
+    whole_year = closing("2027-03-01", "2028-03-01", "out")
+    expect olga.put("/stations/moon/flights", whole_year).status() == 404
+    expect olga.put("/stations/camp/flights", `{"from":"2027-03-29"}`).status() == 400
+    expect olga.put("/stations/camp/flights", flights("03-29", "out", "late")).status() == 400
+    expect ann.put("/stations/camp/flights", whole_year).status() == 403
+    expect olga.put("/stations/camp", camp.replace("},", `},"dated_out":{},`)).status() == 400
+
+    expect book_rest(ann, "ann", "2027-03-29").status() == 201
+    expect change_flights(olga, whole_year) == ["ann canceled 03-29 to 04-04"]
+    expect ann.get("/people/ann/eligible-dates").int_at("dates.size") == 0
+    expect cycle_of(ann).int_at("projected.size") == 0
+  })
+}
+
 const every_day = `["mon","tue","wed","thu","fri","sat","sun"]`
 const hub = `{"flights_out":` + every_day + `,"flights_back":` + every_day + "}"
 
@@ -1124,6 +1268,7 @@ fn set_up_customer(name: Str) -> Customer {
   expect person.get("/people/{name}/trips/{id}/impact?leaves=2027-04-05").status() == 200
   expect person.put("/people/{name}/trips/{id}?reschedule=true", leaving("2027-04-05")).status()
     == 200
+  expect change_flights(olga, flights("08-02", "out", "extra")).is_empty()
   Customer {
     people: [person],
     staff: [olga],

@@ -51,7 +51,7 @@ fn revised(state: State, schedule: Schedule, today: Day) -> (Contract, List<Trip
   (contract, trips)
 }
 
-fn apply_to_everyone(edit state: State, today: Day) -> KnockOnsByName {
+pub fn apply_to_everyone(edit state: State, today: Day) -> KnockOnsByName {
   claim if (old state).is_safe(today) { state.is_valid(today) }
 
   var knock_ons = Map<Text, List<KnockOn>>(), unmoved = Map<Text, List<Trip>>()

@@ -58,7 +58,7 @@ fn set_absence(
 data ChangedReply is Json { knock_ons: List<KnockOnReply> }
 
 // Replies to a change of policy. A 409 discards its edits.
-fn with_consent(consent: Consent, affected: KnockOnsByName) -> Response {
+pub fn with_consent(consent: Consent, affected: KnockOnsByName) -> Response {
   var knock_ons = List<KnockOnReply>()
   for name, each in affected { knock_ons.append(knock_on_replies(name, each)) }
   if not consent.covers(knock_ons) { return replies.needs_consent(knock_ons) }

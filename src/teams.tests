@@ -5,6 +5,8 @@ import ./booking { Fate, KnockOn }
 import ./contract { Contract, Transfer }
 import ./count { count_on }
 import ./days { date_of }
+import ./flights { FlightChange, FlightStatus }
+import ./flight_changes
 import ./model { Plan, last_day }
 import ./openings { Refusal, Stay, Wish }
 import ./policy { AbsenceRule, Effect, FlightDays, RestRule, Station, Weekday }
@@ -210,6 +212,22 @@ fn change_policy(edit rng: Rng, edit state: State, today: Day) {
   expect_policy_applied(state, before, knock_ons, today)
 }
 
+fn any_word(edit rng: Rng) -> FlightStatus? { FlightStatus.all.get(rng.below(4)) }
+
+fn change_flights(edit rng: Rng, edit state: State, today: Day) {
+  before = plans_in(state)
+  (id, first) = (station_names[rng.below(station_names.size)], today + rng.below(horizon))
+  change = FlightChange {
+    first,
+    last: first + rng.below(12),
+    out: any_word(edit rng),
+    back: any_word(edit rng),
+  }
+
+  knock_ons = flight_changes.set_flights(edit state, id, change, today)
+  expect_policy_applied(state, before, knock_ons, today)
+}
+
 fn expect_policy_applied(state: State, before: [Plan], knock_ons: KnockOnsByName, today: Day) {
   after = plans_in(state)
   for who, unmoved in under_policy(state, before, today) {
@@ -262,7 +280,7 @@ fn play(seed: u64) -> (State, Day) {
 
     before = copy state
     schedule = state.person(name).schedule
-    match rng.below(30) {
+    match rng.below(33) {
       0 => today += rng.below(8)
       1 => if rng.choice(schedule.trips)?.id is some(id) {
         state.cancel_trips(name, trip => trip.id == id)
@@ -271,6 +289,7 @@ fn play(seed: u64) -> (State, Day) {
       2 | 3 => try_contract(edit state, who, any_contract(edit rng, state), today)
       4 | 5 => change_policy(edit rng, edit state, today)
       6..=13 => try_move(edit rng, edit state, who, today)
+      30..=32 => change_flights(edit rng, edit state, today)
       else => {
         leaves = on(rng.below(horizon))
         wish = any_wish(edit rng, state, "{step}", leaves)

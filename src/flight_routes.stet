@@ -2,19 +2,21 @@
 import error
 import json { Json }
 import time
-import server/http { Request, Response, Staff }
+import server/http { Request, Response, SignedIn, Staff }
 import server/verbs { Verbs }
 import ./days { Day, date_of, day_at }
 import ./flight_changes
-import ./flights { FlightChange, FlightStatus }
+import ./flights { FlightChange, FlightStatus, Way }
 import ./policy { Name }
 import ./policy_routes { with_consent }
 import ./replies { Consent }
-import ./state { database }
+import ./state { State, database, officer_role }
 
 const max_days_ahead = 366
 
 pub fn add_routes(edit router: http.Router<Text>) {
+  router.read("GET /stations/:id/flights", list_flights)
+
   // Like any change of policy, this may reschedule everyone.
   router.with(http.Options { cpu: 10s }, group => {
     group.write("PUT /stations/:id/flights", set_flights)
@@ -32,6 +34,64 @@ fn checked_days(from: time.Date, to: time.Date, today: Day) -> (Day, Day) {
   }
 
   (first, last)
+}
+
+data Period is http.Query { from: time.Date?, to: time.Date? }
+data FlightReply { date: time.Date, way: Way, status: FlightStatus, passengers: List<Text>? }
+data FlightsReply is Json { flights: List<FlightReply> }
+
+fn list_flights(
+  caller: SignedIn<Text>,
+  request: Request,
+  id: Name,
+  period: Period,
+) -> FlightsReply {
+  today = day_at(Clock.now())
+  (first, last) = checked_days(
+    period.from else date_of(today),
+    period.to else date_of(today + max_days_ahead),
+    today,
+  )
+
+  database.read(request, state => {
+    station = error.found(state.stations.get(id))
+    booked = if caller.role >= officer_role {
+      some(passengers(state, id, first, last))
+    } else {
+      none
+    }
+
+    var listed = List<FlightReply>()
+    for day in first..=last {
+      for way in Way.all {
+        listed.push(FlightReply {
+          date: date_of(day),
+          way,
+          status: station.flight_status(way, day) else continue,
+          passengers: booked.map(names => names.get((day, way)) else []),
+        })
+      }
+    }
+
+    FlightsReply { flights: listed }
+  })
+}
+
+// Returns who flies from or to a station on each day and way, in order of name.
+fn passengers(state: State, id: Str, first: Day, last: Day) -> Map<(Int, Way), List<Text>> {
+  var found = Map<(Int, Way), List<Text>>()
+  for row in state.people.all() {
+    schedule = row.value().schedule
+    for trip in schedule.trips {
+      if schedule.contract.posting_on(trip.leaves).station_name != id { continue }
+      for way in Way.all {
+        day = trip.flies_on(way)
+        if first <= day <= last { found.get_or_insert((day, way), []).push(row.key()) }
+      }
+    }
+  }
+
+  found
 }
 
 data NewFlights is Json {

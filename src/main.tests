@@ -959,7 +959,8 @@ fn seen_by_ann(ann: TestClient, bo: TestClient, kind: Str?) -> List<Text> {
     bos_id = bo.post("/people/bo/trips", week).text_at("trip.id")
   }
 
-  var replies: List<Reply> = [ann.get("/policy"), ann.get("/people")]
+  var replies: List<Reply> =
+    ["/policy", "/people", "/stations/camp/flights"].map(path => ann.get(path))
   for name in ["ann", "bo"] {
     for page in ["", "/trips", "/calendar", "/cycle", "/eligible-dates"] {
       replies.push(ann.get("/people/{name}{page}"))
@@ -1146,6 +1147,16 @@ fn change_flights(officer: TestClient, body: Str) -> List<Text> {
   })
 }
 
+data ListedFlight is json.Json { date: Text, way: Text, status: Text, passengers: List<Text>? }
+
+fn flight_list(client: TestClient, from: Str, to: Str) -> List<Text> {
+  reply = client.get("/stations/camp/flights?from=2027-{from}&to=2027-{to}")
+  json.decode_strict<List<ListedFlight>>(reply.json_at("flights")).map(each => {
+    names = each.passengers.map(all => " [" + all.join(" ") + "]") else ""
+    "{each.date} {each.way} {each.status}{names}".replace("2027-", "")
+  })
+}
+
 fn first_eligible(client: TestClient) -> Text {
   client.get("/people/{client.name}/eligible-dates").text_at("dates.0.leaves")
 }
@@ -1157,7 +1168,7 @@ test "a canceled flight moves its passengers, and stays canceled until it's rest
     (rain, policy) = (flights("03-29", "out", "canceled"), olga.get("/policy").body)
     expect olga.put("/stations/camp/flights", rain).text_at("error") == "affects_other_trips"
     expect departures(ann, "ann") == ["2027-03-29", "2027-05-03"]
-    expect first_eligible(bo) == "2027-03-29"
+    expect flight_list(olga, "03-29", "03-29") == ["03-29 out usual [ann]"]
 
     expect change_flights(olga, rain) == ["ann moved 04-05 to 04-11", "ann moved 05-10 to 05-16"]
     for step in 0..3 {
@@ -1181,13 +1192,57 @@ test "a canceled flight moves its passengers, and stays canceled until it's rest
 
 test "a pushed break leaves on an extra flight, and comes back on one that makes it too long" {
   with_server(() => {
-    (olga, ann, _) = set_up_airstrip()
+    (olga, ann, bo) = set_up_airstrip()
     expect book_rest(ann, "ann", "2027-03-29").status() == 201
     expect change_flights(olga, flights("03-30", "out", "extra")).is_empty()
     expect change_flights(olga, flights("03-29", "out", "canceled")) == ["ann moved 03-30 to 04-11"]
     expect trips_of(ann, "ann")[0].days_away == 11
     expect change_flights(olga, flights("04-05", "back", "extra")) == ["ann moved 03-30 to 04-05"]
     expect trips_of(ann, "ann")[0].days_away == 5
+
+    listed: List<Text> = [
+      "03-29 out canceled []",
+      "03-30 out extra [ann]",
+      "04-04 back usual []",
+      "04-05 out usual []",
+      "04-05 back extra [ann]",
+    ]
+
+    expect flight_list(olga, "03-29", "04-05") == listed
+    expect flight_list(bo, "03-29", "04-05")
+      == listed.map(line => line.replace(" [ann]", "").replace(" []", ""))
+    expect not bo.get("/stations/camp/flights").contains("passengers")
+  })
+}
+
+test "a flight's status goes by today's weekdays, and its passengers by their trips' station" {
+  with_server(() => {
+    (olga, _, _) = set_up_airstrip()
+    _ = hire(olga, "abe")
+    expect olga.put("/people/bo/contract", camp_then_town("2027-03-01", "2027-03-15")).status()
+      == 200
+    for name in ["bo", "ann", "abe"] {
+      _ = book_trip(olga, name, leave_body("2027-03-08", "2027-03-14"))
+    }
+
+    _ = book_trip(olga, "bo", leave_body("2027-03-22", "2027-03-28"))
+    expect change_flights(olga, flights("03-08", "out", "extra")).is_empty()
+    expect change_flights(olga, flights("03-16", "out", "canceled")).is_empty()
+    expect flight_list(olga, "03-08", "03-22") == [
+      "03-08 out usual [abe ann bo]",
+      "03-14 back usual [abe ann bo]",
+      "03-15 out usual []",
+      "03-21 back usual []",
+      "03-22 out usual []",
+    ]
+
+    expect olga.put("/stations/camp", camp.replace("mon", "tue")).status() == 200
+    expect flight_list(olga, "03-08", "03-16") == [
+      "03-08 out extra [abe ann bo]",
+      "03-09 out usual []",
+      "03-14 back usual [abe ann bo]",
+      "03-16 out canceled []",
+    ]
   })
 }
 
@@ -1223,6 +1278,24 @@ const bad_periods: List<(Text, Text)> = [
   ("1969-12-31", "2027-03-01"),
   ("2027-03-01", "9999-12-31"),
 ]
+
+test "anyone who's signed in can list the flights, from today to 366 days after it" {
+  with_server(() => {
+    (olga, ann, _) = set_up_airstrip()
+    for query in bad_periods.map(((from, to)) => "from={from}&to={to}") + ["from=2027-02-28"] {
+      refused = ann.get("/stations/camp/flights?{query}")
+      expect refused.status() == 400 and refused.text_at("error") == "bad_dates"
+    }
+
+    expect ann.get("/stations/moon/flights").status() == 404
+    expect anonymous().get("/stations/camp/flights").status() == 401
+    expect change_flights(olga, `{"from":"2028-03-01","back":"extra"}`).is_empty()
+    year = ann.get("/stations/camp/flights")
+    expect year.int_at("flights.size") == 106
+    expect year.json_at("flights.0") == `{"date":"2027-03-01","way":"out","status":"usual"}`
+    expect year.json_at("flights.105") == `{"date":"2028-03-01","way":"back","status":"extra"}`
+  })
+}
 
 fn closing(from: Str, to: Str, way: Str) -> Text {
   json.object().put("from", from).put("to", to).put(way, "canceled").finish()
@@ -1268,12 +1341,12 @@ fn set_up_customer(name: Str) -> Customer {
   expect person.get("/people/{name}/trips/{id}/impact?leaves=2027-04-05").status() == 200
   expect person.put("/people/{name}/trips/{id}?reschedule=true", leaving("2027-04-05")).status()
     == 200
-  expect change_flights(olga, flights("08-02", "out", "extra")).is_empty()
+  expect change_flights(olga, closing("2027-08-02", "2027-08-03", "out")).is_empty()
   Customer {
     people: [person],
     staff: [olga],
     staff_only: [
-      "/accounts/*", "/stations/*", "/absences/*", "/people", "/people/:name/contract",
+      "/accounts/*", "PUT /stations/*", "/absences/*", "/people", "/people/:name/contract",
       "/people/:name/deputy",
     ],
   }

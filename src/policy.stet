@@ -2,7 +2,7 @@
 import json { Json }
 import server/store
 import ./days { Day, weekday_of }
-import ./flights { DatedFlights, FlightChange, Way }
+import ./flights { DatedFlights, FlightChange, FlightStatus, Way }
 
 // What a station, a kind of absence or a person is called, in paths and in bodies.
 pub type Name = Text
@@ -62,7 +62,7 @@ pub fn Station.replacing(self, was: Station?, today: Day) -> Station {
   }
 }
 
-pub fn Station.is_weekly(self, way: Way, day: Day) -> Bool {
+fn Station.is_weekly(self, way: Way, day: Day) -> Bool {
   match way {
     :out => @flights_out.has(weekday_of(day))
     :back => @flights_back.has(weekday_of(day))
@@ -72,6 +72,16 @@ pub fn Station.is_weekly(self, way: Way, day: Day) -> Bool {
 pub fn Station.flies(self, way: Way, day: Day) -> Bool {
   word = if way is :out { @dated_out.on(day) } else { @dated_back.on(day) }
   word is :extra or (word is :usual and @is_weekly(way, day))
+}
+
+// Returns none if no flight runs, and no weekly one would have.
+pub fn Station.flight_status(self, way: Way, day: Day) -> FlightStatus? {
+  match (@is_weekly(way, day), @flies(way, day)) {
+    (true, true) => :usual
+    (true, false) => :canceled
+    (false, true) => :extra
+    (false, false) => none
+  }
 }
 
 pub fn Station.with_flights(self, change: FlightChange) -> Station {

@@ -2,6 +2,7 @@
 import server/store
 import ./contract { Contract, Posting }
 import ./days { Day }
+import ./flights { Way }
 import ./policy { AbsenceRule, Effect, TravelDays }
 
 // An absence has a copy of its kind's rule, which stays as it is once the trip has begun.
@@ -45,6 +46,10 @@ pub fn Trip.is_rest(self) -> Bool { @purpose is :rest }
 pub fn Trip.has_begun(self, today: Day) -> Bool { @leaves <= today }
 
 pub spec fn Trip.is_coming_break(self, today: Day) -> Bool { @purpose is :rest and @leaves > today }
+
+pub fn Trip.flies_on(self, way: Way) -> Day {
+  if way is :out { @leaves } else { @flies_back }
+}
 
 pub fn Trip.first_day_away(self) -> Int { @leaves + @travel_days }
 

@@ -234,7 +234,7 @@ pub fn change_contract(
   today: Day,
 ) -> Proposal {
   claim if succeeds {
-    replan(contract, before.trips, partners, today) returns fitted
+    replan(contract, before.trips, partners, today, today) returns fitted
       and result.schedule == fitted.schedule
   }
 
@@ -252,15 +252,22 @@ pub fn change_contract(
     }
   }
 
-  after = replan(contract, before.trips, partners, today).schedule
+  after = replan(contract, before.trips, partners, today, today).schedule
   if added_clash(before, after, partners) is some(clash) { fail Refusal.clash(clash) }
   Proposal { schedule: after, knock_ons: knock_ons_of(before, after, none) }
 }
 
-// Fits trips, which are in order, to a new contract or policy. Those that have begun can't move.
-pub fn replan(contract: Contract, trips: [Trip], partners: [Partner], today: Day) -> Proposal {
+// Fits trips, which are in order, to a new contract or policy. Those that left by the day
+// `left_by` can't move. It's today, or yesterday if a trip that was to leave today never did.
+pub fn replan(
+  contract: Contract,
+  trips: [Trip],
+  partners: [Partner],
+  left_by: Day,
+  today: Day,
+) -> Proposal {
   claim if succeeds {
-    is_sound_by_rule(result.schedule, today) and is_apart_from(result.schedule, partners, today)
+    is_sound_by_rule(result.schedule, left_by) and is_apart_from(result.schedule, partners, today)
   }
 
   claim if succeeds {
@@ -276,13 +283,13 @@ pub fn replan(contract: Contract, trips: [Trip], partners: [Partner], today: Day
   // It holds the new contract, every trip that has begun, and nothing else but the coming trips.
   claim if succeeds { result.schedule.contract == contract }
   claim if succeeds {
-    every trip in trips { trip.leaves > today or result.schedule.trips.has(trip) }
+    every trip in trips { trip.leaves > left_by or result.schedule.trips.has(trip) }
   }
 
   claim if succeeds {
     every now in result.schedule.trips {
       trips.has(now)
-        or trips.any(was => was.leaves > today and is_same_or_pushed(was, now, contract))
+        or trips.any(was => was.leaves > left_by and is_same_or_pushed(was, now, contract))
     }
   }
 
@@ -292,28 +299,28 @@ pub fn replan(contract: Contract, trips: [Trip], partners: [Partner], today: Day
   claim if succeeds {
     have_first_dates(
       result.schedule,
-      result.schedule.trips.filter(trip => not trip.is_coming_break(today)),
-      trips.filter(trip => trip.is_coming_break(today)),
+      result.schedule.trips.filter(trip => not trip.is_coming_break(left_by)),
+      trips.filter(trip => trip.is_coming_break(left_by)),
       partners,
     )
   }
 
   var after = Schedule(contract), misfits = List<Trip>(), breaks = List<Trip>()
   for at, trip in trips {
-    invariant is_sound_by_rule(after, today)
-    invariant breaks == trips[..at].filter(each => each.is_coming_break(today))
+    invariant is_sound_by_rule(after, left_by)
+    invariant breaks == trips[..at].filter(each => each.is_coming_break(left_by))
     invariant every each in after.trips {
-      trips[..at].has(each) and not each.is_coming_break(today)
+      trips[..at].has(each) and not each.is_coming_break(left_by)
     }
 
     invariant every each in misfits {
-      trips[..at].has(each) and each.leaves > today and not each.is_rest()
+      trips[..at].has(each) and each.leaves > left_by and not each.is_rest()
     }
 
-    invariant every each in trips[..at] { each.leaves > today or after.trips.has(each) }
+    invariant every each in trips[..at] { each.leaves > left_by or after.trips.has(each) }
     invariant if has_distinct_ids(trips) { has_distinct_ids(after.trips + misfits) }
 
-    if trip.has_begun(today) {
+    if trip.has_begun(left_by) {
       if after.obstacle(trip) is not none { fail Refusal.contradicts(trip) }
       after.add(trip)
     } else if trip.is_rest() {
@@ -333,15 +340,18 @@ pub fn replan(contract: Contract, trips: [Trip], partners: [Partner], today: Day
   proof more_trips_free_no_date(
     after,
     fixed,
-    after.trips.filter(trip => not trip.is_coming_break(today)),
+    after.trips.filter(trip => not trip.is_coming_break(left_by)),
     breaks,
     partners,
   )
 
   // A transfer, or a trip that has begun, can't go around a partner.
   if schedule_clash(after, partners, today) is some(clash) { fail Refusal.clash(clash) }
-  knock_ons = trips.filter_map(trip => KnockOn { trip, fate: try fate_of(trip, after) })
-  Proposal { schedule: after, knock_ons }
+  Proposal { schedule: after, knock_ons: moved_or_canceled(trips, after) }
+}
+
+pub fn moved_or_canceled(trips: [Trip], after: Schedule) -> List<KnockOn> {
+  trips.filter_map(trip => KnockOn { trip, fate: try fate_of(trip, after) })
 }
 
 // Returns none if the trip is still there, unchanged.

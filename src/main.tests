@@ -1260,6 +1260,41 @@ test "a coming break waits for the next flight back, unless a deputy has those d
   })
 }
 
+test "a trip whose flight out is canceled on the day never left, and goes around a deputy's" {
+  with_server(() => {
+    (olga, ann, bo) = set_up_airstrip()
+    expect set_deputy(olga, "ann", "bo").status() == 200
+    expect book_rest(ann, "ann", "2027-03-29").status() == 201
+    expect book_rest(bo, "bo", "2027-04-05").status() == 201
+    wait(day * 28)
+    expect change_flights(olga, flights("03-29", "out", "canceled")) == ["ann moved 04-12 to 04-18"]
+    expect summaries(bo) == ["04-05 to 04-11"]
+    expect ann.get("/people/ann/calendar").json_at("stretches.0")
+      == `{"first":"2027-03-01","last":"2027-04-11","place":"on_site","station":"camp"}`
+  })
+}
+
+test "a trip that never left takes today's policy, and new weekdays don't keep one from leaving" {
+  with_server(() => {
+    (olga, ann, bo) = set_up_airstrip()
+    _ = book_trip(ann, "ann", leave_body("2027-03-08", "2027-03-14"))
+    expect olga.put("/people/bo/contract", to_july.replace("camp", "town")).status() == 200
+    _ = book_trip(bo, "bo", leave_body("2027-03-08", "2027-03-14"))
+    wait(day * 7)
+    expect olga.put("/absences/leave", `{"count":"restarts"}`).status() == 200
+    expect olga.put("/stations/camp", camp.replace("},", `},"travel_days":2,`)).status() == 200
+    expect olga.put("/stations/town", camp.replace("mon", "tue")).status() == 200
+
+    // Bo's flight has already stopped running, so this doesn't take it away.
+    rain = `{"from":"2027-03-08","to":"2027-03-13","out":"canceled"}`
+    expect olga.put("/stations/town/flights", rain).int_at("knock_ons.size") == 0
+    changed = olga.put("/stations/camp/flights?reschedule=true", rain)
+    expect changed.text_at("knock_ons.0.was.count") == "pauses"
+    expect first_trip(ann) == "2027-03-15 to 2027-03-28, 11 away, restarts"
+    expect first_trip(bo) == "2027-03-08 to 2027-03-14, 5 away, pauses"
+  })
+}
+
 test "a full break that's recorded later still waits out a flight that was canceled" {
   with_server(() => {
     (olga, _, _) = set_up_airstrip()

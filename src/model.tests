@@ -178,9 +178,10 @@ pub fn Plan.after_booking(self, trip: Trip, partners: [Plan], today: Int) -> Pla
 }
 
 // Returns the plan once its trips are fitted to its postings, or none if that's refused.
-pub fn Plan.refitted(self, partners: [Plan], today: Int) -> Plan? {
+pub fn Plan.refitted(self, partners: [Plan], today: Int, never_left: Text? = none) -> Plan? {
+  coming = @trips.filter(trip => trip.leaves > today or trip.id == never_left)
   var after = Plan { postings: @postings, trips: [] }
-  for trip in @trips.filter(each => each.leaves <= today) {
+  for trip in @trips.filter(each => not coming.has(each)) {
     if not after.has_room(trip, []) { return none }
     after.trips.push(trip)
   }
@@ -189,11 +190,11 @@ pub fn Plan.refitted(self, partners: [Plan], today: Int) -> Plan? {
     if after.is_off(day) and partners.any(plan => plan.is_off(day)) { return none }
   }
 
-  absences = @trips.filter(trip => trip.leaves > today and trip.purpose is not :rest)
+  absences = coming.filter(trip => trip.purpose is not :rest)
   staying = absences.filter(trip => after.allows(trip, partners))
   after.trips.extend(staying)
   after.put_back(absences.filter(trip => not staying.has(trip)), partners)
-  after.put_back(@trips.filter(trip => trip.leaves > today and trip.purpose is :rest), partners)
+  after.put_back(coming.filter(trip => trip.purpose is :rest), partners)
   after
 }
 
@@ -228,15 +229,28 @@ pub fn Plan.under(
   stations: Map<Text, Station>,
   absences: Map<Text, AbsenceRule>,
   today: Int,
+  never_left: Text? = none,
 ) -> Plan {
   Plan {
     postings: @postings.map(each => Posting { ..each, station: stations[each.station_name] }),
     trips: @trips.map(trip => match trip.purpose {
-      :absence(kind, _) if trip.leaves > today => Trip {
+      :absence(kind, _) if trip.leaves > today or trip.id == never_left => Trip {
         ..trip,
         purpose: :absence(kind, absences[kind]),
       }
       else => trip
     }),
   }
+}
+
+// Whether this plan's trip has a flight that way, which it doesn't have under these stations.
+pub fn Plan.loses_flight(self, trip: Trip, way: Way, stations: Map<Text, Station>) -> Bool {
+  posting = @posting(trip.leaves) else panic("a trip is in its contract")
+  day = if way == :out { trip.leaves } else { trip.flies_back }
+  flies(posting.station, way, day) and not flies(stations[posting.station_name], way, day)
+}
+
+// Returns the id of the trip that was to leave today, if these stations take its flight away.
+pub fn Plan.never_left(self, stations: Map<Text, Station>, today: Int) -> Text? {
+  @trips.first_where(trip => trip.leaves == today and @loses_flight(trip, :out, stations))?.id
 }

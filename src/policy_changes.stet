@@ -10,6 +10,9 @@ import ./travel_rules { breach }
 // What a change did to each person's trips.
 pub type KnockOnsByName = Map<Text, List<KnockOn>>
 
+// A person's trips before any is pushed, and the last day on which one of them can have left.
+pub data Unmoved { trips: List<Trip>, left_by: Day }
+
 pub fn set_station(edit state: State, id: Str, station: Station, today: Day) -> KnockOnsByName {
   claim if (old state).is_valid(today) { state.is_valid(today) }
 
@@ -23,38 +26,42 @@ pub fn set_station(edit state: State, id: Str, station: Station, today: Day) -> 
   }
 
   state.stations.put(id, station.replacing(state.stations.get(id), today))
-  apply_to_everyone(edit state, today)
+  apply_to_everyone(edit state, Map(), today)
 }
 
 pub fn set_absence(edit state: State, id: Str, rule: AbsenceRule, today: Day) -> KnockOnsByName {
   claim if (old state).is_valid(today) { state.is_valid(today) }
 
   state.absences.put(id, rule)
-  apply_to_everyone(edit state, today)
+  apply_to_everyone(edit state, Map(), today)
 }
 
 // Returns the contract and the trips with today's policy in them, before any trip has moved.
-fn revised(state: State, schedule: Schedule, today: Day) -> (Contract, List<Trip>) {
-  claim state.is_current_by_rule(result.0, result.1, today)
-  claim if has_distinct_ids(schedule.trips) { has_distinct_ids(result.1) }
+fn revised(state: State, take contract: Contract, was: Unmoved) -> (Contract, Unmoved) {
+  claim state.is_current_by_rule(result.0, result.1.trips, was.left_by)
+  claim if has_distinct_ids(was.trips) { has_distinct_ids(result.1.trips) }
 
-  var contract = copy schedule.contract
   contract.set_stations(name => state.stations.get(name) else panic("no station is deleted"))
-  trips = schedule.trips.map(trip => match trip.purpose {
-    :absence(kind, _) if not trip.has_begun(today) => {
+  trips = was.trips.map(trip => match trip.purpose {
+    :absence(kind, _) if not trip.has_begun(was.left_by) => {
       rule = state.absences.get(kind) else panic("no kind of absence is deleted")
       Trip { ..trip, purpose: :absence(kind, rule) }
     }
     else => trip
   })
 
-  (contract, trips)
+  (contract, Unmoved { trips, left_by: was.left_by })
 }
 
-pub fn apply_to_everyone(edit state: State, today: Day) -> KnockOnsByName {
+// Anyone who is in `given` is fitted from those trips, in place of the ones that are saved.
+pub fn apply_to_everyone(
+  edit state: State,
+  given: Map<Text, Unmoved>,
+  today: Day,
+) -> KnockOnsByName {
   claim if (old state).is_safe(today) { state.is_valid(today) }
 
-  var knock_ons = Map<Text, List<KnockOn>>(), unmoved = Map<Text, List<Trip>>()
+  var knock_ons = Map<Text, List<KnockOn>>(), unmoved = Map<Text, Unmoved>()
   names = state.people.all().keys()
   for done, name in names {
     invariant if (old state).is_safe(today) {
@@ -68,22 +75,25 @@ pub fn apply_to_everyone(edit state: State, today: Day) -> KnockOnsByName {
     }
 
     schedule = state.person(name).schedule
-    (contract, trips) = revised(state, schedule, today)
-    if contract == schedule.contract and trips == schedule.trips { continue }
+    saved = Unmoved { trips: schedule.trips, left_by: today }
+    (contract, own) = revised(state, schedule.contract, given.get(name) else saved)
+    if contract == schedule.contract and own == saved { continue }
 
-    found = refit(edit state, name, contract, trips, today)
+    found = refit(edit state, name, contract, own, today)
     if found.is_empty() { continue }
     knock_ons[name] = found
-    unmoved[name] = trips
+    unmoved[name] = own
   }
 
   settle(edit state, edit knock_ons, unmoved, today)
   knock_ons
 }
 
-spec fn can_go_back(state: State, unmoved: Map<Text, List<Trip>>, today: Day) -> Bool {
-  every _, trips in unmoved {
-    has_distinct_ids(trips) and every trip in trips { state.has_rule_of(trip, today) }
+spec fn can_go_back(state: State, unmoved: Map<Text, Unmoved>, today: Day) -> Bool {
+  every _, own in unmoved {
+    own.left_by <= today
+      and has_distinct_ids(own.trips)
+      and every trip in own.trips { state.has_rule_of(trip, own.left_by) }
   }
 }
 
@@ -94,7 +104,7 @@ spec fn can_go_back(state: State, unmoved: Map<Text, List<Trip>>, today: Day) ->
 fn settle(
   edit state: State,
   edit knock_ons: KnockOnsByName,
-  unmoved: Map<Text, List<Trip>>,
+  unmoved: Map<Text, Unmoved>,
   today: Day,
 ) {
   claim if (old state).is_valid(today) and can_go_back(old state, unmoved, today) {
@@ -106,7 +116,7 @@ fn settle(
 
   // Without a fresh start, partners would inch forward past each other for dozens of rounds.
   for name in waiting {
-    trips = Set.of(unmoved.get(name) else continue)
+    trips = Set.of(unmoved.get(name)?.trips else continue)
     state.cancel_trips(name, trip => not trips.has(trip))
   }
 
@@ -116,9 +126,9 @@ fn settle(
     for name in waiting {
       invariant if starts_valid { state.is_valid(today) }
 
-      trips = unmoved.get(name) else continue
+      own = unmoved.get(name) else continue
       schedule = state.person(name).schedule
-      knock_ons[name] = refit(edit state, name, schedule.contract, trips, today)
+      knock_ons[name] = refit(edit state, name, schedule.contract, own, today)
       if state.person(name).schedule != schedule { changed.push(name) }
 
       while displaced_break(state.person(name).schedule, knock_ons[name]) is some(trip)
@@ -128,7 +138,7 @@ fn settle(
         reclaimed.add(trip)
         partners = state.partner_names(name)
         clear_dates(edit state, partners, trip)
-        knock_ons[name] = refit(edit state, name, schedule.contract, trips, today)
+        knock_ons[name] = refit(edit state, name, schedule.contract, own, today)
         changed.append(partners + [name])
       }
     }
@@ -173,17 +183,20 @@ fn refit(
   edit state: State,
   name: Str,
   contract: Contract,
-  trips: [Trip],
+  own: Unmoved,
   today: Day,
 ) -> List<KnockOn> {
-  claim if (old state).is_safe(today) and has_distinct_ids(trips) { state.is_safe(today) }
+  claim if (old state).is_safe(today) and own.left_by <= today and has_distinct_ids(own.trips) {
+    state.is_safe(today)
+  }
+
   claim state.people.differs_only_at(old state.people, name)
-  claim if state.is_current_by_rule(contract, trips, today) {
+  claim if own.left_by <= today and state.is_current_by_rule(contract, own.trips, own.left_by) {
     state.people.row(name) is some(person)
       and state.is_current_by_rule(person.schedule.contract, person.schedule.trips, today)
   }
 
-  proposal = booking.replan(contract, trips, state.partners(name), today) catch _ {
+  proposal = booking.replan(contract, own.trips, state.partners(name), own.left_by, today) catch _ {
     panic("a policy moves no transfer, and no trip that has begun")
   }
 

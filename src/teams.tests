@@ -214,18 +214,30 @@ fn change_policy(edit rng: Rng, edit state: State, today: Day) {
 
 fn any_word(edit rng: Rng) -> FlightStatus? { FlightStatus.all.get(rng.below(4)) }
 
-fn change_flights(edit rng: Rng, edit state: State, today: Day) {
-  before = plans_in(state)
-  (id, first) = (station_names[rng.below(station_names.size)], today + rng.below(horizon))
-  change = FlightChange {
+fn any_flight_change(edit rng: Rng, first: Day) -> FlightChange {
+  FlightChange {
     first,
     last: first + rng.below(12),
     out: any_word(edit rng),
     back: any_word(edit rng),
   }
+}
+
+fn try_flights(edit state: State, id: Str, change: FlightChange, today: Day) {
+  before = plans_in(state)
+  var stations = state.stations.all().to_map()
+  stations[id] = station(state, id).with_flights(change)
+  absences = state.absences.all().to_map()
 
   knock_ons = flight_changes.set_flights(edit state, id, change, today)
-  expect_policy_applied(state, before, knock_ons, today)
+  after = plans_in(state)
+  for who, was in before {
+    never_left = was.never_left(stations, today)
+    unmoved = was.under(stations, absences, today, never_left)
+    expect unmoved.refitted(partners_in(after, who), today, never_left) == after[who]
+    expect (knock_ons.get(names[who]) else []) == changes(was, after[who])
+    for trip in unmoved.trips { expect not after[who].gave_way(trip, unmoved) }
+  }
 }
 
 fn expect_policy_applied(state: State, before: [Plan], knock_ons: KnockOnsByName, today: Day) {
@@ -289,7 +301,11 @@ fn play(seed: u64) -> (State, Day) {
       2 | 3 => try_contract(edit state, who, any_contract(edit rng, state), today)
       4 | 5 => change_policy(edit rng, edit state, today)
       6..=13 => try_move(edit rng, edit state, who, today)
-      30..=32 => change_flights(edit rng, edit state, today)
+      30..=32 => {
+        id = station_names[rng.below(station_names.size)]
+        first = today + rng.below(2) * rng.below(horizon)
+        try_flights(edit state, id, any_flight_change(edit rng, first), today)
+      }
       else => {
         leaves = on(rng.below(horizon))
         wish = any_wish(edit rng, state, "{step}", leaves)
@@ -411,6 +427,25 @@ test "when a longer interval pushes a busy team's breaks, none gives way to a pa
   longer = Station { ..camp, rest: RestRule { ..rule, interval_weeks: rule.interval_weeks + 1 } }
   knock_ons = policy_changes.set_station(edit state, "camp", longer, on(-1))
   expect_policy_applied(state, before, knock_ons, on(-1))
+}
+
+test "changing flights on a day of one of a busy team's trips does what the model says" (
+  seed: u64,
+) {
+  set_time_limit(120s)
+  var rng = random.new(seed)
+  rule = RestRule { interval_weeks: 1 + rng.below(2), break_days: 1 + rng.below(4) }
+  var state = busy_team(edit rng, Station { ..any_station(edit rng), rest: rule }), today = on(0)
+  for _ in 0..5 {
+    trips = plans_in(state).flat_map(plan => plan.trips.filter(trip => trip.flies_back >= today))
+    trip = rng.choice(trips.sorted_by(each => each.leaves).first_items(3)) else return
+    today = max(today, if rng.below(2) == 0 { trip.leaves } else { trip.flies_back - rng.below(2) })
+
+    before = copy state
+    try_flights(edit state, "camp", any_flight_change(edit rng, today + rng.below(2)), today)
+    expect_rules_hold(plans_in(state), today)
+    expect_store_takes(before, state, today)
+  }
 }
 
 // Returns a trip of another kind and id, which does the same to the count.

@@ -1,12 +1,15 @@
 // A change of flights is a change of policy for particular dates. Unlike the others, it can reach a
 // trip that has begun.
 import ./booking { moved_or_canceled }
+import ./cover { Partner }
 import ./days { Day }
 import ./flights { FlightChange, Way }
+import ./openings { Refusal, trip_clash }
 import ./policy { Station }
-import ./policy_changes { KnockOnsByName, Unmoved, apply_to_everyone }
+import ./policy_changes { KnockOnsByName, Unmoved, apply_to_everyone, clear_dates, refit }
 import ./schedule { Schedule, Trip }
 import ./state { State }
+import ./travel_rules { next_flight_back }
 
 // A station before and after a change of its flights.
 data Disruption { id: Text, was: Station, now: Station }
@@ -18,26 +21,66 @@ fn Disruption.takes_away(self, schedule: Schedule, trip: Trip, way: Way) -> Bool
     and not @now.flies(way, day)
 }
 
+// This person's stranded trip would run into something that can't give way.
+pub data CantWait { person: Text, refusal: Refusal }
+
 pub fn set_flights(edit state: State, id: Str, change: FlightChange, today: Day) -> KnockOnsByName {
+  require change.first >= today
   claim if (old state).is_valid(today) { state.is_valid(today) }
 
   was = state.stations.get(id) else panic("the route has found the station")
   disruption = Disruption { id, was, now: was.with_flights(change) }
-  var unmoved = Map<Text, Unmoved>()
+  var unmoved = Map<Text, Unmoved>(), stranded = Map<Text, Trip>()
   for name in state.people.all().keys() {
-    unmoved[name] = disruption.unmoved(state.person(name).schedule, today)
+    schedule = state.person(name).schedule
+    own = disruption.unmoved(schedule, today)
+    for at, trip in own.trips {
+      if trip == schedule.trips[at] { continue }
+      if refusal_to_wait(state, name, schedule.trips[at], trip) is some(refusal) {
+        fail CantWait { person: name, refusal }
+      }
+
+      stranded[name] = trip
+    }
+
+    unmoved[name] = own
   }
 
+  // Stranded trips take their days first. The trips that give way to them are still in `unmoved`.
   before = copy state
+  for name, trip in stranded {
+    clear_dates(edit state, state.partner_names(name), trip, today)
+    _ = refit(edit state, name, state.person(name).schedule.contract, unmoved[name], today)
+  }
+
   state.stations.put(id, disruption.now)
   _ = apply_to_everyone(edit state, unmoved, today)
   knock_ons_between(before, state)
 }
 
+// Returns a person's trips, with any that's stranded on its next flight back.
 fn Disruption.unmoved(self, schedule: Schedule, today: Day) -> Unmoved {
   never_left =
     schedule.trips.any(trip => trip.leaves == today and @takes_away(schedule, trip, :out))
-  Unmoved { trips: schedule.trips, left_by: if never_left { today - 1 } else { today } }
+  left_by: Day = if never_left { today - 1 } else { today }
+  trips = schedule.trips.map(trip => {
+    if not (trip.has_begun(left_by) and @takes_away(schedule, trip, :back)) { return trip }
+    Trip { ..trip, flies_back: next_flight_back(@now, trip.flies_back) }
+  })
+
+  Unmoved { trips, left_by }
+}
+
+// Only contracts can be in a stranded trip's way, since the trips after it can all be pushed.
+fn refusal_to_wait(state: State, name: Str, was: Trip, stranded: Trip) -> Refusal? {
+  if without_trips(state, name).obstacle(stranded) is some(obstacle) { return :no_room(obstacle) }
+  partners = state.partner_names(name)
+    .map(each => Partner { name: each, schedule: without_trips(state, each) })
+  trip_clash(stranded, partners, was).map(clash => :clash(clash))
+}
+
+fn without_trips(state: State, name: Str) -> Schedule {
+  Schedule(state.person(name).schedule.contract)
 }
 
 // A trip that had begun is shown as it was saved, and not as it was fitted.

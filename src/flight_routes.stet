@@ -114,6 +114,10 @@ fn set_flights(
     (first, last) = checked_days(new.from, new.to else new.from, today)
     if not state.stations.has(id) { fail error.not_found() }
     change = FlightChange { first, last, out: new.out, back: new.back }
-    with_consent(consent, flight_changes.set_flights(edit state, id, change, today))
+    affected = flight_changes.set_flights(edit state, id, change, today) catch stuck {
+      return replies.refused(stuck.refusal, stuck.person)
+    }
+
+    with_consent(consent, affected)
   })
 }

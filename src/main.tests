@@ -1295,6 +1295,113 @@ test "a trip that never left takes today's policy, and new weekdays don't keep o
   })
 }
 
+test "a stranded break waits for the next flight, and pushes later ones and a deputy's" {
+  with_server(() => {
+    (olga, ann, bo) = set_up_airstrip()
+    expect olga.put("/people/bo/contract", to_july.replace("camp", "town")).status() == 200
+    expect set_deputy(olga, "ann", "bo").status() == 200
+    for date in ["2027-03-29", "2027-05-03"] { expect book_rest(ann, "ann", date).status() == 201 }
+    expect book_rest(bo, "bo", "2027-04-05").status() == 201
+    wait(day * 34)
+
+    later = log_in("olga")
+    rain = flights("04-04", "back", "canceled")
+    expect change_flights(later, rain)
+      == ["ann moved 03-29 to 04-11", "ann moved 05-10 to 05-16", "bo moved 04-12 to 04-18"]
+    expect change_flights(later, rain).is_empty()
+    expect change_flights(later, flights("04-04", "back", "usual")).is_empty()
+    expect first_trip(log_in("ann")) == "2027-03-29 to 2027-04-11, 12 away, restarts"
+  })
+}
+
+test "stranded leave can restart the count, and a return that isn't on a flight stays" {
+  with_server(() => {
+    (olga, ann, bo) = set_up_airstrip()
+    anns = book_trip(ann, "ann", leave_body("2027-03-08", "2027-03-14"))
+    bos = book_trip(bo, "bo", leave_body("2027-03-08", "2027-03-14"))
+    expect book_rest(ann, "ann", "2027-04-05").status() == 201
+    wait(day * 9)
+    expect olga.put(bos, flying("2027-03-08", "2027-03-12")).status() == 200
+
+    rain = `{"from":"2027-03-10","to":"2027-03-20","out":"canceled","back":"canceled"}`
+    expect change_flights(olga, rain) == ["ann moved 03-08 to 03-21", "ann moved 04-19 to 04-25"]
+    expect first_trip(ann) == "2027-03-08 to 2027-03-21, 12 away, restarts"
+    expect summaries(bo) == ["03-08 to 03-12"]
+
+    // It still remembers the five days that were asked for.
+    expect olga.put(anns, leaving("2027-05-03")).text_at("trip.flies_back") == "2027-05-09"
+  })
+}
+
+fn moving_to_town(date: Str) -> Text {
+  camp_then_town("2027-03-01", "2027-{date}").replace("05-22", "06-30")
+}
+
+test "nobody is stranded past their contract's end, or into their own or a deputy's transfer" {
+  (name, terms, code) = each(
+    ("ann", to_july.replace("06-30", "04-07"), "outside_contract"),
+    ("ann", moving_to_town("04-08"), "crosses_transfer"),
+    ("bo", moving_to_town("04-08"), "deputy_away"),
+  )
+
+  with_server(() => {
+    (olga, ann, _) = set_up_airstrip()
+    expect set_deputy(olga, "ann", "bo").status() == 200
+    expect book_rest(ann, "ann", "2027-03-29").status() == 201
+    expect olga.put("/people/{name}/contract", terms).status() == 200
+    wait(day * 31)
+
+    later = log_in("olga")
+    refused =
+      later.put("/stations/camp/flights?reschedule=true", flights("04-04", "back", "canceled"))
+    expect refused.status() == 409 and refused.text_at("error") == code
+    expect refused.text_at("person") == "ann"
+    if name == "bo" {
+      expect refused.text_at("partner") == "bo" and refused.text_at("date") == "2027-04-08"
+    }
+
+    expect summaries(log_in("ann")) == ["03-29 to 04-04"]
+    expect flight_list(later, "04-04", "04-04") == ["04-04 back usual [ann]"]
+  })
+}
+
+test "if several people can't be stranded, the refusal is about the first by name" {
+  with_server(() => {
+    (olga, _, _) = set_up_airstrip()
+    expect olga.put("/people/ann/contract", moving_to_town("03-16")).status() == 200
+    expect olga.put("/people/bo/contract", to_july.replace("06-30", "03-16")).status() == 200
+    for name in ["bo", "ann"] {
+      _ = book_trip(olga, name, leave_body("2027-03-08", "2027-03-14"))
+    }
+
+    wait(day * 8)
+    refused = olga.put("/stations/camp/flights", flights("03-14", "back", "canceled"))
+    expect refused.text_at("error") == "crosses_transfer" and refused.text_at("person") == "ann"
+  })
+}
+
+test "when stranding someone races with their deputy's booking, they're never away together" {
+  with_server(() => {
+    (olga, ann, bo) = set_up_airstrip()
+    expect set_deputy(olga, "ann", "bo").status() == 200
+    _ = book_trip(ann, "ann", leave_body("2027-03-08", "2027-03-14"))
+    wait(day * 8)
+    statuses = simulate(only: [], () => tasks.map_index(2, i => {
+      reply = if i == 0 {
+        olga.put("/stations/camp/flights?reschedule=true", flights("03-14", "back", "canceled"))
+      } else {
+        bo.post("/people/bo/trips", leave_body("2027-03-15", "2027-03-21"))
+      }
+
+      reply.status()
+    }))
+
+    expect summaries(ann) == ["03-08 to 03-21"]
+    expect (statuses == [200, 409] and summaries(bo).is_empty())
+      or (statuses == [200, 201] and summaries(bo) == ["03-22 to 03-28"])
+  })
+}
+
 test "a full break that's recorded later still waits out a flight that was canceled" {
   with_server(() => {
     (olga, _, _) = set_up_airstrip()

@@ -211,8 +211,8 @@ pub fn Plan.with_contract(self, postings: [Posting], partners: [Plan], today: In
 }
 
 // Whether a trip of the `earlier` plan has lost its dates, though nothing of the person's own
-// stands in their way.
-pub fn Plan.gave_way(self, trip: Trip, earlier: Plan) -> Bool {
+// stands in their way, and nor does one of the partners' `stranded` trips.
+pub fn Plan.gave_way(self, trip: Trip, earlier: Plan, stranded: [Trip] = []) -> Bool {
   if @trips.has(trip) { return false }
   ahead = @trips.filter(now => {
     now.purpose is :rest and earlier.trips.any(was => was.id == now.id and was.leaves < trip.leaves)
@@ -220,7 +220,9 @@ pub fn Plan.gave_way(self, trip: Trip, earlier: Plan) -> Bool {
 
   absences = @without(trip.id).trips.filter(now => now.purpose is not :rest)
   ahead.all(now => now.leaves < trip.leaves)
-    and Plan { ..self, trips: ahead + absences }.allows(trip, [])
+    and Plan { ..self, trips: ahead + absences }.allows(trip, [
+      Plan { postings: [], trips: stranded },
+    ])
 }
 
 // Returns the plan with this policy in it, before any trip has moved.
@@ -253,4 +255,36 @@ pub fn Plan.loses_flight(self, trip: Trip, way: Way, stations: Map<Text, Station
 // Returns the id of the trip that was to leave today, if these stations take its flight away.
 pub fn Plan.never_left(self, stations: Map<Text, Station>, today: Int) -> Text? {
   @trips.first_where(trip => trip.leaves == today and @loses_flight(trip, :out, stations))?.id
+}
+
+// Returns the plan once a trip that has left, and has lost its flight back, has waited for the
+// next.
+pub fn Plan.after_waiting(self, stations: Map<Text, Station>, today: Int) -> Plan {
+  var after = copy self
+  for edit trip in after.trips {
+    if trip.leaves > today or trip.id == @never_left(stations, today) { continue }
+    if not @loses_flight(trip, :back, stations) { continue }
+    station = stations[@posting(trip.leaves)?.station_name else panic("it's in the contract")]
+    while not flies(station, :back, trip.flies_back) { trip.flies_back += 1 }
+  }
+
+  after
+}
+
+pub type Hindrance = contract_ends | own_transfer | partners_transfer(day: Int)
+
+// Says what the days that have been added since the `earlier` plan run into, apart from trips.
+pub fn Plan.hindrance(self, earlier: Plan, partners: [Plan]) -> Hindrance? {
+  var added = List<Int>()
+  for at, trip in @trips {
+    for day in last_day(earlier.trips[at]) + 1..=last_day(trip) { added.push(day) }
+  }
+
+  if added.any(day => day > @end()) { return :contract_ends }
+  if added.any(day => @is_transferring(day)) { return :own_transfer }
+  :partners_transfer(try added.first_where(day => partners.any(plan => plan.is_transferring(day))))
+}
+
+fn Plan.is_transferring(self, day: Int) -> Bool {
+  @postings.any(posting => is_in_transit(posting, day))
 }

@@ -131,13 +131,15 @@ fn settle(
       knock_ons[name] = refit(edit state, name, schedule.contract, own, today)
       if state.person(name).schedule != schedule { changed.push(name) }
 
-      while displaced_break(state.person(name).schedule, knock_ons[name]) is some(trip)
+      while displaced_break(state, name, knock_ons[name], today) is some(trip)
           and not reclaimed.has(trip) {
         invariant if starts_valid { state.is_valid(today) }
 
         reclaimed.add(trip)
         partners = state.partner_names(name)
-        clear_dates(edit state, partners, trip)
+
+        // They were apart from it before the change, so only their pushed trips are in its way.
+        clear_dates(edit state, partners, trip, today)
         knock_ons[name] = refit(edit state, name, schedule.contract, own, today)
         changed.append(partners + [name])
       }
@@ -148,12 +150,16 @@ fn settle(
 }
 
 // Returns the first break that has lost its dates to nothing but a partner's pushed trip.
-fn displaced_break(schedule: Schedule, knock_ons: [KnockOn]) -> Trip? {
+fn displaced_break(state: State, name: Str, knock_ons: [KnockOn], today: Day) -> Trip? {
+  schedule = state.person(name).schedule
   var absences = copy schedule, since = 0
   absences.retain(trip => not trip.is_rest())
   for knock_on in knock_ons.filter(each => each.trip.is_rest()) {
     KnockOn { trip, fate } = knock_on
-    if trip.leaves >= since and absences.obstacle(trip) is none and breach(schedule, trip) is none {
+    if trip.leaves >= since
+        and absences.obstacle(trip) is none
+        and breach(schedule, trip) is none
+        and not has_stranded_partner(state, name, trip.leaves, today) {
       return trip
     }
 
@@ -163,15 +169,23 @@ fn displaced_break(schedule: Schedule, knock_ons: [KnockOn]) -> Trip? {
   none
 }
 
-// The partners were apart from this trip before the change, so only their pushed trips can be in
-// its way. They get other dates when they're fitted again.
-fn clear_dates(edit state: State, partners: [Text], trip: Trip) {
-  claim every today: Day {
-    if (old state).is_valid(today) { state.is_valid(today) }
-  }
+// Whether a partner's trip that has begun now reaches this day.
+fn has_stranded_partner(state: State, name: Str, day: Day, today: Day) -> Bool {
+  state.partner_names(name).any(partner => {
+    state.person(partner).schedule.trips.any(trip => trip.has_begun(today) and day <= trip.last())
+  })
+}
+
+// Takes the partners' coming trips out of this one's way. They get other dates when they're fitted
+// again.
+pub fn clear_dates(edit state: State, partners: [Text], trip: Trip, today: Day) {
+  claim if (old state).is_valid(today) { state.is_valid(today) }
 
   for name in partners {
-    state.cancel_trips(name, other => other.leaves <= trip.last() and trip.leaves <= other.last())
+    state.cancel_trips(
+      name,
+      other => today < other.leaves <= trip.last() and trip.leaves <= other.last(),
+    )
   }
 }
 
@@ -179,7 +193,7 @@ fn partners_of(state: State, names: [Text]) -> List<Text> {
   Set.of(names.flat_map(name => state.partner_names(name))).keys().sorted()
 }
 
-fn refit(
+pub fn refit(
   edit state: State,
   name: Str,
   contract: Contract,
@@ -197,7 +211,7 @@ fn refit(
   }
 
   proposal = booking.replan(contract, own.trips, state.partners(name), own.left_by, today) catch _ {
-    panic("a policy moves no transfer, and no trip that has begun")
+    panic("a policy moves no transfer, and a stranded trip has been given room")
   }
 
   // The route asks for consent at the end, so that a refusal can list everyone's trips.

@@ -73,6 +73,7 @@ pub fn Consent.covers(self, knock_ons: List<KnockOnReply>) -> Bool {
 data RefusalReply is Json {
   error: Text,
   message: Text,
+  person: Text? = none,
   trip: TripReply? = none,
   partner: Text? = none,
   date: time.Date? = none,
@@ -97,7 +98,10 @@ pub fn or_refusal(
   }
 }
 
-pub fn refused(refusal: Refusal) -> Response { http.json(409, json.encode(refusal_reply(refusal))) }
+// `person` says whose trip is refused, if the request didn't name them.
+pub fn refused(refusal: Refusal, person: Text? = none) -> Response {
+  http.json(409, json.encode(RefusalReply { ..refusal_reply(refusal), person }))
+}
 
 pub fn needs_consent(take knock_ons: List<KnockOnReply>) -> Response {
   offer = offer_for(knock_ons)

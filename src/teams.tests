@@ -7,7 +7,7 @@ import ./count { count_on }
 import ./days { date_of }
 import ./flights { FlightChange, FlightStatus }
 import ./flight_changes
-import ./model { Plan, last_day }
+import ./model { Hindrance, Plan, last_day }
 import ./openings { Refusal, Stay, Wish }
 import ./policy { AbsenceRule, Effect, FlightDays, RestRule, Station, Weekday }
 import ./policy_changes { KnockOnsByName }
@@ -229,14 +229,39 @@ fn try_flights(edit state: State, id: Str, change: FlightChange, today: Day) {
   stations[id] = station(state, id).with_flights(change)
   absences = state.absences.all().to_map()
 
-  knock_ons = flight_changes.set_flights(edit state, id, change, today)
+  waited = before.map(plan => plan.after_waiting(stations, today))
+  hindered = List.filled_by(names.size, who => who).filter_map(who => {
+    (names[who], try waited[who].hindrance(before[who], partners_in(before, who)))
+  })
+
+  original = copy state
+  knock_ons = flight_changes.set_flights(edit state, id, change, today) catch stuck {
+    expect hindered.first() == (stuck.person, hindrance_of(stuck.refusal))
+    expect plans_in(state) == before and station(state, id) == station(original, id)
+    return
+  }
+
+  expect hindered.is_empty()
   after = plans_in(state)
   for who, was in before {
     never_left = was.never_left(stations, today)
-    unmoved = was.under(stations, absences, today, never_left)
+    unmoved = waited[who].under(stations, absences, today, never_left)
     expect unmoved.refitted(partners_in(after, who), today, never_left) == after[who]
     expect (knock_ons.get(names[who]) else []) == changes(was, after[who])
-    for trip in unmoved.trips { expect not after[who].gave_way(trip, unmoved) }
+
+    stranded = partners_in(after, who)
+      .flat_map(plan => plan.trips)
+      .filter(trip => trip.leaves <= today and not before.any(plan => plan.trips.has(trip)))
+    for trip in unmoved.trips { expect not after[who].gave_way(trip, unmoved, stranded) }
+  }
+}
+
+fn hindrance_of(refusal: Refusal) -> Hindrance {
+  match refusal {
+    :no_room(:outside_contract) => :contract_ends
+    :no_room(:crosses_transfer) => :own_transfer
+    :clash(clash) => :partners_transfer(clash.day)
+    else => panic("nothing else is in a stranded trip's way")
   }
 }
 
@@ -440,6 +465,21 @@ test "changing flights on a day of one of a busy team's trips does what the mode
     trips = plans_in(state).flat_map(plan => plan.trips.filter(trip => trip.flies_back >= today))
     trip = rng.choice(trips.sorted_by(each => each.leaves).first_items(3)) else return
     today = max(today, if rng.below(2) == 0 { trip.leaves } else { trip.flies_back - rng.below(2) })
+
+    // Someone may be given a transfer that's soon.
+    if rng.below(3) == 0 {
+      who = rng.below(3)
+      var contract = state.person(names[who]).schedule.contract
+      _ = contract.add_transfer(Transfer {
+        leaves: last_day(trip) + 1 + rng.below(10),
+        station_name: "camp",
+        station: station(state, "camp"),
+        travel_days: 1,
+        effect: :pauses,
+      })
+
+      try_contract(edit state, who, contract, today)
+    }
 
     before = copy state
     try_flights(edit state, "camp", any_flight_change(edit rng, today + rng.below(2)), today)

@@ -195,6 +195,52 @@ fn try_nowhere_to_go(api: web.Client) {
   }
 }
 
+fn from_today(offset: Int) -> Text {
+  day = time.date(Clock.now()).plus_days(offset) else panic("it's in range")
+  "{day}"
+}
+
+fn book_from_today(api: web.Client, name: Str, kind: Str, leaves: Int, flies_back: Int) {
+  trip = json.object()
+    .put("kind", kind)
+    .put("leaves", from_today(leaves))
+    .put("flies_back", from_today(flies_back))
+  _ = send(api, "POST", "/people/{name}/trips", trip.finish())
+}
+
+// The largest team is stranded for a year, over its lead's breaks. The dates have days to spare, in
+// case midnight passes.
+fn try_longest_closure(api: web.Client) {
+  _ = send(api, "PUT", "/stations/airstrip", station(1))
+  transfers = List.filled_by(50, i => Transfer {
+    leaves: from_today(400 + 60 * i),
+    to: "airstrip",
+    count: "pauses",
+  })
+
+  terms = json.object()
+    .put("start", from_today(-10))
+    .put("end", from_today(contract_days - 20))
+    .put("station", "airstrip")
+  _ = send(api, "PUT", "/people/lead/contract?reschedule=true", (copy terms).finish())
+  for leaves in 10..360 by 10 { book_from_today(api, "lead", "errand", leaves, leaves + 2) }
+  with_transfers = terms.put("transfers", transfers).finish()
+  for i in 1..team_size {
+    _ = send(api, "PUT", "/people/p{i}/contract", with_transfers)
+    book_from_today(api, "p{i}", "rest", -1, 3)
+  }
+
+  rain = json.object()
+    .put("from", from_today(1))
+    .put("to", from_today(366))
+    .put("out", "extra")
+    .put("back", "canceled")
+  closed = put_and_agree(api, "/stations/airstrip/flights", rain.finish())
+  must(size_of(closed, "knock_ons") == team_size - 1 + 35, "every trip is affected")
+  must(size_of(api.get("/stations/airstrip/flights").json(), "flights") == 734, "a year is listed")
+  must(size_of(api.get("/people/lead/cycle").json(), "projected") > 100, "the lead gets breaks")
+}
+
 fn main() {
   url = settings.url("URL") else panic("URL isn't set")
   var api = web.Client { site: web.site(url) }, server = start()
@@ -208,6 +254,7 @@ fn main() {
   try_longest_cascade(api)
   try_pushed_deputies(api)
   try_nowhere_to_go(api)
+  try_longest_closure(api)
 
   before = api.get("/people/cas/trips").body
   _ = exec.stop(server, :kill, 0s)

@@ -39,6 +39,7 @@ pub fn set_absence(edit state: State, id: Str, rule: AbsenceRule, today: Day) ->
 // Returns the contract and the trips with today's policy in them, before any trip has moved.
 fn revised(state: State, take contract: Contract, was: Unmoved) -> (Contract, Unmoved) {
   claim state.is_current_by_rule(result.0, result.1.trips, was.left_by)
+  claim result.1.left_by == was.left_by
   claim if has_distinct_ids(was.trips) { has_distinct_ids(result.1.trips) }
 
   contract.set_stations(name => state.stations.get(name) else panic("no station is deleted"))
@@ -59,19 +60,21 @@ pub fn apply_to_everyone(
   given: Map<Text, Unmoved>,
   today: Day,
 ) -> KnockOnsByName {
-  claim if (old state).is_safe(today) { state.is_valid(today) }
+  claim if (old state).is_safe(today) and are_usable(given, today) { state.is_valid(today) }
 
   var knock_ons = Map<Text, List<KnockOn>>(), unmoved = Map<Text, Unmoved>()
   names = state.people.all().keys()
   for done, name in names {
-    invariant if (old state).is_safe(today) {
+    invariant if (old state).is_safe(today) and are_usable(given, today) {
       state.is_safe(today) and can_go_back(state, unmoved, today)
     }
 
     invariant every other: Text { state.people.row(other) is none or names.has(other) }
-    invariant every i in 0..done {
-      state.people.row(names[i]) is some(person)
-        and state.is_current_by_rule(person.schedule.contract, person.schedule.trips, today)
+    invariant if are_usable(given, today) {
+      every i in 0..done {
+        state.people.row(names[i]) is some(person)
+          and state.is_current_by_rule(person.schedule.contract, person.schedule.trips, today)
+      }
     }
 
     schedule = state.person(name).schedule
@@ -87,6 +90,10 @@ pub fn apply_to_everyone(
 
   settle(edit state, edit knock_ons, unmoved, today)
   knock_ons
+}
+
+pub spec fn are_usable(given: Map<Text, Unmoved>, today: Day) -> Bool {
+  every _, own in given { own.left_by <= today and has_distinct_ids(own.trips) }
 }
 
 spec fn can_go_back(state: State, unmoved: Map<Text, Unmoved>, today: Day) -> Bool {
@@ -179,6 +186,7 @@ fn has_stranded_partner(state: State, name: Str, day: Day, today: Day) -> Bool {
 // Takes the partners' coming trips out of this one's way. They get other dates when they're fitted
 // again.
 pub fn clear_dates(edit state: State, partners: [Text], trip: Trip, today: Day) {
+  claim if (old state).is_safe(today) { state.is_safe(today) }
   claim if (old state).is_valid(today) { state.is_valid(today) }
 
   for name in partners {

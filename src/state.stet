@@ -166,6 +166,10 @@ pub spec fn State.is_apart_from_partners(self, name: Str, schedule: Schedule, to
 // This turns days off site into days on site, so it can't leave a later break unearned.
 pub fn State.cancel_trips(edit self, name: Str, cancels: fn(Trip) -> Bool) {
   claim every today: Day {
+    if (old self).is_safe(today) { @is_safe(today) }
+  }
+
+  claim every today: Day {
     if (old self).is_valid(today) { @is_valid(today) }
   }
 

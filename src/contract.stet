@@ -73,3 +73,10 @@ pub fn Contract.set_stations(edit self, by_name: fn(Str) -> Station) {
   @postings =
     @postings.map(posting => Posting { ..posting, station: by_name(posting.station_name) })
 }
+
+// The two differ in nothing but their copies of the stations.
+pub spec fn Contract.has_terms_of(self, other: Contract) -> Bool {
+  @postings.size == other.postings.size and every i in 0..@postings.size {
+    @postings[i] == Posting { ..other.postings[i], station: @postings[i].station }
+  }
+}

@@ -3,25 +3,14 @@
 import ./booking { moved_or_canceled }
 import ./cover { Partner }
 import ./days { Day }
-import ./flights { FlightChange, Way }
+import ./disruption { Disruption, does_no_harm, fitting_keeps_begun_trips, has_same_places_before }
+import ./flights { FlightChange }
 import ./openings { Refusal, trip_clash }
-import ./policy { Station }
 import ./policy_changes {
-  KnockOnsByName, Unmoved, apply_to_everyone, are_usable, clear_dates, refit,
+  KnockOnsByName, Unmoved, apply_to_everyone, are_usable, clear_dates, is_fitted, refit,
 }
-import ./schedule { Schedule, Trip, has_distinct_ids }
+import ./schedule { Schedule, Trip }
 import ./state { State }
-import ./travel_rules { next_flight_back }
-
-// A station before and after a change of its flights.
-data Disruption { id: Text, was: Station, now: Station }
-
-fn Disruption.takes_away(self, schedule: Schedule, trip: Trip, way: Way) -> Bool {
-  day = trip.flies_on(way)
-  schedule.contract.posting_on(trip.leaves).station_name == @id
-    and @was.flies(way, day)
-    and not @now.flies(way, day)
-}
 
 // This person's stranded trip would run into something that can't give way.
 pub data CantWait { person: Text, refusal: Refusal }
@@ -29,39 +18,85 @@ pub data CantWait { person: Text, refusal: Refusal }
 pub fn set_flights(edit state: State, id: Str, change: FlightChange, today: Day) -> KnockOnsByName {
   require change.first >= today
   claim if (old state).is_valid(today) { state.is_valid(today) }
+  claim if fails { identical(state, old state) }
+  claim if succeeds and (old state).is_valid(today) {
+    (old state).stations.row(id) is some(was)
+      and state.stations.row(id) is some(now)
+      and every name: Text {
+        spares(Disruption { id, was, now }, old state, state, name, today)
+      }
+  }
 
   was = state.stations.get(id) else panic("the route has found the station")
-  disruption = Disruption { id, was, now: was.with_flights(change) }
-  unmoved = disruption.everyones_trips(state, today)
+  changed = Disruption { id, was, now: was.with_flights(change) }
+  unmoved = everyones_trips(state, changed, today)
   stranded = stranded_trips(state, unmoved)
 
   before = copy state
   make_way(edit state, stranded, unmoved, today)
-  state.stations.put(id, disruption.now)
+  state.stations.put(id, copy changed.now)
   _ = apply_to_everyone(edit state, unmoved, today)
+  prove changed.has_same_flights_before(today)
+  prove if before.is_valid(today) {
+    every name: Text { spares(changed, before, state, name, today) }
+  } by {
+    everyone_is_spared(changed, before, unmoved, state, today)
+  }
+
   knock_ons_between(before, state)
 }
 
-fn Disruption.everyones_trips(self, state: State, today: Day) -> Map<Text, Unmoved> {
-  claim if state.is_safe(today) { are_usable(result, today) }
-
-  Map.of(state.people.all().keys(), name => (name, @unmoved(state.person(name).schedule, today)))
+// What a change of flights promises each person.
+spec fn spares(changed: Disruption, before: State, after: State, name: Str, today: Day) -> Bool {
+  match (before.schedule_of(name), after.schedule_of(name)) {
+    (some(was), some(now)) => changed.keeps_begun_trips(was, now, today)
+      and changed.is_avoided_by(now)
+      and has_same_places_before(today, was, now)
+    (none, none) => true
+    else => false
+  }
 }
 
-// Returns a person's trips, with any that's stranded on its next flight back.
-fn Disruption.unmoved(self, schedule: Schedule, today: Day) -> Unmoved {
-  claim result.left_by <= today
-  claim if has_distinct_ids(schedule.trips) { has_distinct_ids(result.trips) }
+proof fn everyone_is_spared(
+  changed: Disruption,
+  before: State,
+  unmoved: Map<Text, Unmoved>,
+  after: State,
+  today: Day,
+) {
+  require changed.has_same_flights_before(today), has_everyone(unmoved, before, changed, today)
+  require after.is_valid(today), after.stations.row(changed.id) == changed.now
+  require every name: Text { is_fitted(before, after, name, unmoved.get(name), today) }
+  claim every name: Text { spares(changed, before, after, name, today) } by {
+    if before.schedule_of(name) is some(was)
+        and after.schedule_of(name) is some(now)
+        and unmoved.get(name) is some(own) {
+      fitting_keeps_begun_trips(changed, was, own, now, today)
+      does_no_harm(changed, was, now, today)
+    }
+  }
+}
 
-  never_left =
-    schedule.trips.any(trip => trip.leaves == today and @takes_away(schedule, trip, :out))
-  left_by: Day = if never_left { today - 1 } else { today }
-  trips = schedule.trips.map(trip => {
-    if not (trip.has_begun(left_by) and @takes_away(schedule, trip, :back)) { return trip }
-    Trip { ..trip, flies_back: next_flight_back(@now, trip.flies_back) }
-  })
+spec fn has_everyone(
+  unmoved: Map<Text, Unmoved>,
+  state: State,
+  changed: Disruption,
+  today: Day,
+) -> Bool {
+  every name: Text {
+    if state.schedule_of(name) is some(schedule) {
+      unmoved.get(name) is some(own) and changed.disrupts(schedule, own, today)
+    }
+  }
+}
 
-  Unmoved { trips, left_by }
+// They're in order of name.
+fn everyones_trips(state: State, changed: Disruption, today: Day) -> Map<Text, Unmoved> {
+  claim if state.is_safe(today) { are_usable(result, today) }
+  claim has_everyone(result, state, changed, today)
+
+  names = state.people.all().keys()
+  Map.of(names, name => (name, changed.unmoved(state.person(name).schedule, today)))
 }
 
 // Fails for the first person by name whose stranded trip has no room.
@@ -97,8 +132,15 @@ fn without_trips(state: State, name: Str) -> Schedule {
 // Stranded trips take their days first. The trips that give way to them are still in `unmoved`.
 fn make_way(edit state: State, stranded: Map<Text, Trip>, unmoved: Map<Text, Unmoved>, today: Day) {
   claim if (old state).is_safe(today) and are_usable(unmoved, today) { state.is_safe(today) }
+  claim every name: Text {
+    state.schedule_of(name)?.contract == (old state).schedule_of(name)?.contract
+  }
 
   for name, trip in stranded {
+    invariant every other: Text {
+      state.schedule_of(other)?.contract == (old state).schedule_of(other)?.contract
+    }
+
     clear_dates(edit state, state.partner_names(name), trip, today)
     _ = refit(edit state, name, state.person(name).schedule.contract, unmoved[name], today)
   }

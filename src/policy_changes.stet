@@ -5,13 +5,39 @@ import ./days { Day }
 import ./policy { AbsenceRule, Station }
 import ./schedule { Schedule, Trip, has_distinct_ids }
 import ./state { State }
-import ./travel_rules { breach }
+import ./travel_rules { breach, has_flight }
 
 // What a change did to each person's trips.
 pub type KnockOnsByName = Map<Text, List<KnockOn>>
 
 // A person's trips before any is pushed, and the last day on which one of them can have left.
 pub data Unmoved { trips: List<Trip>, left_by: Day }
+
+// There's no flight on which one of the trips that haven't left could still leave by today.
+pub spec fn Unmoved.is_grounded(self, contract: Contract, today: Day) -> Bool {
+  @left_by <= today and every posting in contract.postings {
+    every day in @left_by + 1..=today {
+      not (posting.first <= day <= posting.last and has_flight(posting.station, :out, day))
+    }
+  }
+}
+
+// The schedule's trips that have begun are exactly those of these that have left.
+pub spec fn Unmoved.is_past_of(self, schedule: Schedule, today: Day) -> Bool {
+  every trip: Trip {
+    (schedule.trips.has(trip) and trip.leaves <= today)
+      == (@trips.has(trip) and trip.leaves <= @left_by)
+  }
+}
+
+// Nothing of this person's has changed but their coming trips.
+spec fn keeps_past(before: State, after: State, name: Str, today: Day) -> Bool {
+  match (before.schedule_of(name), after.schedule_of(name)) {
+    (some(was), some(now)) => now.has_past_of(was, today)
+    (none, none) => true
+    else => false
+  }
+}
 
 pub fn set_station(edit state: State, id: Str, station: Station, today: Day) -> KnockOnsByName {
   claim if (old state).is_valid(today) { state.is_valid(today) }
@@ -39,7 +65,11 @@ pub fn set_absence(edit state: State, id: Str, rule: AbsenceRule, today: Day) ->
 // Returns the contract and the trips with today's policy in them, before any trip has moved.
 fn revised(state: State, take contract: Contract, was: Unmoved) -> (Contract, Unmoved) {
   claim state.is_current_by_rule(result.0, result.1.trips, was.left_by)
-  claim result.1.left_by == was.left_by
+  claim result.0.has_terms_of(old contract) and result.1.left_by == was.left_by
+  claim every trip: Trip {
+    trip.leaves > was.left_by or result.1.trips.has(trip) == was.trips.has(trip)
+  }
+
   claim if has_distinct_ids(was.trips) { has_distinct_ids(result.1.trips) }
 
   contract.set_stations(name => state.stations.get(name) else panic("no station is deleted"))
@@ -61,6 +91,7 @@ pub fn apply_to_everyone(
   today: Day,
 ) -> KnockOnsByName {
   claim if (old state).is_safe(today) and are_usable(given, today) { state.is_valid(today) }
+  claim every name: Text { is_fitted(old state, state, name, given.get(name), today) }
 
   var knock_ons = Map<Text, List<KnockOn>>(), unmoved = Map<Text, Unmoved>()
   names = state.people.all().keys()
@@ -77,6 +108,22 @@ pub fn apply_to_everyone(
       }
     }
 
+    invariant every other: Text {
+      if names[..done].has(other) {
+        is_fitted(old state, state, other, given.get(other), today)
+      } else {
+        state.people.row(other) == (old state).people.row(other) and not unmoved.has(other)
+      }
+    }
+
+    invariant every other: Text {
+      if given.get(other) is some(asked) and unmoved.get(other) is some(own) {
+        own.left_by == asked.left_by and every trip: Trip {
+          trip.leaves > own.left_by or own.trips.has(trip) == asked.trips.has(trip)
+        }
+      }
+    }
+
     schedule = state.person(name).schedule
     saved = Unmoved { trips: schedule.trips, left_by: today }
     (contract, own) = revised(state, schedule.contract, given.get(name) else saved)
@@ -90,6 +137,39 @@ pub fn apply_to_everyone(
 
   settle(edit state, edit knock_ons, unmoved, today)
   knock_ons
+}
+
+// The person's contract has the same terms, and their past is the one that was given.
+pub spec fn is_fitted(before: State, after: State, name: Str, given: Unmoved?, today: Day) -> Bool {
+  match (before.schedule_of(name), after.schedule_of(name)) {
+    (some(was), some(now)) => now.contract.has_terms_of(was.contract)
+      and (given is not some(own)
+        or not own.is_grounded(now.contract, today)
+        or own.is_past_of(now, today))
+    (none, none) => true
+    else => false
+  }
+}
+
+// Fitting this person again can't change their past.
+spec fn has_settled_past(state: State, name: Str, own: Unmoved?, today: Day) -> Bool {
+  own is not some(unmoved)
+    or (state.schedule_of(name) is some(schedule)
+      and unmoved.is_grounded(schedule.contract, today)
+      and unmoved.is_past_of(schedule, today))
+}
+
+spec fn keeps_settled_pasts(
+  before: State,
+  after: State,
+  unmoved: Map<Text, Unmoved>,
+  today: Day,
+) -> Bool {
+  every name: Text {
+    after.schedule_of(name)?.contract == before.schedule_of(name)?.contract
+      and (not has_settled_past(before, name, unmoved.get(name), today)
+        or keeps_past(before, after, name, today))
+  }
 }
 
 pub spec fn are_usable(given: Map<Text, Unmoved>, today: Day) -> Bool {
@@ -118,20 +198,27 @@ fn settle(
     state.is_valid(today)
   }
 
+  claim keeps_settled_pasts(old state, state, unmoved, today)
+
   spec starts_valid = state.is_valid(today) and can_go_back(state, unmoved, today)
   var waiting = partners_of(state, unmoved.keys())
 
   // Without a fresh start, partners would inch forward past each other for dozens of rounds.
   for name in waiting {
+    invariant keeps_settled_pasts(old state, state, unmoved, today)
+
     trips = Set.of(unmoved.get(name)?.trips else continue)
     state.cancel_trips(name, trip => not trips.has(trip))
   }
 
   var reclaimed = Set<Trip>()
   while not waiting.is_empty() {
+    invariant keeps_settled_pasts(old state, state, unmoved, today)
+
     var changed = List<Text>()
     for name in waiting {
       invariant if starts_valid { state.is_valid(today) }
+      invariant keeps_settled_pasts(old state, state, unmoved, today)
 
       own = unmoved.get(name) else continue
       schedule = state.person(name).schedule
@@ -141,6 +228,7 @@ fn settle(
       while displaced_break(state, name, knock_ons[name], today) is some(trip)
           and not reclaimed.has(trip) {
         invariant if starts_valid { state.is_valid(today) }
+        invariant keeps_settled_pasts(old state, state, unmoved, today)
 
         reclaimed.add(trip)
         partners = state.partner_names(name)
@@ -188,8 +276,11 @@ fn has_stranded_partner(state: State, name: Str, day: Day, today: Day) -> Bool {
 pub fn clear_dates(edit state: State, partners: [Text], trip: Trip, today: Day) {
   claim if (old state).is_safe(today) { state.is_safe(today) }
   claim if (old state).is_valid(today) { state.is_valid(today) }
+  claim every name: Text { keeps_past(old state, state, name, today) }
 
   for name in partners {
+    invariant every other: Text { keeps_past(old state, state, other, today) }
+
     state.cancel_trips(
       name,
       other => today < other.leaves <= trip.last() and trip.leaves <= other.last(),
@@ -213,6 +304,10 @@ pub fn refit(
   }
 
   claim state.people.differs_only_at(old state.people, name)
+  claim (old state).schedule_of(name) is not none
+    and state.schedule_of(name) is some(now)
+    and now.contract == contract
+    and (not own.is_grounded(contract, today) or own.is_past_of(now, today))
   claim if own.left_by <= today and state.is_current_by_rule(contract, own.trips, own.left_by) {
     state.people.row(name) is some(person)
       and state.is_current_by_rule(person.schedule.contract, person.schedule.trips, today)

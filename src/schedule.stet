@@ -98,6 +98,13 @@ pub spec fn Schedule.is_part_of(self, whole: Schedule) -> Bool {
   @contract == whole.contract and every trip in @trips { whole.trips.has(trip) }
 }
 
+// The two differ in nothing but their coming trips.
+pub spec fn Schedule.has_past_of(self, other: Schedule, today: Day) -> Bool {
+  @contract == other.contract and every trip: Trip {
+    trip.leaves > today or @trips.has(trip) == other.trips.has(trip)
+  }
+}
+
 // Why there's no room for a trip.
 pub type Obstacle = outside_contract | crosses_transfer | overlaps(Trip)
 

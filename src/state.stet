@@ -82,6 +82,8 @@ pub proof fn time_keeps_it_valid(state: State, today: Day, later: Day) {
   claim state.is_valid(later)
 }
 
+pub spec fn State.schedule_of(self, name: Str) -> Schedule? { @people.row(name)?.schedule }
+
 // Returns someone whose name came from a stored row, such as a deputy.
 pub fn State.person(self, name: Str) -> Person {
   @people.get(name) else panic("a rule keeps a deputy from being removed alone")
@@ -165,6 +167,14 @@ pub spec fn State.is_apart_from_partners(self, name: Str, schedule: Schedule, to
 
 // This turns days off site into days on site, so it can't leave a later break unearned.
 pub fn State.cancel_trips(edit self, name: Str, cancels: fn(Trip) -> Bool) {
+  claim @people.differs_only_at(old @people, name)
+  claim (old self).schedule_of(name) is some(was)
+    and @schedule_of(name) is some(now)
+    and now.contract == was.contract
+    and every trip: Trip {
+      now.trips.has(trip) == (was.trips.has(trip) and not cancels(trip))
+    }
+
   claim every today: Day {
     if (old self).is_safe(today) { @is_safe(today) }
   }

@@ -1,0 +1,133 @@
+// What a change of flights does to one person's trips that have begun.
+import ./calendar { is_away, is_on_site, is_traveling }
+import ./contract { Contract }
+import ./days { Day }
+import ./flights { Way }
+import ./policy { Station }
+import ./policy_changes { Unmoved }
+import ./schedule { Schedule, Trip, has_distinct_ids }
+import ./travel_rules { has_flight, is_next_flight_back, is_sound_by_rule, next_flight_back }
+
+// A station before and after a change of its flights.
+pub data Disruption { id: Text, was: Station, now: Station }
+
+// Returns a person's trips, with any that's stranded on its next flight back.
+pub fn Disruption.unmoved(self, schedule: Schedule, today: Day) -> Unmoved {
+  claim @disrupts(schedule, result, today)
+  claim result.left_by <= today
+  claim if has_distinct_ids(schedule.trips) { has_distinct_ids(result.trips) }
+
+  never_left =
+    schedule.trips.any(trip => trip.leaves == today and @takes_away(schedule, trip, :out))
+  left_by: Day = if never_left { today - 1 } else { today }
+  trips = schedule.trips.map(trip => {
+    if not (trip.has_begun(left_by) and @takes_away(schedule, trip, :back)) { return trip }
+    Trip { ..trip, flies_back: next_flight_back(@now, trip.flies_back) }
+  })
+
+  Unmoved { trips, left_by }
+}
+
+fn Disruption.takes_away(self, schedule: Schedule, trip: Trip, way: Way) -> Bool {
+  claim result == @has_taken(schedule.contract, trip, way)
+
+  day = trip.flies_on(way)
+  schedule.contract.posting_on(trip.leaves).station_name == @id
+    and @was.flies(way, day)
+    and not @now.flies(way, day)
+}
+
+// The trip is from this station, and its flight that way ran before the change and doesn't after.
+spec fn Disruption.has_taken(self, contract: Contract, trip: Trip, way: Way) -> Bool {
+  day = if way is :out { trip.leaves } else { trip.flies_back }
+  has_flight(@was, way, day)
+    and not has_flight(@now, way, day)
+    and contract.postings.any(
+      posting => posting.first <= trip.leaves <= posting.last and posting.station_name == @id
+    )
+}
+
+// The trip never left.
+spec fn Disruption.grounds(self, contract: Contract, trip: Trip, today: Day) -> Bool {
+  trip.leaves == today and @has_taken(contract, trip, :out)
+}
+
+// `now` is what becomes of a trip that has left. It waits for the next flight if it's stranded, and
+// nothing else about it changes.
+spec fn Disruption.turns_into(self, contract: Contract, was: Trip, now: Trip) -> Bool {
+  if not @has_taken(contract, was, :back) { return now == was }
+  is_next_flight_back(@now, was.flies_back, now.flies_back)
+    and now == Trip { ..was, flies_back: now.flies_back }
+}
+
+pub spec fn Disruption.disrupts(self, schedule: Schedule, own: Unmoved, today: Day) -> Bool {
+  opaque
+  never_left = schedule.trips.any(trip => @grounds(schedule.contract, trip, today))
+  own.left_by == (if never_left { today - 1 } else { today })
+    and own.trips.size == schedule.trips.size
+    and every i in 0..own.trips.size {
+      if schedule.trips[i].leaves <= own.left_by {
+        @turns_into(schedule.contract, schedule.trips[i], own.trips[i])
+      } else {
+        own.trips[i] == schedule.trips[i]
+      }
+    }
+}
+
+// The trips that have begun are those that had left, and only a stranded one has changed.
+pub spec fn Disruption.keeps_begun_trips(self, was: Schedule, now: Schedule, today: Day) -> Bool {
+  left = was.trips.filter(trip => trip.leaves <= today and not @grounds(was.contract, trip, today))
+  now.contract.has_terms_of(was.contract)
+    and every trip in left { now.trips.any(kept => @turns_into(was.contract, trip, kept)) }
+    and every kept in now.trips {
+      kept.leaves > today or left.any(trip => @turns_into(was.contract, trip, kept))
+    }
+}
+
+// No trip is on a flight that was taken away.
+pub spec fn Disruption.is_avoided_by(self, schedule: Schedule) -> Bool {
+  every trip in schedule.trips {
+    not @has_taken(schedule.contract, trip, :out) and not @has_taken(schedule.contract, trip, :back)
+  }
+}
+
+pub spec fn has_same_places_before(today: Day, was: Schedule, now: Schedule) -> Bool {
+  every day in 0..today {
+    is_on_site(now, day) == is_on_site(was, day)
+      and is_traveling(now, day) == is_traveling(was, day)
+      and is_away(now, day) == is_away(was, day)
+  }
+}
+
+pub spec fn Disruption.has_same_flights_before(self, today: Day) -> Bool {
+  every day in 0..today {
+    has_flight(@now, :out, day) == has_flight(@was, :out, day)
+      and has_flight(@now, :back, day) == has_flight(@was, :back, day)
+  }
+}
+
+spec fn Disruption.is_copied_to(self, contract: Contract) -> Bool {
+  every posting in contract.postings { posting.station_name != @id or posting.station == @now }
+}
+
+pub proof fn fitting_keeps_begun_trips(
+  disruption: Disruption,
+  was: Schedule,
+  own: Unmoved,
+  now: Schedule,
+  today: Day,
+) {
+  require disruption.disrupts(was, own, today), disruption.is_copied_to(now.contract)
+  require now.contract.has_terms_of(was.contract)
+  require not own.is_grounded(now.contract, today) or own.is_past_of(now, today)
+  claim disruption.keeps_begun_trips(was, now, today)
+
+  prove own.is_grounded(now.contract, today)
+}
+
+pub proof fn does_no_harm(disruption: Disruption, was: Schedule, now: Schedule, today: Day) {
+  require disruption.has_same_flights_before(today), disruption.keeps_begun_trips(was, now, today)
+  require disruption.is_copied_to(now.contract), is_sound_by_rule(now, today)
+  claim disruption.is_avoided_by(now)
+  claim has_same_places_before(today, was, now)
+}

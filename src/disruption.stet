@@ -123,11 +123,6 @@ pub proof fn fitting_keeps_begun_trips(
   claim disruption.keeps_begun_trips(was, now, today)
 
   prove own.is_grounded(now.contract, today)
-  prove every i in 0..was.trips.size {
-    if was.trips[i].leaves <= today and not disruption.grounds(was.contract, was.trips[i], today) {
-      was.trips[i].leaves <= own.left_by
-    }
-  }
 
   prove every i in 0..was.trips.size {
     if was.trips[i].leaves <= own.left_by {

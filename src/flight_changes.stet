@@ -36,7 +36,6 @@ pub fn set_flights(edit state: State, id: Str, change: FlightChange, today: Day)
   make_way(edit state, stranded, unmoved, today)
   state.stations.put(id, copy changed.now)
   _ = apply_to_everyone(edit state, unmoved, today)
-  prove changed.has_same_flights_before(today)
   prove if before.is_valid(today) {
     every name: Text { spares(changed, before, state, name, today) }
   } by {
@@ -137,10 +136,6 @@ fn make_way(edit state: State, stranded: Map<Text, Trip>, unmoved: Map<Text, Unm
   }
 
   for name, trip in stranded {
-    invariant every other: Text {
-      state.schedule_of(other)?.contract == (old state).schedule_of(other)?.contract
-    }
-
     clear_dates(edit state, state.partner_names(name), trip, today)
     _ = refit(edit state, name, state.person(name).schedule.contract, unmoved[name], today)
   }

@@ -205,16 +205,12 @@ fn settle(
 
   // Without a fresh start, partners would inch forward past each other for dozens of rounds.
   for name in waiting {
-    invariant keeps_settled_pasts(old state, state, unmoved, today)
-
     trips = Set.of(unmoved.get(name)?.trips else continue)
     state.cancel_trips(name, trip => not trips.has(trip))
   }
 
   var reclaimed = Set<Trip>()
   while not waiting.is_empty() {
-    invariant keeps_settled_pasts(old state, state, unmoved, today)
-
     var changed = List<Text>()
     for name in waiting {
       invariant if starts_valid { state.is_valid(today) }
@@ -279,8 +275,6 @@ pub fn clear_dates(edit state: State, partners: [Text], trip: Trip, today: Day) 
   claim every name: Text { keeps_past(old state, state, name, today) }
 
   for name in partners {
-    invariant every other: Text { keeps_past(old state, state, other, today) }
-
     state.cancel_trips(
       name,
       other => today < other.leaves <= trip.last() and trip.leaves <= other.last(),

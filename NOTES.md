@@ -1,9 +1,9 @@
 # Notes
 
 ## Open questions
-- **Which refusal comes first if several people can't be stranded, for different reasons?** The reply
-  is about the first of them by name, and gives that person's first reason. So Ann's
-  `crosses_transfer` comes before Bo's `outside_contract`.
+- **May an officer turn an absence that has begun into a break that wasn't earned?** For now, no. It
+  gets 409 `unearned` or `no_breaks_here`, as it would if it were canceled and recorded as a break.
+  "An officer may do it for any trip" is taken to say who may ask, and not to waive that rule.
 
 ## Rules that must always hold
 1. Each day of my contract counts as exactly one of on site, traveling or away.
@@ -24,6 +24,8 @@
     away.
 14. Being stranded never leaves my deputy and me booked away together, or a coming break unearned.
 15. A change of flights never changes where I was on a day before today.
+16. Changing a trip's kind never changes that trip's dates or travel days.
+17. Sending the kind that a trip already has changes nothing.
 
 ## Other rules
 - One server holds one agency. Its days begin at midnight UTC.
@@ -50,6 +52,8 @@
 - Stranded trips are settled first. The person's coming trips give way to them, and so do those of
   their deputy and of anyone whose deputy they are. A transfer or the contract's end doesn't, so
   then the whole change is refused.
+- If several people can't be stranded, the reply is about the first by name, with that person's first
+  reason. So Ann's `crosses_transfer` comes before Bo's `outside_contract`.
 - On the routes for flights, a 400 comes before the 404 for an unknown station.
 - A flight's passengers include anyone whose trip an officer recorded on it, even if it's canceled.
   Someone on a transfer isn't a passenger.
@@ -61,20 +65,28 @@
 - A contract needs a day at the station before and after each transfer, though a trip may take up
   that day. A transfer isn't held to flight days, and can't be put on a deputy's day off site, even
   in the past.
-- A trip has begun on the day that it leaves. Staff can't book, move or cancel it from then on.
+- A trip has begun on the day that it leaves. Staff can't book, move or cancel it from then on, or
+  send it a kind, even the one that it has.
 - An officer may record or correct a trip that has begun. It isn't held to flight days, a break's
   length or `min_days_left`, but a break on a new date must be earned.
+- A trip that's given another kind keeps its id. All its days count by that kind's rule as it is on
+  the day of the change, even if the trip has begun or is over.
+- A trip that becomes a break is judged like a new break on its dates, and is never shortened to fit.
+  If it has begun, it only has to be earned.
+- A change of kind has knock-ons as a move or a correction does, and needs the same consent.
+- In a change of kind, a 404 comes before `already_begun`, and that before `unknown_kind`.
 - A record can't overlap a deputy's trip or transfer. In a correction, only the days that it adds to
   the trip can cause `deputy_away`, whose `date` is one of them.
-- If a record, a correction or a change of contract leaves a break that has begun unearned, that's a
-  knock-on too. So is taking days from one that was already short of today's interval.
+- If a record, a correction, or a change of kind or contract leaves a break that has begun unearned,
+  that's a knock-on too. So is taking days from one that was already short of today's interval.
 - A trip that has begun keeps its travel time and its absence rule when the policy changes, and
   when it's corrected. If it's moved to a coming day it follows today's policy, and if it's moved to
   another station it takes that one's travel time. A new interval applies to the count so far.
-- A trip remembers its days away from the last request that gave its `flies_back`. A push, or a move
-  without `flies_back`, takes that many, up to a full break's for a break, and then the next flight.
-- A break that was never given a `flies_back` is a full break of its station whenever it's moved or
-  pushed. Any trip that an older version saved remembers the days away that it had.
+- A trip remembers its days away from the last request that gave its `flies_back` or changed its
+  kind. A push, or a move without `flies_back`, takes that many, up to a full break's for a break,
+  and then the next flight.
+- A break that was never given a `flies_back` or another kind is a full break of its station whenever
+  it's moved or pushed. Any trip that an older version saved remembers the days away that it had.
 - Booking or moving a trip can push only that person's later breaks. A change of contract or policy
   can push their other coming trips too. A deputy's trips give way only to a stranded trip.
 - A pushed trip takes the first later date that's allowed, and is canceled if there's none. Nothing

@@ -198,13 +198,13 @@ fn gives_way(other: Trip, trip: Trip, today: Day) -> Bool {
 }
 
 // A trip that has begun is a record of what happened, so it needn't match the timetable or a
-// break's length. An officer can also correct its return without the break being judged again,
-// and it may keep days that it shared with a partner before they were paired.
+// break's length. An officer can also correct a break's return without it being judged again, and
+// a trip may keep days that it shared with a partner before they were paired.
 spec fn may_record(schedule: Schedule, trip: Trip, partners: [Partner], replaced: Trip?) -> Bool {
   schedule.has_room(trip)
     and are_added_days_covered(trip, replaced, partners)
     and (trip.purpose is not :rest
-      or replaced?.leaves == trip.leaves
+      or (replaced is some(was) and was.purpose is :rest and was.leaves == trip.leaves)
       or is_earned_by_rule(schedule, trip.leaves))
 }
 
@@ -217,8 +217,9 @@ fn refusal_of_record(
   claim (result is none) == may_record(schedule, trip, partners, replaced)
 
   if schedule.obstacle(trip) is some(obstacle) { return :no_room(obstacle) }
+  was_break_then = replaced is some(was) and was.is_rest() and was.leaves == trip.leaves
   if trip.is_rest()
-      and replaced?.leaves != trip.leaves
+      and not was_break_then
       and earning_breach(schedule, trip.leaves) is some(found) {
     return :breach(found)
   }

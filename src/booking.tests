@@ -71,6 +71,13 @@ test "a correction that leaves a break already taken unearned is reported" {
   expect book(Schedule(at_camp(100)), rest("a", 21), [], on(40)) fails Refusal.breach(:unearned(_))
 }
 
+test "a break that's recorded in place of an absence has to be earned, even on the same dates" {
+  before = schedule_of(at_camp(100), [leave("x", 7), leave("y", 35)])
+  expect book(before, rest("x", 7), [], on(50)) fails Refusal.breach(:unearned(_))
+  expect book(before, rest("y", 35), [], on(50)).accept(false).trips
+    == [leave("x", 7), rest("y", 35)]
+}
+
 test "a shorter contract cancels what no longer fits, but can't undo a trip that has begun" {
   trips = tight_cycle().trips
   expect fates(replan(at_camp(104), trips, [], on(0), on(0))) == [("c", :canceled)]

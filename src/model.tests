@@ -163,8 +163,9 @@ pub fn Plan.after_booking(self, trip: Trip, partners: [Plan], today: Int) -> Pla
   if trip.leaves > today {
     if not after.allows(trip, partners) { return none }
   } else {
-    is_new_date = not @trips.any(was => was.id == trip.id and was.leaves == trip.leaves)
-    if trip.purpose is :rest and is_new_date and not after.has_earned(trip.leaves) { return none }
+    breaks = @trips.filter(was => was.purpose is :rest)
+    is_new_break = not breaks.any(was => was.id == trip.id and was.leaves == trip.leaves)
+    if trip.purpose is :rest and is_new_break and not after.has_earned(trip.leaves) { return none }
     if not after.has_room(trip, []) { return none }
     for day in trip.leaves..=last_day(trip) {
       is_added = not @trips.any(was => was.id == trip.id and takes_up(was, day))

@@ -1466,6 +1466,139 @@ test "only an officer changes flights, and only from today to 366 days after it"
   })
 }
 
+// Adds medical leave, which restarts the count.
+fn set_up_kinds() -> (TestClient, TestClient, TestClient) {
+  (olga, ann, bo) = set_up_airstrip()
+  expect olga.put("/absences/medical", `{"count":"restarts"}`).status() == 200
+  (olga, ann, bo)
+}
+
+fn kind_body(kind: Str) -> Text { json.object().put("kind", kind).finish() }
+
+fn send_kind(client: TestClient, path: Str, kind: Str) -> Reply {
+  client.put("{path}/kind", kind_body(kind))
+}
+
+// Sends a kind that has no knock-ons, and returns the trip.
+fn set_kind(client: TestClient, path: Str, kind: Str) -> TripReply {
+  reply = send_kind(client, path, kind)
+  expect reply.status() == 200 and reply.json_at("knock_ons") == "[]"
+  json.decode<TripReply>(reply.json_at("trip"))
+}
+
+test "leave that turns out to be medical keeps its id and dates, and restarts the count" {
+  with_server(() => {
+    (_, ann, _) = set_up_kinds()
+    path = book_trip(ann, "ann", leave_body("2027-03-08", "2027-03-14"))
+    booked = trips_of(ann, "ann")[0]
+    expect first_eligible(ann) == "2027-04-05"
+    expect set_kind(ann, path, "medical")
+      == TripReply { ..booked, kind: "medical", days_away: 5, count: :restarts }
+    expect first_eligible(ann) == "2027-04-12"
+    kill()
+    start([])
+    expect first_eligible(ann) == "2027-04-12"
+    expect set_kind(ann, path, "leave") == booked
+    expect first_eligible(ann) == "2027-04-05"
+  })
+}
+
+const full_break = `{"kind":"rest","leaves":"2027-03-29"}`
+
+test "a break can become leave, and a break again" {
+  with_server(() => {
+    (_, ann, _) = set_up_kinds()
+    path = book_trip(ann, "ann", full_break)
+    expect first_eligible(ann) == "2027-05-03"
+    expect set_kind(ann, path, "leave").kind == "leave"
+    expect first_trip(ann) == "2027-03-29 to 2027-04-04, 5 away, pauses"
+    expect first_eligible(ann) == "2027-04-05"
+    expect set_kind(ann, path, "rest").kind == "rest"
+    expect first_eligible(ann) == "2027-05-03"
+  })
+}
+
+test "only an officer changes the kind of a trip that has begun, and it keeps its travel time" {
+  with_server(() => {
+    (olga, ann, _) = set_up_kinds()
+    path = book_trip(ann, "ann", leave_body("2027-03-08", "2027-03-14"))
+    for days in [7, 9] {
+      wait(day * days)
+      for kind in ["medical", "leave", "holiday"] {
+        refused = send_kind(ann, path, kind)
+        expect refused.status() == 403 and refused.text_at("error") == "already_begun"
+      }
+    }
+
+    expect cycle_of(ann).int_at("days_on_site") == 9
+    expect olga.put("/stations/camp", camp.replace("},", `},"travel_days":2,`)).status() == 200
+    changed = set_kind(olga, path, "medical")
+    expect changed.days_away == 5 and dates_of(changed) == "2027-03-08 2027-03-14 2027-03-14"
+    expect cycle_of(ann).int_at("days_on_site") == 2
+  })
+}
+
+test "a trip keeps its rule if it's sent its own kind, and takes today's if it's changed" {
+  with_server(() => {
+    (olga, ann, _) = set_up_kinds()
+    path = book_trip(ann, "ann", leave_body("2027-03-08", "2027-03-14"))
+    wait(day * 16)
+    expect olga.put("/absences/leave", `{"count":"restarts"}`).status() == 200
+    expect set_kind(olga, path, "leave").count == :pauses
+    expect first_trip(ann) == "2027-03-08 to 2027-03-14, 5 away, pauses"
+    _ = set_kind(olga, path, "medical")
+    expect set_kind(olga, path, "leave").count == :restarts
+  })
+}
+
+test "a trip remembers its days away once its kind has changed, and not if it's sent its own" {
+  with_server(() => {
+    (olga, ann, bo) = set_up_kinds()
+    (anns, bos) = (book_trip(ann, "ann", full_break), book_trip(bo, "bo", full_break))
+    for kind in ["leave", "rest"] { _ = set_kind(ann, anns, kind) }
+    _ = set_kind(bo, bos, "rest")
+    expect olga.put("/stations/camp", camp.replace("5", "12")).status() == 200
+    expect ann.put(anns, leaving("2027-04-05")).text_at("trip.flies_back") == "2027-04-11"
+    expect bo.put(bos, leaving("2027-04-05")).text_at("trip.flies_back") == "2027-04-18"
+  })
+}
+
+test "a change of kind needs a kind that exists, and a trip that the caller may see" {
+  with_server(() => {
+    (olga, ann, bo) = set_up_kinds()
+    expect set_deputy(olga, "ann", "bo").status() == 200
+    path = book_trip(ann, "ann", leave_body("2027-03-08", "2027-03-14"))
+    booked = trips_of(ann, "ann")
+    for kind in ["holiday", "Sick leave", "", "x".repeat(60_000)] {
+      refused = send_kind(ann, path, kind)
+      expect refused.status() == 400 and refused.text_at("error") == "unknown_kind"
+      expect trips_of(ann, "ann") == booked
+    }
+
+    expect ann.put("{path}/kind", `{}`).status() == 400 and trips_of(ann, "ann") == booked
+    for (client, wrong_path) in [
+      (ann, "/people/ann/trips/nothing"),
+      (bo, path),
+      (bo, path.replace("/ann/", "/bo/")),
+      (olga, path.replace("/ann/", "/nobody/")),
+    ] {
+      for kind in ["medical", "leave", "holiday"] {
+        expect send_kind(client, wrong_path, kind).status() == 404
+        expect trips_of(ann, "ann") == booked
+      }
+    }
+  })
+}
+
+test "a move and its impact take no kind" {
+  with_server(() => {
+    (_, ann, _) = set_up_kinds()
+    path = book_trip(ann, "ann", leave_body("2027-03-08", "2027-03-14"))
+    expect ann.put(path, `{"leaves":"2027-03-15","kind":"medical"}`).status() == 400
+    expect ann.get("{path}/impact?leaves=2027-03-15&kind=medical").text_at("trip.kind") == "leave"
+  })
+}
+
 const every_day = `["mon","tue","wed","thu","fri","sat","sun"]`
 const hub = `{"flights_out":` + every_day + `,"flights_back":` + every_day + "}"
 
@@ -1483,6 +1616,10 @@ fn set_up_customer(name: Str) -> Customer {
   expect person.get("/people/{name}/trips/{id}/impact?leaves=2027-04-05").status() == 200
   expect person.put("/people/{name}/trips/{id}?reschedule=true", leaving("2027-04-05")).status()
     == 200
+  for kind in ["leave", "rest"] {
+    expect send_kind(person, "/people/{name}/trips/{id}", kind).status() == 200
+  }
+
   expect change_flights(olga, closing("2027-08-02", "2027-08-03", "out")).is_empty()
   Customer {
     people: [person],

@@ -8,7 +8,7 @@ import server/http { Response }
 import ./booking { KnockOn, NeedsConsent }
 import ./days { date_of }
 import ./openings { Refusal }
-import ./policy { Effect, rest_kind }
+import ./policy { Effect }
 import ./schedule { Trip }
 
 pub data TripReply {
@@ -26,10 +26,7 @@ pub TripReply is Json
 pub fn trip_reply(trip: Trip) -> TripReply {
   TripReply {
     id: trip.id,
-    kind: match trip.purpose {
-      :rest => rest_kind
-      :absence(kind, _) => kind
-    },
+    kind: trip.kind(),
     leaves: date_of(trip.leaves),
     flies_back: date_of(trip.flies_back),
     last_travel_day: date_of(trip.last()),

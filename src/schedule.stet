@@ -3,7 +3,7 @@ import server/store
 import ./contract { Contract, Posting }
 import ./days { Day }
 import ./flights { Way }
-import ./policy { AbsenceRule, Effect, TravelDays }
+import ./policy { AbsenceRule, Effect, TravelDays, rest_kind }
 
 // An absence has a copy of its kind's rule, which stays as it is once the trip has begun.
 pub type Purpose = rest | absence(kind: Text, rule: AbsenceRule)
@@ -16,7 +16,8 @@ pub data Trip {
   flies_back: Day,
   travel_days: TravelDays,
 
-  // Its days away when a request last gave `flies_back`, or none for a break that never had one.
+  // Its days away when a request last gave `flies_back` or changed its kind. It's none for a break
+  // that has had neither.
   days_asked: Size?,
 } where leaves + travel_days <= flies_back
 
@@ -42,6 +43,14 @@ data TripV1 { id: Text, purpose: Purpose, leaves: Day, flies_back: Day, travel_d
 pub TripV1 is store.Row
 
 pub fn Trip.is_rest(self) -> Bool { @purpose is :rest }
+
+// What requests and replies call its purpose.
+pub fn Trip.kind(self) -> Str {
+  match @purpose {
+    :rest => rest_kind
+    :absence(kind, _) => kind
+  }
+}
 
 pub fn Trip.has_begun(self, today: Day) -> Bool { @leaves <= today }
 

@@ -1,4 +1,4 @@
-// The routes that book, move and cancel trips.
+// The routes that book, move and cancel trips, and change their kinds.
 import error
 import json { Json }
 import server/http { Request, Response, SignedIn }
@@ -20,6 +20,7 @@ pub fn add_routes(edit router: http.Router<Text>) {
   router.read("GET /people/:name/trips", list_trips)
   router.write("POST /people/:name/trips", add_trip)
   router.write("PUT /people/:name/trips/:id", move_trip)
+  router.write("PUT /people/:name/trips/:id/kind", change_kind)
   router.write("DELETE /people/:name/trips/:id", cancel_trip)
 }
 
@@ -186,6 +187,44 @@ pub proof fn detours_change_no_return(
 fn is_same_station(contract: Contract, day: Day, other_day: Day) -> Bool {
   contract.has(other_day)
     and contract.posting_on(other_day).station_name == contract.posting_on(day).station_name
+}
+
+// It isn't a Name, so that any text that names no kind gets `unknown_kind`.
+data NewKind is Json { kind: Text }
+
+fn change_kind(
+  caller: SignedIn<Text>,
+  request: Request,
+  name: Name,
+  id: Str,
+  consent: Consent,
+  new: NewKind,
+) -> Response {
+  database.write(request, caller, (state, tx) => {
+    (person, today) = (access.person(state, caller, name), day_at(tx.now))
+    was = error.found(person.schedule.trip(id))
+    access.permit_date(caller, was.leaves, today)
+    replies.or_refusal(name, () => {
+      http.json_of(200, save_kind(edit state, name, person, was, new.kind, consent, today))
+    })
+  })
+}
+
+// Books the trip again in its own place, so that it's judged as its new kind, and has knock-ons.
+fn save_kind(
+  edit state: State,
+  name: Str,
+  person: Person,
+  was: Trip,
+  kind: Str,
+  consent: Consent,
+  today: Day,
+) -> BookedReply {
+  proved require state.people.row(name) == person
+
+  if was.kind() == kind { return BookedReply { trip: trip_reply(was), knock_ons: [] } }
+  trip = Trip { ..was, purpose: purpose_of(state, kind), days_asked: was.days_away() }
+  save_trip(edit state, name, person, trip, consent, today)
 }
 
 fn save_trip(

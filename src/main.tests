@@ -592,7 +592,7 @@ test "an offer for a change of policy doesn't cover a break that's booked afterw
 }
 
 // Each route that can affect other trips.
-type Change = booking | move | contract | station | absence | flights
+type Change = booking | move | contract | station | absence | flights | kind
 
 type Week = Int where 5 <= it <= 25
 type Interruption = deputy_rests(Week) | deputy_takes_leave(Week) | cancels_last_break
@@ -606,6 +606,10 @@ fn send_change(officer: TestClient, change: Change, first_break: Str, query: Str
     :station => officer.put("/stations/camp{query}", camp.replace("4", "5"))
     :absence => officer.put("/absences/leave{query}", `{"count":"restarts"}`)
     :flights => officer.put("/stations/camp/flights{query}", flights("04-05", "out", "canceled"))
+    :kind => {
+      leave = officer.get("/people/ann/trips").text_at("trips.0.id")
+      officer.put("/people/ann/trips/{leave}/kind{query}", kind_body("medical"))
+    }
   }
 }
 
@@ -614,7 +618,7 @@ fn rules_out(week: TripReply, change: Change) -> Bool {
   match change {
     :move => "{week.leaves}" == "2027-04-12"
     :contract => "{week.leaves}" == "2027-04-19"
-    :booking | :station | :absence | :flights => false
+    :booking | :station | :absence | :flights | :kind => false
   }
 }
 
@@ -647,6 +651,7 @@ test "whatever happens after an offer, agreeing does just what it showed, or not
   with_server(() => {
     olga = set_up_agency()
     (ann, _) = (hire(olga, "ann"), hire(olga, "bo"))
+    expect olga.put("/absences/medical", `{"count":"restarts"}`).status() == 200
     expect set_deputy(olga, "ann", "bo").status() == 200
     expect ann.post("/people/ann/trips", leave_body("2027-03-08", "2027-03-14")).status() == 201
     ids = ["04-05", "05-10", "06-14", "07-19", "08-23"].map(
@@ -969,6 +974,7 @@ fn seen_by_ann(ann: TestClient, bo: TestClient, kind: Str?) -> List<Text> {
     path = "/people/{name}/trips/{bos_id}"
     replies.push(ann.get("{path}/impact?leaves=2027-04-12"))
     replies.push(ann.put(path, leaving("2027-04-12")))
+    for guess in ["rest", "leave", "medical"] { replies.push(send_kind(ann, path, guess)) }
     replies.push(ann.delete(path))
   }
 
@@ -983,6 +989,7 @@ fn seen_by_ann(ann: TestClient, bo: TestClient, kind: Str?) -> List<Text> {
   }
 
   replies.push(ann.post("/people/ann/trips", leave_body("2027-04-05", "2027-04-11")))
+  for own in ["leave", "rest"] { replies.push(send_kind(ann, "/people/ann/trips/{id}", own)) }
 
   // Only the ids of her own trips may differ from one call to the next, and offers that hash them.
   var seen = replies.map(reply => "{reply.status()} {without_offer(reply)}")
@@ -1587,6 +1594,88 @@ test "a change of kind needs a kind that exists, and a trip that the caller may 
         expect trips_of(ann, "ann") == booked
       }
     }
+  })
+}
+
+test "a trip can't become a break that its dates don't allow" {
+  with_server(() => {
+    (olga, _, _) = set_up_kinds()
+    expect olga.put("/stations/camp", camp.replace("5}", `5,"min_days_left":10}`)).status() == 200
+    expect olga.put("/stations/town", without_breaks).status() == 200
+    expect olga.put("/people/bo/contract", to_july.replace("camp", "town")).status() == 200
+    for (name, leaves, flies_back, code) in [
+      ("ann", "03-22", "03-28", "unearned"),
+      ("ann", "04-05", "04-18", "too_long"),
+      ("ann", "06-21", "06-27", "too_near_end"),
+      ("bo", "04-05", "04-11", "no_breaks_here"),
+    ] {
+      path = book_trip(olga, name, leave_body("2027-{leaves}", "2027-{flies_back}"))
+      booked = trips_of(olga, name)
+      refused = olga.put("{path}/kind?reschedule=true", kind_body("rest"))
+      expect refused.status() == 409 and refused.text_at("error") == code
+      expect trips_of(olga, name) == booked
+    }
+  })
+}
+
+test "a trip that has begun can become a break of any length, if it was earned" {
+  with_server(() => {
+    (olga, _, _) = set_up_kinds()
+    expect olga.put("/people/ann/contract", to_july.replace("03-01", "01-04")).status() == 200
+    early = book_trip(olga, "ann", leave_body("2027-01-12", "2027-01-14"))
+    long = book_trip(olga, "ann", leave_body("2027-02-10", "2027-02-26"))
+    refused = send_kind(olga, early, "rest")
+    expect refused.status() == 409 and refused.text_at("error") == "unearned"
+    expect set_kind(olga, long, "rest").days_away == 15
+  })
+}
+
+test "a change of kind needs consent to push a coming break, or leave a past one unearned" {
+  with_server(() => {
+    (olga, ann, _) = set_up_kinds()
+    expect olga.put("/people/ann/contract", to_july.replace("03-01", "01-04")).status() == 200
+    past = book_trip(olga, "ann", leave_body("2027-01-11", "2027-01-17"))
+    expect book_rest(olga, "ann", "2027-02-08").status() == 201
+    coming = book_trip(ann, "ann", leave_body("2027-03-08", "2027-03-14"))
+    expect book_rest(ann, "ann", "2027-03-22").status() == 201
+
+    for (client, path, fate) in [(ann, coming, "moved"), (olga, past, "unearned")] {
+      booked = trips_of(ann, "ann")
+      refused = send_kind(client, path, "medical")
+      expect refused.status() == 409 and refused.text_at("error") == "affects_other_trips"
+      expect refused.int_at("knock_ons.size") == 1 and refused.text_at("knock_ons.0.fate") == fate
+      expect trips_of(ann, "ann") == booked
+
+      agreed = client.put("{path}/kind?agree=" + refused.text_at("offer"), kind_body("medical"))
+      expect agreed.status() == 200 and agreed.json_at("knock_ons") == refused.json_at("knock_ons")
+      expect set_kind(client, path, "medical").kind == "medical"
+    }
+
+    expect departures(ann, "ann") == ["2027-01-11", "2027-02-08", "2027-03-08", "2027-04-12"]
+
+    // The break that's now unearned can still be sent its own kind.
+    expect set_kind(olga, "/people/ann/trips/" + trips_of(ann, "ann")[1].id, "rest").kind == "rest"
+  })
+}
+
+test "when a change of kind races with bookings, its dates stay taken and no break is unearned" {
+  with_server(() => {
+    (olga, ann, bo) = set_up_kinds()
+    expect set_deputy(olga, "ann", "bo").status() == 200
+    path = book_trip(ann, "ann", leave_body("2027-03-08", "2027-03-14"))
+    statuses = simulate(only: [], () => tasks.map_index(3, i => {
+      reply = match i {
+        0 => send_kind(olga, path, "medical")
+        1 => book_rest(ann, "ann", "2027-04-05")
+        else => bo.post("/people/bo/trips", leave_body("2027-03-08", "2027-03-14"))
+      }
+
+      reply.status()
+    }))
+
+    kinds = trips_of(ann, "ann").map(trip => trip.kind)
+    expect (statuses == [200, 409, 409] and kinds == ["medical"])
+      or (statuses == [409, 201, 409] and kinds == ["leave", "rest"])
   })
 }
 

@@ -4,7 +4,7 @@ import ./contract { Posting }
 import ./days { date_of }
 import ./flights { Way }
 import ./policy { AbsenceRule, Station }
-import ./schedule { Trip }
+import ./schedule { Purpose, Trip }
 
 pub data Plan { postings: List<Posting>, trips: List<Trip> }
 
@@ -176,6 +176,19 @@ pub fn Plan.after_booking(self, trip: Trip, partners: [Plan], today: Int) -> Pla
   after.trips.push(trip)
   after.put_back(later_breaks, partners)
   after
+}
+
+// Returns the plan once one of its trips is for this purpose, or none if that's refused.
+pub fn Plan.with_purpose(self, was: Trip, purpose: Purpose, partners: [Plan], today: Int) -> Plan? {
+  is_same_kind = match (was.purpose, purpose) {
+    (:rest, :rest) => true
+    (:absence(kind, _), :absence(new_kind, _)) => kind == new_kind
+    else => false
+  }
+
+  if is_same_kind { return self }
+  days_asked = was.flies_back - was.leaves - was.travel_days
+  @after_booking(Trip { ..was, purpose, days_asked }, partners, today)
 }
 
 // Returns the plan once its trips are fitted to its postings, or none if that's refused.

@@ -11,6 +11,7 @@ import ./model { Hindrance, Plan, last_day }
 import ./openings { Refusal, Stay, Wish }
 import ./policy { AbsenceRule, Effect, FlightDays, RestRule, Station, Weekday }
 import ./policy_changes { KnockOnsByName }
+import ./replies { Consent, knock_on_replies, trip_reply }
 import ./samples { on, schedule_of }
 import ./schedule { Purpose, Trip }
 import ./state { Person, officer_role }
@@ -168,6 +169,26 @@ fn try_move(edit rng: Rng, edit state: State, who: Int, today: Day) {
   try_booking(edit state, who, trip, today)
 }
 
+fn try_kind(edit rng: Rng, edit state: State, who: Int, today: Day) {
+  (name, plans) = (names[who], plans_in(state))
+  person = state.person(name)
+  was = rng.choice(person.schedule.trips) else return
+  kind = kinds.get(rng.below(kinds.size + 1)) else "rest"
+  purpose: Purpose = if kind == "rest" { :rest } else { absence(state, kind) }
+  expected = plans[who].with_purpose(was, purpose, partners_in(plans, who), today)
+  consent = Consent { reschedule: true }
+  reply = trip_routes.save_kind(edit state, name, person, was, kind, consent, today) catch _ {
+    expect expected is none and purpose is :rest and plans_in(state) == plans
+    return
+  }
+
+  after = plans_in(state)[who]
+  expect expected == after
+  expect after.trips.any(trip => trip.id == was.id and trip_reply(trip) == reply.trip)
+  others = all_knock_ons(plans[who], after).filter(each => each.trip.id != was.id)
+  expect reply.knock_ons == knock_on_replies(name, others)
+}
+
 // Records a trip that's over without asking the partners, as if they had only been paired since.
 fn record_before_pairing(edit rng: Rng, edit state: State, name: Str, id: Str, today: Day) {
   leaves = today - rng.below(30)
@@ -317,7 +338,7 @@ fn play(seed: u64) -> (State, Day) {
 
     before = copy state
     schedule = state.person(name).schedule
-    match rng.below(33) {
+    match rng.below(37) {
       0 => today += rng.below(8)
       1 => if rng.choice(schedule.trips)?.id is some(id) {
         state.cancel_trips(name, trip => trip.id == id)
@@ -331,6 +352,7 @@ fn play(seed: u64) -> (State, Day) {
         first = today + rng.below(2) * rng.below(horizon)
         try_flights(edit state, id, any_flight_change(edit rng, first), today)
       }
+      33..=36 => try_kind(edit rng, edit state, who, today)
       else => {
         leaves = on(rng.below(horizon))
         wish = any_wish(edit rng, state, "{step}", leaves)
@@ -483,6 +505,24 @@ test "changing flights on a day of one of a busy team's trips does what the mode
 
     before = copy state
     try_flights(edit state, "camp", any_flight_change(edit rng, today + rng.below(2)), today)
+    expect_rules_hold(plans_in(state), today)
+    expect_store_takes(before, state, today)
+  }
+}
+
+test "changing the kinds of a busy team's trips does what the model says" (seed: u64) {
+  set_time_limit(120s)
+  var rng = random.new(seed)
+  rule = RestRule { interval_weeks: 1 + rng.below(2), break_days: 1 + rng.below(4) }
+  var state = busy_team(edit rng, Station { ..any_station(edit rng), rest: rule }), today = on(0)
+  for _ in 0..10 {
+    today += rng.below(15)
+    for kind in kinds {
+      _ = policy_changes.set_absence(edit state, kind, any_absence_rule(edit rng), today)
+    }
+
+    before = copy state
+    try_kind(edit rng, edit state, rng.below(3), today)
     expect_rules_hold(plans_in(state), today)
     expect_store_takes(before, state, today)
   }

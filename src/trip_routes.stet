@@ -35,7 +35,8 @@ fn list_trips(caller: SignedIn<Text>, request: Request, name: Name) -> TripsRepl
 }
 
 data NewTrip is Json { kind: Name, leaves: Date, flies_back: Date? = none }
-data BookedReply is Json { trip: TripReply, knock_ons: List<KnockOnReply> }
+pub data BookedReply { trip: TripReply, knock_ons: List<KnockOnReply> }
+BookedReply is Json
 
 fn add_trip(
   caller: SignedIn<Text>,
@@ -211,7 +212,7 @@ fn change_kind(
 }
 
 // Books the trip again in its own place, so that it's judged as its new kind, and has knock-ons.
-fn save_kind(
+pub fn save_kind(
   edit state: State,
   name: Str,
   person: Person,

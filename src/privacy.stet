@@ -9,7 +9,7 @@ import ./schedule { Schedule, Trip }
 import ./state { Person, State }
 import ./teams
 
-// A move, and the knock-ons in its impact, are bookings too.
+// A move, the knock-ons in its impact and a change of kind are bookings too.
 pub type Question = eligible_dates(first: Day, last: Day) | booking(trip: Trip, today: Day)
 
 type Answer = dates(List<Projected>) | proposed(Proposal) | refused(Refusal)

@@ -221,11 +221,56 @@ pub fn save_kind(
   consent: Consent,
   today: Day,
 ) -> BookedReply {
-  proved require state.people.row(name) == person
+  proved require state.people.row(name) == person, person.schedule.trips.has(was)
+  claim if fails { identical(state, old state) }
+  claim if (old state).is_valid(today) { state.is_valid(today) }
+  claim if is_of_kind(was, kind) { succeeds and identical(state, old state) }
+
+  // Whatever kind is sent, the trip keeps its id, its dates and its travel time.
+  claim if succeeds {
+    state.schedule_of(name) is some(saved) and saved.trips.any(now => {
+      now == Trip { ..was, purpose: now.purpose, days_asked: now.days_asked }
+    })
+  }
+
+  // A new kind brings today's rule, even to a trip that has begun, and fixes its days away.
+  claim if succeeds and not is_of_kind(was, kind) {
+    state.schedule_of(name) is some(saved) and saved.trips.any(now => {
+      now.id == was.id
+        and is_of_kind(now, kind)
+        and (now.purpose is not :absence(_, rule) or (old state).absences.row(kind) == rule)
+        and now.days_asked == now.days_away()
+    })
+  }
+
+  claim if succeeds { keeps_others(state, name, person, was.id, result, consent) }
 
   if was.kind() == kind { return BookedReply { trip: trip_reply(was), knock_ons: [] } }
   trip = Trip { ..was, purpose: purpose_of(state, kind), days_asked: was.days_away() }
   save_trip(edit state, name, person, trip, consent, today)
+}
+
+// This doesn't call `Trip.kind`, or a mistake there would change the claims along with the code.
+spec fn is_of_kind(trip: Trip, kind: Str) -> Bool {
+  if trip.purpose is :absence(own, _) { kind == own } else { kind == "rest" }
+}
+
+// Each of the person's other trips is saved just as it was, unless it's among knock-ons that were
+// agreed to.
+spec fn keeps_others(
+  state: State,
+  name: Str,
+  person: Person,
+  id: Str,
+  reply: BookedReply,
+  consent: Consent,
+) -> Bool {
+  state.schedule_of(name) is some(saved) and every other in person.schedule.trips {
+    other.id == id
+      or saved.trips.has(other)
+      or (reply.knock_ons.any(shown => shown.was.id == other.id)
+        and (consent.reschedule or consent.agree == offer_for(reply.knock_ons)))
+  }
 }
 
 fn save_trip(
@@ -242,17 +287,10 @@ fn save_trip(
     state.is_valid(today)
   }
 
-  // The trip is saved. So is each of the others, just as it was, unless it's among knock-ons that
-  // were agreed to.
   claim if succeeds {
     state.people.row(name) is some(saved)
       and saved.schedule.trips.has(trip)
-      and every other in person.schedule.trips {
-        other.id == trip.id
-          or saved.schedule.trips.has(other)
-          or (result.knock_ons.any(shown => shown.was.id == other.id)
-            and (consent.reschedule or consent.agree == offer_for(result.knock_ons)))
-      }
+      and keeps_others(state, name, person, trip.id, result, consent)
   }
 
   proposal = propose(state, name, trip, today)

@@ -142,6 +142,19 @@ fn try_longest_cascade(api: web.Client) {
   must(size_of(changed, "knock_ons") == ids.size, "Cas's breaks and the lead's are affected")
 }
 
+// A full diary begins with an errand that turns out to restart the count, which delays every break.
+fn try_change_of_kind(api: web.Client) {
+  _ = send(api, "PUT", "/stations/clinic", station(1))
+  _ = send(api, "PUT", "/absences/medical", `{"count":"restarts"}`)
+  hire(api, "kim", "clinic", 0)
+  id = book(api, "kim", "errand", 1, 2)
+  breaks = 330
+  for i in 0..breaks { _ = book(api, "kim", "rest", 10 * i + 9, 10 * i + 11) }
+  for i in breaks + 1..max_trips { _ = book(api, "kim", "errand", 2_650 + 2 * i, 2_651 + 2 * i) }
+  changed = put_and_agree(api, "/people/kim/trips/{id}/kind", `{"kind":"medical"}`)
+  must(size_of(changed, "knock_ons") == breaks, "a new kind affects every break")
+}
+
 // Each deputy's breaks are pushed onto dates that the other's are pushed off.
 fn try_pushed_deputies(api: web.Client) {
   _ = send(api, "PUT", "/stations/shared", station(1))
@@ -252,6 +265,7 @@ fn main() {
   try_largest_team(api)
   try_most_pauses(api)
   try_longest_cascade(api)
+  try_change_of_kind(api)
   try_pushed_deputies(api)
   try_nowhere_to_go(api)
   try_longest_closure(api)

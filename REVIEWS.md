@@ -69,3 +69,72 @@ Each follows NOTES.md, but could hurt someone. The worst are first.
 8. **A projection can tell someone why their deputy is away.** When Ann's leave became medical, Bo's
    first projected break moved from 02-22 to 02-15.
 9. **A booking that's sent twice with `?reschedule=true`,** and no `Idempotency-Key`, books two breaks.
+
+## 2027-01-08, a second review, at 37d8f42
+Two more bugs, and more gaps for the owner. Neither bug is in the rules for trips. The code hasn't
+changed since the review above, so its bug is still open. Everything below was seen on the built
+server, with its clock shifted where days had to pass.
+
+### What was tried
+- 665 random runs of 170 steps over HTTP **with days passing,** often to the day of a flight, and with
+  kills in between. They had 2 to 4 people, two stations, transfers, and stranded trips. A separate
+  day-by-day calendar checked the counts, eligible dates, projections, `earned_on`, passengers and
+  knock-ons, and each impact was compared with its move. Nothing was wrong.
+- Replacing the admin, names that look alike, misspelled fields, odd ways to write consent, paging,
+  and a repeat of a large change with an `Idempotency-Key`.
+- Twenty kills during bookings by eight callers, which lost none that was confirmed. Data reached
+  through a link, replaced or removed while in use (writes get 503), and with a byte changed (it won't
+  start). An upgrade while someone's away, and going back to the older version (it won't start).
+- Cycles and impacts for 200 linked people with 60,000 trips, and changes of policy and flights for
+  20,000 people with 300,000. The slowest took a second. Also up to 13 years of canceled flights.
+
+### Bug: a former admin keeps the admin's powers, and nobody can lock them out
+1. Start with `ADMIN_NAME=olga`. She adds the officer Otto, and a contract and a break for Ann.
+2. Olga leaves the agency, or her password is stolen. Restart on the same data with `ADMIN_NAME=nina`.
+3. Nina sends `DELETE /accounts/olga`, and `PUT /accounts/olga/password`.
+4. Olga sends `PUT /accounts/otto/password`, and `DELETE /accounts/otto`.
+
+- *Right:* step 3 succeeds, and Olga can't do step 4. NOTES.md says that "only the one from
+  `ADMIN_NAME` can remove other officers or reset their passwords", and that's now Nina.
+- *Seen:* Nina gets 403 `outranked` for both, and Olga gets 204 for both. Olga also reads Ann's trips,
+  and deletes her contract with its trips. She can't remove her own account either. Restarting with a
+  new `ADMIN_PASSWORD` for her doesn't help: her old one still works, and the new one doesn't.
+
+### Bug: after years of use, a large station's flights can't be canceled
+This is within the limits in NOTES.md, but needs a very large station and many years.
+1. On 2027-01-08, give 200 people ten-year contracts at `camp`, each with 50 transfers to `camp`.
+   Nobody has a trip.
+2. On 8 January of each year, cancel the flights out and back from 1 to 7 February.
+
+- *Right:* 200 with no knock-ons, every year.
+- *Seen:* in 2036 it gets 413 `too_large`, "a change can write at most 67108864 bytes". With 2,000
+  people who have 3 such transfers each, that happens in 2039, though all their contracts are over.
+
+### For the owner to decide
+Each follows NOTES.md or README.md, but could hurt someone. The worst are first, and the numbers go on
+from the list above. Dates are in 2027, and `camp` has a break of 5 days after 4 weeks, with flights
+out on Monday and back on Sunday.
+
+10. **Someone who was evacuated today can be put back on site.** The officer records that Ann left on
+    medical leave today, 03-08, as by a charter, and then cancels today's flight out. The offer takes her
+    never to have left, and moves her trip to 03-15. The officer can't cancel the flight without that.
+11. **A cancellation can't be entered after midnight UTC.** Ann's flight back on 04-04 doesn't run, and
+    at 00:30 UTC, which is still Sunday in the Americas, canceling it gets 400 `bad_dates`. Correcting
+    her return gets 409 `deputy_away`, since Bo's break leaves on 04-05. Far east of UTC it's the other
+    way: Ann can cancel a Monday morning break after she has flown, and keep her count.
+12. **Giving a station breaks by mistake can't be undone.** Cy has had a year at `hq`, which has no
+    breaks. Sending `hq` with `rest`, and then without, takes his count from 0 to 365 for good, with no
+    warning. After his transfer to camp he's eligible on 03-08, and not 04-05.
+13. **Someone can't be hired again after a gap without losing their history.** Ann's contract ended on
+    06-30, and she had taken a break. A new one from 09-06 gets 409 `contradicts_history`. Moving the old
+    one's end counts her weeks at home as on site, so she's eligible on 08-23, before she's back.
+14. **Staff can take all their deputy's breaks away.** Ann books leave from 03-29 to 06-27, which needs
+    no approval, and Bo has no eligible date left in a contract that ends on 06-30.
+15. **Names decide who loses a break.** Bo's break is on 03-29 and Ann's on 04-05. Both flights are
+    canceled, and only 04-12 is left. Ann gets it and Bo's is canceled. If she's called Zoe, Bo gets it.
+16. **A change of contract can leave someone without a flight or a deputy, and says nothing.** Ann is
+    due back on Sunday, and her station is corrected to one whose flights back are on Friday. Or Bo's
+    contract is ended before her break. Each gets 200 with no knock-on.
+17. **A clock that's set back over midnight makes a record a coming trip.** After an evacuation is
+    recorded at 00:00 on a day with no flight, and the clock goes back a few minutes, that person's
+    booking gets 500, and they can delete the record. Booking works again after midnight.

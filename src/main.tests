@@ -60,6 +60,75 @@ test "only an officer adds an account, and only the admin removes an officer" {
   })
 }
 
+fn add_officer(officer: TestClient, name: Str) {
+  body = json.object().put("name", name).put("password", "{name} password").put("is_officer", true)
+  expect officer.post("/accounts", body.finish()).status() == 201
+}
+
+fn restart_with_admin(name: Str) {
+  start(["ADMIN_NAME={name}", "ADMIN_PASSWORD={name} password"])
+}
+
+// Resets it to what it was, so that `log_in` still works.
+fn reset_password(officer: TestClient, name: Str) -> Reply {
+  officer.put(
+    "/accounts/{name}/password",
+    json.object().put("password", "{name} password").finish(),
+  )
+}
+
+test "a new admin makes the former one an ordinary officer, even if she's signed in" {
+  with_server(() => {
+    signed_in = log_in("olga")
+    add_officer(signed_in, "otto")
+    restart_with_admin("nina")
+    for olga in [signed_in, log_in("olga")] {
+      for refused in [reset_password(olga, "otto"), olga.delete("/accounts/otto")] {
+        expect refused.status() == 403 and refused.text_at("error") == "outranked"
+      }
+
+      expect olga.get("/people").status() == 200
+    }
+
+    nina = log_in("nina")
+    expect reset_password(nina, "olga").status() == 204
+    expect nina.delete("/accounts/olga").status() == 204
+  })
+}
+
+test "no rank changes if ADMIN_NAME is unset, or names someone who isn't an admin" {
+  with_server(() => {
+    add_officer(log_in("olga"), "otto")
+    restart_with_admin("nina")
+    for name in ["", "otto", "olga"] {
+      restart_with_admin(name)
+      expect reset_password(log_in("nina"), "otto").status() == 204
+      expect reset_password(log_in("olga"), "otto").status() == 403
+      expect reset_password(log_in("otto"), "olga").status() == 403
+    }
+  })
+}
+
+// An older version added each new admin beside the others.
+fn main_after_older_version() -> u8 {
+  with saved_state.Store = database.open() {
+    members.add_admin_from_env("FIRST_ADMIN", "ADMIN_PASSWORD", database, role: officer_role + 1)
+    members.add_admin_from_env("ADMIN_NAME", "ADMIN_PASSWORD", database, role: officer_role + 1)
+    database.close()
+  } catch _ {
+    return 1
+  }
+
+  main()
+}
+
+test "of two admins that an older version left, only the one who's named stays an admin" {
+  settings = ["FIRST_ADMIN=olga", "ADMIN_NAME=nina", "ADMIN_PASSWORD=nina password"]
+  scenarios.run(main_after_older_version, settings: settings, () => {
+    expect log_in("nina").delete("/accounts/olga").status() == 204
+  })
+}
+
 test "a password is changed by its owner, or reset by an officer" {
   with_server(() => {
     olga = log_in("olga")

@@ -4,7 +4,9 @@ import json
 import tasks
 import server/access_test { Customer }
 import server/request_search
-import server/scenarios { Reply, TestClient, anonymous, as_user, day, kill, start, wait }
+import server/scenarios {
+  Reply, TestClient, anonymous, as_user, day, kill, power_loss, start, wait,
+}
 import ./days { date_of }
 import ./replies { KnockOnReply, TripReply, offer_for }
 import ./samples { on }
@@ -126,6 +128,45 @@ test "of two admins that an older version left, only the one who's named stays a
   settings = ["FIRST_ADMIN=olga", "ADMIN_NAME=nina", "ADMIN_PASSWORD=nina password"]
   scenarios.run(main_after_older_version, settings: settings, () => {
     expect log_in("nina").delete("/accounts/olga").status() == 204
+  })
+}
+
+// Olga is the first admin, Otto is an officer and Ann is staff. Nina and Pia have no account yet.
+type AdminName = olga | nina | pia | otto | ann
+data Restart { name: AdminName?, is_in_capitals: Bool, loses_power: Bool }
+type Restarts = List<Restart> where it.size <= 4
+
+test "whatever names the service is started with, just one person can remove an officer" (
+  restarts: Restarts,
+) {
+  set_time_limit(120s)
+  with_server(() => {
+    add_officer(log_in("olga"), "otto")
+    _ = add_account(log_in("olga"), "ann")
+    var admin: Text = "olga", accounts: List<Text> = ["olga", "otto", "ann"]
+    for restart in restarts {
+      name = restart.name?.name else ""
+      if restart.loses_power { power_loss() }
+      start([
+        "ADMIN_NAME=" + if restart.is_in_capitals { name.upper_ascii() } else { name },
+        "ADMIN_PASSWORD={name} password",
+      ])
+
+      if name != "" and not accounts.has(name) {
+        admin = name
+        accounts.push(name)
+      }
+
+      add_officer(log_in(admin), "zeb")
+      for other in accounts.filter(each => each != admin) {
+        client = log_in(other)
+        expect client.get("/people").status() == if other == "ann" { 403 } else { 200 }
+        expect reset_password(client, "zeb").status() == 403
+        expect client.delete("/accounts/zeb").status() == 403
+      }
+
+      expect log_in(admin).delete("/accounts/zeb").status() == 204
+    }
   })
 }
 

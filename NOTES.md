@@ -26,6 +26,8 @@
 15. A change of flights never changes where I was on a day before today.
 16. Changing a trip's kind never changes that trip's dates or travel days.
 17. Sending the kind that a trip already has changes nothing.
+18. Only one person at a time can remove officers or reset their passwords, once the service has
+    started with that admin's name.
 
 ## Other rules
 - One server holds one agency. Its days begin at midnight UTC.
@@ -112,8 +114,7 @@
 - A person has one contract. To renew it, an officer moves its end. Deleting the contract or the
   account deletes its trips and pairings.
 - Stations and kinds of absence can be changed, but not deleted.
-- Any officer can add another, but only the one from `ADMIN_NAME` can remove other officers or reset
-  their passwords.
+- Any officer can add another, but only the admin can remove other officers or reset their passwords.
 - Limits: a contract has 3,660 days, 50 transfers and 500 trips, and 200 people can be linked through
   deputies. An interval is up to 104 weeks, a break 90 days, and travel 14 days each way. Dates are
   in the years 2000 to 2999.

@@ -1,13 +1,33 @@
 // Accounts and sessions. Nobody signs up: a benefits officer adds each account.
 import error
 import json { Json }
+import settings
 import server/account { Password }
 import server/http { Anyone, NoLimit, Request, Response, SignedIn, Staff }
 import server/members
+import server/rules
 import server/saved_state { Tx }
 import server/verbs { Verbs }
 import ./policy { Name }
 import ./state { database, officer_role }
+
+// The admin outranks other officers, so that someone can remove one.
+const admin_role = officer_role + 1
+
+// Adds the admin from the environment if they're new, and makes every other admin an ordinary
+// officer. No rank changes unless ADMIN_NAME names an admin.
+pub fn appoint_admin() {
+  members.add_admin_from_env("ADMIN_NAME", "ADMIN_PASSWORD", database, role: admin_role)
+  name = settings.text("ADMIN_NAME") else return
+  database.change(rules.no_caller(), (_, tx) => {
+    admin = tx.members.by_name(name) else return
+    if admin.role < admin_role { return }
+    for other in tx.members.list().items {
+      if other.role < admin_role or other.id == admin.id { continue }
+      members.set_role(edit tx, other.id, officer_role, members.allowed_by_app(), database)
+    }
+  })
+}
 
 pub fn add_routes(edit router: http.Router<Text>) {
   router.write("POST /logout", log_out)

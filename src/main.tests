@@ -111,6 +111,25 @@ test "no rank changes if ADMIN_NAME is unset, or names someone who isn't an admi
   })
 }
 
+test "a former admin can be locked out even if no request could have given her that name" {
+  (name, in_path) = each(("Olga", "Olga"), ("olga@aid.org", "olga@aid.org"), ("olga k", "olga%20k"))
+  scenarios.run(main, settings: ["ADMIN_NAME={name}", "ADMIN_PASSWORD=a long secret"], () => {
+    restart_with_admin("nina")
+    nina = log_in("nina")
+    expect nina.put("/stations/camp", camp).status() == 200
+    if name == "Olga" {
+      expect nina.put("/people/olga/contract", half_year).status() == 200
+    }
+
+    expect nina.delete("/accounts/NINA").status() == 404
+
+    reset = nina.put("/accounts/{in_path}/password", `{"password":"another secret"}`)
+    expect reset.status() == 204
+    expect nina.delete("/accounts/{in_path}").status() == 204
+    expect nina.get("/people").int_at("people.size") == 0
+  })
+}
+
 // An older version added each new admin beside the others.
 fn main_after_older_version() -> u8 {
   with saved_state.Store = database.open() {

@@ -84,7 +84,7 @@ data PasswordReset is Json { password: Text }
 fn reset_password(
   officer: Staff<Text>,
   request: Request,
-  name: Name,
+  name: Str,
   reset: PasswordReset,
 ) -> Response {
   hash = members.hash_password(reset.password, database)
@@ -94,12 +94,17 @@ fn reset_password(
   })
 }
 
-fn remove_account(officer: Staff<Text>, request: Request, name: Name) -> Response {
+fn remove_account(officer: Staff<Text>, request: Request, name: Str) -> Response {
   database.write(request, officer, (state, tx) => {
     members.remove_account(edit tx, member_id(tx, name), members.as_staff(officer), database)
-    state.remove_person(name)
+    state.remove_person(name.lower_ascii())
     http.empty(204)
   })
 }
 
-pub fn member_id(tx: Tx, name: Str) -> Text { error.found(tx.members.by_name(name)).id }
+// ADMIN_NAME needn't be a Name, so an account is also found by its exact spelling.
+pub fn member_id(tx: Tx, name: Str) -> Text {
+  member = error.found(tx.members.by_name(name))
+  if member.name != name and Name.of(name) is none { fail error.not_found() }
+  member.id
+}

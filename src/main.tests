@@ -1820,6 +1820,61 @@ test "a move and its impact take no kind" {
 const every_day = `["mon","tue","wed","thu","fri","sat","sun"]`
 const hub = `{"flights_out":` + every_day + `,"flights_back":` + every_day + "}"
 
+fn hub_with_breaks(interval_weeks: Int, break_days: Int) -> Text {
+  rule = json.object().put("interval_weeks", interval_weeks).put("break_days", break_days)
+  hub.replace("}", `,"rest":` + rule.finish() + "}")
+}
+
+fn set_contract(officer: TestClient, name: Str, starts: Str, ends: Str) {
+  terms = json.object().put("start", starts).put("end", ends).put("station", "camp")
+  expect officer.put("/people/{name}/contract", terms.finish()).status() == 200
+}
+
+// Sends a change that has knock-ons, and then agrees to its offer.
+fn put_and_agree(officer: TestClient, path: Str, body: Str) {
+  expect officer.put("{path}?agree=" + officer.put(path, body).text_at("offer"), body).status()
+    == 200
+}
+
+test "much longer breaks don't leave a deputy's pushed one on the dates of one that still fits" {
+  with_server(() => {
+    (olga, ann, bo) = set_up_airstrip()
+    expect olga.put("/stations/camp", hub_with_breaks(1, 2)).status() == 200
+    set_contract(olga, "ann", "2030-02-04", "2030-05-07")
+    set_contract(olga, "bo", "2030-01-26", "2030-05-07")
+    expect set_deputy(olga, "ann", "bo").status() == 200
+    for date in ["02-13", "03-05", "04-04"] {
+      expect book_rest(ann, "ann", "2030-{date}").status() == 201
+    }
+
+    for date in ["02-04", "04-17"] { expect book_rest(bo, "bo", "2030-{date}").status() == 201 }
+
+    put_and_agree(olga, "/stations/camp", hub_with_breaks(2, 25))
+    expect summaries(bo) == ["2030-04-17 to 2030-04-20"]
+    expect summaries(ann) == ["2030-02-18 to 2030-03-16", "2030-04-04 to 2030-04-07"]
+  })
+}
+
+test "a closure doesn't push leave onto a deputy's break that still fits" {
+  with_server(() => {
+    (olga, ann, bo) = set_up_kinds()
+    weekends = hub_with_breaks(1, 1).replace(`out":` + every_day, `out":["fri","sat"]`)
+    expect olga.put("/stations/camp", weekends).status() == 200
+    expect olga.put("/absences/leave", `{"count":"pauses"}`).status() == 200
+    for name in ["ann", "bo"] { set_contract(olga, name, "2027-05-15", "2027-07-31") }
+    expect set_deputy(olga, "ann", "bo").status() == 200
+    _ = book_trip(ann, "ann", leave_body("2027-06-04", "2027-06-11"))
+    _ = book_trip(bo, "bo", leave_body("2027-06-12", "2027-06-14").replace("leave\"", "medical\""))
+    expect book_rest(ann, "ann", "2027-06-18").status() == 201
+    expect book_rest(bo, "bo", "2027-06-25").status() == 201
+
+    // Bo's medical trip goes around Ann's break, and so takes the dates of his own.
+    put_and_agree(olga, "/stations/camp/flights", closing("2027-06-04", "2027-06-15", "out"))
+    expect summaries(ann) == ["06-18 to 06-20", "07-02 to 07-09"]
+    expect summaries(bo) == ["06-25 to 06-27", "07-10 to 07-12"]
+  })
+}
+
 // To the next two tests, which find every route by themselves, each member of staff is a customer.
 fn set_up_customer(name: Str) -> Customer {
   olga = set_up_agency()

@@ -476,6 +476,76 @@ test "when a longer interval pushes a busy team's breaks, none gives way to a pa
   expect_policy_applied(state, before, knock_ons, on(-1))
 }
 
+// Everyone has a few short trips, far enough apart that a pushed one may pass the next or not.
+fn sparse_team(edit rng: Rng, camp: Station) -> State {
+  var state = State {}
+  state.stations.put("camp", camp)
+  state.absences.put("leave", AbsenceRule { count: :pauses })
+  state.absences.put("training", AbsenceRule { count: :restarts })
+  for name in names {
+    contract = Contract.of(on(rng.below(10)), on(horizon), "camp", camp) else panic("it has days")
+    save(edit state, name, Schedule(contract))
+  }
+
+  for step in 0..60 {
+    name = names[step % names.size]
+    wish = if step < 12 {
+      Wish { id: "{step}", purpose: absence(state, kinds[rng.below(2)]), stay: :days(rng.below(8)) }
+    } else {
+      Wish { id: "{step}", purpose: :rest, stay: :full_break }
+    }
+
+    leaves = on(rng.below(if step < 12 { horizon / 3 } else { horizon }))
+    trip = wish.leaving_on(leaves, state.person(name).schedule.contract) catch _ { continue }
+    save(edit state, name, propose(state, name, trip, on(-1)).accept(false) catch _ { continue })
+  }
+
+  state
+}
+
+// Makes the breaks far longer, or closes the way out for weeks, so that most trips are pushed.
+fn upset(edit rng: Rng, edit state: State) -> KnockOnsByName {
+  if rng.below(4) == 0 {
+    closure = FlightChange { first: on(0), last: on(10 + rng.below(40)), out: :canceled }
+    return flight_changes.set_flights(edit state, "camp", closure, on(-1)) catch _ {
+      panic("nobody has left")
+    }
+  }
+
+  rule = RestRule { interval_weeks: 2 + rng.below(2), break_days: 5 + rng.below(25) }
+  longer = Station { ..station(state, "camp"), rest: rule }
+  policy_changes.set_station(edit state, "camp", longer, on(-1))
+}
+
+fn expect_upset_spares_breaks(edit rng: Rng) {
+  daily: FlightDays = copy Weekday.all[..]
+  camp = Station {
+    rest: RestRule { interval_weeks: 1, break_days: 1 + rng.below(2) },
+    flights_out: if rng.below(2) == 0 { daily } else { any_flights(edit rng) },
+    flights_back: daily,
+  }
+
+  var state = sparse_team(edit rng, camp)
+  before = plans_in(state)
+  knock_ons = upset(edit rng, edit state)
+  after = plans_in(state)
+  expect_rules_hold(after, on(-1))
+  for who, unmoved in under_policy(state, before, on(-1)) {
+    expect (knock_ons.get(names[who]) else []) == changes(unmoved, after[who])
+    for trip in unmoved.trips { expect not after[who].gave_way(trip, unmoved) }
+  }
+}
+
+test "however far a change pushes a team's trips, none loses its dates to a partner's alone" (
+  seed: u64,
+) {
+  set_time_limit(120s)
+  var rng = random.new(seed)
+
+  // Only about one team in a hundred has a break that's displaced more than once.
+  for _ in 0..10 { expect_upset_spares_breaks(edit rng) }
+}
+
 test "changing flights on a day of one of a busy team's trips does what the model says" (
   seed: u64,
 ) {

@@ -28,6 +28,7 @@
 17. Sending the kind that a trip already has changes nothing.
 18. Only one person at a time can remove officers or reset their passwords, once the service has
     started with that admin's name.
+19. No break of mine loses its dates to nothing but my deputy's pushed trip.
 
 ## Other rules
 - One server holds one agency. Its days begin at midnight UTC.
@@ -93,9 +94,14 @@
   can push their other coming trips too. A deputy's trips give way only to a stranded trip.
 - A pushed trip takes the first later date that's allowed, and is canceled if there's none. Nothing
   is pulled earlier, and breaks keep their order, as do other trips that are pushed together.
+- After a change of policy, a break has kept its dates unless, as things end up, a rule, that person's
+  own trips or a stranded trip rules them out. An earlier break that's pushed past them does.
 - After a change of policy, every pushed trip gives up its dates before anyone chooses. A person and
   their deputy choose in order of name, and then again for as long as the other's move has freed an
-  earlier date. A break that turns out not to need pushing takes its dates back, once in each change.
+  earlier date. A break that turns out not to need pushing takes its dates back.
+- If a break has lost its dates again once everyone has chosen, they're held, and the deputy's pushed
+  trip goes later or is canceled. If the break then can't use them, they're released, but if that has
+  it displaced yet again they stay held, even though nobody may end up on them.
 - Knock-ons are reported to whoever made the change. The service sends no messages.
 - A new rule for a kind of absence applies to every coming trip of that kind. That's the change
   itself and not a knock-on, so no offer shows it.

@@ -1850,7 +1850,7 @@ test "much longer breaks don't leave a deputy's pushed one on the dates of one t
     for date in ["02-04", "04-17"] { expect book_rest(bo, "bo", "2030-{date}").status() == 201 }
 
     put_and_agree(olga, "/stations/camp", hub_with_breaks(2, 25))
-    expect summaries(bo) == ["2030-04-17 to 2030-04-20"]
+    expect summaries(bo) == ["2030-04-08 to 2030-05-04"]  // His first takes his second's dates.
     expect summaries(ann) == ["2030-02-18 to 2030-03-16", "2030-04-04 to 2030-04-07"]
   })
 }
@@ -1870,8 +1870,8 @@ test "a closure doesn't push leave onto a deputy's break that still fits" {
 
     // Bo's medical trip goes around Ann's break, and so takes the dates of his own.
     put_and_agree(olga, "/stations/camp/flights", closing("2027-06-04", "2027-06-15", "out"))
-    expect summaries(ann) == ["06-18 to 06-20", "07-02 to 07-09"]
-    expect summaries(bo) == ["06-25 to 06-27", "07-10 to 07-12"]
+    expect summaries(ann) == ["06-18 to 06-20", "07-16 to 07-23"]
+    expect summaries(bo) == ["06-25 to 06-27", "07-09 to 07-11"]
   })
 }
 

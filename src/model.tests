@@ -92,6 +92,10 @@ fn Plan.has_room(self, trip: Trip, partners: [Plan]) -> Bool {
   true
 }
 
+pub fn Plan.is_on_site_for(self, trip: Trip) -> Bool {
+  every day in trip.leaves..=last_day(trip) { not @is_off(day) }
+}
+
 // Whether a coming trip, which isn't in the plan, is allowed beside what is.
 pub fn Plan.allows(self, trip: Trip, partners: [Plan]) -> Bool {
   station = @posting(trip.leaves)?.station else return false

@@ -2,6 +2,7 @@
 import ./booking { KnockOn }
 import ./contract { Contract }
 import ./days { Day }
+import ./holds { Holds }
 import ./policy { AbsenceRule, Station }
 import ./schedule { Schedule, Trip, has_distinct_ids }
 import ./state { State }
@@ -186,8 +187,8 @@ spec fn can_go_back(state: State, unmoved: Map<Text, Unmoved>, today: Day) -> Bo
 
 // A trip may have gone around a partner's, or been canceled for it, which then moved too. So people
 // are fitted again from their `unmoved` trips whenever a partner's have changed. That ends: a break
-// reclaims its own dates only once, and otherwise nobody takes the dates that a person has, so the
-// first of their trips to change always gets a better one.
+// reclaims its own dates only once, and has them held at most twice. Otherwise nobody takes the
+// dates that a person has, so the first of their trips to change always gets a better one.
 fn settle(
   edit state: State,
   edit knock_ons: KnockOnsByName,
@@ -209,7 +210,7 @@ fn settle(
     state.cancel_trips(name, trip => not trips.has(trip))
   }
 
-  var reclaimed = Set<Trip>()
+  var reclaimed = Set<Trip>(), displaced = Map<Text, Trip>(), holds = Holds()
   while not waiting.is_empty() {
     var changed = List<Text>()
     for name in waiting {
@@ -218,26 +219,59 @@ fn settle(
 
       own = unmoved.get(name) else continue
       schedule = state.person(name).schedule
-      knock_ons[name] = refit(edit state, name, schedule.contract, own, today)
+      knock_ons[name] = refit(edit state, name, schedule.contract, own, today, holds)
       if state.person(name).schedule != schedule { changed.push(name) }
 
-      while displaced_break(state, name, knock_ons[name], today) is some(trip)
-          and not reclaimed.has(trip) {
+      _ = displaced.swap_remove(name)
+      while displaced_break(state, name, knock_ons[name], today) is some(trip) {
         invariant if starts_valid { state.is_valid(today) }
         invariant keeps_settled_pasts(old state, state, unmoved, today)
+
+        if reclaimed.has(trip) {
+          displaced[name] = trip
+          break
+        }
 
         reclaimed.add(trip)
         partners = state.partner_names(name)
 
         // They were apart from it before the change, so only their pushed trips are in its way.
         clear_dates(edit state, partners, trip, today)
-        knock_ons[name] = refit(edit state, name, schedule.contract, own, today)
+        knock_ons[name] = refit(edit state, name, schedule.contract, own, today, holds)
         changed.append(partners + [name])
       }
     }
 
+    // A hold can cost a pushed trip its first date, so it waits until nothing else would change.
+    if changed.is_empty() {
+      changed = revise_holds(edit state, edit holds, displaced, today)
+    }
+
     waiting = partners_of(state, changed)
   }
+}
+
+// Holds the dates of the breaks that are displaced. If there are none, it releases the holds that
+// may not be needed. Returns the people whose partners have to be fitted again.
+fn revise_holds(
+  edit state: State,
+  edit holds: Holds,
+  displaced: Map<Text, Trip>,
+  today: Day,
+) -> List<Text> {
+  claim if (old state).is_valid(today) { state.is_valid(today) }
+  claim every name: Text { keeps_past(old state, state, name, today) }
+
+  if displaced.is_empty() { return holds.release_unused(state) }
+  var changed = List<Text>()
+  for name, trip in displaced {
+    holds.add(state, name, trip)
+    partners = state.partner_names(name)
+    clear_dates(edit state, partners, trip, today)
+    changed.append(partners + [name])
+  }
+
+  changed
 }
 
 // Returns the first break that has lost its dates to nothing but a partner's pushed trip.
@@ -292,6 +326,7 @@ pub fn refit(
   contract: Contract,
   own: Unmoved,
   today: Day,
+  holds: Holds = Holds(),
 ) -> List<KnockOn> {
   claim if (old state).is_safe(today) and own.left_by <= today and has_distinct_ids(own.trips) {
     state.is_safe(today)
@@ -307,7 +342,8 @@ pub fn refit(
       and state.is_current_by_rule(person.schedule.contract, person.schedule.trips, today)
   }
 
-  proposal = booking.replan(contract, own.trips, state.partners(name), own.left_by, today) catch _ {
+  partners = state.partners(name) + holds.of(state.partner_names(name))
+  proposal = booking.replan(contract, own.trips, partners, own.left_by, today) catch _ {
     panic("a policy moves no transfer, and a stranded trip has been given room")
   }
 

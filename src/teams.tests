@@ -12,7 +12,7 @@ import ./openings { Refusal, Stay, Wish }
 import ./policy { AbsenceRule, Effect, FlightDays, RestRule, Station, Weekday }
 import ./policy_changes { KnockOnsByName }
 import ./replies { Consent, knock_on_replies, trip_reply }
-import ./samples { on, schedule_of }
+import ./samples { on, rest, schedule_of }
 import ./schedule { Purpose, Trip }
 import ./state { Person, officer_role }
 import ./trip_routes
@@ -533,6 +533,13 @@ fn expect_upset_spares_breaks(edit rng: Rng) {
   for who, unmoved in under_policy(state, before, on(-1)) {
     expect (knock_ons.get(names[who]) else []) == changes(unmoved, after[who])
     for trip in unmoved.trips { expect not after[who].gave_way(trip, unmoved) }
+
+    // A pushed trip passes over no free date, but for those that a partner's break has lost.
+    lost = partners_in(before, who)
+      .flat_map(plan => plan.trips)
+      .filter(trip => trip.is_rest() and after[who].is_on_site_for(trip))
+    held = Plan { postings: [], trips: lost }
+    expect unmoved.refitted(partners_in(after, who) + [held], on(-1)) == after[who]
   }
 }
 
@@ -543,7 +550,40 @@ test "however far a change pushes a team's trips, none loses its dates to a part
   var rng = random.new(seed)
 
   // Only about one team in a hundred has a break that's displaced more than once.
-  for _ in 0..10 { expect_upset_spares_breaks(edit rng) }
+  for _ in 0..30 { expect_upset_spares_breaks(edit rng) }
+}
+
+// Ann and Bo have breaks of one day, which then become 22 days after three weeks. Returns the plans
+// from before that, and the knock-ons.
+fn lengthen_breaks(edit state: State, anns: [Int], bos: [Int]) -> (List<Plan>, KnockOnsByName) {
+  daily: FlightDays = copy Weekday.all[..]
+  rule = RestRule { interval_weeks: 1, break_days: 1 }
+  camp = Station { rest: rule, flights_out: daily, flights_back: daily }
+  state.stations.put("camp", camp)
+  contract = Contract.of(on(0), on(91), "camp", camp) else panic("it has days")
+  for name, offsets in Map.of_pairs([("ann", copy anns), ("bo", copy bos), ("cy", [])]) {
+    trips = offsets.map(offset => Trip { ..rest("{offset}", offset), flies_back: on(offset + 2) })
+    save(edit state, name, schedule_of(contract, trips))
+  }
+
+  before = plans_in(state)
+  longer = Station { ..camp, rest: RestRule { interval_weeks: 3, break_days: 22 } }
+  (before, policy_changes.set_station(edit state, "camp", longer, on(-1)))
+}
+
+test "a pushed break takes its first date, if a break that was in the way loses its own anyway" {
+  var state = State {}
+  (before, knock_ons) = lengthen_breaks(edit state, [10, 33, 80], [15, 28, 70])
+  expect_policy_applied(state, before, knock_ons, on(-1))
+}
+
+// On day 21, Ann's first break would leave her last one earned. Bo's first would then have no date,
+// and his second would have lost day 35 to hers alone.
+test "a pushed break goes later than its first date, if that would displace a deputy's" {
+  var state = State {}
+  _ = lengthen_breaks(edit state, [7, 21, 67], [11, 35, 81])
+  expect plans_in(state).map(plan => plan.trips.map(trip => trip.leaves - on(0)))
+    == [[38], [62], []]
 }
 
 test "changing flights on a day of one of a busy team's trips does what the model says" (

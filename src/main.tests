@@ -1268,13 +1268,17 @@ fn summaries(client: TestClient) -> List<Text> {
   trips_of(client, client.name).map(trip => summary(trip))
 }
 
-// Changes the camp's flights, agrees to any offer, and describes the knock-ons.
 fn change_flights(officer: TestClient, body: Str) -> List<Text> {
-  first = officer.put("/stations/camp/flights", body)
+  put_and_agree(officer, "/stations/camp/flights", body)
+}
+
+// Sends a change, agrees to any offer, and describes the knock-ons.
+fn put_and_agree(officer: TestClient, path: Str, body: Str) -> List<Text> {
+  first = officer.put(path, body)
   knock_ons = json.decode<List<KnockOnReply>>(first.json_at("knock_ons"))
   expect first.status() == if knock_ons.is_empty() { 200 } else { 409 }
   if not knock_ons.is_empty() {
-    agreed = officer.put("/stations/camp/flights?agree=" + first.text_at("offer"), body)
+    agreed = officer.put("{path}?agree=" + first.text_at("offer"), body)
     expect agreed.status() == 200 and agreed.json_at("knock_ons") == first.json_at("knock_ons")
   }
 
@@ -1535,6 +1539,50 @@ test "when stranding someone races with their deputy's booking, they're never aw
     expect summaries(ann) == ["03-08 to 03-21"]
     expect (statuses == [200, 409] and summaries(bo).is_empty())
       or (statuses == [200, 201] and summaries(bo) == ["03-22 to 03-28"])
+  })
+}
+
+// Ann's leave is from 8 March, and her deputy's from the day after she's back.
+fn set_up_leave_in_turn() -> (TestClient, TestClient, TestClient) {
+  (olga, ann, bo) = set_up_airstrip()
+  expect set_deputy(olga, "ann", "bo").status() == 200
+  _ = book_trip(ann, "ann", leave_body("2027-03-08", "2027-03-14"))
+  _ = book_trip(bo, "bo", leave_body("2027-03-15", "2027-03-21"))
+  (olga, ann, bo)
+}
+
+const back_on_saturday = camp.replace("sun", "sat")
+
+test "new weekdays strand someone who's away, and push their deputy's trip" {
+  with_server(() => {
+    (olga, ann, _) = set_up_leave_in_turn()
+    wait(day * 8)
+    expect put_and_agree(olga, "/stations/camp", back_on_saturday)
+      == ["ann moved 03-08 to 03-20", "bo moved 03-22 to 04-03"]
+    expect first_trip(ann) == "2027-03-08 to 2027-03-20, 11 away, restarts"
+    expect flight_list(olga, "03-20", "03-20") == ["03-20 back usual [ann]"]
+  })
+}
+
+test "new weekdays are refused if they'd strand someone past their contract's end" {
+  with_server(() => {
+    (olga, ann, bo) = set_up_leave_in_turn()
+    expect olga.put("/people/ann/contract", to_july.replace("06-30", "03-17")).status() == 200
+    wait(day * 8)
+    policy = olga.get("/policy").body
+    refused = olga.put("/stations/camp?reschedule=true", back_on_saturday)
+    expect refused.status() == 409 and refused.text_at("error") == "outside_contract"
+    expect refused.text_at("person") == "ann" and olga.get("/policy").body == policy
+    expect summaries(ann) == ["03-08 to 03-14"] and summaries(bo) == ["03-15 to 03-21"]
+  })
+}
+
+test "new weekdays don't take away today's flight back" {
+  with_server(() => {
+    (olga, ann, _) = set_up_leave_in_turn()
+    wait(day * 13)
+    expect put_and_agree(olga, "/stations/camp", back_on_saturday) == ["bo moved 03-15 to 03-27"]
+    expect summaries(ann) == ["03-08 to 03-14"]
   })
 }
 
@@ -1830,12 +1878,6 @@ fn set_contract(officer: TestClient, name: Str, starts: Str, ends: Str) {
   expect officer.put("/people/{name}/contract", terms.finish()).status() == 200
 }
 
-// Sends a change that has knock-ons, and then agrees to its offer.
-fn put_and_agree(officer: TestClient, path: Str, body: Str) {
-  expect officer.put("{path}?agree=" + officer.put(path, body).text_at("offer"), body).status()
-    == 200
-}
-
 test "much longer breaks don't leave a deputy's pushed one on the dates of one that still fits" {
   with_server(() => {
     (olga, ann, bo) = set_up_airstrip()
@@ -1849,7 +1891,7 @@ test "much longer breaks don't leave a deputy's pushed one on the dates of one t
 
     for date in ["02-04", "04-17"] { expect book_rest(bo, "bo", "2030-{date}").status() == 201 }
 
-    put_and_agree(olga, "/stations/camp", hub_with_breaks(2, 25))
+    _ = put_and_agree(olga, "/stations/camp", hub_with_breaks(2, 25))
     expect summaries(bo) == ["2030-04-08 to 2030-05-04"]  // His first takes his second's dates.
     expect summaries(ann) == ["2030-02-18 to 2030-03-16", "2030-04-04 to 2030-04-07"]
   })
@@ -1869,7 +1911,7 @@ test "a closure doesn't push leave onto a deputy's break that still fits" {
     expect book_rest(bo, "bo", "2027-06-25").status() == 201
 
     // Bo's medical trip goes around Ann's break, and so takes the dates of his own.
-    put_and_agree(olga, "/stations/camp/flights", closing("2027-06-04", "2027-06-15", "out"))
+    _ = put_and_agree(olga, "/stations/camp/flights", closing("2027-06-04", "2027-06-15", "out"))
     expect summaries(ann) == ["06-18 to 06-20", "07-16 to 07-23"]
     expect summaries(bo) == ["06-25 to 06-27", "07-09 to 07-11"]
   })

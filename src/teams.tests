@@ -7,7 +7,7 @@ import ./count { count_on }
 import ./days { date_of }
 import ./flights { FlightChange, FlightStatus }
 import ./flight_changes
-import ./model { Hindrance, Plan, last_day }
+import ./model { Hindrance, Plan, flies, last_day }
 import ./openings { Refusal, Stay, Wish }
 import ./policy { AbsenceRule, Effect, FlightDays, RestRule, Station, Weekday }
 import ./policy_changes { KnockOnsByName }
@@ -315,6 +315,17 @@ fn expect_rules_hold(plans: [Plan], today: Day) {
   }
 }
 
+// Whatever the change was, nobody is due back after today on a flight that it stopped.
+fn expect_no_return_is_lost(before: State, after: State, today: Day) {
+  for plan in plans_in(after) {
+    for trip in plan.trips.filter(each => each.flies_back > today) {
+      id = plan.posting(trip.leaves)?.station_name else panic("it's in the contract")
+      expect flies(station(after, id), :back, trip.flies_back)
+        or not flies(station(before, id), :back, trip.flies_back)
+    }
+  }
+}
+
 // Returns the state after a run of random changes, and the day that it has reached.
 fn play(seed: u64) -> (State, Day) {
   var rng = random.new(seed), state = State {}
@@ -364,6 +375,7 @@ fn play(seed: u64) -> (State, Day) {
     plans = plans_in(state)
     expect plans == under_policy(state, plans, today)
     expect_rules_hold(plans, today)
+    expect_no_return_is_lost(before, state, today)
     expect_store_takes(before, state, today)
   }
 

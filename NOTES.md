@@ -20,10 +20,10 @@
     same day, whatever moves without `flies_back` it has had in between.
 11. Ending a station's breaks never lowers anyone's count for today or an earlier day.
 12. Nothing, not even an offer, shows me why my deputy is away, apart from a projection's one hint.
-13. A change of flights never leaves me booked on a flight that it took away, even if I'm already
-    away.
+13. A change of flights or weekdays never leaves me booked on a flight that it took away, even if I'm
+    already away.
 14. Being stranded never leaves my deputy and me booked away together, or a coming break unearned.
-15. A change of flights never changes where I was on a day before today.
+15. A change of flights or weekdays never changes where I was on a day before today.
 16. Changing a trip's kind never changes that trip's dates or travel days.
 17. Sending the kind that a trip already has changes nothing.
 18. Only one person at a time can remove officers or reset their passwords, once the service has
@@ -46,7 +46,7 @@
 - A change of flights is a change of policy. A coming break that an added flight makes too long comes
   back on that flight.
 - A flight is taken away if it ran before a change of flights, and doesn't after it. So making an
-  extra flight `usual` can take it away, and new weekdays never do.
+  extra flight `usual` can take it away. New weekdays take flights away only from tomorrow on.
 - A trip that leaves today, on a flight that's taken away, never left. It's pushed like a coming trip,
   under today's policy.
 - Any other trip that has begun is stranded if its flight back is taken away. It takes the first

@@ -8,8 +8,8 @@ import ./policy_changes { Unmoved }
 import ./schedule { Schedule, Trip, has_distinct_ids }
 import ./travel_rules { has_flight, is_next_flight_back, is_sound_by_rule, next_flight_back }
 
-// A station before and after a change of its flights.
-pub data Disruption { id: Text, was: Station, now: Station }
+// A station before and after a change, which takes away no flight before the day `since`.
+pub data Disruption { id: Text, was: Station, now: Station, since: Int }
 
 // Returns a person's trips, with any that's stranded on its next flight back.
 pub fn Disruption.unmoved(self, schedule: Schedule, today: Day) -> Unmoved {
@@ -33,6 +33,7 @@ fn Disruption.takes_away(self, schedule: Schedule, trip: Trip, way: Way) -> Bool
 
   day = trip.flies_on(way)
   schedule.contract.posting_on(trip.leaves).station_name == @id
+    and day >= @since
     and @was.flies(way, day)
     and not @now.flies(way, day)
 }
@@ -40,7 +41,8 @@ fn Disruption.takes_away(self, schedule: Schedule, trip: Trip, way: Way) -> Bool
 // The trip is from this station, and its flight that way ran before the change and doesn't after.
 spec fn Disruption.has_taken(self, contract: Contract, trip: Trip, way: Way) -> Bool {
   day = if way is :out { trip.leaves } else { trip.flies_back }
-  has_flight(@was, way, day)
+  day >= @since
+    and has_flight(@was, way, day)
     and not has_flight(@now, way, day)
     and contract.postings.any(
       posting => posting.first <= trip.leaves <= posting.last and posting.station_name == @id
@@ -99,13 +101,6 @@ pub spec fn has_same_places_before(today: Day, was: Schedule, now: Schedule) -> 
   }
 }
 
-pub spec fn Disruption.has_same_flights_before(self, today: Day) -> Bool {
-  every day in 0..today {
-    has_flight(@now, :out, day) == has_flight(@was, :out, day)
-      and has_flight(@now, :back, day) == has_flight(@was, :back, day)
-  }
-}
-
 spec fn Disruption.is_copied_to(self, contract: Contract) -> Bool {
   every posting in contract.postings { posting.station_name != @id or posting.station == @now }
 }
@@ -133,7 +128,7 @@ pub proof fn fitting_keeps_begun_trips(
 }
 
 pub proof fn does_no_harm(disruption: Disruption, was: Schedule, now: Schedule, today: Day) {
-  require disruption.has_same_flights_before(today), disruption.keeps_begun_trips(was, now, today)
+  require disruption.since >= today, disruption.keeps_begun_trips(was, now, today)
   require disruption.is_copied_to(now.contract), is_sound_by_rule(now, today)
   claim disruption.is_avoided_by(now)
   claim has_same_places_before(today, was, now)

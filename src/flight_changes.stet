@@ -1,11 +1,12 @@
-// A change of flights is a change of policy for particular dates. Unlike the others, it can reach a
-// trip that has begun.
+// A station's flights change by date, or with its weekdays. Unlike other changes of policy, those
+// can reach a trip that has begun.
 import ./booking { moved_or_canceled }
 import ./cover { Partner }
 import ./days { Day }
 import ./disruption { Disruption, does_no_harm, fitting_keeps_begun_trips, has_same_places_before }
 import ./flights { FlightChange }
 import ./openings { Refusal, trip_clash }
+import ./policy { Station }
 import ./policy_changes {
   KnockOnsByName, Unmoved, apply_to_everyone, are_usable, clear_dates, is_fitted, refit,
 }
@@ -15,6 +16,32 @@ import ./state { State }
 // This person's stranded trip would run into something that can't give way.
 pub data CantWait { person: Text, refusal: Refusal }
 
+// New weekdays take away none of today's flights, which may have flown.
+pub fn set_station(edit state: State, id: Str, station: Station, today: Day) -> KnockOnsByName {
+  claim if (old state).is_valid(today) { state.is_valid(today) }
+  claim if fails { identical(state, old state) }
+  claim if succeeds and (old state).is_valid(today) and (old state).stations.row(id) is some(was) {
+    state.stations.row(id) is some(now) and every name: Text {
+      spares(Disruption { id, was, now, since: today + 1 }, old state, state, name, today)
+    }
+  }
+
+  // Ending its breaks stops its days from counting from today on. Ending them again changes
+  // nothing.
+  claim if succeeds {
+    state.stations.row(id) is some(now) and every day: Int {
+      now.counts(day)
+        == (station.rest is not none
+          or ((old state).stations.row(id) is some(was)
+            and if was.rest is none { was.counts(day) } else { day < today }))
+    }
+  }
+
+  was = state.stations.get(id)
+  now = station.replacing(was, today)
+  apply(edit state, Disruption { id, was: was else now, now, since: today + 1 }, today)
+}
+
 pub fn set_flights(edit state: State, id: Str, change: FlightChange, today: Day) -> KnockOnsByName {
   require change.first >= today
   claim if (old state).is_valid(today) { state.is_valid(today) }
@@ -23,18 +50,29 @@ pub fn set_flights(edit state: State, id: Str, change: FlightChange, today: Day)
     (old state).stations.row(id) is some(was)
       and state.stations.row(id) is some(now)
       and every name: Text {
-        spares(Disruption { id, was, now }, old state, state, name, today)
+        spares(Disruption { id, was, now, since: today }, old state, state, name, today)
       }
   }
 
   was = state.stations.get(id) else panic("the route has found the station")
-  changed = Disruption { id, was, now: was.with_flights(change) }
+  apply(edit state, Disruption { id, was, now: was.with_flights(change), since: today }, today)
+}
+
+fn apply(edit state: State, changed: Disruption, today: Day) -> KnockOnsByName {
+  require changed.since >= today
+  claim if (old state).is_valid(today) { state.is_valid(today) }
+  claim if fails { identical(state, old state) }
+  claim if succeeds { state.stations.row(changed.id) == changed.now }
+  claim if succeeds and (old state).is_valid(today) {
+    every name: Text { spares(changed, old state, state, name, today) }
+  }
+
   unmoved = everyones_trips(state, changed, today)
   stranded = stranded_trips(state, unmoved)
 
   before = copy state
   make_way(edit state, stranded, unmoved, today)
-  state.stations.put(id, copy changed.now)
+  state.stations.put(changed.id, copy changed.now)
   _ = apply_to_everyone(edit state, unmoved, today)
   prove if before.is_valid(today) {
     every name: Text { spares(changed, before, state, name, today) }
@@ -63,7 +101,7 @@ proof fn everyone_is_spared(
   after: State,
   today: Day,
 ) {
-  require changed.has_same_flights_before(today), has_everyone(unmoved, before, changed, today)
+  require changed.since >= today, has_everyone(unmoved, before, changed, today)
   require after.is_valid(today), after.stations.row(changed.id) == changed.now
   require every name: Text { is_fitted(before, after, name, unmoved.get(name), today) }
   claim every name: Text { spares(changed, before, after, name, today) } by {

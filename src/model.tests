@@ -263,26 +263,31 @@ pub fn Plan.under(
   }
 }
 
-// Whether this plan's trip has a flight that way, which it doesn't have under these stations.
-pub fn Plan.loses_flight(self, trip: Trip, way: Way, stations: Map<Text, Station>) -> Bool {
+// The stations after a change, and the first day whose flights it can take away.
+pub data Timetable { stations: Map<Text, Station>, since: Int }
+
+// Whether this plan's trip has a flight that way, which the timetable takes away.
+pub fn Plan.loses_flight(self, trip: Trip, way: Way, new: Timetable) -> Bool {
   posting = @posting(trip.leaves) else panic("a trip is in its contract")
   day = if way == :out { trip.leaves } else { trip.flies_back }
-  flies(posting.station, way, day) and not flies(stations[posting.station_name], way, day)
+  day >= new.since
+    and flies(posting.station, way, day)
+    and not flies(new.stations[posting.station_name], way, day)
 }
 
-// Returns the id of the trip that was to leave today, if these stations take its flight away.
-pub fn Plan.never_left(self, stations: Map<Text, Station>, today: Int) -> Text? {
-  @trips.first_where(trip => trip.leaves == today and @loses_flight(trip, :out, stations))?.id
+// Returns the id of the trip that was to leave today, if the timetable takes its flight away.
+pub fn Plan.never_left(self, new: Timetable, today: Int) -> Text? {
+  @trips.first_where(trip => trip.leaves == today and @loses_flight(trip, :out, new))?.id
 }
 
 // Returns the plan once a trip that has left, and has lost its flight back, has waited for the
 // next.
-pub fn Plan.after_waiting(self, stations: Map<Text, Station>, today: Int) -> Plan {
+pub fn Plan.after_waiting(self, new: Timetable, today: Int) -> Plan {
   var after = copy self
   for edit trip in after.trips {
-    if trip.leaves > today or trip.id == @never_left(stations, today) { continue }
-    if not @loses_flight(trip, :back, stations) { continue }
-    station = stations[@posting(trip.leaves)?.station_name else panic("it's in the contract")]
+    if trip.leaves > today or trip.id == @never_left(new, today) { continue }
+    if not @loses_flight(trip, :back, new) { continue }
+    station = new.stations[@posting(trip.leaves)?.station_name else panic("it's in the contract")]
     while not flies(station, :back, trip.flies_back) { trip.flies_back += 1 }
   }
 

@@ -3,7 +3,7 @@ import ./booking { KnockOn }
 import ./contract { Contract }
 import ./days { Day }
 import ./holds { Holds }
-import ./policy { AbsenceRule, Station }
+import ./policy { AbsenceRule }
 import ./schedule { Schedule, Trip, has_distinct_ids }
 import ./state { State }
 import ./travel_rules { breach, has_flight }
@@ -38,22 +38,6 @@ spec fn keeps_past(before: State, after: State, name: Str, today: Day) -> Bool {
     (none, none) => true
     else => false
   }
-}
-
-pub fn set_station(edit state: State, id: Str, station: Station, today: Day) -> KnockOnsByName {
-  claim if (old state).is_valid(today) { state.is_valid(today) }
-
-  // Ending its breaks stops its days from counting from today on. Ending them again changes
-  // nothing.
-  claim state.stations.row(id) is some(now) and every day: Int {
-    now.counts(day)
-      == (station.rest is not none
-        or ((old state).stations.row(id) is some(was)
-          and if was.rest is none { was.counts(day) } else { day < today }))
-  }
-
-  state.stations.put(id, station.replacing(state.stations.get(id), today))
-  apply_to_everyone(edit state, Map(), today)
 }
 
 pub fn set_absence(edit state: State, id: Str, rule: AbsenceRule, today: Day) -> KnockOnsByName {
@@ -127,11 +111,13 @@ pub fn apply_to_everyone(
 
     schedule = state.person(name).schedule
     saved = Unmoved { trips: schedule.trips, left_by: today }
-    (contract, own) = revised(state, schedule.contract, given.get(name) else saved)
+    asked = given.get(name) else saved
+    (contract, own) = revised(state, schedule.contract, asked)
     if contract == schedule.contract and own == saved { continue }
 
+    // If any dates have changed, a partner may have gone around the old ones.
     found = refit(edit state, name, contract, own, today)
-    if found.is_empty() { continue }
+    if found.is_empty() and asked == saved { continue }
     knock_ons[name] = found
     unmoved[name] = own
   }

@@ -4,6 +4,7 @@ import json { Json }
 import server/http { Request, Response, SignedIn, Staff }
 import server/verbs { Verbs }
 import ./days { day_at }
+import ./flight_changes
 import ./policy { AbsenceRule, Name, Station, rest_kind }
 import ./policy_changes { KnockOnsByName }
 import ./replies { Consent, KnockOnReply, knock_on_replies }
@@ -38,7 +39,11 @@ fn set_station(
   station: Station,
 ) -> Response {
   database.write(request, officer, (state, tx) => {
-    with_consent(consent, policy_changes.set_station(edit state, id, station, day_at(tx.now)))
+    affected = flight_changes.set_station(edit state, id, station, day_at(tx.now)) catch stuck {
+      return replies.refused(stuck.refusal, stuck.person)
+    }
+
+    with_consent(consent, affected)
   })
 }
 

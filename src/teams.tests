@@ -6,8 +6,8 @@ import ./contract { Contract, Transfer }
 import ./count { count_on }
 import ./days { date_of }
 import ./flights { FlightChange, FlightStatus }
-import ./flight_changes
-import ./model { Hindrance, Plan, flies, last_day }
+import ./flight_changes { CantWait }
+import ./model { Hindrance, Plan, Timetable, flies, last_day }
 import ./openings { Refusal, Stay, Wish }
 import ./policy { AbsenceRule, Effect, FlightDays, RestRule, Station, Weekday }
 import ./policy_changes { KnockOnsByName }
@@ -221,16 +221,15 @@ fn under_policy(state: State, plans: [Plan], today: Day) -> List<Plan> {
 }
 
 fn change_policy(edit rng: Rng, edit state: State, today: Day) {
-  before = plans_in(state)
-  knock_ons = if rng.below(3) == 0 {
+  if rng.below(3) == 0 {
+    before = plans_in(state)
     (kind, rule) = (kinds[rng.below(kinds.size)], any_absence_rule(edit rng))
-    policy_changes.set_absence(edit state, kind, rule, today)
+    knock_ons = policy_changes.set_absence(edit state, kind, rule, today)
+    expect_policy_applied(state, before, knock_ons, today)
   } else {
     (name, changed) = (station_names[rng.below(station_names.size)], any_station(edit rng))
-    policy_changes.set_station(edit state, name, changed, today)
+    try_station(edit state, name, changed, today)
   }
-
-  expect_policy_applied(state, before, knock_ons, today)
 }
 
 fn any_word(edit rng: Rng) -> FlightStatus? { FlightStatus.all.get(rng.below(4)) }
@@ -244,29 +243,57 @@ fn any_flight_change(edit rng: Rng, first: Day) -> FlightChange {
   }
 }
 
-fn try_flights(edit state: State, id: Str, change: FlightChange, today: Day) {
-  before = plans_in(state)
+fn timetable_with(state: State, id: Str, changed: Station, since: Int) -> Timetable {
   var stations = state.stations.all().to_map()
-  stations[id] = station(state, id).with_flights(change)
-  absences = state.absences.all().to_map()
+  stations[id] = changed
+  Timetable { stations, since }
+}
 
-  waited = before.map(plan => plan.after_waiting(stations, today))
+fn try_station(edit state: State, id: Str, sent: Station, today: Day) {
+  new = timetable_with(state, id, sent.replacing(station(state, id), today), today + 1)
+  try_timetable(
+    edit state,
+    new,
+    today,
+    own => flight_changes.set_station(edit own, id, sent, today),
+  )
+}
+
+fn try_flights(edit state: State, id: Str, change: FlightChange, today: Day) {
+  new = timetable_with(state, id, station(state, id).with_flights(change), today)
+  try_timetable(
+    edit state,
+    new,
+    today,
+    own => flight_changes.set_flights(edit own, id, change, today),
+  )
+}
+
+fn try_timetable(
+  edit state: State,
+  new: Timetable,
+  today: Day,
+  make_change: fn(edit State) -> KnockOnsByName fails CantWait,
+) {
+  before = plans_in(state)
+  absences = state.absences.all().to_map()
+  waited = before.map(plan => plan.after_waiting(new, today))
   hindered = List.filled_by(names.size, who => who).filter_map(who => {
     (names[who], try waited[who].hindrance(before[who], partners_in(before, who)))
   })
 
-  original = copy state
-  knock_ons = flight_changes.set_flights(edit state, id, change, today) catch stuck {
+  stations = state.stations.all().to_map()
+  knock_ons = make_change(edit state) catch stuck {
     expect hindered.first() == (stuck.person, hindrance_of(stuck.refusal))
-    expect plans_in(state) == before and station(state, id) == station(original, id)
+    expect plans_in(state) == before and state.stations.all().to_map() == stations
     return
   }
 
   expect hindered.is_empty()
   after = plans_in(state)
   for who, was in before {
-    never_left = was.never_left(stations, today)
-    unmoved = waited[who].under(stations, absences, today, never_left)
+    never_left = was.never_left(new, today)
+    unmoved = waited[who].under(new.stations, absences, today, never_left)
     expect unmoved.refitted(partners_in(after, who), today, never_left) == after[who]
     expect (knock_ons.get(names[who]) else []) == changes(was, after[who])
 
@@ -430,7 +457,7 @@ test "ending a station's breaks changes nobody's count for today or an earlier d
   // Each station is sent twice, on different days.
   for step, id in station_names + station_names {
     (before, today) = (copy state, first_day + 3 * step)
-    _ = policy_changes.set_station(
+    _ = flight_changes.set_station(
       edit state,
       id,
       Station { ..station(state, id), rest: none },
@@ -482,10 +509,8 @@ test "when a longer interval pushes a busy team's breaks, none gives way to a pa
   rule = RestRule { interval_weeks: 1 + rng.below(2), break_days: 1 + rng.below(4) }
   camp = Station { ..any_station(edit rng), rest: rule }
   var state = busy_team(edit rng, camp)
-  before = plans_in(state)
   longer = Station { ..camp, rest: RestRule { ..rule, interval_weeks: rule.interval_weeks + 1 } }
-  knock_ons = policy_changes.set_station(edit state, "camp", longer, on(-1))
-  expect_policy_applied(state, before, knock_ons, on(-1))
+  try_station(edit state, "camp", longer, on(-1))
 }
 
 // Everyone has a few short trips, far enough apart that a pushed one may pass the next or not.
@@ -519,14 +544,12 @@ fn sparse_team(edit rng: Rng, camp: Station) -> State {
 fn upset(edit rng: Rng, edit state: State) -> KnockOnsByName {
   if rng.below(4) == 0 {
     closure = FlightChange { first: on(0), last: on(10 + rng.below(40)), out: :canceled }
-    return flight_changes.set_flights(edit state, "camp", closure, on(-1)) catch _ {
-      panic("nobody has left")
-    }
+    return flight_changes.set_flights(edit state, "camp", closure, on(-1))
   }
 
   rule = RestRule { interval_weeks: 2 + rng.below(2), break_days: 5 + rng.below(25) }
   longer = Station { ..station(state, "camp"), rest: rule }
-  policy_changes.set_station(edit state, "camp", longer, on(-1))
+  flight_changes.set_station(edit state, "camp", longer, on(-1))
 }
 
 fn expect_upset_spares_breaks(edit rng: Rng) {
@@ -580,7 +603,7 @@ fn lengthen_breaks(edit state: State, anns: [Int], bos: [Int]) -> (List<Plan>, K
 
   before = plans_in(state)
   longer = Station { ..camp, rest: RestRule { interval_weeks: 3, break_days: 22 } }
-  (before, policy_changes.set_station(edit state, "camp", longer, on(-1)))
+  (before, flight_changes.set_station(edit state, "camp", longer, on(-1)))
 }
 
 test "a pushed break takes its first date, if a break that was in the way loses its own anyway" {
@@ -598,10 +621,8 @@ test "a pushed break goes later than its first date, if that would displace a de
     == [[38], [62], []]
 }
 
-test "changing flights on a day of one of a busy team's trips does what the model says" (
-  seed: u64,
-) {
-  set_time_limit(120s)
+// Makes changes on days when one of a busy team's trips leaves or is about to fly back.
+fn disrupt_busy_team(seed: u64, change: fn(edit Rng, edit State, Day)) {
   var rng = random.new(seed)
   rule = RestRule { interval_weeks: 1 + rng.below(2), break_days: 1 + rng.below(4) }
   var state = busy_team(edit rng, Station { ..any_station(edit rng), rest: rule }), today = on(0)
@@ -626,10 +647,33 @@ test "changing flights on a day of one of a busy team's trips does what the mode
     }
 
     before = copy state
-    try_flights(edit state, "camp", any_flight_change(edit rng, today + rng.below(2)), today)
+    change(edit rng, edit state, today)
     expect_rules_hold(plans_in(state), today)
+    expect_no_return_is_lost(before, state, today)
     expect_store_takes(before, state, today)
   }
+}
+
+test "changing flights on a day of one of a busy team's trips does what the model says" (
+  seed: u64,
+) {
+  set_time_limit(120s)
+  disrupt_busy_team(seed, (rng, state, today) => {
+    try_flights(edit state, "camp", any_flight_change(edit rng, today + rng.below(2)), today)
+  })
+}
+
+test "changing a station while one of a busy team is away does what the model says" (seed: u64) {
+  set_time_limit(120s)
+  disrupt_busy_team(seed, (rng, state, today) => {
+    changed = if rng.below(2) == 0 {
+      any_station(edit rng)
+    } else {
+      Station { ..station(state, "camp"), flights_back: any_flights(edit rng) }
+    }
+
+    try_station(edit state, "camp", changed, today)
+  })
 }
 
 test "changing the kinds of a busy team's trips does what the model says" (seed: u64) {

@@ -1774,6 +1774,37 @@ test "a change of kind needs a kind that exists, and a trip that the caller may 
   })
 }
 
+// It's 8 March. Bo's leave was booked for today, and Ann has just been recorded as evacuated.
+fn set_up_evacuation() -> (TestClient, TestClient, Text) {
+  (olga, ann, _) = set_up_kinds()
+  week = leave_body("2027-03-08", "2027-03-14")
+  bos = book_trip(olga, "bo", week)
+  wait(day * 7)
+  _ = book_trip(olga, "ann", week.replace("leave\"", "medical\""))
+  kill()
+  start([])
+  (olga, ann, bos)
+}
+
+test "someone who was recorded as leaving today stays away if the flight is canceled" {
+  with_server(() => {
+    (olga, ann, _) = set_up_evacuation()
+    expect change_flights(olga, flights("03-08", "out", "canceled")) == ["bo moved 03-15 to 03-21"]
+    expect ann.get("/people/ann/calendar").json_at("stretches.1")
+      == `{"first":"2027-03-08","last":"2027-03-08","place":"traveling","station":"camp"}`
+    expect change_flights(olga, flights("03-14", "back", "canceled"))
+      == ["ann moved 03-08 to 03-21"]
+  })
+}
+
+test "a correction that gives the same dates says that today's trip has really left" {
+  with_server(() => {
+    (olga, _, bos) = set_up_evacuation()
+    expect olga.put(bos, flying("2027-03-08", "2027-03-14")).status() == 200
+    expect change_flights(olga, flights("03-08", "out", "canceled")).is_empty()
+  })
+}
+
 test "a trip can't become a break that its dates don't allow" {
   with_server(() => {
     (olga, _, _) = set_up_kinds()

@@ -5,7 +5,7 @@ import tasks
 import server/access_test { Customer }
 import server/request_search
 import server/scenarios {
-  Reply, TestClient, anonymous, as_user, day, kill, power_loss, start, wait,
+  Reply, TestClient, anonymous, as_user, day, kill, move_clock, power_loss, start, wait,
 }
 import ./days { date_of }
 import ./replies { KnockOnReply, TripReply, offer_for }
@@ -1802,6 +1802,68 @@ test "a correction that gives the same dates says that today's trip has really l
     (olga, _, bos) = set_up_evacuation()
     expect olga.put(bos, flying("2027-03-08", "2027-03-14")).status() == 200
     expect change_flights(olga, flights("03-08", "out", "canceled")).is_empty()
+  })
+}
+
+// How Ann's trip first came to be, and what's then done to it on Monday 8 March.
+type Origin = booked_for_today | booked_for_next_week | recorded_today | recorded_for_yesterday
+type Entry = given_today | put_off | given_another_kind | stranded | saved_and_read_back
+type Entries = List<Entry> where it.size <= 4
+
+test "taking away today's flight out moves a trip unless an officer entered its departure today" (
+  origin: Origin,
+  entries: Entries,
+  strands_too: Bool,
+) {
+  set_time_limit(5m)
+  with_server(() => {
+    (olga, ann, _) = set_up_kinds()
+    is_booked = origin is :booked_for_today | :booked_for_next_week
+    leaves = match origin {
+      :booked_for_today | :recorded_today => "2027-03-08"
+      :booked_for_next_week => "2027-03-15"
+      :recorded_for_yesterday => "2027-03-07"
+    }
+
+    if is_booked { _ = book_trip(ann, "ann", leave_body(leaves, "2027-03-21")) }
+    move_clock(day * 7)
+    if not is_booked { _ = book_trip(olga, "ann", leave_body(leaves, "2027-03-21")) }
+
+    var was_entered = not is_booked
+    for entry in entries {
+      trip = trips_of(ann, "ann")[0]
+      path = "/people/ann/trips/{trip.id}"
+      match entry {
+        :given_today => {
+          expect olga.put(path, flying("2027-03-08", "{trip.flies_back}")).status() == 200
+          was_entered = true
+        }
+        :put_off => {
+          expect olga.put(path, leaving("2027-03-15")).status() == 200
+          was_entered = false
+        }
+        :given_another_kind => {
+          _ = set_kind(olga, path, if trip.kind == "leave" { "medical" } else { "leave" })
+        }
+        :stranded => {
+          _ = change_flights(olga, closing("{trip.flies_back}", "{trip.flies_back}", "back"))
+        }
+        :saved_and_read_back => start([])
+      }
+    }
+
+    was = trips_of(ann, "ann")[0]
+    var rain = json.object().put("from", "2027-03-08").put("out", "canceled")
+    if strands_too {
+      rain = rain.put("to", "{was.flies_back}").put("back", "canceled")
+    }
+
+    _ = change_flights(olga, rain.finish())
+
+    now = trips_of(ann, "ann")[0]
+    loses_flight = strands_too or "{was.leaves}" == "2027-03-08"
+    expect (now.leaves == was.leaves) == (was_entered or not loses_flight)
+    if was_entered { expect (now.flies_back > was.flies_back) == strands_too }
   })
 }
 

@@ -20,8 +20,8 @@
     same day, whatever moves without `flies_back` it has had in between.
 11. Ending a station's breaks never lowers anyone's count for today or an earlier day.
 12. Nothing, not even an offer, shows me why my deputy is away, apart from a projection's one hint.
-13. A change of flights or weekdays never leaves me booked on a flight that it took away, even if I'm
-    already away.
+13. A change of flights or weekdays never leaves me waiting for a flight that it took away, even if
+    I'm already away, and never undoes a departure that an officer recorded.
 14. Being stranded never leaves my deputy and me booked away together, or a coming break unearned.
 15. A change of flights or weekdays never changes where I was on a day before today.
 16. Changing a trip's kind never changes that trip's dates or travel days.
@@ -47,8 +47,10 @@
   back on that flight.
 - A flight is taken away if it ran before a change of flights, and doesn't after it. So making an
   extra flight `usual` can take it away. New weekdays take flights away only from tomorrow on.
-- A trip that leaves today, on a flight that's taken away, never left. It's pushed like a coming trip,
-  under today's policy.
+- If an officer entered a trip's departure on the day that it leaves, by a record, a move or a
+  correction, it has really left. A change of kind neither says so nor unsays it.
+- Any other trip that leaves today, on a flight that's taken away, never left, and nor did one that
+  an older version saved. It's pushed like a coming trip, under today's policy.
 - Any other trip that has begun is stranded if its flight back is taken away. It takes the first
   flight after that one, and keeps its departure, travel time, absence rule and remembered length.
   The added days are days away. No change of policy alters any other trip that has begun.

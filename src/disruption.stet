@@ -17,8 +17,10 @@ pub fn Disruption.unmoved(self, schedule: Schedule, today: Day) -> Unmoved {
   claim result.left_by <= today
   claim if has_distinct_ids(schedule.trips) { has_distinct_ids(result.trips) }
 
-  never_left =
-    schedule.trips.any(trip => trip.leaves == today and @takes_away(schedule, trip, :out))
+  never_left = schedule.trips.any(trip => {
+    trip.leaves == today and not trip.is_recorded and @takes_away(schedule, trip, :out)
+  })
+
   left_by: Day = if never_left { today - 1 } else { today }
   trips = schedule.trips.map(trip => {
     if not (trip.has_begun(left_by) and @takes_away(schedule, trip, :back)) { return trip }
@@ -51,7 +53,7 @@ spec fn Disruption.has_taken(self, contract: Contract, trip: Trip, way: Way) -> 
 
 // The trip never left.
 spec fn Disruption.grounds(self, contract: Contract, trip: Trip, today: Day) -> Bool {
-  trip.leaves == today and @has_taken(contract, trip, :out)
+  trip.leaves == today and not trip.is_recorded and @has_taken(contract, trip, :out)
 }
 
 // `now` is what becomes of a trip that has left. It waits for the next flight if it's stranded, and
@@ -86,10 +88,20 @@ pub spec fn Disruption.keeps_begun_trips(self, was: Schedule, now: Schedule, tod
     }
 }
 
-// No trip is on a flight that was taken away.
-pub spec fn Disruption.is_avoided_by(self, schedule: Schedule) -> Bool {
+// No trip is on a flight that was taken away, but for one that has really left.
+pub spec fn Disruption.is_avoided_by(self, schedule: Schedule, today: Day) -> Bool {
   every trip in schedule.trips {
-    not @has_taken(schedule.contract, trip, :out) and not @has_taken(schedule.contract, trip, :back)
+    not @has_taken(schedule.contract, trip, :back)
+      and (not @has_taken(schedule.contract, trip, :out)
+        or (trip.is_recorded and trip.leaves == today))
+  }
+}
+
+pub spec fn keeps_recorded_departures(today: Day, was: Schedule, now: Schedule) -> Bool {
+  every trip in was.trips {
+    if trip.is_recorded and trip.leaves <= today {
+      now.trips.any(kept => kept == Trip { ..trip, flies_back: kept.flies_back })
+    }
   }
 }
 
@@ -130,6 +142,7 @@ pub proof fn fitting_keeps_begun_trips(
 pub proof fn does_no_harm(disruption: Disruption, was: Schedule, now: Schedule, today: Day) {
   require disruption.since >= today, disruption.keeps_begun_trips(was, now, today)
   require disruption.is_copied_to(now.contract), is_sound_by_rule(now, today)
-  claim disruption.is_avoided_by(now)
+  claim disruption.is_avoided_by(now, today)
+  claim keeps_recorded_departures(today, was, now)
   claim has_same_places_before(today, was, now)
 }

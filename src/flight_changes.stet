@@ -3,7 +3,10 @@
 import ./booking { moved_or_canceled }
 import ./cover { Partner }
 import ./days { Day }
-import ./disruption { Disruption, does_no_harm, fitting_keeps_begun_trips, has_same_places_before }
+import ./disruption {
+  Disruption, does_no_harm, fitting_keeps_begun_trips, has_same_places_before,
+  keeps_recorded_departures,
+}
 import ./flights { FlightChange }
 import ./openings { Refusal, trip_clash }
 import ./policy { Station }
@@ -87,7 +90,8 @@ fn apply(edit state: State, changed: Disruption, today: Day) -> KnockOnsByName {
 spec fn spares(changed: Disruption, before: State, after: State, name: Str, today: Day) -> Bool {
   match (before.schedule_of(name), after.schedule_of(name)) {
     (some(was), some(now)) => changed.keeps_begun_trips(was, now, today)
-      and changed.is_avoided_by(now)
+      and changed.is_avoided_by(now, today)
+      and keeps_recorded_departures(today, was, now)
       and has_same_places_before(today, was, now)
     (none, none) => true
     else => false

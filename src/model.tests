@@ -134,11 +134,12 @@ fn Plan.shifted(self, trip: Trip, leaves: Int) -> Trip? {
 pub fn Plan.moved(self, was: Trip, leaves: Int, flies_back: Int?, today: Int) -> Trip? {
   posting = try @posting(leaves)
   is_correction = was.leaves <= today and leaves <= today
-  back = flies_back else return if is_correction { none } else { @shifted(was, leaves) }
+  entered = Trip { ..was, is_recorded: leaves <= today }
+  back = flies_back else return if is_correction { none } else { @shifted(entered, leaves) }
   keeps_travel = is_correction and @posting(was.leaves)?.station_name == posting.station_name
   travel_days = if keeps_travel { was.travel_days } else { posting.station.travel_days }
   if back < leaves + travel_days { return none }
-  Trip { ..was, leaves, flies_back: back, travel_days, days_asked: back - leaves - travel_days }
+  Trip { ..entered, leaves, flies_back: back, travel_days, days_asked: back - leaves - travel_days }
 }
 
 // Tries each trip on its own dates, and then on every day to the contract's end.
@@ -277,7 +278,9 @@ pub fn Plan.loses_flight(self, trip: Trip, way: Way, new: Timetable) -> Bool {
 
 // Returns the id of the trip that was to leave today, if the timetable takes its flight away.
 pub fn Plan.never_left(self, new: Timetable, today: Int) -> Text? {
-  @trips.first_where(trip => trip.leaves == today and @loses_flight(trip, :out, new))?.id
+  @trips.first_where(trip => {
+    trip.leaves == today and not trip.is_recorded and @loses_flight(trip, :out, new)
+  })?.id
 }
 
 // Returns the plan once a trip that has left, and has lost its flight back, has waited for the

@@ -42,12 +42,15 @@ pub type Refusal =
 
 // The trip is what this wish comes to, on the day that it leaves.
 pub spec fn Wish.is_met_by(self, trip: Trip, contract: Contract) -> Bool {
-  trip.id == @id and trip.purpose == @purpose and contract.postings.any(posting => {
-    posting.first <= trip.leaves <= posting.last
-      and trip.travel_days == (@travel_days else posting.station.travel_days)
-      and comes_back_as(@stay, trip, posting.station)
-      and trip.days_asked == @stay.days_asked(trip.first_day_away())
-  })
+  trip.id == @id
+    and trip.purpose == @purpose
+    and not trip.is_recorded
+    and contract.postings.any(posting => {
+      posting.first <= trip.leaves <= posting.last
+        and trip.travel_days == (@travel_days else posting.station.travel_days)
+        and comes_back_as(@stay, trip, posting.station)
+        and trip.days_asked == @stay.days_asked(trip.first_day_away())
+    })
 }
 
 spec fn comes_back_as(stay: Stay, trip: Trip, station: Station) -> Bool {

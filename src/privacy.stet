@@ -63,6 +63,7 @@ fn has_same_dates(one: Schedule, other: Schedule) -> Bool {
         id: one.trips[i].id,
         purpose: one.trips[i].purpose,
         days_asked: one.trips[i].days_asked,
+        is_recorded: one.trips[i].is_recorded,
       }
     }
 }

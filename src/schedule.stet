@@ -19,6 +19,9 @@ pub data Trip {
   // Its days away when a request last gave `flies_back` or changed its kind. It's none for a break
   // that has had neither.
   days_asked: Size?,
+
+  // An officer entered its departure on that day or later, so it has really left, flight or not.
+  is_recorded: Bool = false,
 } where leaves + travel_days <= flies_back
 
 pub Trip is store.Row {
@@ -53,6 +56,10 @@ pub fn Trip.kind(self) -> Str {
 }
 
 pub fn Trip.has_begun(self, today: Day) -> Bool { @leaves <= today }
+
+// Returns the trip as it's kept when a request gives its departure. Only an officer can give one
+// that isn't still to come.
+pub fn Trip.as_entered(self, today: Day) -> Trip { Trip { ..self, is_recorded: @has_begun(today) } }
 
 pub spec fn Trip.is_coming_break(self, today: Day) -> Bool { @purpose is :rest and @leaves > today }
 
@@ -169,6 +176,7 @@ pub fn Trip.outline(self) -> Trip {
     flies_back: @flies_back,
     travel_days: @travel_days,
     days_asked: none,
+    is_recorded: false,
   }
 }
 

@@ -23,7 +23,7 @@ test "a trip stays inside one posting" {
 
 test "a trip that an older version saved remembers its present days away" (saved: TripV1) {
   trip = Trip.upgrade(saved)
-  Trip { id, purpose, leaves, flies_back, travel_days, days_asked } = trip
+  Trip { id, purpose, leaves, flies_back, travel_days, days_asked, is_recorded } = trip
   expect TripV1 { id, purpose, leaves, flies_back, travel_days } == saved
-  expect days_asked == trip.days_away()
+  expect days_asked == trip.days_away() and not is_recorded
 }

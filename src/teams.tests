@@ -395,7 +395,7 @@ fn play(seed: u64) -> (State, Day) {
         leaves = on(rng.below(horizon))
         wish = any_wish(edit rng, state, "{step}", leaves)
         trip = wish.leaving_on(leaves, schedule.contract) catch _ { continue }
-        try_booking(edit state, who, trip, today)
+        try_booking(edit state, who, trip.as_entered(today), today)
       }
     }
 
@@ -630,6 +630,12 @@ fn disrupt_busy_team(seed: u64, change: fn(edit Rng, edit State, Day)) {
     trips = plans_in(state).flat_map(plan => plan.trips.filter(trip => trip.flies_back >= today))
     trip = rng.choice(trips.sorted_by(each => each.leaves).first_items(3)) else return
     today = max(today, if rng.below(2) == 0 { trip.leaves } else { trip.flies_back - rng.below(2) })
+
+    // An officer may confirm a departure, by a correction that gives the same dates.
+    owner = plans_in(state).find_where(plan => plan.trips.has(trip)) else panic("it's theirs")
+    if rng.below(3) == 0 {
+      try_booking(edit state, owner, trip.as_entered(today), today)
+    }
 
     // Someone may be given a transfer that's soon.
     if rng.below(3) == 0 {

@@ -60,7 +60,7 @@ fn add_trip(
     access.permit_date(caller, day_of(new.leaves), today)
     wish = Wish { id: tx.new_id(), purpose: purpose_of(state, new.kind), stay }
     replies.or_refusal(name, () => {
-      trip = wish.leaving_on(day_of(new.leaves), person.schedule.contract)
+      trip = wish.leaving_on(day_of(new.leaves), person.schedule.contract).as_entered(today)
       http.json_of(201, save_trip(edit state, name, person, trip, consent, today))
     })
   })
@@ -130,6 +130,7 @@ pub fn on_new_dates(
 ) -> Trip {
   claim if succeeds { result.id == was.id and result.leaves == leaves }
   claim if succeeds and flies_back is some(day) { result.flies_back == day }
+  claim if succeeds { result.is_recorded == (leaves <= today) }
 
   // Only a request that gives `flies_back` changes how long the trip will be after its next move.
   claim if succeeds {
@@ -165,7 +166,7 @@ pub fn on_new_dates(
     wish.travel_days = was.travel_days
   }
 
-  wish.leaving_on(leaves, contract)
+  wish.leaving_on(leaves, contract).as_entered(today)
 }
 
 // A trip that's moved to a given day comes back on the same day, wherever it was moved before.

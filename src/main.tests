@@ -1586,6 +1586,45 @@ test "new weekdays don't take away today's flight back" {
   })
 }
 
+const reopening = `{"from":"2027-03-01","to":"2027-04-30","back":"usual"}`
+
+// A closure has turned Ann's 5 days of leave into 54.
+fn set_up_stretched_leave() -> (TestClient, TestClient) {
+  (olga, ann, _) = set_up_airstrip()
+  _ = book_trip(ann, "ann", leave_body("2027-03-08", "2027-03-14"))
+  _ = change_flights(olga, reopening.replace("usual", "canceled"))
+  expect first_trip(ann) == "2027-03-08 to 2027-05-02, 54 away, restarts"
+  (olga, ann)
+}
+
+test "restoring the flights gives stretched leave its own length again" {
+  with_server(() => {
+    (olga, ann) = set_up_stretched_leave()
+    expect change_flights(olga, reopening) == ["ann moved 03-08 to 03-14"]
+    expect first_trip(ann) == "2027-03-08 to 2027-03-14, 5 away, pauses"
+  })
+}
+
+test "stretched leave comes back on an extra flight or a new weekday, once it has had its days" {
+  with_server(() => {
+    (olga, ann) = set_up_stretched_leave()
+    expect put_and_agree(olga, "/stations/camp", camp.replace(`"sun"`, `"sat","sun"`))
+      == ["ann moved 03-08 to 05-01"]
+    expect change_flights(olga, flights("03-12", "back", "extra")).is_empty()
+    expect change_flights(olga, flights("03-17", "back", "extra")) == ["ann moved 03-08 to 03-17"]
+    expect trips_of(ann, "ann")[0].days_away == 8
+  })
+}
+
+test "restoring the flights doesn't bring back someone who's already away" {
+  with_server(() => {
+    (olga, ann) = set_up_stretched_leave()
+    wait(day * 8)
+    expect change_flights(olga, reopening.replace("03-01", "03-09")).is_empty()
+    expect summaries(ann) == ["03-08 to 05-02"]
+  })
+}
+
 test "a full break that's recorded later still waits out a flight that was canceled" {
   with_server(() => {
     (olga, _, _) = set_up_airstrip()

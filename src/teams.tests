@@ -353,6 +353,20 @@ fn expect_no_return_is_lost(before: State, after: State, today: Day) {
   }
 }
 
+// Whatever the change was, no coming trip that has had its days waits past a flight that it added.
+fn expect_no_added_flight_is_missed(before: State, after: State, today: Day) {
+  for plan in plans_in(after) {
+    for trip in plan.trips.filter(each => each.leaves > today) {
+      id = plan.posting(trip.leaves)?.station_name else panic("it's in the contract")
+      (was, now) = (station(before, id), station(after, id))
+      days = trip.days_asked else now.rest?.break_days else panic("it's a full break")
+      for day in trip.leaves + trip.travel_days + days..trip.flies_back {
+        expect flies(was, :back, day) or not flies(now, :back, day)
+      }
+    }
+  }
+}
+
 // Returns the state after a run of random changes, and the day that it has reached.
 fn play(seed: u64) -> (State, Day) {
   var rng = random.new(seed), state = State {}
@@ -403,6 +417,7 @@ fn play(seed: u64) -> (State, Day) {
     expect plans == under_policy(state, plans, today)
     expect_rules_hold(plans, today)
     expect_no_return_is_lost(before, state, today)
+    expect_no_added_flight_is_missed(before, state, today)
     expect_store_takes(before, state, today)
   }
 
@@ -656,6 +671,7 @@ fn disrupt_busy_team(seed: u64, change: fn(edit Rng, edit State, Day)) {
     change(edit rng, edit state, today)
     expect_rules_hold(plans_in(state), today)
     expect_no_return_is_lost(before, state, today)
+    expect_no_added_flight_is_missed(before, state, today)
     expect_store_takes(before, state, today)
   }
 }

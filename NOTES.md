@@ -43,8 +43,9 @@
   days count. If an officer gives it breaks and ends them again, all its days so far do.
 - For each date and way, an officer's latest word on a flight stands, whatever the weekdays become.
   It still does once the date is past, as for a full break that's recorded without `flies_back`.
-- A change of flights is a change of policy. A coming break that an added flight makes too long comes
-  back on that flight.
+- A change of flights is a change of policy.
+- A coming trip only comes back sooner on a flight that the change adds. One that ran already doesn't
+  shorten it, so a trip that an older version left stretched has to be moved by hand.
 - A flight is taken away if it ran before a change of flights, and doesn't after it. So making an
   extra flight `usual` can take it away. New weekdays take flights away only from tomorrow on.
 - If an officer entered a trip's departure on the day that it leaves, by a record, a move or a
@@ -94,8 +95,8 @@
   it's moved or pushed. Any trip that an older version saved remembers the days away that it had.
 - Booking or moving a trip can push only that person's later breaks. A change of contract or policy
   can push their other coming trips too. A deputy's trips give way only to a stranded trip.
-- A pushed trip takes the first later date that's allowed, and is canceled if there's none. Nothing
-  is pulled earlier, and breaks keep their order, as do other trips that are pushed together.
+- A pushed trip takes the first later date that's allowed, and is canceled if there's none. No
+  departure is pulled earlier, and breaks keep their order, as do other trips that are pushed together.
 - After a change of policy, a break has kept its dates unless, as things end up, a rule, that person's
   own trips or a stranded trip rules them out. An earlier break that's pushed past them does.
 - After a change of policy, every pushed trip gives up its dates before anyone chooses. A person and

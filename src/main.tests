@@ -1616,6 +1616,19 @@ test "stretched leave comes back on an extra flight or a new weekday, once it ha
   })
 }
 
+test "a pushed break takes the days that a deputy's shortened leave gives up" {
+  with_server(() => {
+    (olga, ann, bo) = set_up_airstrip()
+    expect set_deputy(olga, "ann", "bo").status() == 200
+    expect book_rest(ann, "ann", "2027-03-29").status() == 201
+    _ = book_trip(bo, "bo", leave_body("2027-04-05", "2027-04-11"))
+    for date in ["04-11", "04-18"] { _ = change_flights(olga, flights(date, "back", "canceled")) }
+    changed = camp.replace("4", "5").replace(`"sun"`, `"sat","sun"`)
+    expect put_and_agree(olga, "/stations/camp", changed)
+      == ["ann moved 04-19 to 04-25", "bo moved 04-05 to 04-17"]
+  })
+}
+
 test "restoring the flights doesn't bring back someone who's already away" {
   with_server(() => {
     (olga, ann) = set_up_stretched_leave()

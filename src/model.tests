@@ -297,6 +297,28 @@ pub fn Plan.after_waiting(self, new: Timetable, today: Int) -> Plan {
   after
 }
 
+// Returns the plan once each coming trip has taken the first earlier flight back that's added, by
+// which it has had its days away.
+pub fn Plan.with_sooner_returns(self, new: Timetable, today: Int) -> Plan {
+  var after = copy self
+  for edit trip in after.trips {
+    if trip.leaves <= today { continue }
+    posting = @posting(trip.leaves) else panic("a trip is in its contract")
+    station = new.stations[posting.station_name]
+    for day in trip.leaves + trip.travel_days..trip.flies_back {
+      days_away = day - trip.leaves - trip.travel_days
+      has_had_enough = (trip.days_asked is some(asked) and days_away >= asked)
+        or (trip.purpose is :rest and station.rest is some(rule) and days_away >= rule.break_days)
+      if has_had_enough and flies(station, :back, day) and not flies(posting.station, :back, day) {
+        trip.flies_back = day
+        break
+      }
+    }
+  }
+
+  after
+}
+
 pub type Hindrance = contract_ends | own_transfer | partners_transfer(day: Int)
 
 // Says what the days that have been added since the `earlier` plan run into, apart from trips.

@@ -3,8 +3,8 @@ import ./booking { KnockOn }
 import ./contract { Contract }
 import ./days { Day }
 import ./holds { Holds }
-import ./policy { AbsenceRule }
-import ./schedule { Schedule, Trip, has_distinct_ids }
+import ./policy { AbsenceRule, Station }
+import ./schedule { Purpose, Schedule, Trip, has_distinct_ids }
 import ./state { State }
 import ./travel_rules { breach, has_flight }
 
@@ -47,26 +47,48 @@ pub fn set_absence(edit state: State, id: Str, rule: AbsenceRule, today: Day) ->
   apply_to_everyone(edit state, Map(), today)
 }
 
-// Returns the contract and the trips with today's policy in them, before any trip has moved.
-fn revised(state: State, take contract: Contract, was: Unmoved) -> (Contract, Unmoved) {
+// Returns the contract and the trips with today's policy in them, before any trip is pushed.
+fn revised(state: State, contract: Contract, was: Unmoved) -> (Contract, Unmoved) {
   claim state.is_current_by_rule(result.0, result.1.trips, was.left_by)
-  claim result.0.has_terms_of(old contract) and result.1.left_by == was.left_by
+  claim result.0.has_terms_of(contract) and result.1.left_by == was.left_by
   claim every trip: Trip {
     trip.leaves > was.left_by or result.1.trips.has(trip) == was.trips.has(trip)
   }
 
   claim if has_distinct_ids(was.trips) { has_distinct_ids(result.1.trips) }
 
-  contract.set_stations(name => state.stations.get(name) else panic("no station is deleted"))
-  trips = was.trips.map(trip => match trip.purpose {
-    :absence(kind, _) if not trip.has_begun(was.left_by) => {
-      rule = state.absences.get(kind) else panic("no kind of absence is deleted")
-      Trip { ..trip, purpose: :absence(kind, rule) }
+  var current = copy contract
+  current.set_stations(name => state.stations.get(name) else panic("no station is deleted"))
+  trips = was.trips.map(trip => {
+    if trip.has_begun(was.left_by) { return trip }
+    purpose: Purpose = match trip.purpose {
+      :absence(kind, _) =>
+        :absence(kind, state.absences.get(kind) else panic("no kind of absence is deleted"))
+      :rest => :rest
     }
-    else => trip
+
+    sooner = added_flight_back(
+      trip,
+      contract.posting_on(trip.leaves).station,
+      current.posting_on(trip.leaves).station,
+    )
+
+    Trip { ..trip, purpose, flies_back: sooner else trip.flies_back }
   })
 
-  (contract, Unmoved { trips, left_by: was.left_by })
+  (current, Unmoved { trips, left_by: was.left_by })
+}
+
+// Returns the first new flight that would bring the trip back sooner, once it has had the days away
+// that it remembers.
+fn added_flight_back(trip: Trip, was: Station, now: Station) -> Day? {
+  var days: Int = try (trip.days_asked else now.rest?.break_days)
+  if trip.is_rest() { days = min(days, try now.rest?.break_days) }
+  for day in trip.first_day_away() + days..trip.flies_back {
+    if now.flies(:back, day) and not was.flies(:back, day) { return day }
+  }
+
+  none
 }
 
 // Anyone who is in `given` is fitted from those trips, in place of the ones that are saved.
@@ -111,13 +133,13 @@ pub fn apply_to_everyone(
 
     schedule = state.person(name).schedule
     saved = Unmoved { trips: schedule.trips, left_by: today }
-    asked = given.get(name) else saved
-    (contract, own) = revised(state, schedule.contract, asked)
+    (contract, own) = revised(state, schedule.contract, given.get(name) else saved)
     if contract == schedule.contract and own == saved { continue }
 
-    // If any dates have changed, a partner may have gone around the old ones.
     found = refit(edit state, name, contract, own, today)
-    if found.is_empty() and asked == saved { continue }
+
+    // Even if nothing was pushed, a partner may have gone around dates that have now changed.
+    if found.is_empty() and dates_of(own.trips) == dates_of(saved.trips) { continue }
     knock_ons[name] = found
     unmoved[name] = own
   }
@@ -125,6 +147,8 @@ pub fn apply_to_everyone(
   settle(edit state, edit knock_ons, unmoved, today)
   knock_ons
 }
+
+fn dates_of(trips: [Trip]) -> List<Trip> { trips.map(trip => trip.outline()) }
 
 // The person's contract has the same terms, and their past is the one that was given.
 pub spec fn is_fitted(before: State, after: State, name: Str, given: Unmoved?, today: Day) -> Bool {

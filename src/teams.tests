@@ -293,7 +293,8 @@ fn try_timetable(
   after = plans_in(state)
   for who, was in before {
     never_left = was.never_left(new, today)
-    unmoved = waited[who].under(new.stations, absences, today, never_left)
+    unmoved =
+      waited[who].with_sooner_returns(new, today).under(new.stations, absences, today, never_left)
     expect unmoved.refitted(partners_in(after, who), today, never_left) == after[who]
     expect (knock_ons.get(names[who]) else []) == changes(was, after[who])
 

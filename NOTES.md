@@ -1,9 +1,9 @@
 # Notes
 
 ## Open questions
-- **May an officer turn an absence that has begun into a break that wasn't earned?** For now, no. It
-  gets 409 `unearned` or `no_breaks_here`, as it would if it were canceled and recorded as a break.
-  "An officer may do it for any trip" is taken to say who may ask, and not to waive that rule.
+- **Should today's flight stay on the list after new weekdays drop it?** For now, no. "They take away
+  none of today's flights" is taken to mean that nobody's trip changes. The list goes by the new
+  weekdays at once, as it always has, so canceling that flight later the same day strands nobody.
 
 ## Rules that must always hold
 1. Each day of my contract counts as exactly one of on site, traveling or away.
@@ -29,6 +29,7 @@
 18. Only one person at a time can remove officers or reset their passwords, once the service has
     started with that admin's name.
 19. No break of mine loses its dates to nothing but my deputy's pushed trip.
+20. An absence that has begun is never turned into a break that wasn't earned, even by an officer.
 
 ## Other rules
 - One server holds one agency. Its days begin at midnight UTC.

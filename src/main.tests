@@ -1952,6 +1952,18 @@ test "a trip that has begun can become a break of any length, if it was earned" 
   })
 }
 
+test "not even an officer can turn leave that's over into a break that wasn't earned" {
+  with_server(() => {
+    (olga, ann, _) = set_up_kinds()
+    path = book_trip(ann, "ann", leave_body("2027-03-08", "2027-03-14"))
+    wait(day * 16)
+    booked = trips_of(ann, "ann")
+    refused = send_kind(olga, path, "rest")
+    expect refused.status() == 409 and refused.text_at("error") == "unearned"
+    expect trips_of(ann, "ann") == booked
+  })
+}
+
 test "a change of kind needs consent to push a coming break, or leave a past one unearned" {
   with_server(() => {
     (olga, ann, _) = set_up_kinds()

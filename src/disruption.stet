@@ -100,7 +100,7 @@ pub spec fn Disruption.is_avoided_by(self, schedule: Schedule, today: Day) -> Bo
 pub spec fn keeps_recorded_departures(today: Day, was: Schedule, now: Schedule) -> Bool {
   every trip in was.trips {
     if trip.is_recorded and trip.leaves <= today {
-      now.trips.any(kept => kept == Trip { ..trip, flies_back: kept.flies_back })
+      now.trips.any(kept => kept.id == trip.id and kept.leaves == trip.leaves and kept.is_recorded)
     }
   }
 }

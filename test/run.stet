@@ -53,13 +53,14 @@ fn date(offset: Int) -> Text {
   "{day}"
 }
 
-fn station(interval_weeks: Int) -> Text {
-  daily = ["mon", "tue", "wed", "thu", "fri", "sat", "sun"]
+const daily: List<Text> = ["mon", "tue", "wed", "thu", "fri", "sat", "sun"]
+
+fn station(interval_weeks: Int, flights_back: List<Text> = daily) -> Text {
   json
     .object()
     .object("rest", json.object().put("interval_weeks", interval_weeks).put("break_days", 1))
     .put("flights_out", daily)
-    .put("flights_back", daily)
+    .put("flights_back", flights_back)
     .finish()
 }
 
@@ -254,6 +255,27 @@ fn try_longest_closure(api: web.Client) {
   must(size_of(api.get("/people/lead/cycle").json(), "projected") > 100, "the lead gets breaks")
 }
 
+// After that closure, one flight back a week strands the team again, and stretches the lead's
+// errands. Daily flights then shorten those, and bring nobody back early.
+fn try_new_weekdays(api: web.Client) {
+  day = time.date(Clock.now()).plus_days(370) else panic("it's in range")
+  weekday = daily[day.weekday() - 1]
+  changed = put_and_agree(api, "/stations/airstrip", station(1, [weekday]))
+  must(count_for_others(changed, "lead") == team_size - 1, "everyone who's away is stranded")
+  restored = put_and_agree(api, "/stations/airstrip", station(1))
+  must(count_for_others(restored, "lead") == 0, "nobody who's away comes back early")
+  errands = api.get("/people/lead/trips").json()
+  must(size_of(errands, "trips") == 35, "the lead keeps every errand")
+  for trip in errands.at("trips").items() {
+    must(trip.at("days_away").int() == 1, "no errand is left stretched")
+  }
+}
+
+// Returns how many of a reply's knock-ons aren't this person's.
+fn count_for_others(reply: json.Doc, name: Str) -> Int {
+  reply.at("knock_ons").items().list().count(each => each.at("person").text() != name)
+}
+
 fn main() {
   url = settings.url("URL") else panic("URL isn't set")
   var api = web.Client { site: web.site(url) }, server = start()
@@ -269,6 +291,7 @@ fn main() {
   try_pushed_deputies(api)
   try_nowhere_to_go(api)
   try_longest_closure(api)
+  try_new_weekdays(api)
 
   before = api.get("/people/cas/trips").body
   _ = exec.stop(server, :kill, 0s)

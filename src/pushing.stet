@@ -91,7 +91,7 @@ pub fn rebook(edit schedule: Schedule, queue: [Trip], partners: [Partner]) {
     if is_ready_for(queue, old schedule, today) { is_sound_by_rule(schedule, today) }
   }
 
-  var since = 0
+  var since = 0, dropped: Trip? = none
   for at, trip in queue {
     invariant every now in schedule.trips {
       (old schedule).trips.has(now)
@@ -111,6 +111,7 @@ pub fn rebook(edit schedule: Schedule, queue: [Trip], partners: [Partner]) {
       or schedule.trips.any(
         now => now.last() + 1 == since and queue[..at].any(was => was.id == now.id)
       )
+    invariant dropped is not some(earlier) or has_no_date(schedule, earlier, since, partners)
     invariant every done in 0..at {
       has_first_date(schedule, (old schedule).trips, queue, done, partners)
     }
@@ -121,7 +122,10 @@ pub fn rebook(edit schedule: Schedule, queue: [Trip], partners: [Partner]) {
       }
     }
 
-    placed = place(schedule, trip, since, partners) else continue
+    placed = place(schedule, trip, since, partners, dropped) else {
+      dropped = trip
+      continue
+    }
 
     spec before = schedule
 
@@ -138,7 +142,18 @@ pub fn rebook(edit schedule: Schedule, queue: [Trip], partners: [Partner]) {
   }
 }
 
-fn place(schedule: Schedule, trip: Trip, since: Int, partners: [Partner]) -> Trip? {
+spec fn has_no_date(schedule: Schedule, trip: Trip, since: Int, partners: [Partner]) -> Bool {
+  every option: Trip {
+    not (is_same_or_pushed(trip, option, schedule.contract)
+      and option.leaves >= since
+      and is_allowed(schedule, option, partners))
+  }
+}
+
+// `dropped` is an earlier trip that had no date. It saves searching the rest of the contract again
+// for each one that's like it.
+fn place(schedule: Schedule, trip: Trip, since: Int, partners: [Partner], dropped: Trip?) -> Trip? {
+  proved require dropped is not some(earlier) or has_no_date(schedule, earlier, since, partners)
   claim if result is some(now) {
     is_same_or_pushed(trip, now, schedule.contract)
       and now.leaves >= since
@@ -154,6 +169,20 @@ fn place(schedule: Schedule, trip: Trip, since: Int, partners: [Partner]) -> Tri
   }
 
   if trip.leaves >= since and refusal(schedule, trip, partners) is none { return trip }
+  if dropped is some(earlier)
+      and earlier.leaves <= trip.leaves
+      and (earlier.purpose, earlier.days_asked) == (trip.purpose, trip.days_asked) {
+    prove every option: Trip {
+      if wish_for(trip).is_met_by(option, schedule.contract)
+          and is_allowed(schedule, option, partners) {
+        wish_for(earlier).is_met_by(Trip { ..option, id: earlier.id }, schedule.contract)
+          and is_allowed(schedule, Trip { ..option, id: earlier.id }, partners)
+      }
+    }
+
+    return none
+  }
+
   first_opening(
     schedule,
     wish_for(trip),

@@ -111,6 +111,8 @@ pub fn rebook(edit schedule: Schedule, queue: [Trip], partners: [Partner]) {
       or schedule.trips.any(
         now => now.last() + 1 == since and queue[..at].any(was => was.id == now.id)
       )
+
+    // Booking more trips frees no date, so a trip that had none still has none.
     invariant dropped is not some(earlier) or has_no_date(schedule, earlier, since, partners)
     invariant every done in 0..at {
       has_first_date(schedule, (old schedule).trips, queue, done, partners)

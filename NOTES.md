@@ -51,10 +51,10 @@
   extra flight `usual` can take it away. New weekdays take flights away only from tomorrow on.
 - If an officer entered a trip's departure on the day that it leaves, by a record, a move or a
   correction, it has really left. A change of kind neither says so nor unsays it.
-- Any other trip that leaves today, on a flight that's taken away, never left, and nor did one that
+- Any other trip that leaves today, on a flight that's taken away, never left. That includes any that
   an older version saved. It's pushed like a coming trip, under today's policy.
-- Any other trip that has begun is stranded if its flight back is taken away. It takes the first
-  flight after that one, and keeps its departure, travel time, absence rule and remembered length.
+- A trip that has left is stranded if its flight back is taken away. It takes the first flight
+  after that one, and keeps its departure, travel time, absence rule and remembered length.
   The added days are days away. No change of policy alters any other trip that has begun.
 - Stranded trips are settled first. The person's coming trips give way to them, and so do those of
   their deputy and of anyone whose deputy they are. A transfer or the contract's end doesn't, so
@@ -99,7 +99,7 @@
 - A pushed trip takes the first later date that's allowed, and is canceled if there's none. No
   departure is pulled earlier, and breaks keep their order, as do other trips that are pushed together.
 - After a change of policy, a break has kept its dates unless, as things end up, a rule, that person's
-  own trips or a stranded trip rules them out. An earlier break that's pushed past them does.
+  own trips or a stranded trip rules them out. So does an earlier break that's pushed past them.
 - After a change of policy, every pushed trip gives up its dates before anyone chooses. A person and
   their deputy choose in order of name, and then again for as long as the other's move has freed an
   earlier date. A break that turns out not to need pushing takes its dates back.

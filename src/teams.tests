@@ -314,6 +314,8 @@ fn hindrance_of(refusal: Refusal) -> Hindrance {
   }
 }
 
+// This and `try_timetable` expect every pushed trip to take its first date. It takes a change as
+// harsh as `upset` for that to conflict with a break's keeping its dates.
 fn expect_policy_applied(state: State, before: [Plan], knock_ons: KnockOnsByName, today: Day) {
   after = plans_in(state)
   for who, unmoved in under_policy(state, before, today) {

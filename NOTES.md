@@ -1,10 +1,5 @@
 # Notes
 
-## Open questions
-- **Should today's flight stay on the list after new weekdays drop it?** For now, no. "They take away
-  none of today's flights" is taken to mean that nobody's trip changes. The list goes by the new
-  weekdays at once, as it always has, so canceling that flight later the same day strands nobody.
-
 ## Rules that must always hold
 1. Each day of my contract counts as exactly one of on site, traveling or away.
 2. My deputy and I are never booked away together, travel days included.
@@ -49,6 +44,7 @@
   shorten it, so a trip that an older version left stretched has to be moved by hand.
 - A flight is taken away if it ran before a change of flights, and doesn't after it. So making an
   extra flight `usual` can take it away. New weekdays take flights away only from tomorrow on.
+- New weekdays drop today's flight from the list, and strand nobody on it.
 - If an officer entered a trip's departure on the day that it leaves, by a record, a move or a
   correction, it has really left. A change of kind neither says so nor unsays it.
 - Any other trip that leaves today, on a flight that's taken away, never left. That includes any that

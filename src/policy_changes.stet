@@ -7,6 +7,7 @@ import ./policy { AbsenceRule, Station }
 import ./schedule { Purpose, Schedule, Trip, has_distinct_ids }
 import ./state { State }
 import ./travel_rules { breach, has_flight }
+import ./settling
 
 // What a change did to each person's trips.
 pub type KnockOnsByName = Map<Text, List<KnockOn>>
@@ -32,7 +33,7 @@ pub spec fn Unmoved.is_past_of(self, schedule: Schedule, today: Day) -> Bool {
 }
 
 // Nothing of this person's has changed but their coming trips.
-spec fn keeps_past(before: State, after: State, name: Str, today: Day) -> Bool {
+pub spec fn keeps_past(before: State, after: State, name: Str, today: Day) -> Bool {
   match (before.schedule_of(name), after.schedule_of(name)) {
     (some(was), some(now)) => now.has_past_of(was, today)
     (none, none) => true
@@ -100,7 +101,7 @@ pub fn apply_to_everyone(
   claim if (old state).is_safe(today) and are_usable(given, today) { state.is_valid(today) }
   claim every name: Text { is_fitted(old state, state, name, given.get(name), today) }
 
-  var knock_ons = Map<Text, List<KnockOn>>(), unmoved = Map<Text, Unmoved>()
+  var unmoved = Map<Text, Unmoved>()
   names = state.people.all().keys()
   for done, name in names {
     invariant if (old state).is_safe(today) and are_usable(given, today) {
@@ -140,11 +141,15 @@ pub fn apply_to_everyone(
 
     // Even if nothing was pushed, a partner may have gone around dates that have now changed.
     if found.is_empty() and dates_of(own.trips) == dates_of(saved.trips) { continue }
-    knock_ons[name] = found
     unmoved[name] = own
   }
 
-  settle(edit state, edit knock_ons, unmoved, today)
+  settling.settle(edit state, unmoved, today)
+  var knock_ons = KnockOnsByName()
+  for name, own in unmoved {
+    knock_ons[name] = booking.moved_or_canceled(own.trips, state.person(name).schedule)
+  }
+
   knock_ons
 }
 
@@ -170,7 +175,7 @@ spec fn has_settled_past(state: State, name: Str, own: Unmoved?, today: Day) -> 
       and unmoved.is_past_of(schedule, today))
 }
 
-spec fn keeps_settled_pasts(
+pub spec fn keeps_settled_pasts(
   before: State,
   after: State,
   unmoved: Map<Text, Unmoved>,
@@ -187,128 +192,12 @@ pub spec fn are_usable(given: Map<Text, Unmoved>, today: Day) -> Bool {
   every _, own in given { own.left_by <= today and has_distinct_ids(own.trips) }
 }
 
-spec fn can_go_back(state: State, unmoved: Map<Text, Unmoved>, today: Day) -> Bool {
+pub spec fn can_go_back(state: State, unmoved: Map<Text, Unmoved>, today: Day) -> Bool {
   every _, own in unmoved {
     own.left_by <= today
       and has_distinct_ids(own.trips)
       and every trip in own.trips { state.has_rule_of(trip, own.left_by) }
   }
-}
-
-// A trip may have gone around a partner's, or been canceled for it, which then moved too. So people
-// are fitted again from their `unmoved` trips whenever a partner's have changed. That ends: a break
-// reclaims its own dates only once, and has them held at most twice. Otherwise nobody takes the
-// dates that a person has, so the first of their trips to change always gets a better one.
-fn settle(
-  edit state: State,
-  edit knock_ons: KnockOnsByName,
-  unmoved: Map<Text, Unmoved>,
-  today: Day,
-) {
-  claim if (old state).is_valid(today) and can_go_back(old state, unmoved, today) {
-    state.is_valid(today)
-  }
-
-  claim keeps_settled_pasts(old state, state, unmoved, today)
-
-  spec starts_valid = state.is_valid(today) and can_go_back(state, unmoved, today)
-  var waiting = partners_of(state, unmoved.keys())
-
-  // Without a fresh start, partners would inch forward past each other for dozens of rounds.
-  for name in waiting {
-    trips = Set.of(unmoved.get(name)?.trips else continue)
-    state.cancel_trips(name, trip => not trips.has(trip))
-  }
-
-  var reclaimed = Set<Trip>(), displaced = Map<Text, Trip>(), holds = Holds()
-  while not waiting.is_empty() {
-    var changed = List<Text>()
-    for name in waiting {
-      invariant if starts_valid { state.is_valid(today) }
-      invariant keeps_settled_pasts(old state, state, unmoved, today)
-
-      own = unmoved.get(name) else continue
-      schedule = state.person(name).schedule
-      knock_ons[name] = refit(edit state, name, schedule.contract, own, today, holds)
-      if state.person(name).schedule != schedule { changed.push(name) }
-
-      _ = displaced.swap_remove(name)
-      while displaced_break(state, name, knock_ons[name], today) is some(trip) {
-        invariant if starts_valid { state.is_valid(today) }
-        invariant keeps_settled_pasts(old state, state, unmoved, today)
-
-        if reclaimed.has(trip) {
-          displaced[name] = trip
-          break
-        }
-
-        reclaimed.add(trip)
-        partners = state.partner_names(name)
-
-        // They were apart from it before the change, so only their pushed trips are in its way.
-        clear_dates(edit state, partners, trip, today)
-        knock_ons[name] = refit(edit state, name, schedule.contract, own, today, holds)
-        changed.append(partners + [name])
-      }
-    }
-
-    // A hold can cost a pushed trip its first date, so it waits until nothing else would change.
-    if changed.is_empty() {
-      changed = revise_holds(edit state, edit holds, displaced, today)
-    }
-
-    waiting = partners_of(state, changed)
-  }
-}
-
-// Holds the dates of the breaks that are displaced. If there are none, it releases the holds that
-// may not be needed. Returns the people whose partners have to be fitted again.
-fn revise_holds(
-  edit state: State,
-  edit holds: Holds,
-  displaced: Map<Text, Trip>,
-  today: Day,
-) -> List<Text> {
-  claim if (old state).is_valid(today) { state.is_valid(today) }
-  claim every name: Text { keeps_past(old state, state, name, today) }
-
-  if displaced.is_empty() { return holds.release_unused(state) }
-  var changed = List<Text>()
-  for name, trip in displaced {
-    holds.add(state, name, trip)
-    partners = state.partner_names(name)
-    clear_dates(edit state, partners, trip, today)
-    changed.append(partners + [name])
-  }
-
-  changed
-}
-
-// Returns the first break that has lost its dates to nothing but a partner's pushed trip.
-fn displaced_break(state: State, name: Str, knock_ons: [KnockOn], today: Day) -> Trip? {
-  schedule = state.person(name).schedule
-  var absences = copy schedule, since = 0
-  absences.retain(trip => not trip.is_rest())
-  for knock_on in knock_ons.filter(each => each.trip.is_rest()) {
-    KnockOn { trip, fate } = knock_on
-    if trip.leaves >= since
-        and absences.obstacle(trip) is none
-        and breach(schedule, trip) is none
-        and not has_stranded_partner(state, name, trip.leaves, today) {
-      return trip
-    }
-
-    if fate is :moved(now) { since = now.last() + 1 }
-  }
-
-  none
-}
-
-// Whether a partner's trip that has begun now reaches this day.
-fn has_stranded_partner(state: State, name: Str, day: Day, today: Day) -> Bool {
-  state.partner_names(name).any(partner => {
-    state.person(partner).schedule.trips.any(trip => trip.has_begun(today) and day <= trip.last())
-  })
 }
 
 // Takes the partners' coming trips out of this one's way. They get other dates when they're fitted
@@ -324,10 +213,6 @@ pub fn clear_dates(edit state: State, partners: [Text], trip: Trip, today: Day) 
       other => today < other.leaves <= trip.last() and trip.leaves <= other.last(),
     )
   }
-}
-
-fn partners_of(state: State, names: [Text]) -> List<Text> {
-  Set.of(names.flat_map(name => state.partner_names(name))).keys().sorted()
 }
 
 pub fn refit(

@@ -1,17 +1,18 @@
-// What a change of flights does to one person's trips that have begun.
+// What a change of flights does to one person's trips, before any is pushed.
 import ./calendar { is_away, is_on_site, is_traveling }
 import ./contract { Contract }
 import ./days { Day }
 import ./flights { Way }
 import ./policy { Station }
-import ./policy_changes { Unmoved }
+import ./refitting { Unmoved }
 import ./schedule { Schedule, Trip, has_distinct_ids }
 import ./travel_rules { has_flight, is_next_flight_back, is_sound_by_rule, next_flight_back }
 
 // A station before and after a change, which takes away no flight before the day `since`.
 pub data Disruption { id: Text, was: Station, now: Station, since: Int }
 
-// Returns a person's trips, with any that's stranded on its next flight back.
+// Returns a person's trips, with any that's stranded on its next flight back, and any coming one
+// on an added flight that brings it back sooner.
 pub fn Disruption.unmoved(self, schedule: Schedule, today: Day) -> Unmoved {
   claim @disrupts(schedule, result, today)
   claim result.left_by <= today
@@ -23,8 +24,15 @@ pub fn Disruption.unmoved(self, schedule: Schedule, today: Day) -> Unmoved {
 
   left_by: Day = if never_left { today - 1 } else { today }
   trips = schedule.trips.map(trip => {
-    if not (trip.has_begun(left_by) and @takes_away(schedule, trip, :back)) { return trip }
-    Trip { ..trip, flies_back: next_flight_back(@now, trip.flies_back) }
+    flies_back = if not trip.has_begun(left_by) {
+      @added_flight_back(schedule, trip) else trip.flies_back
+    } else if @takes_away(schedule, trip, :back) {
+      next_flight_back(@now, trip.flies_back)
+    } else {
+      trip.flies_back
+    }
+
+    Trip { ..trip, flies_back }
   })
 
   Unmoved { trips, left_by }
@@ -38,6 +46,19 @@ fn Disruption.takes_away(self, schedule: Schedule, trip: Trip, way: Way) -> Bool
     and day >= @since
     and @was.flies(way, day)
     and not @now.flies(way, day)
+}
+
+// Returns the first new flight that would bring the trip back sooner, once it has had the days away
+// that it remembers.
+fn Disruption.added_flight_back(self, schedule: Schedule, trip: Trip) -> Day? {
+  if schedule.contract.posting_on(trip.leaves).station_name != @id { return none }
+  var days: Int = try (trip.days_asked else @now.rest?.break_days)
+  if trip.is_rest() { days = min(days, try @now.rest?.break_days) }
+  for day in trip.first_day_away() + days..trip.flies_back {
+    if @now.flies(:back, day) and not @was.flies(:back, day) { return day }
+  }
+
+  none
 }
 
 // The trip is from this station, and its flight that way ran before the change and doesn't after.
@@ -64,6 +85,15 @@ spec fn Disruption.turns_into(self, contract: Contract, was: Trip, now: Trip) ->
     and now == Trip { ..was, flies_back: now.flies_back }
 }
 
+// Nothing becomes of a coming trip, unless it comes back sooner on a flight that was added.
+spec fn Disruption.is_same_or_shortened(self, was: Trip, now: Trip) -> Bool {
+  now == was
+    or (now == Trip { ..was, flies_back: now.flies_back }
+      and now.flies_back < was.flies_back
+      and has_flight(@now, :back, now.flies_back)
+      and not has_flight(@was, :back, now.flies_back))
+}
+
 pub spec fn Disruption.disrupts(self, schedule: Schedule, own: Unmoved, today: Day) -> Bool {
   opaque
   never_left = schedule.trips.any(trip => @grounds(schedule.contract, trip, today))
@@ -73,7 +103,7 @@ pub spec fn Disruption.disrupts(self, schedule: Schedule, own: Unmoved, today: D
       if schedule.trips[i].leaves <= own.left_by {
         @turns_into(schedule.contract, schedule.trips[i], own.trips[i])
       } else {
-        own.trips[i] == schedule.trips[i]
+        @is_same_or_shortened(schedule.trips[i], own.trips[i])
       }
     }
 }

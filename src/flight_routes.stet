@@ -5,9 +5,9 @@ import time
 import server/http { Request, Response, SignedIn, Staff }
 import server/verbs { Verbs }
 import ./days { Day, date_of, day_at }
-import ./flight_changes
 import ./flights { FlightChange, FlightStatus, Way }
 import ./policy { Name }
+import ./policy_changes
 import ./policy_routes { with_consent }
 import ./replies { Consent }
 import ./state { State, database, officer_role }
@@ -114,7 +114,7 @@ fn set_flights(
     (first, last) = checked_days(new.from, new.to else new.from, today)
     if not state.stations.has(id) { fail error.not_found() }
     change = FlightChange { first, last, out: new.out, back: new.back }
-    affected = flight_changes.set_flights(edit state, id, change, today) catch stuck {
+    affected = policy_changes.set_flights(edit state, id, change, today) catch stuck {
       return replies.refused(stuck.refusal, stuck.person)
     }
 

@@ -1,249 +1,177 @@
-// A change of policy reaches every contract and coming trip that has a copy of it.
-import ./booking { KnockOn }
-import ./contract { Contract }
+// A change of policy reaches every contract and coming trip that has a copy of it, in these steps:
+//   1. If flights change, `Disruption.unmoved` says what that does to the trips that were on them,
+//      and `make_way` gives stranded trips their days.
+//   2. The new policy is saved.
+//   3. `fit_everyone` copies it to each person, and pushes the trips that no longer fit.
+//   4. `settle` has partners choose again, until nobody's trips change.
+//   5. The knock-ons are read from where the trips have ended up.
+import ./booking { KnockOn, moved_or_canceled }
 import ./days { Day }
-import ./holds { Holds }
+import ./disruption {
+  Disruption, does_no_harm, fitting_keeps_begun_trips, has_same_places_before,
+  keeps_recorded_departures,
+}
+import ./flights { FlightChange }
 import ./policy { AbsenceRule, Station }
-import ./schedule { Purpose, Schedule, Trip, has_distinct_ids }
+import ./refitting { Unmoved, are_usable, fit_everyone, is_fitted }
+import ./settling { settle }
 import ./state { State }
-import ./travel_rules { breach, has_flight }
-import ./settling
+import ./stranding { make_way, stranded_trips }
 
 // What a change did to each person's trips.
 pub type KnockOnsByName = Map<Text, List<KnockOn>>
-
-// A person's trips before any is pushed, and the last day on which one of them can have left.
-pub data Unmoved { trips: List<Trip>, left_by: Day }
-
-// There's no flight on which one of the trips that haven't left could still leave by today.
-pub spec fn Unmoved.is_grounded(self, contract: Contract, today: Day) -> Bool {
-  @left_by <= today and every posting in contract.postings {
-    every day in @left_by + 1..=today {
-      not (posting.first <= day <= posting.last and has_flight(posting.station, :out, day))
-    }
-  }
-}
-
-// The schedule's trips that have begun are exactly those of these that have left.
-pub spec fn Unmoved.is_past_of(self, schedule: Schedule, today: Day) -> Bool {
-  every trip: Trip {
-    (schedule.trips.has(trip) and trip.leaves <= today)
-      == (@trips.has(trip) and trip.leaves <= @left_by)
-  }
-}
-
-// Nothing of this person's has changed but their coming trips.
-pub spec fn keeps_past(before: State, after: State, name: Str, today: Day) -> Bool {
-  match (before.schedule_of(name), after.schedule_of(name)) {
-    (some(was), some(now)) => now.has_past_of(was, today)
-    (none, none) => true
-    else => false
-  }
-}
 
 pub fn set_absence(edit state: State, id: Str, rule: AbsenceRule, today: Day) -> KnockOnsByName {
   claim if (old state).is_valid(today) { state.is_valid(today) }
 
   state.absences.put(id, rule)
-  apply_to_everyone(edit state, Map(), today)
-}
+  moved = fit_everyone(edit state, Map(), today)
+  settle(edit state, moved, today)
 
-// Returns the contract and the trips with today's policy in them, before any trip is pushed.
-fn revised(state: State, contract: Contract, was: Unmoved) -> (Contract, Unmoved) {
-  claim state.is_current_by_rule(result.0, result.1.trips, was.left_by)
-  claim result.0.has_terms_of(contract) and result.1.left_by == was.left_by
-  claim every trip: Trip {
-    trip.leaves > was.left_by or result.1.trips.has(trip) == was.trips.has(trip)
-  }
-
-  claim if has_distinct_ids(was.trips) { has_distinct_ids(result.1.trips) }
-
-  var current = copy contract
-  current.set_stations(name => state.stations.get(name) else panic("no station is deleted"))
-  trips = was.trips.map(trip => {
-    if trip.has_begun(was.left_by) { return trip }
-    purpose: Purpose = match trip.purpose {
-      :absence(kind, _) =>
-        :absence(kind, state.absences.get(kind) else panic("no kind of absence is deleted"))
-      :rest => :rest
-    }
-
-    sooner = added_flight_back(
-      trip,
-      contract.posting_on(trip.leaves).station,
-      current.posting_on(trip.leaves).station,
-    )
-
-    Trip { ..trip, purpose, flies_back: sooner else trip.flies_back }
-  })
-
-  (current, Unmoved { trips, left_by: was.left_by })
-}
-
-// Returns the first new flight that would bring the trip back sooner, once it has had the days away
-// that it remembers.
-fn added_flight_back(trip: Trip, was: Station, now: Station) -> Day? {
-  var days: Int = try (trip.days_asked else now.rest?.break_days)
-  if trip.is_rest() { days = min(days, try now.rest?.break_days) }
-  for day in trip.first_day_away() + days..trip.flies_back {
-    if now.flies(:back, day) and not was.flies(:back, day) { return day }
-  }
-
-  none
-}
-
-// Anyone who is in `given` is fitted from those trips, in place of the ones that are saved.
-pub fn apply_to_everyone(
-  edit state: State,
-  given: Map<Text, Unmoved>,
-  today: Day,
-) -> KnockOnsByName {
-  claim if (old state).is_safe(today) and are_usable(given, today) { state.is_valid(today) }
-  claim every name: Text { is_fitted(old state, state, name, given.get(name), today) }
-
-  var unmoved = Map<Text, Unmoved>()
-  names = state.people.all().keys()
-  for done, name in names {
-    invariant if (old state).is_safe(today) and are_usable(given, today) {
-      state.is_safe(today) and can_go_back(state, unmoved, today)
-    }
-
-    invariant every other: Text { state.people.row(other) is none or names.has(other) }
-    invariant if are_usable(given, today) {
-      every i in 0..done {
-        state.people.row(names[i]) is some(person)
-          and state.is_current_by_rule(person.schedule.contract, person.schedule.trips, today)
-      }
-    }
-
-    invariant every other: Text {
-      if names[..done].has(other) {
-        is_fitted(old state, state, other, given.get(other), today)
-      } else {
-        state.people.row(other) == (old state).people.row(other) and not unmoved.has(other)
-      }
-    }
-
-    invariant every other: Text {
-      if given.get(other) is some(asked) and unmoved.get(other) is some(own) {
-        own.left_by == asked.left_by and every trip: Trip {
-          trip.leaves > own.left_by or own.trips.has(trip) == asked.trips.has(trip)
-        }
-      }
-    }
-
-    schedule = state.person(name).schedule
-    saved = Unmoved { trips: schedule.trips, left_by: today }
-    (contract, own) = revised(state, schedule.contract, given.get(name) else saved)
-    if contract == schedule.contract and own == saved { continue }
-
-    found = refit(edit state, name, contract, own, today)
-
-    // Even if nothing was pushed, a partner may have gone around dates that have now changed.
-    if found.is_empty() and dates_of(own.trips) == dates_of(saved.trips) { continue }
-    unmoved[name] = own
-  }
-
-  settling.settle(edit state, unmoved, today)
+  // The new rule itself isn't a knock-on, so these go by trips that already have it.
   var knock_ons = KnockOnsByName()
-  for name, own in unmoved {
-    knock_ons[name] = booking.moved_or_canceled(own.trips, state.person(name).schedule)
+  for name, own in moved {
+    knock_ons[name] = moved_or_canceled(own.trips, state.person(name).schedule)
   }
 
   knock_ons
 }
 
-fn dates_of(trips: [Trip]) -> List<Trip> { trips.map(trip => trip.outline()) }
+// New weekdays take away none of today's flights, which may have flown.
+pub fn set_station(edit state: State, id: Str, station: Station, today: Day) -> KnockOnsByName {
+  claim if (old state).is_valid(today) { state.is_valid(today) }
+  claim if fails { identical(state, old state) }
+  claim if succeeds and (old state).is_valid(today) and (old state).stations.row(id) is some(was) {
+    state.stations.row(id) is some(now) and every name: Text {
+      spares(Disruption { id, was, now, since: today + 1 }, old state, state, name, today)
+    }
+  }
 
-// The person's contract has the same terms, and their past is the one that was given.
-pub spec fn is_fitted(before: State, after: State, name: Str, given: Unmoved?, today: Day) -> Bool {
+  // Ending its breaks stops its days from counting from today on. Ending them again changes
+  // nothing.
+  claim if succeeds {
+    state.stations.row(id) is some(now) and every day: Int {
+      now.counts(day)
+        == (station.rest is not none
+          or ((old state).stations.row(id) is some(was)
+            and if was.rest is none { was.counts(day) } else { day < today }))
+    }
+  }
+
+  was = state.stations.get(id)
+  now = station.replacing(was, today)
+  change_station(edit state, Disruption { id, was: was else now, now, since: today + 1 }, today)
+}
+
+pub fn set_flights(edit state: State, id: Str, change: FlightChange, today: Day) -> KnockOnsByName {
+  require change.first >= today
+  claim if (old state).is_valid(today) { state.is_valid(today) }
+  claim if fails { identical(state, old state) }
+  claim if succeeds and (old state).is_valid(today) {
+    (old state).stations.row(id) is some(was)
+      and state.stations.row(id) is some(now)
+      and every name: Text {
+        spares(Disruption { id, was, now, since: today }, old state, state, name, today)
+      }
+  }
+
+  was = state.stations.get(id) else panic("the route has found the station")
+  change_station(
+    edit state,
+    Disruption { id, was, now: was.with_flights(change), since: today },
+    today,
+  )
+}
+
+// Unlike a new rule for an absence, this can reach a trip that has begun.
+fn change_station(edit state: State, changed: Disruption, today: Day) -> KnockOnsByName {
+  require changed.since >= today
+  claim if (old state).is_valid(today) { state.is_valid(today) }
+  claim if fails { identical(state, old state) }
+  claim if succeeds { state.stations.row(changed.id) == changed.now }
+  claim if succeeds and (old state).is_valid(today) {
+    every name: Text { spares(changed, old state, state, name, today) }
+  }
+
+  unmoved = everyones_trips(state, changed, today)
+  stranded = stranded_trips(state, unmoved)
+
+  before = copy state
+  make_way(edit state, stranded, today)
+  state.stations.put(changed.id, copy changed.now)
+  moved = fit_everyone(edit state, unmoved, today)
+  settle(edit state, moved, today)
+  prove if before.is_valid(today) {
+    every name: Text { spares(changed, before, state, name, today) }
+  } by {
+    everyone_is_spared(changed, before, unmoved, state, today)
+  }
+
+  knock_ons_between(before, state)
+}
+
+// They're in order of name.
+fn everyones_trips(state: State, changed: Disruption, today: Day) -> Map<Text, Unmoved> {
+  claim if state.is_safe(today) { are_usable(result, today) }
+  claim has_everyone(result, state, changed, today)
+
+  names = state.people.all().keys()
+  Map.of(names, name => (name, changed.unmoved(state.person(name).schedule, today)))
+}
+
+// Being stranded, or coming back sooner, is a knock-on too. So these go by the trips as they were
+// saved, and not as they were fitted.
+fn knock_ons_between(before: State, after: State) -> KnockOnsByName {
+  var knock_ons = KnockOnsByName()
+  for name in before.people.all().keys() {
+    (was, now) = (before.person(name).schedule, after.person(name).schedule)
+    if now.trips != was.trips { knock_ons[name] = moved_or_canceled(was.trips, now) }
+  }
+
+  knock_ons
+}
+
+// What a change of flights promises each person.
+spec fn spares(changed: Disruption, before: State, after: State, name: Str, today: Day) -> Bool {
   match (before.schedule_of(name), after.schedule_of(name)) {
-    (some(was), some(now)) => now.contract.has_terms_of(was.contract)
-      and (given is not some(own)
-        or not own.is_grounded(now.contract, today)
-        or own.is_past_of(now, today))
+    (some(was), some(now)) => changed.keeps_begun_trips(was, now, today)
+      and changed.is_avoided_by(now, today)
+      and keeps_recorded_departures(today, was, now)
+      and has_same_places_before(today, was, now)
     (none, none) => true
     else => false
   }
 }
 
-// Fitting this person again can't change their past.
-spec fn has_settled_past(state: State, name: Str, own: Unmoved?, today: Day) -> Bool {
-  own is not some(unmoved)
-    or (state.schedule_of(name) is some(schedule)
-      and unmoved.is_grounded(schedule.contract, today)
-      and unmoved.is_past_of(schedule, today))
+proof fn everyone_is_spared(
+  changed: Disruption,
+  before: State,
+  unmoved: Map<Text, Unmoved>,
+  after: State,
+  today: Day,
+) {
+  require changed.since >= today, has_everyone(unmoved, before, changed, today)
+  require after.is_valid(today), after.stations.row(changed.id) == changed.now
+  require every name: Text { is_fitted(before, after, name, unmoved.get(name), today) }
+  claim every name: Text { spares(changed, before, after, name, today) } by {
+    if before.schedule_of(name) is some(was)
+        and after.schedule_of(name) is some(now)
+        and unmoved.get(name) is some(own) {
+      fitting_keeps_begun_trips(changed, was, own, now, today)
+      does_no_harm(changed, was, now, today)
+    }
+  }
 }
 
-pub spec fn keeps_settled_pasts(
-  before: State,
-  after: State,
+spec fn has_everyone(
   unmoved: Map<Text, Unmoved>,
+  state: State,
+  changed: Disruption,
   today: Day,
 ) -> Bool {
   every name: Text {
-    after.schedule_of(name)?.contract == before.schedule_of(name)?.contract
-      and (not has_settled_past(before, name, unmoved.get(name), today)
-        or keeps_past(before, after, name, today))
+    if state.schedule_of(name) is some(schedule) {
+      unmoved.get(name) is some(own) and changed.disrupts(schedule, own, today)
+    }
   }
-}
-
-pub spec fn are_usable(given: Map<Text, Unmoved>, today: Day) -> Bool {
-  every _, own in given { own.left_by <= today and has_distinct_ids(own.trips) }
-}
-
-pub spec fn can_go_back(state: State, unmoved: Map<Text, Unmoved>, today: Day) -> Bool {
-  every _, own in unmoved {
-    own.left_by <= today
-      and has_distinct_ids(own.trips)
-      and every trip in own.trips { state.has_rule_of(trip, own.left_by) }
-  }
-}
-
-// Takes the partners' coming trips out of this one's way. They get other dates when they're fitted
-// again.
-pub fn clear_dates(edit state: State, partners: [Text], trip: Trip, today: Day) {
-  claim if (old state).is_safe(today) { state.is_safe(today) }
-  claim if (old state).is_valid(today) { state.is_valid(today) }
-  claim every name: Text { keeps_past(old state, state, name, today) }
-
-  for name in partners {
-    state.cancel_trips(
-      name,
-      other => today < other.leaves <= trip.last() and trip.leaves <= other.last(),
-    )
-  }
-}
-
-pub fn refit(
-  edit state: State,
-  name: Str,
-  contract: Contract,
-  own: Unmoved,
-  today: Day,
-  holds: Holds = Holds(),
-) -> List<KnockOn> {
-  claim if (old state).is_safe(today) and own.left_by <= today and has_distinct_ids(own.trips) {
-    state.is_safe(today)
-  }
-
-  claim state.people.differs_only_at(old state.people, name)
-  claim (old state).schedule_of(name) is not none
-    and state.schedule_of(name) is some(now)
-    and now.contract == contract
-    and (not own.is_grounded(contract, today) or own.is_past_of(now, today))
-  claim if own.left_by <= today and state.is_current_by_rule(contract, own.trips, own.left_by) {
-    state.people.row(name) is some(person)
-      and state.is_current_by_rule(person.schedule.contract, person.schedule.trips, today)
-  }
-
-  partners = state.partners(name) + holds.of(state.partner_names(name))
-  proposal = booking.replan(contract, own.trips, partners, own.left_by, today) catch _ {
-    panic("a policy moves no transfer, and a stranded trip has been given room")
-  }
-
-  // The route asks for consent at the end, so that a refusal can list everyone's trips.
-  schedule = proposal.accept(true) catch _ { panic("it was allowed to reschedule") }
-  state.save(name, state.person(name), schedule)
-  proposal.knock_ons
 }

@@ -4,7 +4,6 @@ import json { Json }
 import server/http { Request, Response, SignedIn, Staff }
 import server/verbs { Verbs }
 import ./days { day_at }
-import ./flight_changes
 import ./policy { AbsenceRule, Name, Station, rest_kind }
 import ./policy_changes { KnockOnsByName }
 import ./replies { Consent, KnockOnReply, knock_on_replies }
@@ -39,7 +38,7 @@ fn set_station(
   station: Station,
 ) -> Response {
   database.write(request, officer, (state, tx) => {
-    affected = flight_changes.set_station(edit state, id, station, day_at(tx.now)) catch stuck {
+    affected = policy_changes.set_station(edit state, id, station, day_at(tx.now)) catch stuck {
       return replies.refused(stuck.refusal, stuck.person)
     }
 

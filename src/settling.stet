@@ -13,9 +13,7 @@
 import ./booking { KnockOn }
 import ./days { Day }
 import ./holds { Holds }
-import ./policy_changes {
-  Unmoved, can_go_back, clear_dates, keeps_past, keeps_settled_pasts, refit,
-}
+import ./refitting { Unmoved, can_go_back, clear_dates, keeps_past, keeps_settled_pasts, refit }
 import ./schedule { Trip }
 import ./state { State }
 import ./travel_rules { breach }

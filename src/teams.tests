@@ -6,7 +6,7 @@ import ./contract { Contract, Transfer }
 import ./count { count_on }
 import ./days { date_of }
 import ./flights { FlightChange, FlightStatus }
-import ./flight_changes { CantWait }
+import ./stranding { CantWait }
 import ./model { Hindrance, Plan, Timetable, flies, last_day }
 import ./openings { Refusal, Stay, Wish }
 import ./policy { AbsenceRule, Effect, FlightDays, RestRule, Station, Weekday }
@@ -255,7 +255,7 @@ fn try_station(edit state: State, id: Str, sent: Station, today: Day) {
     edit state,
     new,
     today,
-    own => flight_changes.set_station(edit own, id, sent, today),
+    own => policy_changes.set_station(edit own, id, sent, today),
   )
 }
 
@@ -265,7 +265,7 @@ fn try_flights(edit state: State, id: Str, change: FlightChange, today: Day) {
     edit state,
     new,
     today,
-    own => flight_changes.set_flights(edit own, id, change, today),
+    own => policy_changes.set_flights(edit own, id, change, today),
   )
 }
 
@@ -475,7 +475,7 @@ test "ending a station's breaks changes nobody's count for today or an earlier d
   // Each station is sent twice, on different days.
   for step, id in station_names + station_names {
     (before, today) = (copy state, first_day + 3 * step)
-    _ = flight_changes.set_station(
+    _ = policy_changes.set_station(
       edit state,
       id,
       Station { ..station(state, id), rest: none },
@@ -562,12 +562,12 @@ fn sparse_team(edit rng: Rng, camp: Station) -> State {
 fn upset(edit rng: Rng, edit state: State) -> KnockOnsByName {
   if rng.below(4) == 0 {
     closure = FlightChange { first: on(0), last: on(10 + rng.below(40)), out: :canceled }
-    return flight_changes.set_flights(edit state, "camp", closure, on(-1))
+    return policy_changes.set_flights(edit state, "camp", closure, on(-1))
   }
 
   rule = RestRule { interval_weeks: 2 + rng.below(2), break_days: 5 + rng.below(25) }
   longer = Station { ..station(state, "camp"), rest: rule }
-  flight_changes.set_station(edit state, "camp", longer, on(-1))
+  policy_changes.set_station(edit state, "camp", longer, on(-1))
 }
 
 fn expect_upset_spares_breaks(edit rng: Rng) {
@@ -621,7 +621,7 @@ fn lengthen_breaks(edit state: State, anns: [Int], bos: [Int]) -> (List<Plan>, K
 
   before = plans_in(state)
   longer = Station { ..camp, rest: RestRule { interval_weeks: 3, break_days: 22 } }
-  (before, flight_changes.set_station(edit state, "camp", longer, on(-1)))
+  (before, policy_changes.set_station(edit state, "camp", longer, on(-1)))
 }
 
 test "a pushed break takes its first date, if a break that was in the way loses its own anyway" {

@@ -8,7 +8,9 @@ import ./openings {
 }
 import ./pushing { have_first_dates, is_same_or_pushed, more_trips_free_no_date, rebook }
 import ./schedule { Schedule, Trip, has_distinct_ids }
-import ./travel_rules { earning_breach, fewer_trips_keep_rules, is_sound_by_rule, stays_sound }
+import ./travel_rules {
+  earning_breach, fewer_trips_keep_rules, is_sound_by_rule, keeps_rules, stays_sound,
+}
 
 // A break that has begun can't be moved, so a correction to history may leave it `unearned`.
 pub type Fate = moved(Trip) | canceled | unearned
@@ -235,7 +237,7 @@ pub fn change_contract(
   today: Day,
 ) -> Proposal {
   claim if succeeds {
-    replan(contract, before.trips, partners, today, today) returns fitted
+    replan(contract, before.trips, partners, today) returns fitted
       and result.schedule == fitted.schedule
   }
 
@@ -253,22 +255,29 @@ pub fn change_contract(
     }
   }
 
-  after = replan(contract, before.trips, partners, today, today).schedule
+  after = replan(contract, before.trips, partners, today).schedule
   if added_clash(before, after, partners) is some(clash) { fail Refusal.clash(clash) }
   Proposal { schedule: after, knock_ons: knock_ons_of(before, after, none) }
 }
 
-// Fits trips, which are in order, to a new contract or policy. Those that left by the day
-// `left_by` can't move. It's today, or yesterday if a trip that was to leave today never did.
+spec fn is_break_to_fit(trip: Trip, today: Day, lost_todays_flight: Bool) -> Bool {
+  trip.purpose is :rest and trip.is_yet_to_leave(today, lost_todays_flight)
+}
+
+// Fits trips, which are in order, to a new contract or policy. Those that have left can't move. If
+// the person has `lost_todays_flight`, the trip that was to leave today is pushed like a coming
+// one.
 pub fn replan(
   contract: Contract,
   trips: [Trip],
   partners: [Partner],
-  left_by: Day,
   today: Day,
+  lost_todays_flight: Bool = false,
 ) -> Proposal {
   claim if succeeds {
-    is_sound_by_rule(result.schedule, left_by) and is_apart_from(result.schedule, partners, today)
+    is_apart_from(result.schedule, partners, today) and every trip in result.schedule.trips {
+      if trip.is_yet_to_leave(today, lost_todays_flight) { keeps_rules(result.schedule, trip) }
+    }
   }
 
   claim if succeeds {
@@ -281,16 +290,21 @@ pub fn replan(
     }
   }
 
-  // It holds the new contract, every trip that has begun, and nothing else but the coming trips.
+  // It holds the new contract, every trip that has left, and nothing else but those yet to leave.
   claim if succeeds { result.schedule.contract == contract }
   claim if succeeds {
-    every trip in trips { trip.leaves > left_by or result.schedule.trips.has(trip) }
+    every trip in trips {
+      trip.is_yet_to_leave(today, lost_todays_flight) or result.schedule.trips.has(trip)
+    }
   }
 
   claim if succeeds {
     every now in result.schedule.trips {
       trips.has(now)
-        or trips.any(was => was.leaves > left_by and is_same_or_pushed(was, now, contract))
+        or trips.any(
+          was => was.is_yet_to_leave(today, lost_todays_flight)
+            and is_same_or_pushed(was, now, contract)
+        )
     }
   }
 
@@ -300,28 +314,36 @@ pub fn replan(
   claim if succeeds {
     have_first_dates(
       result.schedule,
-      result.schedule.trips.filter(trip => not trip.is_coming_break(left_by)),
-      trips.filter(trip => trip.is_coming_break(left_by)),
+      result.schedule.trips.filter(trip => not is_break_to_fit(trip, today, lost_todays_flight)),
+      trips.filter(trip => is_break_to_fit(trip, today, lost_todays_flight)),
       partners,
     )
   }
 
   var after = Schedule(contract), misfits = List<Trip>(), breaks = List<Trip>()
   for at, trip in trips {
-    invariant is_sound_by_rule(after, left_by)
-    invariant breaks == trips[..at].filter(each => each.is_coming_break(left_by))
     invariant every each in after.trips {
-      trips[..at].has(each) and not each.is_coming_break(left_by)
+      if each.is_yet_to_leave(today, lost_todays_flight) { keeps_rules(after, each) }
+    }
+
+    invariant breaks == trips[..at].filter(each => is_break_to_fit(each, today, lost_todays_flight))
+    invariant every each in after.trips {
+      trips[..at].has(each) and not is_break_to_fit(each, today, lost_todays_flight)
     }
 
     invariant every each in misfits {
-      trips[..at].has(each) and each.leaves > left_by and not each.is_rest()
+      trips[..at].has(each)
+        and each.is_yet_to_leave(today, lost_todays_flight)
+        and not each.is_rest()
     }
 
-    invariant every each in trips[..at] { each.leaves > left_by or after.trips.has(each) }
+    invariant every each in trips[..at] {
+      each.is_yet_to_leave(today, lost_todays_flight) or after.trips.has(each)
+    }
+
     invariant if has_distinct_ids(trips) { has_distinct_ids(after.trips + misfits) }
 
-    if trip.has_begun(left_by) {
+    if trip.has_left(today, lost_todays_flight) {
       if after.obstacle(trip) is not none { fail Refusal.contradicts(trip) }
       after.add(trip)
     } else if trip.is_rest() {
@@ -341,7 +363,7 @@ pub fn replan(
   proof more_trips_free_no_date(
     after,
     fixed,
-    after.trips.filter(trip => not trip.is_coming_break(left_by)),
+    after.trips.filter(trip => not is_break_to_fit(trip, today, lost_todays_flight)),
     breaks,
     partners,
   )

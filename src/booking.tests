@@ -80,30 +80,32 @@ test "a break that's recorded in place of an absence has to be earned, even on t
 
 test "a shorter contract cancels what no longer fits, but can't undo a trip that has begun" {
   trips = tight_cycle().trips
-  expect fates(replan(at_camp(104), trips, [], on(0), on(0))) == [("c", :canceled)]
-  expect replan(at_camp(104), trips, [], on(98), on(98)) fails Refusal.contradicts(_)
+  expect fates(replan(at_camp(104), trips, [], on(0))) == [("c", :canceled)]
+  expect replan(at_camp(104), trips, [], on(98)) fails Refusal.contradicts(_)
 }
 
 test "a transfer pushes the breaks after it, and can't share a day with a partner's trip" {
   var contract = at_camp(112)
   expect contract.add_transfer(transfer(64, camp))
   trips = tight_cycle().trips
-  expect fates(replan(contract, trips, [], on(0), on(0)))
+  expect fates(replan(contract, trips, [], on(0)))
     == [("b", :moved(rest("b", 70))), ("c", :moved(rest("c", 105)))]
-  expect replan(
-    contract,
-    trips,
-    [partner("bo", [leave("x", 63)])],
-    on(0),
-    on(0),
-  ) fails Refusal.clash(_)
+  expect replan(contract, trips, [partner("bo", [leave("x", 63)])], on(0)) fails Refusal.clash(_)
 }
 
 test "a new timetable moves the coming trips to its flights" {
   var contract = at_camp(112)
   contract.set_stations(_ => Station { ..camp, flights_out: [:tue], flights_back: [:mon] })
-  proposal = replan(contract, [leave("x", 0), leave("y", 14), rest("a", 42)], [], on(0), on(0))
+  proposal = replan(contract, [leave("x", 0), leave("y", 14), rest("a", 42)], [], on(0))
   expect fates(proposal) == [("y", :moved(leave("y", 15))), ("a", :moved(rest("a", 43)))]
+}
+
+test "a trip that has lost today's flight is pushed, and one that left today isn't" {
+  var contract = at_camp(112)
+  contract.set_stations(_ => Station { ..camp, flights_out: [:tue], flights_back: [:mon] })
+  expect fates(replan(contract, [leave("x", 7)], [], on(7))).is_empty()
+  expect fates(replan(contract, [leave("x", 7)], [], on(7), lost_todays_flight: true))
+    == [("x", :moved(leave("x", 8)))]
 }
 
 test "a pushed break grows with its station's, unless it was given a return" {
@@ -114,7 +116,7 @@ test "a pushed break grows with its station's, unless it was given a return" {
   })
 
   for (trip, flies_back) in [(rest("a", 28), 48), (Trip { ..rest("a", 28), days_asked: 5 }, 41)] {
-    expect fates(replan(contract, [trip], [], on(0), on(0)))
+    expect fates(replan(contract, [trip], [], on(0)))
       == [("a", :moved(Trip { ..trip, leaves: on(35), flies_back: on(flies_back) }))]
   }
 }

@@ -2,40 +2,56 @@
 import ./calendar { is_away, is_on_site, is_traveling }
 import ./contract { Contract }
 import ./days { Day }
+import ./draft { Draft }
 import ./flights { Way }
 import ./policy { Station }
-import ./refitting { Unmoved }
 import ./schedule { Schedule, Trip, has_distinct_ids }
 import ./travel_rules { has_flight, is_next_flight_back, is_sound_by_rule, next_flight_back }
 
 // A station before and after a change, which takes away no flight before the day `since`.
 pub data Disruption { id: Text, was: Station, now: Station, since: Int }
 
-// Returns a person's trips, with any that's stranded on its next flight back, and any coming one
-// on an added flight that brings it back sooner.
-pub fn Disruption.unmoved(self, schedule: Schedule, today: Day) -> Unmoved {
+// Returns a person's trips as this change leaves them.
+pub fn Disruption.draft(self, schedule: Schedule, today: Day) -> Draft {
   claim @disrupts(schedule, result, today)
-  claim result.left_by <= today
   claim if has_distinct_ids(schedule.trips) { has_distinct_ids(result.trips) }
 
-  never_left = schedule.trips.any(trip => {
+  lost_todays_flight = schedule.trips.any(trip => {
     trip.leaves == today and not trip.is_recorded and @takes_away(schedule, trip, :out)
   })
 
-  left_by: Day = if never_left { today - 1 } else { today }
   trips = schedule.trips.map(trip => {
-    flies_back = if not trip.has_begun(left_by) {
-      @added_flight_back(schedule, trip) else trip.flies_back
-    } else if @takes_away(schedule, trip, :back) {
-      next_flight_back(@now, trip.flies_back)
+    if trip.has_left(today, lost_todays_flight) {
+      @after_waiting(schedule, trip)
     } else {
-      trip.flies_back
+      @shortened(schedule, trip)
     }
-
-    Trip { ..trip, flies_back }
   })
 
-  Unmoved { trips, left_by }
+  Draft { trips, lost_todays_flight }
+}
+
+// A trip that has left, and loses its flight back, is stranded until the next one.
+fn Disruption.after_waiting(self, schedule: Schedule, trip: Trip) -> Trip {
+  if not @takes_away(schedule, trip, :back) { return trip }
+  Trip { ..trip, flies_back: next_flight_back(@now, trip.flies_back) }
+}
+
+// A coming trip takes the first added flight that brings it back sooner, once it has had the days
+// away that it remembers.
+fn Disruption.shortened(self, schedule: Schedule, trip: Trip) -> Trip {
+  claim @is_same_or_shortened(trip, result)
+
+  if schedule.contract.posting_on(trip.leaves).station_name != @id { return trip }
+  var days: Int = trip.days_asked else @now.rest?.break_days else return trip
+  if trip.is_rest() { days = min(days, @now.rest?.break_days else return trip) }
+  for day in trip.first_day_away() + days..trip.flies_back {
+    if @now.flies(:back, day) and not @was.flies(:back, day) {
+      return Trip { ..trip, flies_back: day }
+    }
+  }
+
+  trip
 }
 
 fn Disruption.takes_away(self, schedule: Schedule, trip: Trip, way: Way) -> Bool {
@@ -46,19 +62,6 @@ fn Disruption.takes_away(self, schedule: Schedule, trip: Trip, way: Way) -> Bool
     and day >= @since
     and @was.flies(way, day)
     and not @now.flies(way, day)
-}
-
-// Returns the first new flight that would bring the trip back sooner, once it has had the days away
-// that it remembers.
-fn Disruption.added_flight_back(self, schedule: Schedule, trip: Trip) -> Day? {
-  if schedule.contract.posting_on(trip.leaves).station_name != @id { return none }
-  var days: Int = try (trip.days_asked else @now.rest?.break_days)
-  if trip.is_rest() { days = min(days, try @now.rest?.break_days) }
-  for day in trip.first_day_away() + days..trip.flies_back {
-    if @now.flies(:back, day) and not @was.flies(:back, day) { return day }
-  }
-
-  none
 }
 
 // The trip is from this station, and its flight that way ran before the change and doesn't after.
@@ -72,8 +75,8 @@ spec fn Disruption.has_taken(self, contract: Contract, trip: Trip, way: Way) -> 
     )
 }
 
-// The trip never left.
-spec fn Disruption.grounds(self, contract: Contract, trip: Trip, today: Day) -> Bool {
+// The trip was to leave today, and never did.
+spec fn Disruption.keeps_from_leaving(self, contract: Contract, trip: Trip, today: Day) -> Bool {
   trip.leaves == today and not trip.is_recorded and @has_taken(contract, trip, :out)
 }
 
@@ -88,29 +91,31 @@ spec fn Disruption.turns_into(self, contract: Contract, was: Trip, now: Trip) ->
 // Nothing becomes of a coming trip, unless it comes back sooner on a flight that was added.
 spec fn Disruption.is_same_or_shortened(self, was: Trip, now: Trip) -> Bool {
   now == was
-    or (now == Trip { ..was, flies_back: now.flies_back }
-      and now.flies_back < was.flies_back
+    or (was.first_day_away() <= now.flies_back < was.flies_back
+      and now == Trip { ..was, flies_back: now.flies_back }
       and has_flight(@now, :back, now.flies_back)
       and not has_flight(@was, :back, now.flies_back))
 }
 
-pub spec fn Disruption.disrupts(self, schedule: Schedule, own: Unmoved, today: Day) -> Bool {
+pub spec fn Disruption.disrupts(self, schedule: Schedule, draft: Draft, today: Day) -> Bool {
   opaque
-  never_left = schedule.trips.any(trip => @grounds(schedule.contract, trip, today))
-  own.left_by == (if never_left { today - 1 } else { today })
-    and own.trips.size == schedule.trips.size
-    and every i in 0..own.trips.size {
-      if schedule.trips[i].leaves <= own.left_by {
-        @turns_into(schedule.contract, schedule.trips[i], own.trips[i])
+  draft.lost_todays_flight
+      == schedule.trips.any(trip => @keeps_from_leaving(schedule.contract, trip, today))
+    and draft.trips.size == schedule.trips.size
+    and every i in 0..draft.trips.size {
+      if draft.is_yet_to_leave(schedule.trips[i], today) {
+        @is_same_or_shortened(schedule.trips[i], draft.trips[i])
       } else {
-        @is_same_or_shortened(schedule.trips[i], own.trips[i])
+        @turns_into(schedule.contract, schedule.trips[i], draft.trips[i])
       }
     }
 }
 
 // The trips that have begun are those that had left, and only a stranded one has changed.
 pub spec fn Disruption.keeps_begun_trips(self, was: Schedule, now: Schedule, today: Day) -> Bool {
-  left = was.trips.filter(trip => trip.leaves <= today and not @grounds(was.contract, trip, today))
+  left = was.trips.filter(
+    trip => trip.leaves <= today and not @keeps_from_leaving(was.contract, trip, today)
+  )
   now.contract.has_terms_of(was.contract)
     and every trip in left { now.trips.any(kept => @turns_into(was.contract, trip, kept)) }
     and every kept in now.trips {
@@ -150,21 +155,22 @@ spec fn Disruption.is_copied_to(self, contract: Contract) -> Bool {
 pub proof fn fitting_keeps_begun_trips(
   disruption: Disruption,
   was: Schedule,
-  own: Unmoved,
+  draft: Draft,
   now: Schedule,
   today: Day,
 ) {
-  require disruption.disrupts(was, own, today), disruption.is_copied_to(now.contract)
+  require disruption.disrupts(was, draft, today), disruption.is_copied_to(now.contract)
   require now.contract.has_terms_of(was.contract)
-  require not own.is_grounded(now.contract, today) or own.is_past_of(now, today)
+  require draft.could_still_leave_today(now.contract, today)
+    or draft.matches_begun_trips(now, today)
   claim disruption.keeps_begun_trips(was, now, today)
 
-  prove own.is_grounded(now.contract, today)
+  prove not draft.could_still_leave_today(now.contract, today)
 
   prove every i in 0..was.trips.size {
-    if was.trips[i].leaves <= own.left_by {
-      now.trips.has(own.trips[i])
-        and disruption.turns_into(was.contract, was.trips[i], own.trips[i])
+    if not draft.is_yet_to_leave(was.trips[i], today) {
+      now.trips.has(draft.trips[i])
+        and disruption.turns_into(was.contract, was.trips[i], draft.trips[i])
     }
   }
 }

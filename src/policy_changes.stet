@@ -1,5 +1,5 @@
 // A change of policy reaches every contract and coming trip that has a copy of it, in these steps:
-//   1. If flights change, `Disruption.unmoved` says what that does to the trips that were on them,
+//   1. If flights change, `Disruption.draft` says what that does to the trips that were on them,
 //      and `make_way` gives stranded trips their days.
 //   2. The new policy is saved.
 //   3. `fit_everyone` copies it to each person, and pushes the trips that no longer fit.
@@ -11,9 +11,10 @@ import ./disruption {
   Disruption, does_no_harm, fitting_keeps_begun_trips, has_same_places_before,
   keeps_recorded_departures,
 }
+import ./draft { Draft }
 import ./flights { FlightChange }
 import ./policy { AbsenceRule, Station }
-import ./refitting { Unmoved, are_usable, fit_everyone, is_fitted }
+import ./refitting { all_have_distinct_ids, fit_everyone, is_fitted_from_draft }
 import ./settling { settle }
 import ./state { State }
 import ./stranding { make_way, stranded_trips }
@@ -30,8 +31,8 @@ pub fn set_absence(edit state: State, id: Str, rule: AbsenceRule, today: Day) ->
 
   // The new rule itself isn't a knock-on, so these go by trips that already have it.
   var knock_ons = KnockOnsByName()
-  for name, own in moved {
-    knock_ons[name] = moved_or_canceled(own.trips, state.person(name).schedule)
+  for name, draft in moved {
+    knock_ons[name] = moved_or_canceled(draft.trips, state.person(name).schedule)
   }
 
   knock_ons
@@ -93,30 +94,42 @@ fn change_station(edit state: State, changed: Disruption, today: Day) -> KnockOn
     every name: Text { spares(changed, old state, state, name, today) }
   }
 
-  unmoved = everyones_trips(state, changed, today)
-  stranded = stranded_trips(state, unmoved)
+  drafts = everyones_drafts(state, changed, today)
+  stranded = stranded_trips(state, drafts)
 
   before = copy state
   make_way(edit state, stranded, today)
   state.stations.put(changed.id, copy changed.now)
-  moved = fit_everyone(edit state, unmoved, today)
+  moved = fit_everyone(edit state, drafts, today)
   settle(edit state, moved, today)
   prove if before.is_valid(today) {
     every name: Text { spares(changed, before, state, name, today) }
   } by {
-    everyone_is_spared(changed, before, unmoved, state, today)
+    everyone_is_spared(changed, before, drafts, state, today)
   }
 
   knock_ons_between(before, state)
 }
 
 // They're in order of name.
-fn everyones_trips(state: State, changed: Disruption, today: Day) -> Map<Text, Unmoved> {
-  claim if state.is_safe(today) { are_usable(result, today) }
+fn everyones_drafts(state: State, changed: Disruption, today: Day) -> Map<Text, Draft> {
+  claim if state.is_safe(today) { all_have_distinct_ids(result) }
   claim has_everyone(result, state, changed, today)
 
   names = state.people.all().keys()
-  Map.of(names, name => (name, changed.unmoved(state.person(name).schedule, today)))
+  var drafts = Map<Text, Draft>()
+  for done, name in names {
+    invariant if state.is_safe(today) { all_have_distinct_ids(drafts) }
+    invariant every other: Text {
+      if names[..done].has(other) and state.schedule_of(other) is some(schedule) {
+        drafts.get(other) is some(draft) and changed.disrupts(schedule, draft, today)
+      }
+    }
+
+    drafts[name] = changed.draft(state.person(name).schedule, today)
+  }
+
+  drafts
 }
 
 // Being stranded, or coming back sooner, is a knock-on too. So these go by the trips as they were
@@ -146,32 +159,35 @@ spec fn spares(changed: Disruption, before: State, after: State, name: Str, toda
 proof fn everyone_is_spared(
   changed: Disruption,
   before: State,
-  unmoved: Map<Text, Unmoved>,
+  drafts: Map<Text, Draft>,
   after: State,
   today: Day,
 ) {
-  require changed.since >= today, has_everyone(unmoved, before, changed, today)
+  require changed.since >= today, has_everyone(drafts, before, changed, today)
   require after.is_valid(today), after.stations.row(changed.id) == changed.now
-  require every name: Text { is_fitted(before, after, name, unmoved.get(name), today) }
+  require every name: Text {
+    is_fitted_from_draft(before, after, name, drafts.get(name), today)
+  }
+
   claim every name: Text { spares(changed, before, after, name, today) } by {
     if before.schedule_of(name) is some(was)
         and after.schedule_of(name) is some(now)
-        and unmoved.get(name) is some(own) {
-      fitting_keeps_begun_trips(changed, was, own, now, today)
+        and drafts.get(name) is some(draft) {
+      fitting_keeps_begun_trips(changed, was, draft, now, today)
       does_no_harm(changed, was, now, today)
     }
   }
 }
 
 spec fn has_everyone(
-  unmoved: Map<Text, Unmoved>,
+  drafts: Map<Text, Draft>,
   state: State,
   changed: Disruption,
   today: Day,
 ) -> Bool {
   every name: Text {
     if state.schedule_of(name) is some(schedule) {
-      unmoved.get(name) is some(own) and changed.disrupts(schedule, own, today)
+      drafts.get(name) is some(draft) and changed.disrupts(schedule, draft, today)
     }
   }
 }

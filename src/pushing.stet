@@ -1,5 +1,6 @@
 // Where trips go when a change pushes them.
 import ./contract { Contract }
+import ./count
 import ./cover { Partner }
 import ./days { Day }
 import ./openings { first_opening, has_cover, is_allowed, is_covered, refusal, wish_for }
@@ -87,6 +88,7 @@ pub fn rebook(edit schedule: Schedule, queue: [Trip], partners: [Partner]) {
   claim have_first_dates(schedule, (old schedule).trips, queue, partners)
   claim if has_distinct_ids((old schedule).trips + queue) { has_distinct_ids(schedule.trips) }
   claim every now in schedule.trips { (old schedule).trips.has(now) or is_covered(now, partners) }
+  claim every now in schedule.trips { (old schedule).trips.has(now) or keeps_rules(schedule, now) }
   claim every today: Day {
     if is_ready_for(queue, old schedule, today) { is_sound_by_rule(schedule, today) }
   }
@@ -101,6 +103,10 @@ pub fn rebook(edit schedule: Schedule, queue: [Trip], partners: [Partner]) {
 
     invariant if has_distinct_ids((old schedule).trips + queue) {
       has_distinct_ids(schedule.trips + queue[at..])
+    }
+
+    invariant every now in schedule.trips {
+      (old schedule).trips.has(now) or keeps_rules(schedule, now)
     }
 
     invariant every today: Day {
@@ -138,6 +144,12 @@ pub fn rebook(edit schedule: Schedule, queue: [Trip], partners: [Partner]) {
       if is_ready_for(queue, old schedule, today) { is_sound_by_rule(schedule, today) }
     } by {
       stays_sound(before, placed, schedule, today)
+    }
+
+    prove every now in schedule.trips {
+      if not (old schedule).trips.has(now) { keeps_rules(schedule, now) }
+    } by {
+      count.later_trips_leave_the_count(before, schedule, schedule.contract.start(), now.leaves)
     }
 
     since = placed.last() + 1

@@ -57,6 +57,16 @@ pub fn Trip.kind(self) -> Str {
 
 pub fn Trip.has_begun(self, today: Day) -> Bool { @leaves <= today }
 
+// A trip that has begun has left, unless it was to leave today, and a change has just taken that
+// flight away.
+pub fn Trip.has_left(self, today: Day, lost_todays_flight: Bool) -> Bool {
+  if lost_todays_flight { @leaves < today } else { @has_begun(today) }
+}
+
+pub spec fn Trip.is_yet_to_leave(self, today: Day, lost_todays_flight: Bool) -> Bool {
+  @leaves > today or (@leaves == today and lost_todays_flight)
+}
+
 // Returns the trip as it's kept when a request gives its departure. Only an officer can give one
 // that isn't still to come.
 pub fn Trip.as_entered(self, today: Day) -> Trip { Trip { ..self, is_recorded: @has_begun(today) } }
@@ -112,13 +122,6 @@ pub fn Schedule.new(take contract: Contract) -> Schedule { Schedule { contract }
 // This is `whole`, perhaps with some of its trips left out.
 pub spec fn Schedule.is_part_of(self, whole: Schedule) -> Bool {
   @contract == whole.contract and every trip in @trips { whole.trips.has(trip) }
-}
-
-// The two differ in nothing but their coming trips.
-pub spec fn Schedule.has_past_of(self, other: Schedule, today: Day) -> Bool {
-  @contract == other.contract and every trip: Trip {
-    trip.leaves > today or @trips.has(trip) == other.trips.has(trip)
-  }
 }
 
 // Why there's no room for a trip.

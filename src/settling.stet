@@ -12,8 +12,9 @@
 // person has, so the first of their trips to change always gets a better one.
 import ./booking { KnockOn }
 import ./days { Day }
+import ./draft { Draft }
 import ./holds { Holds }
-import ./refitting { Unmoved, can_go_back, clear_dates, keeps_past, keeps_settled_pasts, refit }
+import ./refitting { can_refit_from, changes_only_coming_trips, clear_dates, refit }
 import ./schedule { Trip }
 import ./state { State }
 import ./travel_rules { breach }
@@ -24,18 +25,18 @@ type Remedies {
   holds: Holds = Holds(),
 }
 
-// Fits people again from their `unmoved` trips, whenever a partner's have changed.
-pub fn settle(edit state: State, unmoved: Map<Text, Unmoved>, today: Day) {
-  claim if (old state).is_valid(today) and can_go_back(old state, unmoved, today) {
-    state.is_valid(today)
-  }
+// Fits people again from their drafts, whenever a partner's have changed.
+pub fn settle(edit state: State, drafts: Map<Text, Draft>, today: Day) {
+  claim stays_valid(old state, state, drafts, today)
+  claim respects_drafts(old state, state, drafts, today)
 
-  claim keeps_settled_pasts(old state, state, unmoved, today)
-
-  var waiting = partners_of(state, unmoved.keys()), remedies = Remedies {}
-  give_up_pushed_dates(edit state, waiting, unmoved)
+  var waiting = partners_of(state, drafts.keys()), remedies = Remedies {}
+  give_up_pushed_dates(edit state, waiting, drafts)
   while not waiting.is_empty() {
-    var changed = choose_in_turn(edit state, edit remedies, waiting, unmoved, today)
+    invariant stays_valid(old state, state, drafts, today)
+    invariant respects_drafts(old state, state, drafts, today)
+
+    var changed = choose_in_turn(edit state, edit remedies, waiting, drafts, today)
 
     // A hold can cost a pushed trip its first date, so it waits until nothing else would change.
     if changed.is_empty() { changed = hold_displaced(edit state, edit remedies, today) }
@@ -44,14 +45,38 @@ pub fn settle(edit state: State, unmoved: Map<Text, Unmoved>, today: Day) {
   }
 }
 
+spec fn stays_valid(before: State, after: State, drafts: Map<Text, Draft>, today: Day) -> Bool {
+  if before.is_valid(today) and can_refit_from(before, drafts, today) {
+    after.is_valid(today) and can_refit_from(after, drafts, today)
+  } else {
+    true
+  }
+}
+
+// No contract has changed, and nor have the trips that have begun, wherever those were already what
+// the person's draft says.
+spec fn respects_drafts(before: State, after: State, drafts: Map<Text, Draft>, today: Day) -> Bool {
+  every name: Text {
+    after.schedule_of(name)?.contract == before.schedule_of(name)?.contract
+      and (changes_only_coming_trips(before, after, name, today)
+        or (drafts.get(name) is some(draft)
+          and before.schedule_of(name) is some(was)
+          and (draft.could_still_leave_today(was.contract, today)
+            or not draft.matches_begun_trips(was, today))))
+  }
+}
+
 fn partners_of(state: State, names: [Text]) -> List<Text> {
   Set.of(names.flat_map(name => state.partner_names(name))).keys().sorted()
 }
 
 // Without this fresh start, partners would inch forward past each other for dozens of rounds.
-fn give_up_pushed_dates(edit state: State, names: [Text], unmoved: Map<Text, Unmoved>) {
+fn give_up_pushed_dates(edit state: State, names: [Text], drafts: Map<Text, Draft>) {
+  claim every today: Day { stays_valid(old state, state, drafts, today) }
+  claim every today: Day { respects_drafts(old state, state, drafts, today) }
+
   for name in names {
-    trips = Set.of(unmoved.get(name)?.trips else continue)
+    trips = Set.of(drafts.get(name)?.trips else continue)
     state.cancel_trips(name, trip => not trips.has(trip))
   }
 }
@@ -61,16 +86,22 @@ fn choose_in_turn(
   edit state: State,
   edit remedies: Remedies,
   names: [Text],
-  unmoved: Map<Text, Unmoved>,
+  drafts: Map<Text, Draft>,
   today: Day,
 ) -> List<Text> {
+  claim stays_valid(old state, state, drafts, today)
+  claim respects_drafts(old state, state, drafts, today)
+
   var changed = List<Text>()
   for name in names {
-    own = unmoved.get(name) else continue
+    invariant stays_valid(old state, state, drafts, today)
+    invariant respects_drafts(old state, state, drafts, today)
+
+    draft = drafts.get(name) else continue
     before = state.person(name).schedule
-    knock_ons = refit(edit state, name, before.contract, own, today, remedies.holds)
+    knock_ons = refit(edit state, name, before.contract, draft, today, remedies.holds)
     if state.person(name).schedule != before { changed.push(name) }
-    changed.append(reclaim_breaks(edit state, edit remedies, name, own, knock_ons, today))
+    changed.append(reclaim_breaks(edit state, edit remedies, name, drafts, knock_ons, today))
   }
 
   changed
@@ -82,13 +113,19 @@ fn reclaim_breaks(
   edit state: State,
   edit remedies: Remedies,
   name: Str,
-  own: Unmoved,
+  drafts: Map<Text, Draft>,
   knock_ons: [KnockOn],
   today: Day,
 ) -> List<Text> {
+  claim stays_valid(old state, state, drafts, today)
+  claim respects_drafts(old state, state, drafts, today)
+
   _ = remedies.to_hold.swap_remove(name)
   var changed = List<Text>(), displaced = displaced_break(state, name, knock_ons, today)
   while displaced is some(trip) {
+    invariant stays_valid(old state, state, drafts, today)
+    invariant respects_drafts(old state, state, drafts, today)
+
     if remedies.reclaimed.has(trip) {
       remedies.to_hold[name] = trip
       break
@@ -97,7 +134,7 @@ fn reclaim_breaks(
     remedies.reclaimed.add(trip)
     changed.append(take_back(edit state, name, trip, today))
     contract = state.person(name).schedule.contract
-    remaining = refit(edit state, name, contract, own, today, remedies.holds)
+    remaining = refit(edit state, name, contract, drafts[name], today, remedies.holds)
     displaced = displaced_break(state, name, remaining, today)
   }
 
@@ -106,7 +143,7 @@ fn reclaim_breaks(
 
 fn hold_displaced(edit state: State, edit remedies: Remedies, today: Day) -> List<Text> {
   claim if (old state).is_valid(today) { state.is_valid(today) }
-  claim every name: Text { keeps_past(old state, state, name, today) }
+  claim every name: Text { changes_only_coming_trips(old state, state, name, today) }
 
   var changed = List<Text>()
   for name, trip in remedies.to_hold {

@@ -1,8 +1,9 @@
 // Makes room for the people who have to wait for a later flight back.
 import ./cover { Partner }
 import ./days { Day }
+import ./draft { Draft }
 import ./openings { Refusal, trip_clash }
-import ./refitting { Unmoved, clear_dates, refit }
+import ./refitting { clear_dates, refit }
 import ./schedule { Schedule, Trip }
 import ./state { State }
 
@@ -10,11 +11,11 @@ import ./state { State }
 pub data CantWait { person: Text, refusal: Refusal }
 
 // Fails for the first person by name whose stranded trip has no room.
-pub fn stranded_trips(state: State, unmoved: Map<Text, Unmoved>) -> Map<Text, Trip> {
+pub fn stranded_trips(state: State, drafts: Map<Text, Draft>) -> Map<Text, Trip> {
   var stranded = Map<Text, Trip>()
-  for name, own in unmoved {
+  for name, draft in drafts {
     for at, was in state.person(name).schedule.trips {
-      trip = own.trips[at]
+      trip = draft.trips[at]
       if trip.flies_back <= was.flies_back { continue }
       if refusal_to_wait(state, name, was, trip) is some(refusal) {
         fail CantWait { person: name, refusal }
@@ -50,6 +51,6 @@ pub fn make_way(edit state: State, stranded: Map<Text, Trip>, today: Day) {
     clear_dates(edit state, state.partner_names(name), trip, today)
     schedule = state.person(name).schedule
     trips = schedule.trips.map(each => if each.id == trip.id { trip } else { each })
-    _ = refit(edit state, name, schedule.contract, Unmoved { trips, left_by: today }, today)
+    _ = refit(edit state, name, schedule.contract, Draft { trips }, today)
   }
 }

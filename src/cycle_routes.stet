@@ -6,13 +6,13 @@ import server/verbs { Verbs }
 import ./access
 import ./count { count_on, days_needed }
 import ./days { Date, Day, date_of, day_at, day_of }
+import ./moves { NewDates, moved_trip }
 import ./policy { Name }
 import ./projection { Projected }
 import ./replies { KnockOnReply, TripReply, knock_on_replies, offer_for, trip_reply }
 import ./schedule { Schedule }
 import ./state { database }
 import ./teams { eligible_breaks, projected_breaks, propose }
-import ./trip_routes { NewDates, moved_trip }
 
 pub fn add_routes(edit router: http.Router<Text>) {
   router.read("GET /people/:name/cycle", show_cycle)

@@ -8,7 +8,6 @@ import ./days { Day, date_of, day_at }
 import ./flights { FlightChange, FlightStatus, Way }
 import ./policy { Name }
 import ./policy_changes
-import ./policy_routes { with_consent }
 import ./replies { Consent }
 import ./state { State, database, officer_role }
 
@@ -114,10 +113,9 @@ fn set_flights(
     (first, last) = checked_days(new.from, new.to else new.from, today)
     if not state.stations.has(id) { fail error.not_found() }
     change = FlightChange { first, last, out: new.out, back: new.back }
-    affected = policy_changes.set_flights(edit state, id, change, today) catch stuck {
-      return replies.refused(stuck.refusal, stuck.person)
-    }
-
-    with_consent(consent, affected)
+    replies.to_policy_change(
+      consent,
+      () => policy_changes.set_flights(edit state, id, change, today),
+    )
   })
 }

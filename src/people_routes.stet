@@ -11,10 +11,11 @@ import ./calendar { Place }
 import ./contract_terms { ContractTerms, terms_of }
 import ./days { date_of, day_at }
 import ./policy { Name }
-import ./replies { Consent, KnockOnReply, knock_on_replies }
+import ./replies { Consent, KnockOnReply }
 import ./schedule { Schedule }
 import ./state { Person, State, database }
 import ./teams { max_team_size, team_of }
+import ./trip_changes { save_if_agreed }
 
 pub fn add_routes(edit router: http.Router<Text>) {
   router.read("GET /people", list_people)
@@ -95,8 +96,7 @@ fn set_contract(
     replies.or_refusal(name, () => {
       proposal =
         booking.change_contract(person.schedule, contract, state.partners(name), day_at(tx.now))
-      knock_ons = knock_on_replies(name, proposal.knock_ons)
-      state.save(name, person, proposal.accept(consent.covers(knock_ons)))
+      knock_ons = save_if_agreed(edit state, name, person, proposal, consent)
       http.json_of(200, ContractReply { contract: terms_of(contract), knock_ons })
     })
   })

@@ -5,8 +5,8 @@ import server/http { Request, Response, SignedIn, Staff }
 import server/verbs { Verbs }
 import ./days { day_at }
 import ./policy { AbsenceRule, Name, Station, rest_kind }
-import ./policy_changes { KnockOnsByName }
-import ./replies { Consent, KnockOnReply, knock_on_replies }
+import ./policy_changes
+import ./replies { Consent }
 import ./state { database }
 
 pub fn add_routes(edit router: http.Router<Text>) {
@@ -38,11 +38,11 @@ fn set_station(
   station: Station,
 ) -> Response {
   database.write(request, officer, (state, tx) => {
-    affected = policy_changes.set_station(edit state, id, station, day_at(tx.now)) catch stuck {
-      return replies.refused(stuck.refusal, stuck.person)
-    }
-
-    with_consent(consent, affected)
+    today = day_at(tx.now)
+    replies.to_policy_change(
+      consent,
+      () => policy_changes.set_station(edit state, id, station, today),
+    )
   })
 }
 
@@ -55,16 +55,7 @@ fn set_absence(
 ) -> Response {
   error.check(id != rest_kind, "a rest break always restarts the count", code: "reserved_kind")
   database.write(request, officer, (state, tx) => {
-    with_consent(consent, policy_changes.set_absence(edit state, id, rule, day_at(tx.now)))
+    today = day_at(tx.now)
+    replies.to_policy_change(consent, () => policy_changes.set_absence(edit state, id, rule, today))
   })
-}
-
-data ChangedReply is Json { knock_ons: List<KnockOnReply> }
-
-// Replies to a change of policy. A 409 discards its edits.
-pub fn with_consent(consent: Consent, affected: KnockOnsByName) -> Response {
-  var knock_ons = List<KnockOnReply>()
-  for name, each in affected { knock_ons.append(knock_on_replies(name, each)) }
-  if not consent.covers(knock_ons) { return replies.needs_consent(knock_ons) }
-  http.json_of(200, ChangedReply { knock_ons })
 }

@@ -9,7 +9,9 @@ import ./booking { KnockOn, NeedsConsent }
 import ./days { date_of }
 import ./openings { Refusal }
 import ./policy { Effect }
+import ./policy_changes { KnockOnsByName }
 import ./schedule { Trip }
+import ./stranding { CantWait }
 
 pub data TripReply {
   id: Text,
@@ -49,6 +51,9 @@ pub fn knock_on_replies(person: Str, knock_ons: [KnockOn]) -> List<KnockOnReply>
     }
   })
 }
+
+pub data BookedReply { trip: TripReply, knock_ons: List<KnockOnReply> }
+pub BookedReply is Json
 
 // An offer is a hash of the knock-ons just as they're shown. So nothing has to be saved for it, and
 // it tells nobody more than they do.
@@ -95,12 +100,26 @@ pub fn or_refusal(
   }
 }
 
+data ChangedReply is Json { knock_ons: List<KnockOnReply> }
+
+// Makes a change of policy, and replies with everyone's knock-ons. A 409 discards its edits.
+pub fn to_policy_change(
+  consent: Consent,
+  make_change: fn() -> KnockOnsByName fails CantWait,
+) -> Response {
+  affected = make_change() catch stuck { return refused(stuck.refusal, stuck.person) }
+  var knock_ons = List<KnockOnReply>()
+  for name, each in affected { knock_ons.append(knock_on_replies(name, each)) }
+  if not consent.covers(knock_ons) { return needs_consent(knock_ons) }
+  http.json_of(200, ChangedReply { knock_ons })
+}
+
 // `person` says whose trip is refused, if the request didn't name them.
 pub fn refused(refusal: Refusal, person: Text? = none) -> Response {
   http.json(409, json.encode(RefusalReply { ..refusal_reply(refusal), person }))
 }
 
-pub fn needs_consent(take knock_ons: List<KnockOnReply>) -> Response {
+fn needs_consent(take knock_ons: List<KnockOnReply>) -> Response {
   offer = offer_for(knock_ons)
   reason =
     because("affects_other_trips", "this affects other trips; add ?agree={offer} to go ahead")

@@ -8,6 +8,7 @@ import ./days { date_of }
 import ./flights { FlightChange, FlightStatus }
 import ./stranding { CantWait }
 import ./model { Hindrance, Plan, Timetable, flies, last_day }
+import ./moves
 import ./openings { Refusal, Stay, Wish }
 import ./policy { AbsenceRule, Effect, FlightDays, RestRule, Station, Weekday }
 import ./policy_changes { KnockOnsByName }
@@ -15,7 +16,7 @@ import ./replies { Consent, knock_on_replies, trip_reply }
 import ./samples { on, rest, schedule_of }
 import ./schedule { Purpose, Trip }
 import ./state { Person, officer_role }
-import ./trip_routes
+import ./trip_changes
 
 const names: List<Text> = ["ann", "bo", "cy"]
 const station_names: List<Text> = ["camp", "town", "port"]
@@ -153,9 +154,7 @@ fn try_move(edit rng: Rng, edit state: State, who: Int, today: Day) {
   leaves = if rng.below(3) == 0 { was.leaves } else { on(rng.below(horizon)) }
   flies_back: Day? = if rng.below(2) == 0 { leaves + rng.below(10) } else { none }
   expected = plan_of(schedule).moved(was, leaves, flies_back, today)
-  trip = trip_routes.on_new_dates(
-    state, schedule.contract, was, leaves, flies_back, today,
-  ) catch _ {
+  trip = moves.on_new_dates(state, schedule.contract, was, leaves, flies_back, today) catch _ {
     expect expected is none
     return
   }
@@ -177,7 +176,7 @@ fn try_kind(edit rng: Rng, edit state: State, who: Int, today: Day) {
   purpose: Purpose = if kind == "rest" { :rest } else { absence(state, kind) }
   expected = plans[who].with_purpose(was, purpose, partners_in(plans, who), today)
   consent = Consent { reschedule: true }
-  reply = trip_routes.save_kind(edit state, name, person, was, kind, consent, today) catch _ {
+  reply = trip_changes.save_kind(edit state, name, person, was, kind, consent, today) catch _ {
     expect expected is none and purpose is :rest and plans_in(state) == plans
     return
   }

@@ -43,164 +43,6 @@ fn add_account(officer: TestClient, name: Str) -> TestClient {
   log_in(name)
 }
 
-test "only an officer adds an account, and only the admin removes an officer" {
-  with_server(() => {
-    olga = log_in("olga")
-    ann = add_account(olga, "ann")
-    otto_account = `{"name":"otto","password":"otto password","is_officer":true}`
-    expect ann.post("/accounts", otto_account).status() == 403
-    expect ann.put("/stations/camp", camp).status() == 403
-    expect olga.post("/accounts", otto_account).status() == 201
-    expect olga.post("/accounts", otto_account).status() == 409
-
-    otto = log_in("otto")
-    expect otto.put("/stations/camp", camp).status() == 200
-    expect otto.delete("/accounts/olga").status() == 403
-    expect otto.delete("/accounts/ann").status() == 204
-    expect ann.post("/logout", "").status() == 401
-    expect olga.delete("/accounts/otto").status() == 204
-  })
-}
-
-fn add_officer(officer: TestClient, name: Str) {
-  body = json.object().put("name", name).put("password", "{name} password").put("is_officer", true)
-  expect officer.post("/accounts", body.finish()).status() == 201
-}
-
-fn restart_with_admin(name: Str) {
-  start(["ADMIN_NAME={name}", "ADMIN_PASSWORD={name} password"])
-}
-
-// Resets it to what it was, so that `log_in` still works.
-fn reset_password(officer: TestClient, name: Str) -> Reply {
-  officer.put(
-    "/accounts/{name}/password",
-    json.object().put("password", "{name} password").finish(),
-  )
-}
-
-test "a new admin makes the former one an ordinary officer, even if she's signed in" {
-  with_server(() => {
-    signed_in = log_in("olga")
-    add_officer(signed_in, "otto")
-    restart_with_admin("nina")
-    for olga in [signed_in, log_in("olga")] {
-      for refused in [reset_password(olga, "otto"), olga.delete("/accounts/otto")] {
-        expect refused.status() == 403 and refused.text_at("error") == "outranked"
-      }
-
-      expect olga.get("/people").status() == 200
-    }
-
-    nina = log_in("nina")
-    expect reset_password(nina, "olga").status() == 204
-    expect nina.delete("/accounts/olga").status() == 204
-  })
-}
-
-test "no rank changes if ADMIN_NAME is unset, or names someone who isn't an admin" {
-  with_server(() => {
-    add_officer(log_in("olga"), "otto")
-    restart_with_admin("nina")
-    for name in ["", "otto", "olga"] {
-      restart_with_admin(name)
-      expect reset_password(log_in("nina"), "otto").status() == 204
-      expect reset_password(log_in("olga"), "otto").status() == 403
-      expect reset_password(log_in("otto"), "olga").status() == 403
-    }
-  })
-}
-
-test "a former admin can be locked out even if no request could have given her that name" {
-  (name, in_path) = each(("Olga", "Olga"), ("olga@aid.org", "olga@aid.org"), ("olga k", "olga%20k"))
-  scenarios.run(main, settings: ["ADMIN_NAME={name}", "ADMIN_PASSWORD=a long secret"], () => {
-    restart_with_admin("nina")
-    nina = log_in("nina")
-    expect nina.put("/stations/camp", camp).status() == 200
-    if name == "Olga" {
-      expect nina.put("/people/olga/contract", half_year).status() == 200
-    }
-
-    expect nina.delete("/accounts/NINA").status() == 404
-
-    reset = nina.put("/accounts/{in_path}/password", `{"password":"another secret"}`)
-    expect reset.status() == 204
-    expect nina.delete("/accounts/{in_path}").status() == 204
-    expect nina.get("/people").int_at("people.size") == 0
-  })
-}
-
-// An older version added each new admin beside the others.
-fn main_after_older_version() -> u8 {
-  with saved_state.Store = database.open() {
-    members.add_admin_from_env("FIRST_ADMIN", "ADMIN_PASSWORD", database, role: officer_role + 1)
-    members.add_admin_from_env("ADMIN_NAME", "ADMIN_PASSWORD", database, role: officer_role + 1)
-    database.close()
-  } catch _ {
-    return 1
-  }
-
-  main()
-}
-
-test "of two admins that an older version left, only the one who's named stays an admin" {
-  settings = ["FIRST_ADMIN=olga", "ADMIN_NAME=nina", "ADMIN_PASSWORD=nina password"]
-  scenarios.run(main_after_older_version, settings: settings, () => {
-    expect log_in("nina").delete("/accounts/olga").status() == 204
-  })
-}
-
-// Olga is the first admin, Otto is an officer and Ann is staff. Nina and Pia have no account yet.
-type AdminName = olga | nina | pia | otto | ann
-data Restart { name: AdminName?, is_in_capitals: Bool, loses_power: Bool }
-type Restarts = List<Restart> where it.size <= 4
-
-test "whatever names the service is started with, just one person can remove an officer" (
-  restarts: Restarts,
-) {
-  set_time_limit(120s)
-  with_server(() => {
-    add_officer(log_in("olga"), "otto")
-    _ = add_account(log_in("olga"), "ann")
-    var admin: Text = "olga", accounts: List<Text> = ["olga", "otto", "ann"]
-    for restart in restarts {
-      name = restart.name?.name else ""
-      if restart.loses_power { power_loss() }
-      start([
-        "ADMIN_NAME=" + if restart.is_in_capitals { name.upper_ascii() } else { name },
-        "ADMIN_PASSWORD={name} password",
-      ])
-
-      if name != "" and not accounts.has(name) {
-        admin = name
-        accounts.push(name)
-      }
-
-      add_officer(log_in(admin), "zeb")
-      for other in accounts.filter(each => each != admin) {
-        client = log_in(other)
-        expect client.get("/people").status() == if other == "ann" { 403 } else { 200 }
-        expect reset_password(client, "zeb").status() == 403
-        expect client.delete("/accounts/zeb").status() == 403
-      }
-
-      expect log_in(admin).delete("/accounts/zeb").status() == 204
-    }
-  })
-}
-
-test "a password is changed by its owner, or reset by an officer" {
-  with_server(() => {
-    olga = log_in("olga")
-    ann = add_account(olga, "ann")
-    change = `{"old_password":"ann password","new_password":"a better secret"}`
-    expect ann.post("/password", change).status() == 200
-    expect anonymous().post("/login", "name=ann&password=ann+password", :form).status() == 401
-    expect olga.put("/accounts/ann/password", `{"password":"ann password"}`).status() == 204
-    expect log_in("ann").post("/logout", "").status() == 204
-  })
-}
-
 // Enters a policy, and returns the officer.
 fn set_up_agency() -> TestClient {
   olga = log_in("olga")
@@ -240,78 +82,8 @@ fn with_transfer(leaves: Str, to: Str) -> Text {
   half_year.replace("}", `,"transfers":[` + transfer + "]}")
 }
 
-test "an officer enters a contract with a transfer, and the calendar covers all of it" {
-  with_server(() => {
-    olga = set_up_agency()
-    ann = hire(olga, "ann")
-    expect olga.put("/stations/town", camp).status() == 200
-    expect olga.put("/people/ann/contract", with_transfer("2027-06-01", "town")).status() == 200
-    expect ann.get("/people/ann").text_at("contract.transfers.0.to") == "town"
-
-    calendar = ann.get("/people/ann/calendar")
-    expect calendar.json_at("days") == `{"on_site":182,"traveling":2,"away":0}`
-    expect calendar.json_at("stretches.2")
-      == `{"first":"2027-06-03","last":"2027-08-31","place":"on_site","station":"town"}`
-  })
-}
-
-test "a contract that makes no sense is refused" {
-  with_server(() => {
-    olga = set_up_agency()
-    _ = add_account(olga, "ann")
-    for (body, code) in [
-      (half_year.replace("08-31", "02-28"), "bad_contract"),
-      (half_year.replace("2027-08", "2038-08"), "bad_contract"),
-      (with_transfer("2027-08-30", "camp"), "bad_contract"),
-      (with_transfer("2027-06-01", "moon"), "unknown_station"),
-    ] {
-      expect olga.put("/people/ann/contract", body).text_at("error") == code
-    }
-
-    expect olga.put("/people/ann/contract", half_year.replace("2027", "9999")).status() == 400
-    expect olga.put("/people/nobody/contract", half_year).status() == 404
-  })
-}
-
-test "a contract is seen only by its holder and by officers, and goes with its account" {
-  with_server(() => {
-    olga = set_up_agency()
-    (ann, bo) = (hire(olga, "ann"), hire(olga, "bo"))
-    expect bo.get("/people/ann").status() == 404
-    expect bo.get("/people").status() == 403
-    expect ann.put("/people/ann/contract", half_year).status() == 403
-    expect olga.get("/people").int_at("people.size") == 2
-
-    expect olga.delete("/people/bo/contract").status() == 204
-    expect olga.delete("/accounts/ann").status() == 204
-    expect olga.get("/people").int_at("people.size") == 0
-    expect add_account(olga, "ann").get("/people/ann").status() == 404
-  })
-}
-
 fn set_deputy(officer: TestClient, name: Str, deputy: Str) -> Reply {
   officer.put("/people/{name}/deputy", json.object().put("deputy", deputy).finish())
-}
-
-test "an officer pairs people, unless both would be traveling on one day" {
-  with_server(() => {
-    olga = set_up_agency()
-    (ann, bo) = (hire(olga, "ann"), hire(olga, "bo"))
-    expect set_deputy(ann, "ann", "bo").status() == 403
-    for deputy in ["ann", "nobody"] { expect set_deputy(olga, "ann", deputy).status() == 400 }
-    expect set_deputy(olga, "ann", "bo").status() == 200
-    expect bo.get("/people/bo").json_at("deputy_for") == `["ann"]`
-
-    expect olga.put("/people/ann/contract", with_transfer("2027-06-01", "camp")).status() == 200
-    expect ann.get("/people/ann").text_at("deputy") == "bo"
-    refused = olga.put("/people/bo/contract", with_transfer("2027-06-02", "camp"))
-    expect refused.text_at("error") == "deputy_away" and refused.text_at("date") == "2027-06-02"
-
-    expect olga.delete("/people/ann/deputy").status() == 204
-    expect olga.put("/people/bo/contract", with_transfer("2027-06-02", "camp")).status() == 200
-    expect set_deputy(olga, "ann", "bo").status() == 409
-    expect ann.get("/people/ann").json_at("deputy") == "null"
-  })
 }
 
 fn leaving(date: Str) -> Text { json.object().put("leaves", date).finish() }
@@ -333,38 +105,6 @@ fn leaving_dates(reply: Reply, list: Str) -> List<Text> {
 
 fn departures(client: TestClient, name: Str) -> List<Text> {
   leaving_dates(client.get("/people/{name}/trips"), "trips")
-}
-
-test "staff book a break once it's earned, and are told why not" {
-  with_server(() => {
-    olga = set_up_agency()
-    (ann, bo) = (hire(olga, "ann"), hire(olga, "bo"))
-    expect set_deputy(olga, "ann", "bo").status() == 200
-    expect book_rest(ann, "ann", "2027-03-22").int_at("days_on_site") == 21
-    expect book_rest(ann, "ann", "2027-03-29").text_at("trip.flies_back") == "2027-04-04"
-    expect book_rest(bo, "bo", "2027-03-29").text_at("partner") == "ann"
-    expect book_rest(bo, "ann", "2027-05-03").status() == 404
-
-    for (body, code) in [
-      (leave_body("2027-04-06", "2027-04-11"), "no_flight_out"),
-      (leave_body("2027-04-05", "2027-04-10"), "no_flight_back"),
-      (leave_body("2027-04-05", "2027-04-04"), "back_too_soon"),
-      (leave_body("2027-03-22", "2027-03-28").replace("leave\"", "rest\""), "unearned"),
-      (leave_body("2027-05-03", "2027-05-16").replace("leave\"", "rest\""), "too_long"),
-      (leave_body("2027-08-30", "2027-09-05"), "outside_contract"),
-      (leave_body("2027-03-01", "2027-03-07"), "already_begun"),
-      (leave_body("2027-04-05", "2027-04-11").replace("leave\"", "cruise\""), "unknown_kind"),
-      (`{"kind":"leave","leaves":"2027-04-05"}`, "no_return"),
-    ] {
-      expect ann.post("/people/ann/trips", body).text_at("error") == code
-    }
-
-    expect ann.post("/people/ann/trips", leave_body("2027-04-05", "2027-04-18"))
-        .text_at("trip.count")
-      == "restarts"
-    expect ann.get("/people/ann/calendar").json_at("days")
-      == `{"on_site":163,"traveling":4,"away":17}`
-  })
 }
 
 test "a move that affects a later break is refused until the caller agrees" {
@@ -440,66 +180,6 @@ test "a record that takes days from a past break needs consent, even if the inte
     refused = olga.post("/people/ann/trips", leave_body("2027-03-08", "2027-03-21"))
     expect refused.status() == 409 and refused.text_at("knock_ons.0.fate") == "unearned"
     expect olga.post("/people/ann/trips", leave_body("2027-04-12", "2027-04-18")).status() == 201
-  })
-}
-
-test "a contract that leaves a past break unearned needs consent too" {
-  with_server(() => {
-    olga = set_up_agency()
-    expect book_rest(hire(olga, "ann"), "ann", "2027-03-29").status() == 201
-    expect olga.put("/people/ann/contract", with_transfer("2027-04-20", "camp")).status() == 200
-    wait(day * 28)
-    earlier_transfer = with_transfer("2027-03-20", "camp")
-    for terms in [earlier_transfer, half_year.replace("03-01", "03-02")] {
-      refused = olga.put("/people/ann/contract", terms)
-      expect refused.status() == 409 and refused.text_at("knock_ons.0.fate") == "unearned"
-    }
-
-    expect olga.put("/people/ann/contract?reschedule=true", earlier_transfer).status() == 200
-    expect departures(olga, "ann") == ["2027-03-29"]
-
-    // A renewal takes nothing more from the break, so it isn't reported again.
-    renewal = earlier_transfer.replace("08-31", "12-31")
-    expect olga.put("/people/ann/contract", renewal).status() == 200
-  })
-}
-
-test "a new pairing ignores days that are past, but a new record can't share a deputy's" {
-  with_server(() => {
-    olga = set_up_agency()
-    for name in ["ann", "bo"] {
-      week = leave_body("2027-03-08", "2027-03-14")
-      expect hire(olga, name).post("/people/{name}/trips", week).status() == 201
-    }
-
-    wait(day * 13)
-    expect set_deputy(olga, "ann", "bo").text_at("date") == "2027-03-14"
-    wait(day)
-    expect set_deputy(olga, "ann", "bo").status() == 200
-
-    errand = leave_body("2027-03-02", "2027-03-03")
-    expect olga.post("/people/ann/trips", errand).status() == 201
-    expect olga.post("/people/bo/trips", errand).text_at("error") == "deputy_away"
-  })
-}
-
-test "a transfer that's entered late can't share a day with a deputy's trip" {
-  with_server(() => {
-    olga = set_up_agency()
-    (ann, _) = (hire(olga, "ann"), hire(olga, "bo"))
-    expect set_deputy(olga, "ann", "bo").status() == 200
-    expect ann.post("/people/ann/trips", leave_body("2027-03-08", "2027-03-14")).status() == 201
-    wait(day * 20)
-    late = with_transfer("2027-03-07", "camp")
-    refused = olga.put("/people/bo/contract", late)
-    expect refused.status() == 409
-    expect refused.text_at("error") == "deputy_away" and refused.text_at("date") == "2027-03-08"
-
-    // A day that they shared while they weren't paired doesn't stop a renewal.
-    expect olga.delete("/people/ann/deputy").status() == 204
-    expect olga.put("/people/bo/contract", late).status() == 200
-    expect set_deputy(olga, "ann", "bo").status() == 200
-    expect olga.put("/people/bo/contract", late.replace("08-31", "12-31")).status() == 200
   })
 }
 
@@ -589,18 +269,6 @@ test "a new rule for an absence applies only to trips that haven't begun" {
     expect olga.put("/absences/leave?reschedule=true", `{"count":"restarts"}`).status() == 200
     expect departures(bo, "bo") == ["2027-03-08", "2027-04-12"]
     expect ann.get("/people/ann/trips").text_at("trips.0.count") == "pauses"
-  })
-}
-
-test "ending a contract early cancels a break only with consent" {
-  with_server(() => {
-    olga = set_up_agency()
-    expect book_rest(hire(olga, "ann"), "ann", "2027-05-03").status() == 201
-    shorter = half_year.replace("08-31", "04-30")
-    expect olga.put("/people/ann/contract", shorter).text_at("knock_ons.0.fate") == "canceled"
-    expect departures(olga, "ann") == ["2027-05-03"]
-    expect olga.put("/people/ann/contract?reschedule=true", shorter).status() == 200
-    expect departures(olga, "ann").is_empty()
   })
 }
 
@@ -1006,51 +674,6 @@ test "only the days that a correction adds can clash with a deputy's" {
   })
 }
 
-test "deputies see staggered cycles, and a booking takes precedence over a projection" {
-  with_server(() => {
-    olga = set_up_agency()
-    (ann, bo) = (hire(olga, "ann"), hire(olga, "bo"))
-    expect set_deputy(olga, "bo", "ann").status() == 200
-    wait(day * 3)
-    cycle = ann.get("/people/ann/cycle")
-    expect cycle.int_at("days_on_site") == 3 and cycle.int_at("days_needed") == 28
-    expect leaving_dates(cycle, "projected")
-      == ["2027-03-29", "2027-05-03", "2027-06-07", "2027-07-12", "2027-08-16"]
-    expect bo.get("/people/bo/cycle").text_at("projected.0.leaves") == "2027-04-05"
-
-    expect book_rest(bo, "bo", "2027-03-29").status() == 201
-    expect ann.get("/people/ann/cycle").text_at("projected.0.leaves") == "2027-04-05"
-    expect ann.get("/people/ann/cycle").text_at("projected.0.earned_on") == "2027-03-29"
-    expect leaving_dates(bo.get("/people/bo/cycle"), "booked") == ["2027-03-29"]
-  })
-}
-
-test "a contract that hasn't begun is projected, and one that's over has nothing left" {
-  with_server(() => {
-    olga = set_up_agency()
-    ann = hire(olga, "ann")
-    for (year, breaks) in [("2028", 5), ("2026", 0)] {
-      expect olga.put("/people/ann/contract", half_year.replace("2027", year)).status() == 200
-      cycle = ann.get("/people/ann/cycle")
-      expect cycle.json_at("days_on_site") == "null" and cycle.int_at("projected.size") == breaks
-    }
-  })
-}
-
-test "eligible dates leave out a deputy's trips, and dates that would cost a booked break" {
-  with_server(() => {
-    olga = set_up_agency()
-    (ann, bo) = (hire(olga, "ann"), hire(olga, "bo"))
-    expect set_deputy(olga, "ann", "bo").status() == 200
-    expect book_rest(bo, "bo", "2027-04-05").status() == 201
-    expect book_rest(ann, "ann", "2027-05-17").status() == 201
-    expect leaving_dates(ann.get("/people/ann/eligible-dates?to=2027-06-21"), "dates")
-      == ["2027-03-29", "2027-04-12", "2027-06-21"]
-    expect leaving_dates(ann.get("/people/ann/eligible-dates?from=2027-08-17"), "dates")
-      == ["2027-08-23"]
-  })
-}
-
 test "the impact of a move is shown without making it" {
   with_server(() => {
     ann = hire(set_up_agency(), "ann")
@@ -1190,36 +813,6 @@ test "no reply tells someone outside a person's team of their trip" {
     olga = set_up_agency()
     (ann, bo) = (hire(olga, "ann"), hire(olga, "bo"))
     expect seen_by_ann(ann, bo, "rest") == seen_by_ann(ann, bo, none)
-  })
-}
-
-test "when deputies ask for the same week at once, only one gets it" {
-  with_server(() => {
-    olga = set_up_agency()
-    clients = [hire(olga, "ann"), hire(olga, "bo")]
-    expect set_deputy(olga, "ann", "bo").status() == 200
-    statuses = simulate(only: [], () => {
-      tasks.map_index(2, i => book_rest(clients[i], clients[i].name, "2027-03-29").status())
-    })
-
-    expect statuses.sorted() == [201, 409]
-  })
-}
-
-test "when a pairing races with two bookings of one week, one of the three is refused" {
-  with_server(() => {
-    olga = set_up_agency()
-    clients = [hire(olga, "ann"), hire(olga, "bo")]
-    replies = simulate(only: [], () => tasks.map_index(3, i => {
-      if i == 2 {
-        set_deputy(olga, "ann", "bo")
-      } else {
-        book_rest(clients[i], clients[i].name, "2027-03-29")
-      }
-    }))
-
-    expect replies.count(reply => reply.status() == 409) == 1
-    expect replies.count(reply => reply.status() < 300) == 2
   })
 }
 

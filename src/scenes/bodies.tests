@@ -40,7 +40,12 @@ pub fn flights(from: Str, to: Text? = none, out: Text? = none, back: Text? = non
   json.encode(Flights { from, to, out, back })
 }
 
-pub data Transfer { leaves: Text, to: Text, travel_days: Int? = none, count: Text = "pauses" }
+pub data Transfer { leaves: Text, to: Text, travel_days: Int?, count: Text }
+
+pub fn transfer(leaves: Str, to: Str, travel_days: Int? = none, count: Str = "pauses") -> Transfer {
+  Transfer { leaves, to, travel_days, count }
+}
+
 data Contract is Json { start: Text, end: Text, station: Text, transfers: List<Transfer>? }
 
 pub fn contract(
@@ -51,6 +56,8 @@ pub fn contract(
 ) -> Text {
   json.encode(Contract { start, end, station: at, transfers })
 }
+
+pub const half_year = contract(end: "2027-08-31")
 
 data Trip is Json { kind: Text, leaves: Text, flies_back: Text? }
 

@@ -7,9 +7,7 @@ import server/request_search
 import server/scenarios {
   Reply, TestClient, anonymous, as_user, day, kill, move_clock, power_loss, start, wait,
 }
-import ./days { date_of }
 import ./replies { KnockOnReply, TripReply, offer_for }
-import ./samples { on }
 
 with scenarios
 
@@ -107,103 +105,6 @@ fn departures(client: TestClient, name: Str) -> List<Text> {
   leaving_dates(client.get("/people/{name}/trips"), "trips")
 }
 
-test "a move that affects a later break is refused until the caller agrees" {
-  with_server(() => {
-    ann = hire(set_up_agency(), "ann")
-    id = book_rest(ann, "ann", "2027-03-29").text_at("trip.id")
-    expect book_rest(ann, "ann", "2027-05-03").status() == 201
-
-    refused = ann.put("/people/ann/trips/{id}", leaving("2027-04-05"))
-    expect refused.status() == 409 and refused.text_at("knock_ons.0.now.leaves") == "2027-05-10"
-    expect departures(ann, "ann") == ["2027-03-29", "2027-05-03"]
-
-    moved = ann.put("/people/ann/trips/{id}?reschedule=true", leaving("2027-04-05"))
-    expect moved.json_at("knock_ons") == refused.json_at("knock_ons")
-    expect departures(ann, "ann") == ["2027-04-05", "2027-05-10"]
-
-    expect ann.delete("/people/ann/trips/{id}").status() == 204
-    expect ann.delete("/people/ann/trips/{id}").status() == 404
-    expect departures(ann, "ann") == ["2027-05-10"]
-  })
-}
-
-test "once a trip has begun, only an officer can correct it" {
-  with_server(() => {
-    olga = set_up_agency()
-    ann = hire(olga, "ann")
-    id = book_rest(ann, "ann", "2027-03-29").text_at("trip.id")
-    wait(day * 28)
-    expect ann.delete("/people/ann/trips/{id}").status() == 403
-    expect ann.put("/people/ann/trips/{id}", leaving("2027-04-05")).status() == 403
-
-    late = `{"leaves":"2027-03-29","flies_back":"2027-04-07"}`
-    expect olga.put("/people/ann/trips/{id}", late).int_at("trip.days_away") == 8
-  })
-}
-
-test "staff can't move a coming trip into the past, or ask what that would do" {
-  with_server(() => {
-    ann = hire(set_up_agency(), "ann")
-    id = ann.post("/people/ann/trips", leave_body("2027-03-08", "2027-03-14")).text_at("trip.id")
-    expect ann.put("/people/ann/trips/{id}", leaving("2027-03-01")).status() == 403
-    expect ann.get("/people/ann/trips/{id}/impact?leaves=2027-03-01").status() == 403
-  })
-}
-
-test "a record that leaves a past break unearned needs consent, and the break stays" {
-  with_server(() => {
-    olga = set_up_agency()
-    ann = hire(olga, "ann")
-    id = book_rest(ann, "ann", "2027-03-29").text_at("trip.id")
-    wait(day * 28)
-    forgotten = leave_body("2027-03-10", "2027-03-12")
-    refused = olga.post("/people/ann/trips", forgotten)
-    expect refused.status() == 409 and refused.text_at("knock_ons.0.fate") == "unearned"
-    expect olga.post("/people/ann/trips?reschedule=true", forgotten).status() == 201
-    expect departures(ann, "ann") == ["2027-03-10", "2027-03-29"]
-
-    // Its return can still be corrected, but on a new date it would have to be earned.
-    late = `{"leaves":"2027-03-29","flies_back":"2027-04-20"}`
-    expect olga.put("/people/ann/trips/{id}", late).status() == 200
-    early = flying("2027-03-28", "2027-04-04")
-    expect olga.put("/people/ann/trips/{id}", early).text_at("error") == "unearned"
-    expect olga.delete("/people/ann/trips/{id}").status() == 204
-  })
-}
-
-test "a record that takes days from a past break needs consent, even if the interval has grown" {
-  with_server(() => {
-    olga = set_up_agency()
-    expect book_rest(hire(olga, "ann"), "ann", "2027-03-29").status() == 201
-    wait(day * 28)
-    expect olga.put("/stations/camp", camp.replace("4", "5")).status() == 200
-    refused = olga.post("/people/ann/trips", leave_body("2027-03-08", "2027-03-21"))
-    expect refused.status() == 409 and refused.text_at("knock_ons.0.fate") == "unearned"
-    expect olga.post("/people/ann/trips", leave_body("2027-04-12", "2027-04-18")).status() == 201
-  })
-}
-
-test "a trip that has begun keeps its travel time and its rule, even when it's corrected" {
-  with_server(() => {
-    olga = set_up_agency()
-    ann = hire(olga, "ann")
-    id = ann.post("/people/ann/trips", leave_body("2027-03-08", "2027-03-14")).text_at("trip.id")
-    wait(day * 20)
-    expect olga.put("/stations/camp", camp.replace("},", `},"travel_days":3,`)).status() == 200
-    expect olga.put("/absences/leave", `{"count":"restarts"}`).status() == 200
-
-    late = olga.put("/people/ann/trips/{id}", `{"leaves":"2027-03-08","flies_back":"2027-03-16"}`)
-    expect late.text_at("trip.last_travel_day") == "2027-03-16"
-    expect late.text_at("trip.count") == "pauses"
-
-    // If it never happened after all, it's a coming trip again, under today's policy.
-    put_off =
-      olga.put("/people/ann/trips/{id}", `{"leaves":"2027-03-22","flies_back":"2027-03-28"}`)
-    expect put_off.text_at("trip.last_travel_day") == "2027-03-30"
-    expect put_off.text_at("trip.count") == "restarts"
-  })
-}
-
 test "a change of policy lists everyone's affected trips, and saves nothing without consent" {
   with_server(() => {
     olga = set_up_agency()
@@ -290,220 +191,8 @@ fn hire_until_may(officer: TestClient, name: Str, starts: Str = "2027-03-01") ->
   client
 }
 
-// Ann, whose deputy is Bo, has asked to put her first break off by a week, which moves her second.
-data PendingMove { ann: TestClient, bo: TestClient, path: Text, second_path: Text, offer: Text }
-
-fn pending_move() -> PendingMove {
-  olga = set_up_two_stations()
-  (ann, bo) = (hire_until_may(olga, "ann"), hire_until_may(olga, "bo"))
-  expect set_deputy(olga, "ann", "bo").status() == 200
-  path = "/people/ann/trips/" + book_rest(ann, "ann", "2027-03-29").text_at("trip.id")
-  second_path = "/people/ann/trips/" + book_rest(ann, "ann", "2027-05-03").text_at("trip.id")
-
-  refused = ann.put(path, leaving("2027-04-05"))
-  expect refused.status() == 409 and refused.text_at("knock_ons.0.fate") == "moved"
-  expect refused.text_at("knock_ons.0.now.leaves") == "2027-05-10"
-  expect refused.text_at("message").contains("?agree=")
-  PendingMove { ann, bo, path, second_path, offer: refused.text_at("offer") }
-}
-
-fn PendingMove.send(self, query: Str) -> Reply {
-  @ann.put("{@path}?{query}", leaving("2027-04-05"))
-}
-
-test "agreeing to a move doesn't agree to the cancellation that it has since become" {
-  with_server(() => {
-    move = pending_move()
-    expect move.ann.get("{move.path}/impact?leaves=2027-04-05").text_at("offer") == move.offer
-    harmless = move.ann.get("{move.path}/impact?leaves=2027-03-29")
-    expect harmless.status() == 200 and not harmless.contains("offer")
-    expect book_rest(move.bo, "bo", "2027-05-10").status() == 201
-
-    refused = move.send("agree={move.offer}")
-    expect refused.status() == 409 and refused.text_at("error") == "affects_other_trips"
-    expect refused.text_at("knock_ons.0.fate") == "canceled"
-    expect departures(move.ann, "ann") == ["2027-03-29", "2027-05-03"]
-
-    new_offer = refused.text_at("offer")
-    expect new_offer != move.offer
-    expect move.send("agree={new_offer}").status() == 200
-    expect departures(move.ann, "ann") == ["2027-04-05"]
-  })
-}
-
-test "an offer outlasts a restart, and a booking that makes no difference to it" {
-  with_server(() => {
-    move = pending_move()
-    for wrong in ["nonsense", ""] {
-      refused = move.send("agree={wrong}")
-      expect refused.status() == 409 and refused.text_at("offer") == move.offer
-    }
-
-    expect move.send("agree={move.offer}&reschedule=true").status() == 400
-    expect move.send("agree=&reschedule=true").status() == 400
-    expect book_rest(move.bo, "bo", "2027-04-19").status() == 201
-    kill()
-    start([])
-    expect move.send("agree={move.offer}").status() == 200
-    expect departures(move.ann, "ann") == ["2027-04-05", "2027-05-10"]
-  })
-}
-
-test "an agreed change goes ahead if it no longer affects other trips" {
-  with_server(() => {
-    move = pending_move()
-    expect move.ann.delete(move.second_path).status() == 204
-    moved = move.send("agree={move.offer}")
-    expect moved.status() == 200 and moved.int_at("knock_ons.size") == 0
-  })
-}
-
-test "an offer reserves nothing, and other refusals come first" {
-  with_server(() => {
-    move = pending_move()
-    expect book_rest(move.bo, "bo", "2027-04-05").status() == 201
-    expect move.send("agree={move.offer}").text_at("error") == "deputy_away"
-    expect move.send("agree=nonsense").text_at("error") == "deputy_away"
-  })
-}
-
-test "an offer for a change of policy doesn't cover a break that's booked afterward" {
-  with_server(() => {
-    olga = set_up_two_stations()
-    (ann, bo) = (hire_until_may(olga, "ann"), hire_until_may(olga, "bo"))
-    expect book_rest(ann, "ann", "2027-03-29").status() == 201
-    five_weeks = camp.replace("4", "5")
-    first = olga.put("/stations/camp", five_weeks)
-    expect first.status() == 409 and first.text_at("knock_ons.0.now.leaves") == "2027-04-05"
-
-    expect book_rest(bo, "bo", "2027-03-29").status() == 201
-    second = olga.put("/stations/camp?agree=" + first.text_at("offer"), five_weeks)
-    expect second.status() == 409
-    for i in 0..2 {
-      expect second.text_at("knock_ons.{i}.now.leaves") == "2027-04-05"
-    }
-
-    expect olga.get("/policy").int_at("stations.camp.rest.interval_weeks") == 4
-    expect olga.put("/stations/camp?agree=" + second.text_at("offer"), five_weeks).status() == 200
-  })
-}
-
-// Each route that can affect other trips.
-type Change = booking | move | contract | station | absence | flights | kind
-
-type Week = Int where 5 <= it <= 25
-type Interruption = deputy_rests(Week) | deputy_takes_leave(Week) | cancels_last_break
-type Interruptions = List<Interruption> where it.size <= 4
-
-fn send_change(officer: TestClient, change: Change, first_break: Str, query: Str) -> Reply {
-  match change {
-    :booking => officer.post("/people/ann/trips{query}", leave_body("2027-03-22", "2027-03-28"))
-    :move => officer.put("/people/ann/trips/{first_break}{query}", leaving("2027-04-12"))
-    :contract => officer.put("/people/ann/contract{query}", with_transfer("2027-04-20", "camp"))
-    :station => officer.put("/stations/camp{query}", camp.replace("4", "5"))
-    :absence => officer.put("/absences/leave{query}", `{"count":"restarts"}`)
-    :flights => officer.put("/stations/camp/flights{query}", flights("04-05", "out", "canceled"))
-    :kind => {
-      leave = officer.get("/people/ann/trips").text_at("trips.0.id")
-      officer.put("/people/ann/trips/{leave}/kind{query}", kind_body("medical"))
-    }
-  }
-}
-
-// Whether a deputy's week away is that of the moved break, or of the transfer.
-fn rules_out(week: TripReply, change: Change) -> Bool {
-  match change {
-    :move => "{week.leaves}" == "2027-04-12"
-    :contract => "{week.leaves}" == "2027-04-19"
-    :booking | :station | :absence | :flights | :kind => false
-  }
-}
-
 fn trips_of(client: TestClient, name: Str) -> List<TripReply> {
   json.decode<List<TripReply>>(client.get("/people/{name}/trips").json_at("trips"))
-}
-
-// Bo's bookings are refused in the weeks that are taken.
-fn interrupt(officer: TestClient, interruption: Interruption) {
-  _ = match interruption {
-    :deputy_rests(week) => book_rest(officer, "bo", "{date_of(on(7 * week))}")
-    :deputy_takes_leave(week) => {
-      body = leave_body("{date_of(on(7 * week))}", "{date_of(on(7 * week + 6))}")
-      officer.post("/people/bo/trips", body)
-    }
-    :cancels_last_break => {
-      trips = trips_of(officer, "ann")
-      officer.delete("/people/ann/trips/{trips[trips.size - 1].id}")
-    }
-  }
-}
-
-fn dates_of(trip: TripReply) -> Text { "{trip.leaves} {trip.flies_back} {trip.last_travel_day}" }
-
-test "whatever happens after an offer, agreeing does just what it showed, or nothing" (
-  change: Change,
-  interruptions: Interruptions,
-) {
-  set_time_limit(5m)
-  with_server(() => {
-    olga = set_up_agency()
-    (ann, _) = (hire(olga, "ann"), hire(olga, "bo"))
-    expect olga.put("/absences/medical", `{"count":"restarts"}`).status() == 200
-    expect set_deputy(olga, "ann", "bo").status() == 200
-    expect ann.post("/people/ann/trips", leave_body("2027-03-08", "2027-03-14")).status() == 201
-    ids = ["04-05", "05-10", "06-14", "07-19", "08-23"].map(
-      date => book_rest(ann, "ann", "2027-{date}").text_at("trip.id")
-    )
-
-    refused = send_change(olga, change, ids[0], "")
-    for interruption in interruptions { interrupt(olga, interruption) }
-    before = trips_of(olga, "ann") + trips_of(olga, "bo")
-    agreed = send_change(olga, change, ids[0], "?agree=" + refused.text_at("offer"))
-    after = trips_of(olga, "ann") + trips_of(olga, "bo")
-
-    if trips_of(olga, "bo").any(trip => rules_out(trip, change)) {
-      expect agreed.text_at("error") == "deputy_away" and after == before
-      return
-    }
-
-    if agreed.json_at("knock_ons") != refused.json_at("knock_ons")
-        and agreed.int_at("knock_ons.size") > 0 {
-      expect agreed.status() == 409 and after == before
-      expect agreed.text_at("offer") != refused.text_at("offer")
-      return
-    }
-
-    expect agreed.status() == if change is :booking { 201 } else { 200 }
-    shown = json.decode<List<KnockOnReply>>(refused.json_at("knock_ons"))
-    for was in before.filter(trip => change is not :move or trip.id != ids[0]) {
-      expected: TripReply? = match shown.first_where(each => each.was.id == was.id) {
-        some(knock_on) => knock_on.now
-        none => was
-      }
-
-      now = after.first_where(trip => trip.id == was.id)
-      expect now.map(trip => dates_of(trip)) == expected.map(trip => dates_of(trip))
-    }
-  })
-}
-
-test "when agreeing races with a deputy's booking of that week, no break is canceled" {
-  with_server(() => {
-    move = pending_move()
-    statuses = simulate(only: [], () => tasks.map_index(2, i => {
-      reply = if i == 0 {
-        move.send("agree={move.offer}")
-      } else {
-        book_rest(move.bo, "bo", "2027-05-10")
-      }
-
-      reply.status()
-    }))
-
-    saved = departures(move.ann, "ann")
-    expect (statuses == [200, 409] and saved == ["2027-04-05", "2027-05-10"])
-      or (statuses == [409, 201] and saved == ["2027-03-29", "2027-05-03"])
-  })
 }
 
 fn flying(leaves: Str, flies_back: Str) -> Text {
@@ -519,68 +208,10 @@ fn book_trip(client: TestClient, name: Str, body: Str) -> Text {
   "/people/{name}/trips/" + client.post("/people/{name}/trips", body).text_at("trip.id")
 }
 
-test "a correction has to say when the trip flew back" {
-  with_server(() => {
-    olga = set_up_two_stations()
-    ann = hire_until_may(olga, "ann", starts: "2027-01-04")
-    path = book_trip(olga, "ann", rest_body("2027-02-01", "2027-02-17"))
-    recorded = trips_of(ann, "ann")
-    for date in ["2027-02-02", "2027-02-01", "2027-03-01"] {
-      for refused in [olga.put(path, leaving(date)), olga.get("{path}/impact?leaves={date}")] {
-        expect refused.status() == 400 and refused.text_at("error") == "no_return"
-      }
-    }
-
-    expect ann.put(path, leaving("2027-02-02")).status() == 403
-    expect trips_of(ann, "ann") == recorded
-    expect olga.put(path, flying("2027-02-02", "2027-02-17")).status() == 200
-
-    // Neither of these is a correction, since one of its departures is still to come.
-    expect olga.put(path, leaving("2027-03-08")).text_at("trip.flies_back") == "2027-03-14"
-    expect olga.put(path, leaving("2027-02-08")).text_at("trip.flies_back") == "2027-02-14"
-  })
-}
-
 // Describes the person's first trip.
 fn first_trip(client: TestClient) -> Text {
   trip = trips_of(client, client.name)[0]
   "{trip.leaves} to {trip.flies_back}, {trip.days_away} away, {trip.count}"
-}
-
-test "leave doesn't grow by the days that it once had to wait for a flight" {
-  with_server(() => {
-    olga = set_up_two_stations()
-    ann = hire_until_may(olga, "ann")
-    expect olga.put("/stations/camp", camp.replace(`"mon"`, `"mon","thu"`)).status() == 200
-    path = book_trip(ann, "ann", leave_body("2027-03-11", "2027-03-14"))
-    expect ann.put(path, leaving("2027-03-08")).status() == 200
-    expect first_trip(ann) == "2027-03-08 to 2027-03-14, 5 away, pauses"
-    kill()
-    start([])
-    expect ann.put(path, leaving("2027-03-11")).status() == 200
-    expect first_trip(ann) == "2027-03-11 to 2027-03-14, 2 away, pauses"
-
-    expect olga.put("/stations/camp?reschedule=true", camp).status() == 200
-    expect first_trip(ann) == "2027-03-15 to 2027-03-21, 5 away, pauses"
-    expect olga.put("/stations/camp?reschedule=true", camp.replace("mon", "thu")).status() == 200
-    expect first_trip(ann) == "2027-03-18 to 2027-03-21, 2 away, pauses"
-  })
-}
-
-test "a break that was never given a return is a full one wherever it's moved" {
-  with_server(() => {
-    olga = set_up_two_stations()
-    (ann, bo) = (hire_until_may(olga, "ann"), hire_until_may(olga, "bo"))
-    anns = book_trip(ann, "ann", `{"kind":"rest","leaves":"2027-03-29"}`)
-    bos = book_trip(bo, "bo", rest_body("2027-03-29", "2027-04-04"))
-    expect olga.put("/stations/camp", camp.replace("5", "10")).status() == 200
-    expect ann.put(anns, leaving("2027-04-05")).text_at("trip.flies_back") == "2027-04-18"
-    expect bo.put(bos, leaving("2027-04-05")).text_at("trip.flies_back") == "2027-04-11"
-
-    // Once a move has given it one, it keeps to that length.
-    expect ann.put(anns, flying("2027-04-05", "2027-04-11")).status() == 200
-    expect ann.put(anns, leaving("2027-04-12")).text_at("trip.flies_back") == "2027-04-18"
-  })
 }
 
 const without_breaks = `{"flights_out":["mon"],"flights_back":["sun"]}`
@@ -652,41 +283,6 @@ test "no day counts at a station that never had breaks, and no request can say w
     policy = olga.get("/policy").body
     for rules in [camp, without_breaks] { expect olga.put("/stations/camp", rules).status() == 200 }
     expect olga.get("/policy").body == policy and not policy.contains("ended")
-  })
-}
-
-test "only the days that a correction adds can clash with a deputy's" {
-  with_server(() => {
-    olga = set_up_two_stations()
-    for name in ["ann", "bo"] { _ = hire_until_may(olga, name, starts: "2027-01-04") }
-    path = book_trip(olga, "ann", rest_body("2027-02-22", "2027-02-28"))
-    _ = book_trip(olga, "bo", leave_body("2027-02-20", "2027-02-23"))
-    expect set_deputy(olga, "ann", "bo").status() == 200
-
-    late = olga.put(path, flying("2027-02-22", "2027-03-02"))
-    expect late.status() == 200 and late.int_at("trip.days_away") == 7
-    early = olga.put(path, flying("2027-02-21", "2027-03-02"))
-    expect early.status() == 409 and early.text_at("error") == "deputy_away"
-    expect early.text_at("date") == "2027-02-21"
-
-    _ = book_trip(olga, "bo", leave_body("2027-03-08", "2027-03-14"))
-    expect olga.put(path, flying("2027-02-22", "2027-03-09")).text_at("date") == "2027-03-08"
-  })
-}
-
-test "the impact of a move is shown without making it" {
-  with_server(() => {
-    ann = hire(set_up_agency(), "ann")
-    id = book_rest(ann, "ann", "2027-03-29").text_at("trip.id")
-    expect book_rest(ann, "ann", "2027-05-03").status() == 201
-
-    impact = ann.get("/people/ann/trips/{id}/impact?leaves=2027-04-12")
-    expect impact.text_at("knock_ons.0.now.leaves") == "2027-05-17"
-    expect leaving_dates(impact, "projected_before") == ["2027-06-07", "2027-07-12", "2027-08-16"]
-    expect leaving_dates(impact, "projected_after") == ["2027-06-21", "2027-07-26"]
-    expect ann.get("/people/ann/trips/{id}/impact?leaves=2027-04-13").text_at("error")
-      == "no_flight_out"
-    expect departures(ann, "ann") == ["2027-03-29", "2027-05-03"]
   })
 }
 
@@ -813,28 +409,6 @@ test "no reply tells someone outside a person's team of their trip" {
     olga = set_up_agency()
     (ann, bo) = (hire(olga, "ann"), hire(olga, "bo"))
     expect seen_by_ann(ann, bo, "rest") == seen_by_ann(ann, bo, none)
-  })
-}
-
-test "whatever fails, a move and its knock-ons are saved together, and kept once confirmed" {
-  set_time_limit(120s)
-  with_server(() => {
-    ann = hire(set_up_agency(), "ann")
-    id = book_rest(ann, "ann", "2027-03-29").text_at("trip.id")
-    expect book_rest(ann, "ann", "2027-05-03").status() == 201
-
-    mover = ann.with_header("idempotency-key", "move")
-    reply =
-      simulate(() => mover.put("/people/ann/trips/{id}?reschedule=true", leaving("2027-04-05")))
-    kill()
-    start([])
-    saved = departures(ann, "ann")
-    expect saved == ["2027-04-05", "2027-05-10"]
-      or (saved == ["2027-03-29", "2027-05-03"] and reply.end is not :status(200))
-
-    // Someone who got no reply tries again, and is still told what moved.
-    retry = mover.put("/people/ann/trips/{id}?reschedule=true", leaving("2027-04-05"))
-    expect retry.text_at("knock_ons.0.now.leaves") == "2027-05-10"
   })
 }
 
@@ -1231,17 +805,6 @@ test "restoring the flights doesn't bring back someone who's already away" {
   })
 }
 
-test "a full break that's recorded later still waits out a flight that was canceled" {
-  with_server(() => {
-    (olga, _, _) = set_up_airstrip()
-    expect change_flights(olga, flights("04-04", "back", "canceled")).is_empty()
-    wait(day * 45)
-    later = log_in("olga")  // A session lasts 30 days.
-    expect change_flights(later, flights("05-02", "back", "canceled")).is_empty()
-    expect book_rest(later, "ann", "2027-03-29").text_at("trip.flies_back") == "2027-04-11"
-  })
-}
-
 const bad_periods: List<(Text, Text)> = [
   ("2027-02-28", "2027-03-01"),
   ("2027-03-09", "2027-03-08"),
@@ -1313,110 +876,6 @@ fn set_kind(client: TestClient, path: Str, kind: Str) -> TripReply {
   reply = send_kind(client, path, kind)
   expect reply.status() == 200 and reply.json_at("knock_ons") == "[]"
   json.decode<TripReply>(reply.json_at("trip"))
-}
-
-test "leave that turns out to be medical keeps its id and dates, and restarts the count" {
-  with_server(() => {
-    (_, ann, _) = set_up_kinds()
-    path = book_trip(ann, "ann", leave_body("2027-03-08", "2027-03-14"))
-    booked = trips_of(ann, "ann")[0]
-    expect first_eligible(ann) == "2027-04-05"
-    expect set_kind(ann, path, "medical")
-      == TripReply { ..booked, kind: "medical", days_away: 5, count: :restarts }
-    expect first_eligible(ann) == "2027-04-12"
-    kill()
-    start([])
-    expect first_eligible(ann) == "2027-04-12"
-    expect set_kind(ann, path, "leave") == booked
-    expect first_eligible(ann) == "2027-04-05"
-  })
-}
-
-const full_break = `{"kind":"rest","leaves":"2027-03-29"}`
-
-test "a break can become leave, and a break again" {
-  with_server(() => {
-    (_, ann, _) = set_up_kinds()
-    path = book_trip(ann, "ann", full_break)
-    expect first_eligible(ann) == "2027-05-03"
-    expect set_kind(ann, path, "leave").kind == "leave"
-    expect first_trip(ann) == "2027-03-29 to 2027-04-04, 5 away, pauses"
-    expect first_eligible(ann) == "2027-04-05"
-    expect set_kind(ann, path, "rest").kind == "rest"
-    expect first_eligible(ann) == "2027-05-03"
-  })
-}
-
-test "only an officer changes the kind of a trip that has begun, and it keeps its travel time" {
-  with_server(() => {
-    (olga, ann, _) = set_up_kinds()
-    path = book_trip(ann, "ann", leave_body("2027-03-08", "2027-03-14"))
-    for days in [7, 9] {
-      wait(day * days)
-      for kind in ["medical", "leave", "holiday"] {
-        refused = send_kind(ann, path, kind)
-        expect refused.status() == 403 and refused.text_at("error") == "already_begun"
-      }
-    }
-
-    expect cycle_of(ann).int_at("days_on_site") == 9
-    expect olga.put("/stations/camp", camp.replace("},", `},"travel_days":2,`)).status() == 200
-    changed = set_kind(olga, path, "medical")
-    expect changed.days_away == 5 and dates_of(changed) == "2027-03-08 2027-03-14 2027-03-14"
-    expect cycle_of(ann).int_at("days_on_site") == 2
-  })
-}
-
-test "a trip keeps its rule if it's sent its own kind, and takes today's if it's changed" {
-  with_server(() => {
-    (olga, ann, _) = set_up_kinds()
-    path = book_trip(ann, "ann", leave_body("2027-03-08", "2027-03-14"))
-    wait(day * 16)
-    expect olga.put("/absences/leave", `{"count":"restarts"}`).status() == 200
-    expect set_kind(olga, path, "leave").count == :pauses
-    expect first_trip(ann) == "2027-03-08 to 2027-03-14, 5 away, pauses"
-    _ = set_kind(olga, path, "medical")
-    expect set_kind(olga, path, "leave").count == :restarts
-  })
-}
-
-test "a trip remembers its days away once its kind has changed, and not if it's sent its own" {
-  with_server(() => {
-    (olga, ann, bo) = set_up_kinds()
-    (anns, bos) = (book_trip(ann, "ann", full_break), book_trip(bo, "bo", full_break))
-    for kind in ["leave", "rest"] { _ = set_kind(ann, anns, kind) }
-    _ = set_kind(bo, bos, "rest")
-    expect olga.put("/stations/camp", camp.replace("5", "12")).status() == 200
-    expect ann.put(anns, leaving("2027-04-05")).text_at("trip.flies_back") == "2027-04-11"
-    expect bo.put(bos, leaving("2027-04-05")).text_at("trip.flies_back") == "2027-04-18"
-  })
-}
-
-test "a change of kind needs a kind that exists, and a trip that the caller may see" {
-  with_server(() => {
-    (olga, ann, bo) = set_up_kinds()
-    expect set_deputy(olga, "ann", "bo").status() == 200
-    path = book_trip(ann, "ann", leave_body("2027-03-08", "2027-03-14"))
-    booked = trips_of(ann, "ann")
-    for kind in ["holiday", "Sick leave", "", "x".repeat(60_000)] {
-      refused = send_kind(ann, path, kind)
-      expect refused.status() == 400 and refused.text_at("error") == "unknown_kind"
-      expect trips_of(ann, "ann") == booked
-    }
-
-    expect ann.put("{path}/kind", `{}`).status() == 400 and trips_of(ann, "ann") == booked
-    for (client, wrong_path) in [
-      (ann, "/people/ann/trips/nothing"),
-      (bo, path),
-      (bo, path.replace("/ann/", "/bo/")),
-      (olga, path.replace("/ann/", "/nobody/")),
-    ] {
-      for kind in ["medical", "leave", "holiday"] {
-        expect send_kind(client, wrong_path, kind).status() == 404
-        expect trips_of(ann, "ann") == booked
-      }
-    }
-  })
 }
 
 // It's 8 March. Bo's leave was booked for today, and Ann has just been recorded as evacuated.
@@ -1509,109 +968,6 @@ test "taking away today's flight out moves a trip unless an officer entered its 
     loses_flight = strands_too or "{was.leaves}" == "2027-03-08"
     expect (now.leaves == was.leaves) == (was_entered or not loses_flight)
     if was_entered { expect (now.flies_back > was.flies_back) == strands_too }
-  })
-}
-
-test "a trip can't become a break that its dates don't allow" {
-  with_server(() => {
-    (olga, _, _) = set_up_kinds()
-    expect olga.put("/stations/camp", camp.replace("5}", `5,"min_days_left":10}`)).status() == 200
-    expect olga.put("/stations/town", without_breaks).status() == 200
-    expect olga.put("/people/bo/contract", to_july.replace("camp", "town")).status() == 200
-    for (name, leaves, flies_back, code) in [
-      ("ann", "03-22", "03-28", "unearned"),
-      ("ann", "04-05", "04-18", "too_long"),
-      ("ann", "06-21", "06-27", "too_near_end"),
-      ("bo", "04-05", "04-11", "no_breaks_here"),
-    ] {
-      path = book_trip(olga, name, leave_body("2027-{leaves}", "2027-{flies_back}"))
-      booked = trips_of(olga, name)
-      refused = olga.put("{path}/kind?reschedule=true", kind_body("rest"))
-      expect refused.status() == 409 and refused.text_at("error") == code
-      expect trips_of(olga, name) == booked
-    }
-  })
-}
-
-test "a trip that has begun can become a break of any length, if it was earned" {
-  with_server(() => {
-    (olga, _, _) = set_up_kinds()
-    expect olga.put("/people/ann/contract", to_july.replace("03-01", "01-04")).status() == 200
-    early = book_trip(olga, "ann", leave_body("2027-01-12", "2027-01-14"))
-    long = book_trip(olga, "ann", leave_body("2027-02-10", "2027-02-26"))
-    refused = send_kind(olga, early, "rest")
-    expect refused.status() == 409 and refused.text_at("error") == "unearned"
-    expect set_kind(olga, long, "rest").days_away == 15
-  })
-}
-
-test "not even an officer can turn leave that's over into a break that wasn't earned" {
-  with_server(() => {
-    (olga, ann, _) = set_up_kinds()
-    path = book_trip(ann, "ann", leave_body("2027-03-08", "2027-03-14"))
-    wait(day * 16)
-    booked = trips_of(ann, "ann")
-    refused = send_kind(olga, path, "rest")
-    expect refused.status() == 409 and refused.text_at("error") == "unearned"
-    expect trips_of(ann, "ann") == booked
-  })
-}
-
-test "a change of kind needs consent to push a coming break, or leave a past one unearned" {
-  with_server(() => {
-    (olga, ann, _) = set_up_kinds()
-    expect olga.put("/people/ann/contract", to_july.replace("03-01", "01-04")).status() == 200
-    past = book_trip(olga, "ann", leave_body("2027-01-11", "2027-01-17"))
-    expect book_rest(olga, "ann", "2027-02-08").status() == 201
-    coming = book_trip(ann, "ann", leave_body("2027-03-08", "2027-03-14"))
-    expect book_rest(ann, "ann", "2027-03-22").status() == 201
-
-    for (client, path, fate) in [(ann, coming, "moved"), (olga, past, "unearned")] {
-      booked = trips_of(ann, "ann")
-      refused = send_kind(client, path, "medical")
-      expect refused.status() == 409 and refused.text_at("error") == "affects_other_trips"
-      expect refused.int_at("knock_ons.size") == 1 and refused.text_at("knock_ons.0.fate") == fate
-      expect trips_of(ann, "ann") == booked
-
-      agreed = client.put("{path}/kind?agree=" + refused.text_at("offer"), kind_body("medical"))
-      expect agreed.status() == 200 and agreed.json_at("knock_ons") == refused.json_at("knock_ons")
-      expect set_kind(client, path, "medical").kind == "medical"
-    }
-
-    expect departures(ann, "ann") == ["2027-01-11", "2027-02-08", "2027-03-08", "2027-04-12"]
-
-    // The break that's now unearned can still be sent its own kind.
-    expect set_kind(olga, "/people/ann/trips/" + trips_of(ann, "ann")[1].id, "rest").kind == "rest"
-  })
-}
-
-test "when a change of kind races with bookings, its dates stay taken and no break is unearned" {
-  with_server(() => {
-    (olga, ann, bo) = set_up_kinds()
-    expect set_deputy(olga, "ann", "bo").status() == 200
-    path = book_trip(ann, "ann", leave_body("2027-03-08", "2027-03-14"))
-    statuses = simulate(only: [], () => tasks.map_index(3, i => {
-      reply = match i {
-        0 => send_kind(olga, path, "medical")
-        1 => book_rest(ann, "ann", "2027-04-05")
-        else => bo.post("/people/bo/trips", leave_body("2027-03-08", "2027-03-14"))
-      }
-
-      reply.status()
-    }))
-
-    kinds = trips_of(ann, "ann").map(trip => trip.kind)
-    expect (statuses == [200, 409, 409] and kinds == ["medical"])
-      or (statuses == [409, 201, 409] and kinds == ["leave", "rest"])
-  })
-}
-
-test "a move and its impact take no kind" {
-  with_server(() => {
-    (_, ann, _) = set_up_kinds()
-    path = book_trip(ann, "ann", leave_body("2027-03-08", "2027-03-14"))
-    expect ann.put(path, `{"leaves":"2027-03-15","kind":"medical"}`).status() == 400
-    expect ann.get("{path}/impact?leaves=2027-03-15&kind=medical").text_at("trip.kind") == "leave"
   })
 }
 

@@ -59,8 +59,19 @@ pub fn contract(
 
 pub const half_year = contract(end: "2027-08-31")
 
+// The last break that fits this contract leaves on 10 May.
+pub const spring = contract(end: "2027-05-22")
+
 data Trip is Json { kind: Text, leaves: Text, flies_back: Text? }
 
 pub fn trip(kind: Str, leaves: Str, flies_back: Text? = none) -> Text {
   json.encode(Trip { kind, leaves, flies_back })
 }
+
+data NewDates is Json { leaves: Text, flies_back: Text? }
+
+pub fn new_dates(leaves: Str, flies_back: Text? = none) -> Text {
+  json.encode(NewDates { leaves, flies_back })
+}
+
+pub fn new_kind(kind: Str) -> Text { json.object().put("kind", kind).finish() }

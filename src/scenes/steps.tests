@@ -4,13 +4,18 @@
 // A step whose name begins with `send_` returns the reply, whatever it is. The others expect their
 // requests to succeed.
 import json
-import server/scenarios { Reply, TestClient, anonymous, as_user }
+import server/scenarios { Reply, TestClient, anonymous, as_user, kill, start }
 import ../main
 import ../replies { KnockOnReply, TripReply }
-import ./bodies { absence, contract, station }
+import ./bodies { absence, contract, new_kind, station }
 
 pub fn with_server(scene: fn()) {
   scenarios.run(main.main, settings: ["ADMIN_NAME=olga", "ADMIN_PASSWORD=olga password"], scene)
+}
+
+pub fn kill_and_restart() {
+  kill()
+  start([])
 }
 
 pub fn log_in(name: Str) -> TestClient {
@@ -83,6 +88,17 @@ pub fn book(client: TestClient, name: Str, body: Str) -> Text {
   "/people/{name}/trips/" + reply.text_at("trip.id")
 }
 
+pub fn send_kind(client: TestClient, path: Str, kind: Str) -> Reply {
+  client.put("{path}/kind", new_kind(kind))
+}
+
+// Sends a kind that has no knock-ons, and returns the trip.
+pub fn set_kind(client: TestClient, path: Str, kind: Str) -> TripReply {
+  reply = send_kind(client, path, kind)
+  expect reply.status() == 200 and reply.json_at("knock_ons") == "[]"
+  json.decode<TripReply>(reply.json_at("trip"))
+}
+
 // Sends a change, agrees to any offer, and describes the knock-ons.
 pub fn put_and_agree(officer: TestClient, path: Str, body: Str) -> List<Text> {
   first = officer.put(path, body)
@@ -124,6 +140,8 @@ pub fn leaving_dates(reply: Reply, list: Str) -> List<Text> {
 pub fn departures(client: TestClient, name: Str) -> List<Text> {
   leaving_dates(client.get("/people/{name}/trips"), "trips")
 }
+
+pub fn cycle_of(client: TestClient, name: Str) -> Reply { client.get("/people/{name}/cycle") }
 
 pub fn first_eligible(client: TestClient, name: Str) -> Text {
   client.get("/people/{name}/eligible-dates").text_at("dates.0.leaves")

@@ -10,6 +10,8 @@ data Station is Json {
   flights_back: List<Text>,
 }
 
+pub const every_day: List<Text> = ["mon", "tue", "wed", "thu", "fri", "sat", "sun"]
+
 // By default, a break takes Monday to Sunday, after four weeks on site.
 pub fn station(
   has_breaks: Bool = true,

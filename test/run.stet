@@ -47,59 +47,68 @@ fn must(holds: Bool, what: Str) {
   if not holds { panic("expected that {what}") }
 }
 
-// The contracts are far enough ahead that no trip has begun.
-fn date(offset: Int) -> Text {
-  day = time.Date { year: 2900, month: 1, day: 1 }.plus_days(offset) else panic("it's in range")
-  "{day}"
+// A scene gives each date as a number of days from its `day_zero`.
+data Scene { api: read web.Client, day_zero: time.Date }
+
+fn Scene.day(self, offset: Int) -> time.Date {
+  @day_zero.plus_days(offset) else panic("it's in range")
 }
+
+fn Scene.date(self, offset: Int) -> Text { "{@day(offset)}" }
 
 const daily: List<Text> = ["mon", "tue", "wed", "thu", "fri", "sat", "sun"]
 
-fn station(interval_weeks: Int, flights_back: List<Text> = daily) -> Text {
-  json
-    .object()
-    .object("rest", json.object().put("interval_weeks", interval_weeks).put("break_days", 1))
-    .put("flights_out", daily)
-    .put("flights_back", flights_back)
-    .finish()
+// A station without an interval has no breaks.
+fn station(interval_weeks: Int?, min_days_left: Int = 0, flights_back: List<Text> = daily) -> Text {
+  flights = json.object().put("flights_out", daily).put("flights_back", flights_back)
+  weeks = interval_weeks else return flights.finish()
+  rest = json.object()
+    .put("interval_weeks", weeks)
+    .put("break_days", 1)
+    .put("min_days_left", min_days_left)
+  flights.object("rest", rest).finish()
 }
 
 data Transfer is json.Json { leaves: Text, to: Text, count: Text }
 
-fn hire(api: web.Client, name: Str, at: Str, transfer_count: Int) {
-  _ = send(
-    api,
-    "POST",
-    "/accounts",
-    json.object().put("name", name).put("password", password).finish(),
-  )
-  transfers = List.filled_by(transfer_count, i => Transfer {
-    leaves: date(70 * (i + 1)),
-    to: at,
-    count: "pauses",
-  })
-
-  terms = json.object()
-    .put("start", date(0))
-    .put("end", date(contract_days - 1))
+// `transfers` has the days on which the person leaves, each time for the same station.
+fn Scene.contract(self, at: Str, start: Int, end: Int, transfers: [Int] = []) -> Text {
+  json.object()
+    .put("start", @date(start))
+    .put("end", @date(end))
     .put("station", at)
-    .put("transfers", transfers)
-  _ = send(api, "PUT", "/people/{name}/contract", terms.finish())
+    .put("transfers", transfers.map(day => Transfer {
+      leaves: @date(day),
+      to: at,
+      count: "pauses",
+    }))
+    .finish()
+}
+
+fn Scene.hire(self, name: Str, at: Str, transfers: [Int] = []) {
+  account = json.object().put("name", name).put("password", password).finish()
+  _ = send(@api, "POST", "/accounts", account)
+  _ = send(@api, "PUT", "/people/{name}/contract", @contract(at, 0, contract_days - 1, transfers))
 }
 
 // Returns the trip's id.
-fn book(api: web.Client, name: Str, kind: Str, leaves: Int, flies_back: Int) -> Text {
-  trip =
-    json.object().put("kind", kind).put("leaves", date(leaves)).put("flies_back", date(flies_back))
-  send(api, "POST", "/people/{name}/trips", trip.finish()).at("trip").at("id").text()
+fn Scene.book(self, name: Str, kind: Str, leaves: Int, flies_back: Int) -> Text {
+  trip = json.object()
+    .put("kind", kind)
+    .put("leaves", @date(leaves))
+    .put("flies_back", @date(flies_back))
+  send(@api, "POST", "/people/{name}/trips", trip.finish()).at("trip").at("id").text()
 }
 
 fn size_of(reply: json.Doc, list: Str) -> Int { reply.at(list).items().count() }
 
-// One person is the deputy of all the others, who each earn a break every week for ten years.
-fn try_largest_team(api: web.Client) {
-  hire(api, "lead", "weekly", 0)
-  for i in 1..=team_size { hire(api, "p{i}", "weekly", 50) }
+// One person, the lead, is the deputy of all the others, who each earn a break every week for ten
+// years. This leaves them all at `weekly`, with one break booked for the lead.
+fn try_largest_team(scene: Scene) {
+  api = scene.api
+  scene.hire("lead", "weekly")
+  transfers = List.filled_by(50, i => 70 * (i + 1))
+  for i in 1..=team_size { scene.hire("p{i}", "weekly", transfers) }
   for i in 1..team_size {
     _ = send(api, "PUT", "/people/p{i}/deputy", `{"deputy":"lead"}`)
   }
@@ -108,9 +117,9 @@ fn try_largest_team(api: web.Client) {
   refused = api.send("/people/p{team_size}/deputy", one_more)
   must(refused is :response(reply) and reply.status == 409, "a full team takes nobody else")
 
-  id = book(api, "lead", "rest", 7, 9)
+  id = scene.book("lead", "rest", 7, 9)
   must(size_of(api.get("/people/lead/cycle").json(), "projected") > 200, "the lead gets breaks")
-  impact = api.get("/people/lead/trips/{id}/impact?leaves={date(20)}").json()
+  impact = api.get("/people/lead/trips/{id}/impact?leaves={scene.date(20)}").json()
   must(size_of(impact, "projected_after") > 200, "the lead still gets breaks")
   must(
     size_of(api.get("/people/lead/eligible-dates").json(), "dates") > 3_000,
@@ -120,9 +129,10 @@ fn try_largest_team(api: web.Client) {
 }
 
 // Nothing restarts the count, so each date's count goes back through all the trips before it.
-fn try_most_pauses(api: web.Client) {
-  hire(api, "pia", "slow", 0)
-  for i in 0..max_trips { _ = book(api, "pia", "errand", 7 * i, 7 * i + 2) }
+fn try_most_pauses(scene: Scene) {
+  api = scene.api
+  scene.hire("pia", "slow")
+  for i in 0..max_trips { _ = scene.book("pia", "errand", 7 * i, 7 * i + 2) }
   must(size_of(api.get("/people/pia/eligible-dates").json(), "dates") > 500, "Pia earns a break")
   must(size_of(api.get("/people/pia/cycle").json(), "projected") == 2, "Pia has two breaks")
   must(
@@ -132,10 +142,12 @@ fn try_most_pauses(api: web.Client) {
 }
 
 // Each break is on the first day that it's earned, so a delay to the first moves all the others.
-fn try_longest_cascade(api: web.Client) {
-  hire(api, "cas", "weekly", 0)
-  ids = List.filled_by(contract_days / 10, i => book(api, "cas", "rest", 10 * i + 7, 10 * i + 9))
-  later = json.object().put("leaves", date(8)).finish()
+// It follows `try_largest_team`, whose people and lead's break the new interval reaches too.
+fn try_longest_cascade(scene: Scene) {
+  api = scene.api
+  scene.hire("cas", "weekly")
+  ids = List.filled_by(contract_days / 10, i => scene.book("cas", "rest", 10 * i + 7, 10 * i + 9))
+  later = json.object().put("leaves", scene.date(8)).finish()
   moved = put_and_agree(api, "/people/cas/trips/{ids[0]}", later)
   must(size_of(moved, "knock_ons") == ids.size - 1, "every later break is affected")
 
@@ -144,24 +156,31 @@ fn try_longest_cascade(api: web.Client) {
 }
 
 // A full diary begins with an errand that turns out to restart the count, which delays every break.
-fn try_change_of_kind(api: web.Client) {
+fn try_change_of_kind(scene: Scene) {
+  api = scene.api
   _ = send(api, "PUT", "/stations/clinic", station(1))
   _ = send(api, "PUT", "/absences/medical", `{"count":"restarts"}`)
-  hire(api, "kim", "clinic", 0)
-  id = book(api, "kim", "errand", 1, 2)
+  scene.hire("kim", "clinic")
+  id = scene.book("kim", "errand", 1, 2)
   breaks = 330
-  for i in 0..breaks { _ = book(api, "kim", "rest", 10 * i + 9, 10 * i + 11) }
-  for i in breaks + 1..max_trips { _ = book(api, "kim", "errand", 2_650 + 2 * i, 2_651 + 2 * i) }
+  for i in 0..breaks { _ = scene.book("kim", "rest", 10 * i + 9, 10 * i + 11) }
+  for i in breaks + 1..max_trips {
+    _ = scene.book("kim", "errand", 2_650 + 2 * i, 2_651 + 2 * i)
+  }
+
   changed = put_and_agree(api, "/people/kim/trips/{id}/kind", `{"kind":"medical"}`)
   must(size_of(changed, "knock_ons") == breaks, "a new kind affects every break")
 }
 
 // Each deputy's breaks are pushed onto dates that the other's are pushed off.
-fn try_pushed_deputies(api: web.Client) {
+fn try_pushed_deputies(scene: Scene) {
+  api = scene.api
   _ = send(api, "PUT", "/stations/shared", station(1))
   for (name, first) in [("dee", 7), ("eli", 10)] {
-    hire(api, name, "shared", 0)
-    for leaves in first..contract_days - 2 by 10 { _ = book(api, name, "rest", leaves, leaves + 2) }
+    scene.hire(name, "shared")
+    for leaves in first..contract_days - 2 by 10 {
+      _ = scene.book(name, "rest", leaves, leaves + 2)
+    }
   }
 
   _ = send(api, "PUT", "/people/dee/deputy", `{"deputy":"eli"}`)
@@ -173,80 +192,60 @@ fn try_pushed_deputies(api: web.Client) {
 }
 
 // Five years of breaks, and then hundreds of errands that any later count has to go back through.
-fn hire_with_full_diary(api: web.Client, name: Str) {
-  hire(api, name, "remote", 0)
-  for i in 0..180 { _ = book(api, name, "rest", 10 * i + 7, 10 * i + 9) }
-  for leaves in 1_800..2_400 by 2 { _ = book(api, name, "errand", leaves, leaves + 1) }
+fn hire_with_full_diary(scene: Scene, name: Str) {
+  scene.hire(name, "remote")
+  for i in 0..180 { _ = scene.book(name, "rest", 10 * i + 7, 10 * i + 9) }
+  for leaves in 1_800..2_400 by 2 { _ = scene.book(name, "errand", leaves, leaves + 1) }
 }
 
 // The breaks are pushed past the errands, into years that each rule in turn keeps them out of.
-fn try_nowhere_to_go(api: web.Client) {
+fn try_nowhere_to_go(scene: Scene) {
+  api = scene.api
   _ = send(api, "PUT", "/stations/remote", station(1))
-  hire_with_full_diary(api, "flo")
-  hire(api, "gus", "remote", 0)
+  hire_with_full_diary(scene, "flo")
+  scene.hire("gus", "remote")
   _ = send(api, "PUT", "/people/flo/deputy", `{"deputy":"gus"}`)
-  _ = book(api, "gus", "errand", 2_400, contract_days - 1)
+  _ = scene.book("gus", "errand", 2_400, contract_days - 1)
 
-  absence =
-    json.object().put("kind", "errand").put("leaves", date(0)).put("flies_back", date(1_799))
+  absence = json.object()
+    .put("kind", "errand")
+    .put("leaves", scene.date(0))
+    .put("flies_back", scene.date(1_799))
   booked = send(api, "POST", "/people/flo/trips?reschedule=true", absence.finish())
   must(size_of(booked, "knock_ons") == 180, "every break is affected")
 
   for (name, rules, end) in [
     ("unearned", station(104), 3_100),
-    ("too-near-end", station(1).replace(`"break_days"`, `"min_days_left":366,"break_days"`), 2_770),
-    (
-      "no-breaks-here",
-      station(1).replace(`{"interval_weeks":1,"break_days":1}`, "null"),
-      contract_days - 1,
-    ),
+    ("too-near-end", station(1, min_days_left: 366), 2_770),
+    ("no-breaks-here", station(none), contract_days - 1),
   ] {
-    hire_with_full_diary(api, name)
+    hire_with_full_diary(scene, name)
     _ = send(api, "PUT", "/stations/{name}", rules)
-    terms = json.object().put("start", date(1_800)).put("end", date(end)).put("station", name)
-    changed = send(api, "PUT", "/people/{name}/contract?reschedule=true", terms.finish())
+    terms = scene.contract(name, 1_800, end)
+    changed = send(api, "PUT", "/people/{name}/contract?reschedule=true", terms)
     must(size_of(changed, "knock_ons") == 180, "a new contract affects every break")
   }
 }
 
-fn from_today(offset: Int) -> Text {
-  day = time.date(Clock.now()).plus_days(offset) else panic("it's in range")
-  "{day}"
-}
-
-fn book_from_today(api: web.Client, name: Str, kind: Str, leaves: Int, flies_back: Int) {
-  trip = json.object()
-    .put("kind", kind)
-    .put("leaves", from_today(leaves))
-    .put("flies_back", from_today(flies_back))
-  _ = send(api, "POST", "/people/{name}/trips", trip.finish())
-}
-
-// The largest team is stranded for a year, over its lead's breaks. The dates have days to spare, in
-// case midnight passes.
-fn try_longest_closure(api: web.Client) {
+// The team that `try_largest_team` hired and paired gets new contracts, and is stranded for a year,
+// over its lead's errands. Day zero has to be today. The dates have days to spare, in case midnight
+// passes.
+fn try_longest_closure(scene: Scene) {
+  api = scene.api
   _ = send(api, "PUT", "/stations/airstrip", station(1))
-  transfers = List.filled_by(50, i => Transfer {
-    leaves: from_today(400 + 60 * i),
-    to: "airstrip",
-    count: "pauses",
-  })
-
-  terms = json.object()
-    .put("start", from_today(-10))
-    .put("end", from_today(contract_days - 20))
-    .put("station", "airstrip")
-  _ = send(api, "PUT", "/people/lead/contract?reschedule=true", (copy terms).finish())
-  for leaves in 10..360 by 10 { book_from_today(api, "lead", "errand", leaves, leaves + 2) }
-  with_transfers = terms.put("transfers", transfers).finish()
+  (start, end) = (-10, contract_days - 20)
+  leads = scene.contract("airstrip", start, end)
+  _ = send(api, "PUT", "/people/lead/contract?reschedule=true", leads)
+  for leaves in 10..360 by 10 { _ = scene.book("lead", "errand", leaves, leaves + 2) }
+  others = scene.contract("airstrip", start, end, List.filled_by(50, i => 400 + 60 * i))
   for i in 1..team_size {
-    _ = send(api, "PUT", "/people/p{i}/contract", with_transfers)
-    book_from_today(api, "p{i}", "rest", -1, 3)
+    _ = send(api, "PUT", "/people/p{i}/contract", others)
+    _ = scene.book("p{i}", "rest", -1, 3)
   }
 
   rain = json.object()
-    .put("from", from_today(1))
-    .put("to", from_today(366))
+    .put("from", scene.date(1))
+    .put("to", scene.date(366))
     .put("out", "extra")
     .put("back", "canceled")
   closed = put_and_agree(api, "/stations/airstrip/flights", rain.finish())
@@ -255,12 +254,12 @@ fn try_longest_closure(api: web.Client) {
   must(size_of(api.get("/people/lead/cycle").json(), "projected") > 100, "the lead gets breaks")
 }
 
-// After that closure, one flight back a week strands the team again, and stretches the lead's
-// errands. Daily flights then shorten those, and bring nobody back early.
-fn try_new_weekdays(api: web.Client) {
-  day = time.date(Clock.now()).plus_days(370) else panic("it's in range")
-  weekday = daily[day.weekday() - 1]
-  changed = put_and_agree(api, "/stations/airstrip", station(1, [weekday]))
+// After `try_longest_closure`, one flight back a week strands the team again, and stretches the
+// lead's errands. Daily flights then shorten those, and bring nobody back early.
+fn try_new_weekdays(scene: Scene) {
+  api = scene.api
+  weekday = daily[scene.day(370).weekday() - 1]
+  changed = put_and_agree(api, "/stations/airstrip", station(1, flights_back: [weekday]))
   must(count_for_others(changed, "lead") == team_size - 1, "everyone who's away is stranded")
   restored = put_and_agree(api, "/stations/airstrip", station(1))
   must(count_for_others(restored, "lead") == 0, "nobody who's away comes back early")
@@ -284,14 +283,19 @@ fn main() {
   _ = send(api, "PUT", "/stations/weekly", station(1))
   _ = send(api, "PUT", "/stations/slow", station(104))
   _ = send(api, "PUT", "/absences/errand", `{"count":"pauses"}`)
-  try_largest_team(api)
-  try_most_pauses(api)
-  try_longest_cascade(api)
-  try_change_of_kind(api)
-  try_pushed_deputies(api)
-  try_nowhere_to_go(api)
-  try_longest_closure(api)
-  try_new_weekdays(api)
+
+  // These contracts are far enough ahead that no trip has begun.
+  future = Scene { api, day_zero: time.Date { year: 2900, month: 1, day: 1 } }
+  try_largest_team(future)
+  try_most_pauses(future)
+  try_longest_cascade(future)
+  try_change_of_kind(future)
+  try_pushed_deputies(future)
+  try_nowhere_to_go(future)
+
+  present = Scene { api, day_zero: time.date(Clock.now()) }
+  try_longest_closure(present)
+  try_new_weekdays(present)
 
   before = api.get("/people/cas/trips").body
   _ = exec.stop(server, :kill, 0s)

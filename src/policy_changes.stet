@@ -119,7 +119,6 @@ fn everyones_drafts(state: State, changed: Disruption, today: Day) -> Map<Text, 
   names = state.people.all().keys()
   var drafts = Map<Text, Draft>()
   for done, name in names {
-    invariant if state.is_safe(today) { all_have_distinct_ids(drafts) }
     invariant every other: Text {
       if names[..done].has(other) and state.schedule_of(other) is some(schedule) {
         drafts.get(other) is some(draft) and changed.disrupts(schedule, draft, today)

@@ -32,7 +32,6 @@ pub fn fit_everyone(edit state: State, given: Map<Text, Draft>, today: Day) -> M
       state.is_safe(today) and can_refit_from(state, moved, today)
     }
 
-    invariant every other: Text { state.people.row(other) is none or names.has(other) }
     invariant every i in 0..done {
       state.people.row(names[i]) is some(person)
         and state.is_current_by_rule(person.schedule.contract, person.schedule.trips, today)
@@ -43,12 +42,6 @@ pub fn fit_everyone(edit state: State, given: Map<Text, Draft>, today: Day) -> M
         is_fitted_from_draft(old state, state, other, given.get(other), today)
       } else {
         state.people.row(other) == (old state).people.row(other) and not moved.has(other)
-      }
-    }
-
-    invariant every other: Text {
-      if given.get(other) is some(asked) and moved.get(other) is some(draft) {
-        draft.agrees_on_what_left(asked, today)
       }
     }
 

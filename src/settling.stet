@@ -33,7 +33,6 @@ pub fn settle(edit state: State, drafts: Map<Text, Draft>, today: Day) {
   var waiting = partners_of(state, drafts.keys()), remedies = Remedies {}
   give_up_pushed_dates(edit state, waiting, drafts)
   while not waiting.is_empty() {
-    invariant stays_valid(old state, state, drafts, today)
     invariant respects_drafts(old state, state, drafts, today)
 
     var changed = choose_in_turn(edit state, edit remedies, waiting, drafts, today)

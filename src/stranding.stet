@@ -10,7 +10,8 @@ import ./state { State }
 // This person's stranded trip would run into something that can't give way.
 pub data CantWait { person: Text, refusal: Refusal }
 
-// Fails for the first person by name whose stranded trip has no room.
+// Finds the trips that fly back later in a draft than they were saved. It fails for the first
+// person by name whose stranded trip has no room.
 pub fn stranded_trips(state: State, drafts: Map<Text, Draft>) -> Map<Text, Trip> {
   var stranded = Map<Text, Trip>()
   for name, draft in drafts {
